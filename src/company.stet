@@ -1,0 +1,86 @@
+// The company's own file: its rules, its studios and its dancers.
+import json { Json }
+import unicode
+import ./rules { Minutes, Rule }
+
+pub data Company {
+  name: Text,
+  // How long before a limit the board begins to warn.
+  warning_minutes: Minutes = 10,
+  rules: Rules,
+  studios: Studios,
+  // The walk between any two studios that `walks` doesn't list.
+  walk_minutes: Minutes,
+  walks: List<Walk> = [],
+  dancers: Dancers,
+}
+
+pub type Rules = List<Rule> where it.size > 0, "needs at least one rule"
+pub type Studios = List<Text> where it.size > 0, "needs at least one studio"
+pub type Dancers = List<Dancer> where it.size > 0, "needs at least one dancer"
+
+pub data Walk { between: (Text, Text), minutes: Minutes }
+pub data Dancer { name: Text, understudies: List<Text> = [] }
+
+Company is Json
+
+pub data Mistake { message: Text }
+
+// An unknown field is refused, since a misspelled one would silently drop part of a rule.
+pub fn Company.parse(contents: [u8]) -> Company {
+  company = json.decode_strict<Company>(contents) catch e { fail Mistake { message: "{e}" } }
+  check_names("rule", company.rules.map(rule => copy rule.title()))
+  check_names("studio", company.studios)
+  check_names("dancer", company.dancers.map(dancer => dancer.name))
+  company.check_walks()
+  company.check_understudies()
+  company
+}
+
+pub fn Company.has_dancer(self, name: Str) -> Bool { @dancers.any(dancer => dancer.name == name) }
+
+pub fn Company.minutes_between(self, from: Str, to: Str) -> Minutes {
+  if from == to { return 0 }
+  @walks.first_where(walk => walk.joins(from, to))?.minutes else @walk_minutes
+}
+
+fn Walk.joins(self, one: Str, other: Str) -> Bool {
+  (first, second) = @between
+  (first == one and second == other) or (first == other and second == one)
+}
+
+fn check_names(kind: Str, names: [Text]) {
+  var seen = Set<Text>()
+  for name in names {
+    key = unicode.name_key(name)
+    if key.is_empty() { fail Mistake { message: "a {kind} has no name" } }
+    if seen.has(key) {
+      fail Mistake { message: "the {kind} {name} is listed twice" }
+    }
+
+    seen.add(key)
+  }
+}
+
+fn Company.check_walks(self) {
+  for walk in @walks {
+    (from, to) = walk.between
+    if from == to or not @studios.has(from) or not @studios.has(to) {
+      fail Mistake { message: "the walk between {from} and {to} doesn't join two studios" }
+    }
+
+    if @walks.count(other => other.joins(from, to)) > 1 {
+      fail Mistake { message: "the walk between {from} and {to} is listed twice" }
+    }
+  }
+}
+
+fn Company.check_understudies(self) {
+  for dancer in @dancers {
+    for understudy in dancer.understudies {
+      if understudy == dancer.name or not @has_dancer(understudy) {
+        fail Mistake { message: "{dancer.name}'s understudy {understudy} isn't another dancer" }
+      }
+    }
+  }
+}

@@ -1,0 +1,25 @@
+// The small company that most tests use.
+import ./company { Company }
+
+pub const company_json = """
+  \{
+    "name": "Test Ballet",
+    "rules": [
+      \{ "name": "Five", "kind": "rest", "limit_minutes": 55, "break_minutes": 5 },
+      \{ "name": "Meal", "kind": "rest", "limit_minutes": 180, "break_minutes": 60 },
+      \{ "name": "Day", "kind": "daily_work", "limit_minutes": 360 },
+      \{ "name": "Span", "kind": "daily_span", "limit_minutes": 540 }
+    ],
+    "studios": ["North", "South", "Stage"],
+    "walk_minutes": 2,
+    "walks": [\{ "between": ["South", "Stage"], "minutes": 6 }],
+    "dancers": [
+      \{ "name": "Ana", "understudies": ["Cleo", "Dev"] },
+      \{ "name": "Ben" },
+      \{ "name": "Cleo" },
+      \{ "name": "Dev" }
+    ]
+  }
+  """
+
+pub fn test_company() -> Company { Company.parse(company_json) }
