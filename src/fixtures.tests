@@ -1,5 +1,6 @@
 // The small company that most tests use.
 import ./company { Company }
+import ./timeline { Stint }
 
 pub const company_json = """
   \{
@@ -23,3 +24,13 @@ pub const company_json = """
   """
 
 pub fn test_company() -> Company { Company.parse(company_json) }
+
+// Returns stints that start and end at these minutes.
+pub fn stints_at(minutes: [(Int, Int)]) -> List<Stint> {
+  minutes.map(((from, to)) => Stint {
+    studio: "North",
+    start: from * 60,
+    arrival: from * 60,
+    end: to * 60,
+  })
+}

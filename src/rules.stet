@@ -1,5 +1,6 @@
-// A company's rest and overtime rules.
+// A company's rest and overtime rules, and when a dancer reaches each one's limit.
 import json { Json }
+import ./timeline { Second, Stint, in_order }
 
 // A board covers one day, so no length of time in its rules is longer than that.
 pub type Minutes = Int where 0 <= it <= 24 * 60
@@ -20,4 +21,61 @@ pub fn Rule.title(self) -> Str {
     :rest(rule) => rule.name
     :daily_work(rule) | :daily_span(rule) => rule.name
   }
+}
+
+// Says what each rule means: whether a dancer who's still in the stint at `index` during `second`
+// is working past its limit.
+pub spec fn is_past(rule: Rule, stints: [Stint], index: Int, second: Int) -> Bool {
+  match rule {
+    :rest(rest) => every fresh in 0..index + 1 {
+      // A break is one gap. Gaps are never added together.
+      if fresh == 0 or stints[fresh].start - stints[fresh - 1].end >= rest.break_minutes * 60 {
+        second - stints[fresh].start >= rest.limit_minutes * 60
+      }
+    }
+    :daily_work(daily) => stints[..index].sum(stint => stint.end - stint.start)
+        + (second - stints[index].start)
+      >= daily.limit_minutes * 60
+    :daily_span(daily) => second - stints[0].start >= daily.limit_minutes * 60
+  }
+}
+
+// Returns when a dancer who stays in the stint at `index` reaches this rule's limit. It's before
+// the stint if they were past the limit already.
+pub fn Rule.due(self, stints: [Stint], index: Size) -> Int {
+  require index < stints.size
+  proved require in_order(stints)
+
+  claim every second: Int { (second >= result) == is_past(self, stints, index, second) }
+
+  match self {
+    :rest(rest) => rest.last_break_end(stints, index) + rest.limit_minutes * 60
+    :daily_work(daily) => {
+      worked = stints[..index].sum(stint => stint.end - stint.start)
+      stints[index].start + daily.limit_minutes * 60 - worked
+    }
+    :daily_span(daily) => stints[0].start + daily.limit_minutes * 60
+  }
+}
+
+// Returns when the dancer last came back from a full break, or else when their day began.
+fn RestRule.last_break_end(self, stints: [Stint], index: Size) -> Second {
+  require index < stints.size
+
+  var fresh = index
+  while fresh > 0 and stints[fresh].start - stints[fresh - 1].end < @break_minutes * 60 {
+    fresh -= 1
+  }
+
+  stints[fresh].start
+}
+
+// However many pauses a dancer takes, they put off no break if each one is short.
+pub proof fn short_pauses_never_add_up(rest: RestRule, stints: List<Stint>, from: Size, to: Size) {
+  require in_order(stints), from <= to < stints.size
+  require every i in from..to {
+    stints[i + 1].start - stints[i].end < rest.break_minutes * 60
+  }
+
+  claim Rule.rest(rest).due(stints, to) == Rule.rest(rest).due(stints, from)
 }
