@@ -1,4 +1,5 @@
 // The small company that most tests use.
+import ./board { Board, Move, Place }
 import ./company { Company }
 import ./timeline { Stint }
 
@@ -33,4 +34,15 @@ pub fn stints_at(minutes: [(Int, Int)]) -> List<Stint> {
     arrival: from * 60,
     end: to * 60,
   })
+}
+
+pub const north = Place.studio("North")
+pub const south = Place.studio("South")
+pub const stage = Place.studio("Stage")
+
+// Returns the test company's board, after a move at each of these minutes.
+pub fn board_after(moves: [(Int, Str, Place)]) -> Board {
+  var board = Board.new(test_company())
+  for (minute, dancer, to) in moves { board.apply(Move { dancer, to }, minute * 60) }
+  board
 }

@@ -23,6 +23,10 @@ pub fn Rule.title(self) -> Str {
   }
 }
 
+pub fn Rule.break_minutes(self) -> Minutes {
+  if self is :rest(rest) { rest.break_minutes } else { 0 }
+}
+
 // Says what each rule means: whether a dancer who's still in the stint at `index` during `second`
 // is working past its limit.
 pub spec fn is_past(rule: Rule, stints: [Stint], index: Int, second: Int) -> Bool {

@@ -1,0 +1,125 @@
+// Where every dancer is, and what that means for each room.
+import ./company { Company }
+import ./rules { Rule, is_past }
+import ./timeline { Second, Timeline }
+
+pub type Board {
+  pub readonly company: Company,
+  // These are by name, in the order of the company's file.
+  pub readonly timelines: Map<Text, Timeline>,
+}
+
+pub type Place = studio(Text) | out
+pub data Move { dancer: Text, to: Place }
+
+pub type Refusal = unknown_dancer(Text) | unknown_studio(Text) | too_early(dancer: Text)
+
+// The dancer reaches the rule's limit at the second `at`, if they keep working.
+pub data Limit { at: Int, dancer: Text, rule: Rule }
+
+pub fn Board.new(take company: Company) -> Board {
+  timelines = Map.of(company.dancers, dancer => (dancer.name, Timeline.new()))
+  Board { company, timelines }
+}
+
+pub fn Board.timeline(self, dancer: Str) -> read Timeline {
+  @timelines.get(dancer) else panic("callers name only the company's dancers")
+}
+
+pub fn Board.dancers_in(self, studio: Str) -> List<Text> {
+  @timelines.keys().filter(dancer => @timeline(dancer).is_in(studio))
+}
+
+// A dancer who signs in to one studio is signed out of any other.
+pub fn Board.apply(edit self, move: Move, at: Second) {
+  claim if fails { identical(self, old self) }
+
+  // Of the time between two studios, the company's time for that walk is never rest.
+  claim if succeeds
+      and move.to is :studio(to)
+      and (old @timelines).get(move.dancer) is some(before)
+      and before.stints.size > 0 {
+    @timelines.get(move.dancer) is some(after)
+      and after.stints is [.., left, entered]
+      and entered.start - left.end
+        == max(at - left.end - @company.minutes_between(left.studio, to) * 60, 0)
+  }
+
+  edit timeline = @timelines.get(move.dancer) else fail Refusal.unknown_dancer(move.dancer)
+  if move.to is :studio(studio) and not @company.studios.has(studio) {
+    fail Refusal.unknown_studio(studio)
+  }
+
+  if timeline.has_moved_since(at) { fail Refusal.too_early(move.dancer) }
+
+  if timeline.is_signed_in { timeline.sign_out(at) }
+  if move.to is :studio(studio) {
+    walk_minutes = @company.minutes_between(timeline.stints.last()?.studio else studio, studio)
+    timeline.sign_in(studio, at, walk_minutes * 60)
+  }
+}
+
+// If the dancer stays where they are, they aren't past the rule's limit before `end`.
+spec fn keeps_rule_until(timeline: Timeline, rule: Rule, end: Int) -> Bool {
+  every second: Int {
+    if second < end {
+      not is_past(rule, timeline.stints, timeline.stints.size - 1, second)
+    }
+  }
+}
+
+// The limit is that of someone in the room, under one of the company's rules.
+spec fn Board.is_limit_in(self, studio: Str, limit: Limit) -> Bool {
+  @timelines.get(limit.dancer) is some(timeline)
+    and timeline.is_in(studio)
+    and @company.rules.has(limit.rule)
+    and limit.at == limit.rule.due(timeline.stints, timeline.stints.size - 1)
+}
+
+// Returns a limit for each rule, for each dancer in the room.
+pub fn Board.limits(self, studio: Str) -> List<Limit> {
+  claim every limit in result { @is_limit_in(studio, limit) }
+  claim every _, timeline in @timelines {
+    if timeline.is_in(studio) {
+      every rule in @company.rules {
+        any limit in result { keeps_rule_until(timeline, rule, limit.at) }
+      }
+    }
+  }
+
+  var limits = List<Limit>()
+  for dancer, timeline in @timelines {
+    if not timeline.is_in(studio) { continue }
+    for rule in @company.rules {
+      limits.push(Limit { at: rule.due(timeline.stints, timeline.stints.size - 1), dancer, rule })
+    }
+  }
+
+  limits
+}
+
+// Returns the limit that the room counts down to, or none if it's empty. Of limits that fall
+// together, it's the one that needs the longest break.
+pub fn Board.countdown(self, studio: Str) -> Limit? {
+  claim if result is some(limit) { @is_limit_in(studio, limit) }
+
+  // Nobody in the room is past any rule while its countdown is still running.
+  claim every _, timeline in @timelines {
+    if timeline.is_in(studio) {
+      result is some(limit)
+        and every rule in @company.rules { keeps_rule_until(timeline, rule, limit.at) }
+    }
+  }
+
+  earliest(@limits(studio))
+}
+
+// Like `countdown`, but only for rest rules. A break doesn't lift a daily limit, so a room that
+// works on past one still needs this.
+pub fn Board.next_break(self, studio: Str) -> Limit? {
+  earliest(@limits(studio).filter(limit => limit.rule is :rest(_)))
+}
+
+fn earliest(limits: [Limit]) -> Limit? {
+  limits.min_by(limit => (limit.at, -limit.rule.break_minutes()))
+}
