@@ -50,3 +50,14 @@ test "a move is refused for an unknown name, or if it's before the dancer's last
   board.apply(Move { dancer: "Ben", to: north }, 0)
   expect board.dancers_in("North") == ["Ana", "Ben"]
 }
+
+test "even a sign-in of no length begins the day, and interrupts a rest" {
+  board = board_after([
+    (0, "Ana", north),
+    (0, "Ana", :out),
+    (3, "Ana", north),
+    (3, "Ana", :out),
+    (6, "Ana", north),
+  ])
+  expect described(board.countdown("North")) == "Ana, Five at 55"
+}

@@ -1,0 +1,35 @@
+import ./board { Move }
+import ./fixtures { board_after, north, south }
+
+fn periods(hours: Hours) -> List<Text> {
+  hours.overtime.map(period => "{period.start / 60}-{period.end / 60} {period.rule.title()}")
+}
+
+test "a dancer who stops at the limit has no overtime" {
+  hours = Hours.of(board_after([(0, "Ana", north), (55, "Ana", :out)]), "Ana", 90 * 60)
+  expect hours
+    == Hours { worked_minutes: 55, walking_minutes: 0, overtime_minutes: 0, overtime: [] }
+}
+
+test "a minute that breaks all four rules is one minute of overtime" {
+  hours = Hours.of(board_after([(0, "Ana", north)]), "Ana", 600 * 60)
+  expect hours.overtime_minutes == 545 and periods(hours) == ["55-600 Five"]
+}
+
+test "overtime follows a dancer to the next studio, with the walk but without the pause" {
+  board = board_after([(0, "Ana", north), (58, "Ana", :out), (63, "Ana", south)])
+  hours = Hours.of(board, "Ana", 65 * 60)
+  expect periods(hours) == ["55-58 Five", "61-65 Five"]
+  expect (hours.worked_minutes, hours.walking_minutes, hours.overtime_minutes) == (62, 2, 7)
+}
+
+test "parts of one minute in two studios are one minute of overtime" {
+  var board = board_after([(0, "Ana", north)])
+  board.apply(Move { dancer: "Ana", to: south }, 55 * 60 + 20)
+  expect Hours.of(board, "Ana", 56 * 60).overtime_minutes == 1
+  expect Hours.of(board, "Ana", 56 * 60 + 1).overtime_minutes == 2
+}
+
+test "a dancer who hasn't signed in has no hours" {
+  expect Hours.of(board_after([]), "Ana", 600).worked_minutes == 0
+}
