@@ -7,9 +7,11 @@ pub type Board {
   pub readonly company: Company,
   // These are by name, in the order of the company's file.
   pub readonly timelines: Map<Text, Timeline>,
+  // The studio that each dancer who's been sent on a break is expected back in.
+  pub readonly on_break_from: Map<Text, Text> = Map(),
 }
 
-pub type Place = studio(Text) | out
+pub type Place = studio(Text) | break_from(Text) | out
 pub data Move { dancer: Text, to: Place }
 
 pub type Refusal = unknown_dancer(Text) | unknown_studio(Text) | too_early(dancer: Text)
@@ -30,6 +32,10 @@ pub fn Board.dancers_in(self, studio: Str) -> List<Text> {
   @timelines.keys().filter(dancer => @timeline(dancer).is_in(studio))
 }
 
+pub fn Board.dancers_on_break(self, studio: Str) -> List<Text> {
+  @timelines.keys().filter(dancer => @on_break_from.get(dancer) == studio)
+}
+
 // A dancer who signs in to one studio is signed out of any other.
 pub fn Board.apply(edit self, move: Move, at: Second) {
   claim if fails { identical(self, old self) }
@@ -46,16 +52,21 @@ pub fn Board.apply(edit self, move: Move, at: Second) {
   }
 
   edit timeline = @timelines.get(move.dancer) else fail Refusal.unknown_dancer(move.dancer)
-  if move.to is :studio(studio) and not @company.studios.has(studio) {
+  if move.to is :studio(studio) | :break_from(studio) and not @company.studios.has(studio) {
     fail Refusal.unknown_studio(studio)
   }
 
   if timeline.has_moved_since(at) { fail Refusal.too_early(move.dancer) }
 
   if timeline.is_signed_in { timeline.sign_out(at) }
-  if move.to is :studio(studio) {
-    walk_minutes = @company.minutes_between(timeline.stints.last()?.studio else studio, studio)
-    timeline.sign_in(studio, at, walk_minutes * 60)
+  _ = @on_break_from.swap_remove(move.dancer)
+  match move.to {
+    :studio(studio) => {
+      walk_minutes = @company.minutes_between(timeline.stints.last()?.studio else studio, studio)
+      timeline.sign_in(studio, at, walk_minutes * 60)
+    }
+    :break_from(studio) => @on_break_from[move.dancer] = studio
+    :out => {}
   }
 }
 

@@ -1,0 +1,48 @@
+import ./board { Move, Place }
+import ./fixtures { board_after, north, south }
+
+const north_break = Place.break_from("North")
+
+fn described(owed: OwedRest?) -> Text {
+  found = owed else return "rested"
+  "{found.dancer}, {found.rule.title()} until {found.until / 60}"
+}
+
+test "a dancer is owed the shortest break, and the walk on top of it" {
+  board = board_after([(0, "Ana", south), (30, "Ana", :out)])
+  expect described(owed_to_dancer(board, "Ana", "South", 35 * 60 - 1)) == "Ana, Five until 35"
+  expect described(owed_to_dancer(board, "Ana", "South", 35 * 60)) == "rested"
+  expect described(owed_to_dancer(board, "Ana", "Stage", 35 * 60)) == "Ana, Five until 41"
+  expect described(owed_to_dancer(board, "Ben", "Stage", 35 * 60)) == "rested"
+}
+
+test "a long break is owed once its limit comes, even during a short one" {
+  board = board_after([(0, "Ana", north), (170, "Ana", :out)])
+  expect described(owed_to_dancer(board, "Ana", "North", 179 * 60)) == "rested"
+  expect described(owed_to_dancer(board, "Ana", "North", 180 * 60)) == "Ana, Meal until 230"
+}
+
+test "a room's break lasts until everyone who's expected back is rested" {
+  var board = board_after([
+    (0, "Ben", north),
+    (170, "Ana", north),
+    (175, "Ana", north_break),
+    (175, "Ben", north_break),
+  ])
+  expect board.dancers_on_break("North") == ["Ana", "Ben"] and board.countdown("North") is none
+  expect described(owed_to_room(board, "North", 176 * 60)) == "Ben, Meal until 235"
+
+  board.apply(Move { dancer: "Ben", to: each(south, Place.out) }, 176 * 60)
+  expect described(owed_to_room(board, "North", 176 * 60)) == "Ana, Five until 180"
+}
+
+test "a dancer who waits as long as they're told comes back with time to work" (
+  worked: u8,
+  waited: u8,
+) {
+  var board = board_after([(0, "Ana", south), (Int(worked), "Ana", :out)])
+  now = (Int(worked) + waited) * 60
+  arrival = owed_to_dancer(board, "Ana", "Stage", now)?.until else now
+  board.apply(Move { dancer: "Ana", to: :studio("Stage") }, arrival)
+  expect board.next_break("Stage") is some(limit) and limit.at > arrival
+}
