@@ -70,6 +70,13 @@ pub fn Board.apply(edit self, move: Move, at: Second) {
   }
 }
 
+// Returns the board as it would be after all of these moves.
+pub fn Board.after(self, moves: [Move], at: Second) -> Board {
+  var board = copy self
+  for move in moves { board.apply(move, at) }
+  board
+}
+
 // If the dancer stays where they are, they aren't past the rule's limit before `end`.
 spec fn keeps_rule_until(timeline: Timeline, rule: Rule, end: Int) -> Bool {
   every second: Int {

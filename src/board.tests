@@ -1,9 +1,4 @@
-import ./fixtures { board_after, north, south, stage }
-
-fn described(limit: Limit?) -> Text {
-  found = limit else return "empty"
-  "{found.dancer}, {found.rule.title()} at {found.at / 60}"
-}
+import ./fixtures { board_after, described, north, south, stage }
 
 test "a rehearsal that has just begun counts down for the dancer who has worked longest" {
   board = board_after([(0, "Ben", north), (50, "Ana", south), (50, "Ben", south)])

@@ -39,6 +39,10 @@ pub fn Company.parse(contents: [u8]) -> Company {
 
 pub fn Company.has_dancer(self, name: Str) -> Bool { @dancers.any(dancer => dancer.name == name) }
 
+pub fn Company.understudies_of(self, name: Str) -> List<Text> {
+  @dancers.filter(dancer => dancer.name == name).flat_map(dancer => dancer.understudies)
+}
+
 pub fn Company.minutes_between(self, from: Str, to: Str) -> Minutes {
   if from == to { return 0 }
   @walks.first_where(walk => walk.joins(from, to))?.minutes else @walk_minutes

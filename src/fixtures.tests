@@ -1,5 +1,5 @@
 // The small company that most tests use.
-import ./board { Board, Move, Place }
+import ./board { Board, Limit, Move, Place }
 import ./company { Company }
 import ./timeline { Stint }
 
@@ -45,4 +45,9 @@ pub fn board_after(moves: [(Int, Str, Place)]) -> Board {
   var board = Board.new(test_company())
   for (minute, dancer, to) in moves { board.apply(Move { dancer, to }, minute * 60) }
   board
+}
+
+pub fn described(limit: Limit?) -> Text {
+  found = limit else return "empty"
+  "{found.dancer}, {found.rule.title()} at {found.at / 60}"
 }

@@ -1,0 +1,45 @@
+// What would come of each way to keep a room going. Nothing here changes the board.
+import ./board { Board, Limit, Move }
+import ./hours { Hours }
+import ./rules { PositiveMinutes }
+import ./timeline { Second }
+
+// A change of cast, with the countdown that the room would then have.
+pub data Recast { moves: List<Move>, countdown: Limit?, understudy: Text? = none }
+
+// Carrying on until the second `until`, with the minutes of overtime that it adds for each dancer.
+pub data RunOver { until: Second, added_minutes: List<(Text, Int)> }
+
+pub fn release(board: Board, studio: Str, dancer: Str, now: Second) -> Recast {
+  moves: List<Move> = [Move { dancer, to: :out }]
+  Recast { countdown: board.after(moves, now).countdown(studio), moves }
+}
+
+// Returns a recast for each of the dancer's understudies who isn't in the room already. Those who
+// give the room the most time come first, and ties keep the company's order.
+pub fn understudies(board: Board, studio: Str, dancer: Str, now: Second) -> List<Recast> {
+  var recasts = List<Recast>()
+  for understudy in board.company.understudies_of(dancer) {
+    if board.timeline(understudy).is_in(studio) { continue }
+    moves: List<Move> = [
+      Move { dancer, to: :out },
+      Move { dancer: understudy, to: :studio(studio) },
+    ]
+    recasts.push(Recast { countdown: board.after(moves, now).countdown(studio), moves, understudy })
+  }
+
+  recasts.sorted_by(recast => -(recast.countdown else panic("the understudy is in the room")).at)
+}
+
+// The extra minutes begin at the room's limit, or now if that has passed. Dancers whom they cost
+// nothing are left out.
+pub fn run_over(board: Board, studio: Str, minutes: PositiveMinutes, now: Second) -> RunOver {
+  until = max(board.countdown(studio)?.at else now, now) + minutes * 60
+  added_minutes = board.dancers_in(studio).filter_map(dancer => {
+    added = Hours.of(board, dancer, until).overtime_minutes
+      - Hours.of(board, dancer, now).overtime_minutes
+    if added > 0 { (dancer, added) } else { none }
+  })
+
+  RunOver { until, added_minutes: added_minutes.sorted_by(((_, added)) => -added) }
+}

@@ -1,0 +1,46 @@
+import ./fixtures { board_after, described, north, south }
+
+const now = 50 * 60
+
+test "releasing a dancer leaves the room counting down for the next one, if there is one" {
+  board = board_after([(0, "Ana", north), (20, "Ben", north)])
+  expect described(release(board, "North", "Ana", now).countdown) == "Ben, Five at 75"
+  expect described(release(board_after([(0, "Ana", north)]), "North", "Ana", now).countdown)
+    == "empty"
+}
+
+test "an understudy brings their own day with them, and the freshest comes first" {
+  board = board_after([(0, "Ana", north), (3, "Cleo", south)])
+  expect understudies(board, "North", "Ana", now).map(recast => described(recast.countdown))
+    == ["Dev, Five at 105", "Cleo, Five at 58"]
+}
+
+test "an understudy's walk is taken out of their rest" {
+  board = board_after([
+    (0, "Ana", north),
+    (0, "Dev", south),
+    (2, "Cleo", south),
+    (43, "Dev", :out),
+    (44, "Cleo", :out),
+  ])
+  expect understudies(board, "North", "Ana", now).map(recast => described(recast.countdown))
+    == ["Dev, Five at 103", "Cleo, Five at 57"]
+}
+
+test "an understudy who's already in the room isn't offered" {
+  board = board_after([(0, "Ana", north), (0, "Cleo", north), (0, "Ben", north)])
+  expect understudies(board, "North", "Ana", now).filter_map(recast => recast.understudy) == ["Dev"]
+  expect understudies(board, "North", "Ben", now).is_empty()
+}
+
+test "running over costs each dancer only the minutes past their own limit" {
+  board =
+    board_after([(0, "Ben", north), (4, "Ana", north), (10, "Cleo", north), (0, "Dev", south)])
+  expect run_over(board, "North", 10, now)
+    == RunOver { until: 65 * 60, added_minutes: [("Ben", 10), ("Ana", 6)] }
+}
+
+test "overtime that's been worked already isn't counted again" {
+  expect run_over(board_after([(0, "Ana", north)]), "North", 5, 60 * 60)
+    == RunOver { until: 65 * 60, added_minutes: [("Ana", 5)] }
+}
