@@ -1,4 +1,5 @@
 // The small company that most tests use.
+import time { Date }
 import ./board { Board, Limit, Move, Place }
 import ./company { Company }
 import ./timeline { Stint }
@@ -23,6 +24,9 @@ pub const company_json = """
     ]
   }
   """
+
+// The tests' minutes count from the start of this day.
+pub const first_day = Date { year: 1970, month: 1, day: 1 }
 
 pub fn test_company() -> Company { Company.parse(company_json) }
 

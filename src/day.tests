@@ -1,0 +1,51 @@
+import ./board { Place }
+import ./fixtures { first_day, north, south, test_company }
+
+const dancers = ["Ana", "Ben", "Cleo"]
+const places = [north, south, Place.break_from("North"), Place.out]
+
+// Each step has a wait in seconds, a dancer and a place.
+fn day_after(steps: [(u8, u8, u8)]) -> Day {
+  var day = Day.new(test_company(), first_day), now = 0
+  for (wait, dancer, place) in steps {
+    now += wait
+    day.record([Move { dancer: dancers[dancer % 3], to: places[place % 4] }], now)
+  }
+
+  day
+}
+
+test "a day is the same after it's saved and read back" (steps: List<(u8, u8, u8)>) {
+  day = day_after(steps)
+  expect Day.parse(test_company(), first_day, day.to_json()) == day
+}
+
+test "an undo gives the board from before the entry, and a redo the one after" (
+  steps: List<(u8, u8, u8)>,
+  last: (u8, u8, u8),
+) {
+  var day = day_after(steps + [last])
+  expect day.undo() is not none and day.board == day_after(steps).board
+  expect day.redo() is not none and day == day_after(steps + [last])
+}
+
+test "there's nothing to redo after a new entry" {
+  var day = day_after([(5, 0, 0)])
+  expect day.undo() is not none and day.undo() is none
+  day.record([Move { dancer: "Ana", to: south }], 9)
+  expect day.redo() is none
+}
+
+test "if one move of an entry is refused, none is made" {
+  var day = day_after([(100, 1, 0)])
+  expect day.record(
+    [Move { dancer: "Ana", to: south }, Move { dancer: "Ben", to: south }],
+    50,
+  ) fails :too_early("Ben")
+  expect day == day_after([(100, 1, 0)])
+}
+
+test "a saved day isn't read if that would drop a dancer's hours" {
+  saved = day_after([(0, 0, 0)]).to_json().replace("Ana", "Zoe")
+  expect Day.parse(test_company(), first_day, saved) fails board.Refusal(:unknown_dancer("Zoe"))
+}
