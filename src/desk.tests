@@ -1,0 +1,39 @@
+// Runs the test company's board with no terminal, for the tests of each screen.
+import zone { Zone }
+import extra/term_ui as ui
+import ./app { App }
+import ./day { Day }
+import ./fixtures { first_day, test_company }
+import ./view
+
+pub data Desk { app: App, session: ui.Session, now: Int, screen: Text = "" }
+
+// The clock starts at 10:00.
+pub fn Desk.new(size: (Int, Int) = (80, 24)) -> Desk {
+  app = App { day: Day.new(test_company(), first_day), zone: Zone.new_utc() }
+  var desk = Desk { app, session: ui.Session.new(size), now: 10 * 3600 }
+  desk.render()
+  desk
+}
+
+pub fn Desk.render(edit self) {
+  frame =
+    @session.render((edit provider) => with ui.View = edit provider { view.show(edit @app, @now) })
+  @screen = frame.text()
+}
+
+pub fn Desk.press(edit self, keys: Str) {
+  @session.send_keys(keys, uses_alt: false)
+  @render()
+}
+
+pub fn Desk.wait(edit self, time: Duration) {
+  @session.advance(time)
+  @now += time.seconds()
+  @render()
+}
+
+// Returns the screen with single spaces between its words, so that tests needn't know its columns.
+pub fn Desk.text(self) -> Text {
+  @screen.lines().map(line => line.words().list().join(" ")).join("\n")
+}
