@@ -3,6 +3,7 @@
 import zone { Zone }
 import ./board { Move, Place }
 import ./day { Day }
+import ./rest
 import ./timeline { Second }
 import ./wording
 
@@ -45,7 +46,7 @@ pub fn App.sign_in(edit self, now: Second) {
     return @warn("{@dancer()} is already in {@studio()}.")
   }
 
-  @send([@dancer()], :studio(@studio()), now)
+  @bring_in([@dancer()], now)
 }
 
 pub fn App.sign_out(edit self, now: Second) {
@@ -54,14 +55,43 @@ pub fn App.sign_out(edit self, now: Second) {
     return @warn("{@dancer()} isn't signed in.")
   }
 
-  @send([@dancer()], :out, now)
+  _ = @send([@dancer()], :out, now)
 }
 
-fn App.send(edit self, dancers: [Text], to: Place, now: Second) {
+pub fn App.call_break(edit self, now: Second) {
+  dancers = @day.board.dancers_in(@studio())
+  if dancers.is_empty() { return @warn("Nobody is in {@studio()}.") }
+  _ = @send(dancers, :break_from(@studio()), now)
+}
+
+pub fn App.resume(edit self, now: Second) {
+  dancers = @day.board.dancers_on_break(@studio())
+  if dancers.is_empty() { return @warn("Nobody is on a break from {@studio()}.") }
+  @bring_in(dancers, now)
+}
+
+// The board records what happens, so a sign-in that cuts a rest short gets a warning, not a
+// refusal.
+fn App.bring_in(edit self, dancers: [Text], now: Second) {
+  owed = rest.owed_to_group(@day.board, dancers, @studio(), now)
+  if @send(dancers, :studio(@studio()), now) and owed is some(cut) {
+    @warn(
+      "{cut.dancer} is signed in {wording.countdown(cut.until - now)} short of a full break ({cut.rule.title()})."
+    )
+  }
+}
+
+fn App.send(edit self, dancers: [Text], to: Place, now: Second) -> Bool {
   @record(dancers.map(dancer => Move { dancer, to }), now)
 }
 
-fn App.record(edit self, moves: [Move], at: Second) {
-  @day.record(moves, at) catch refusal { return @warn(wording.refusal(refusal)) }
-  @inform("{@time_of_day(at)} {wording.moves(moves)}.")
+// Returns whether the moves were accepted, and tells the stage manager either way.
+fn App.record(edit self, moves: [Move], at: Second) -> Bool {
+  @day.record(moves, at) catch refusal {
+    @warn(wording.refusal(refusal))
+    return false
+  }
+
+  @inform("{@time_of_day(at)}: {wording.moves(moves)}.")
+  true
 }

@@ -138,6 +138,11 @@ pub fn Board.next_break(self, studio: Str) -> Limit? {
   earliest(@limits(studio).filter(limit => limit.rule is :rest(_)))
 }
 
+// Returns a dancer's own earliest limit, or none if they're signed out.
+pub fn Board.countdown_for(self, dancer: Str) -> Limit? {
+  earliest(@limits(try @timeline(dancer).studio()).filter(limit => limit.dancer == dancer))
+}
+
 fn earliest(limits: [Limit]) -> Limit? {
   limits.min_by(limit => (limit.at, -limit.rule.break_minutes()))
 }

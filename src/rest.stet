@@ -25,9 +25,13 @@ pub fn owed_to_dancer(board: Board, dancer: Str, studio: Str, now: Second) -> Ow
   owed
 }
 
-// Returns the last rest to end, among the dancers on a break from this studio.
-pub fn owed_to_room(board: Board, studio: Str, now: Second) -> OwedRest? {
-  board.dancers_on_break(studio)
+// Returns the last rest to end, among these dancers'.
+pub fn owed_to_group(board: Board, dancers: [Text], studio: Str, now: Second) -> OwedRest? {
+  dancers
     .filter_map(dancer => owed_to_dancer(board, dancer, studio, now))
     .max_by(owed => owed.until)
+}
+
+pub fn owed_to_room(board: Board, studio: Str, now: Second) -> OwedRest? {
+  owed_to_group(board, board.dancers_on_break(studio), studio, now)
 }

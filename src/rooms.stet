@@ -3,6 +3,7 @@ import extra/term_ui as ui
 import extra/tui { Color, Style }
 import ./app { App }
 import ./board { Limit }
+import ./rest
 import ./timeline { Second }
 import ./wording
 
@@ -11,6 +12,7 @@ pub table Tone | color: Color {
   soon         | :yellow
   overtime     | :magenta
   clear        | :green
+  resting      | :blue
   idle         | :usual
 }
 
@@ -26,8 +28,7 @@ pub fn tone_of(app: App, limit: Limit, now: Second) -> Tone {
 }
 
 fn card_for(app: App, studio: Str, now: Second) -> Card {
-  limit = app.day.board.countdown(studio)
-    else return Card { tone: :idle, clock: "-:--", status: "Empty" }
+  limit = app.day.board.countdown(studio) else return empty_room_card(app, studio, now)
   tone = tone_of(app, limit, now)
   status = match tone {
     :stop => "STOP for a break"
@@ -42,6 +43,25 @@ fn card_for(app: App, studio: Str, now: Second) -> Card {
     status,
     dancer: limit.dancer,
     rule: limit.rule.title(),
+  }
+}
+
+fn empty_room_card(app: App, studio: Str, now: Second) -> Card {
+  if app.day.board.dancers_on_break(studio).is_empty() {
+    return Card { tone: :idle, clock: "-:--", status: "Empty" }
+  }
+
+  owed = rest.owed_to_room(app.day.board, studio, now)
+    else return Card { tone: :clear, clock: "-:--", status: "Ready to resume" }
+
+  // This is rounded up, so that a room that goes by the time shown doesn't come back early.
+  status = "Rest until {app.time_of_day(owed.until.round_up(60))}"
+  Card {
+    tone: :resting,
+    clock: wording.countdown(owed.until - now),
+    status,
+    dancer: owed.dancer,
+    rule: owed.rule.title(),
   }
 }
 

@@ -3,6 +3,7 @@ import extra/term_ui as ui
 import extra/tui { Style }
 import ./app { App }
 import ./rooms
+import ./roster
 import ./timeline { Second }
 
 const tick = 250ms
@@ -13,11 +14,9 @@ pub fn show(edit app: App, now: Second) {
   _ = ui.every("clock", tick)
   header(app, now)
   rooms.show(app, now)
-  dancers = app.day.board.company.dancers
-  app.dancer_index =
-    ui.list("roster", dancers.size, app.dancer_index, row => ui.label(dancers[row].name))
+  ui.column(padding: (1, 0), () => roster.show(edit app, now))
   notice_line(edit app)
-  ui.label("←→ studio  ↑↓ dancer  i in  o out  q quit")
+  ui.label("←→ studio  ↑↓ dancer  i in  o out  b break  r resume  q quit")
   handle_keys(edit app, now)
 }
 
@@ -50,5 +49,7 @@ fn handle_keys(edit app: App, now: Second) {
 
   if ui.is_pressed(:char('i')) { app.sign_in(now) }
   if ui.is_pressed(:char('o')) { app.sign_out(now) }
+  if ui.is_pressed(:char('b')) { app.call_break(now) }
+  if ui.is_pressed(:char('r')) { app.resume(now) }
   if ui.is_pressed(:char('q')) { ui.quit() }
 }

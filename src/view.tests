@@ -17,7 +17,7 @@ test "a dancer's clock follows them to the next studio" {
 test "a sign-in is confirmed for a few seconds" {
   var desk = Desk.new()
   desk.press("i")
-  expect desk.text().contains("10:00 Ana signed in to North.")
+  expect desk.text().contains("10:00: Ana signed in to North.")
   desk.wait(notice_time)
   expect not desk.text().contains("signed in")
 }
@@ -28,6 +28,59 @@ test "signing in or out twice records nothing more" {
   expect desk.text().contains("Ana is already in North.")
   desk.press("oo")
   expect desk.text().contains("Ana isn't signed in.") and desk.app.day.entries.size == 2
+}
+
+test "the roster has each dancer's own limit and hours" {
+  var desk = Desk.new()
+  desk.press("i")
+  desk.wait(20m)
+  desk.press("Bi")
+  desk.wait(42m)
+  expect desk.text()
+    .contains("Ana North +7:00 Five 1h 02m 7m\nBen North 13:00 Five 42m\nCleo out\n")
+}
+
+test "the roster allows for the walk to the selected studio" {
+  var desk = Desk.new()
+  desk.press("2i")
+  desk.wait(20m)
+  desk.press("o")
+  desk.wait(5m)
+  expect desk.text().contains("Ana out rested 20m")
+  desk.press("3")
+  expect desk.text().contains("Ana out rested in 6:00 20m")
+}
+
+test "a room takes a break, and comes back with a new countdown" {
+  var desk = Desk.new((80, 16))
+  desk.press("iBi")
+  desk.wait(50m + 30s)
+  desk.press("b")
+  expect desk.text().contains("North 5:00 Rest until 10:56 Ana Five")
+  expect desk.text().contains("10:50: 2 dancers left North for a break.")
+  desk.wait(5m)
+  expect desk.text().contains("North -:-- Ready to resume")
+  desk.press("r")
+  expect desk.text().contains("North 55:00 Break at 11:50 Ana Five")
+}
+
+test "two short pauses leave the countdown where it was, with a warning" {
+  var desk = Desk.new((80, 16))
+  desk.press("i")
+  for _ in 0..2 {
+    desk.wait(10m)
+    desk.press("b")
+    desk.wait(3m)
+    desk.press("r")
+    expect desk.text().contains("Ana is signed in 2:00 short of a full break (Five).")
+    expect desk.text().contains("Break at 10:55")
+  }
+}
+
+test "an empty room can't take a break or resume" {
+  var desk = Desk.new()
+  desk.press(each("b", "r"))
+  expect desk.text().contains("Nobody is") and desk.app.day.entries.is_empty()
 }
 
 test "the arrows go round the studios, and a key that names nothing is ignored" {
