@@ -132,10 +132,13 @@ pub fn Board.countdown(self, studio: Str) -> Limit? {
   earliest(@limits(studio))
 }
 
-// Like `countdown`, but only for rest rules. A break doesn't lift a daily limit, so a room that
-// works on past one still needs this.
+// Like `countdown`, but only for rest rules.
 pub fn Board.next_break(self, studio: Str) -> Limit? {
   earliest(@limits(studio).filter(limit => limit.rule is :rest(_)))
+}
+
+pub fn Board.next_daily_limit(self, studio: Str) -> Limit? {
+  earliest(@limits(studio).filter(limit => limit.rule is not :rest(_)))
 }
 
 // Returns a dancer's own earliest limit, or none if they're signed out.

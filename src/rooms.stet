@@ -1,35 +1,25 @@
 // The countdown for each studio.
 import extra/term_ui as ui
-import extra/tui { Color, Style }
+import extra/tui { Style }
+import ./alerts { Tone, tone_of }
 import ./app { App }
-import ./board { Limit }
+import ./large_digits
 import ./rest
 import ./timeline { Second }
 import ./wording
 
-pub table Tone | color: Color {
-  stop         | :red
-  soon         | :yellow
-  overtime     | :magenta
-  clear        | :green
-  resting      | :blue
-  idle         | :usual
-}
+const min_card_columns = 20
+const card_rows = 8
+
+// Cards are drawn only if they leave this much for the rest of the screen.
+const other_rows = 14
 
 // What the board says about one studio.
 data Card { tone: Tone, clock: Text, status: Text, dancer: Text = "", rule: Text = "" }
 
-pub fn tone_of(app: App, limit: Limit, now: Second) -> Tone {
-  if limit.at <= now {
-    return if limit.rule is :rest(_) { :stop } else { :overtime }
-  }
-
-  if limit.at - now <= app.day.board.company.warning_minutes * 60 { :soon } else { :clear }
-}
-
 fn card_for(app: App, studio: Str, now: Second) -> Card {
   limit = app.day.board.countdown(studio) else return empty_room_card(app, studio, now)
-  tone = tone_of(app, limit, now)
+  tone = tone_of(app.day.board, limit, now)
   status = match tone {
     :stop => "STOP for a break"
     :overtime => "In overtime"
@@ -65,10 +55,67 @@ fn empty_room_card(app: App, studio: Str, now: Second) -> Card {
   }
 }
 
-pub fn show(app: App, now: Second) {
-  for index, studio in app.day.board.company.studios {
-    card_row("{index + 1} {studio}", card_for(app, studio, now), index == app.studio_index)
+// Draws a card for each studio, or a row for each if the screen is too small for that.
+pub fn show(app: App, now: Second, screen_columns: Size, screen_rows: Size) {
+  studios = app.day.board.company.studios
+  tiers = studios.size.ceil_div(max(screen_columns / min_card_columns, 1))
+  if tiers * card_rows + other_rows > screen_rows {
+    return show_rows(app, now, max(screen_rows / 2, 1))
   }
+
+  per_tier = studios.size.ceil_div(tiers)
+  for tier in 0..tiers {
+    ui.row(
+      () => for index in tier * per_tier..min((tier + 1) * per_tier, studios.size) {
+        card_panel(
+          "{index + 1} {studios[index]}",
+          card_for(app, studios[index], now),
+          index == app.studio_index,
+        )
+      }
+    )
+  }
+}
+
+// Shows the page of studios that has the selected one.
+fn show_rows(app: App, now: Second, per_page: Size) {
+  studios = app.day.board.company.studios
+  first = app.studio_index / per_page * per_page
+  for index in first..min(first + per_page, studios.size) {
+    card_row(
+      "{index + 1} {studios[index]}",
+      card_for(app, studios[index], now),
+      index == app.studio_index,
+    )
+  }
+
+  if studios.size > per_page {
+    ui.label("  ←→ for more studios", style: Style { dim: true })
+  }
+
+  ui.separator()
+}
+
+fn card_panel(title: Str, card: Card, is_selected: Bool) {
+  style = Style { color: card.tone.color, bold: card.tone is not :idle, dim: card.tone is :idle }
+  border_style = Style { bold: is_selected, dim: not is_selected }
+  ui.panel(
+    "{if is_selected { "▸ " } else { "" }}{title}",
+    width: :fill,
+    height: :fixed(card_rows),
+    border_style: border_style,
+    () => {
+      ui.with_size(height: :fixed(3), (columns, _) => {
+        large = large_digits.rows(card.clock)
+        lines: List<Text> = if large[0].char_count() <= columns { large } else { ["", card.clock] }
+        for line in lines { ui.label(line, style: style, align: :center) }
+      })
+
+      ui.label(card.status, style: Style { ..style, reverse: card.tone is :stop }, align: :center)
+      ui.label(card.dancer, align: :center)
+      ui.label(card.rule, align: :center)
+    },
+  )
 }
 
 fn card_row(title: Str, card: Card, is_selected: Bool) {

@@ -1,10 +1,10 @@
 // The list of dancers, with where each one is and how their day stands.
 import extra/term_ui as ui
 import extra/tui { Style }
+import ./alerts { Tone, tone_of }
 import ./app { App }
 import ./hours { Hours }
 import ./rest
-import ./rooms
 import ./timeline { Second }
 import ./wording
 
@@ -47,7 +47,7 @@ fn cell(app: App, dancer: Str, column: Column, now: Second) -> (Text, Style) {
     :worked => (unless_zero(Hours.of(board, dancer, now).worked_minutes), Style {})
     :overtime => (
       unless_zero(Hours.of(board, dancer, now).overtime_minutes),
-      Style { color: rooms.Tone.overtime.color },
+      Style { color: Tone.overtime.color },
     )
   }
 }
@@ -58,7 +58,7 @@ fn unless_zero(minutes: Int) -> Text {
 
 fn place(app: App, dancer: Str) -> (Text, Style) {
   if app.day.board.timeline(dancer).studio() is some(studio) {
-    return (studio, Style { color: if studio == app.studio() { :cyan } else { :usual } })
+    return (studio, Style { bold: studio == app.studio() })
   }
 
   (if app.day.board.on_break_from.has(dancer) { "on a break" } else { "out" }, muted)
@@ -69,15 +69,12 @@ fn place(app: App, dancer: Str) -> (Text, Style) {
 fn next_limit(app: App, dancer: Str, now: Second) -> (Text, Style) {
   board = app.day.board
   if board.countdown_for(dancer) is some(limit) {
-    style = Style { color: rooms.tone_of(app, limit, now).color }
+    style = Style { color: tone_of(board, limit, now).color }
     return ("{wording.countdown(limit.at - now).pad_start(5)} {limit.rule.title()}", style)
   }
 
   if rest.owed_to_dancer(board, dancer, app.studio(), now) is some(owed) {
-    return (
-      "rested in {wording.countdown(owed.until - now)}",
-      Style { color: rooms.Tone.resting.color },
-    )
+    return ("rested in {wording.countdown(owed.until - now)}", Style { color: Tone.resting.color })
   }
 
   (if board.timeline(dancer).stints.is_empty() { "" } else { "rested" }, muted)

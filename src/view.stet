@@ -1,6 +1,7 @@
 // The main screen and its keys.
 import extra/term_ui as ui
 import extra/tui { Style }
+import ./alerts
 import ./app { App }
 import ./rooms
 import ./roster
@@ -8,15 +9,20 @@ import ./timeline { Second }
 
 const tick = 250ms
 const notice_time = 8s
+const max_alert_rows = 3
 
 // This runs again after every key or timer, so it changes the state only inside a handler.
 pub fn show(edit app: App, now: Second) {
   _ = ui.every("clock", tick)
-  header(app, now)
-  rooms.show(app, now)
-  ui.column(padding: (1, 0), () => roster.show(edit app, now))
-  notice_line(edit app)
-  ui.label("←→ studio  ↑↓ dancer  i in  o out  b break  r resume  q quit")
+  ui.with_size((columns, rows) => {
+    header(app, now)
+    rooms.show(app, now, columns, rows)
+    alert_lines(app, now)
+    ui.column(padding: (1, 0), () => roster.show(edit app, now))
+    notice_line(edit app)
+    ui.label("←→ studio  ↑↓ dancer  i in  o out  b break  r resume  q quit")
+  })
+
   handle_keys(edit app, now)
 }
 
@@ -26,6 +32,19 @@ fn header(app: App, now: Second) {
     ui.label("{app.day.date}")
     ui.label(app.zone.format("%H:%M:%S", Moment.from_seconds(now)))
   })
+}
+
+fn alert_lines(app: App, now: Second) {
+  all = alerts.current(app.day.board, now)
+  for alert in all.first_items(max_alert_rows) {
+    ui.label(" {alert.message(now)} ", style: Style {
+      color: alert.tone.color,
+      bold: true,
+      reverse: alert.tone is :stop,
+    })
+  }
+
+  if all.size > max_alert_rows { ui.label(" and {all.size - max_alert_rows} more") }
 }
 
 fn notice_line(edit app: App) {

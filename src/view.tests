@@ -14,6 +14,32 @@ test "a dancer's clock follows them to the next studio" {
   expect desk.text().contains("2 South 50:00 Break at 11:45 Ana Five")
 }
 
+test "a screen with room for them has a card for each studio, and warnings below" {
+  var desk = Desk.new((60, 24))
+  desk.press("i")
+  desk.wait(10m)
+  desk.press("2Bi")
+  desk.wait(46m)
+  expect desk.screen.lines()[1..11].map(line => line.trim_end()) == [
+    "╭ 1 North ─────────╮╭ ▸ 2 South ───────╮╭ 3 Stage ─────────╮",
+    "│  ╻ ╺┓  ╻ ┏━┓┏━┓  ││   ┏━┓ ╻ ┏━┓┏━┓   ││       ╻          │",
+    "│ ╺╋╸ ┃    ┃ ┃┃ ┃  ││   ┗━┫   ┃ ┃┃ ┃   ││   ╺━╸   ╺━╸╺━╸   │",
+    "│  ╹ ╺┻╸ ╹ ┗━┛┗━┛  ││   ┗━┛ ╹ ┗━┛┗━┛   ││       ╹          │",
+    "│ STOP for a break ││  Break at 11:05  ││      Empty       │",
+    "│       Ana        ││       Ben        ││                  │",
+    "│       Five       ││       Five       ││                  │",
+    "╰──────────────────╯╰──────────────────╯╰──────────────────╯",
+    " STOP North: Ana is due a rest (Five)",
+    " South must stop in 9:00 for Ben (Five)",
+  ]
+}
+
+test "the selected studio is shown even if there aren't rows for them all" {
+  var desk = Desk.new((80, 5))
+  desk.press("3")
+  expect desk.text().contains("▸ 3 Stage")
+}
+
 test "a sign-in is confirmed for a few seconds" {
   var desk = Desk.new()
   desk.press("i")
