@@ -13,6 +13,8 @@ pub data App {
   studio_index: Size = 0,
   dancer_index: Size = 0,
   notice: Notice? = none,
+  // Why the sign-ins couldn't be saved, for as long as that lasts.
+  save_failure: Text? = none,
 }
 
 pub data Notice { message: Text, is_warning: Bool = false }

@@ -1,29 +1,39 @@
-// breakclock COMPANY
+// breakclock COMPANY FOLDER
 //
-// Shows the rehearsal board on the terminal.
+// Shows the rehearsal board on the terminal. The day's sign-ins are saved in FOLDER as they're
+// made, and if some are there already, the day carries on from them.
 import cli
 import io
+import json
 import screen_io { ScreenIo }
 import system
 import terminal
 import zone
 import extra/term_ui as ui
 import ./app { App }
+import ./board
 import ./company { Company }
-import ./day { Day }
+import ./day { Day, Entry }
+import ./day_files { DayFiles }
 import ./view
+import ./wording
 
 // Follows dancers across studios, and warns when a room must stop for someone's rest.
 data Options {
   company: cli.File,  // the company's rules, studios and dancers
+  folder: cli.File,   // where each day's sign-ins and hours are kept
 }
 
-Options is cli.Cli { company as "COMPANY" }
+Options is cli.Cli { company as "COMPANY", folder as "FOLDER" }
 
 // How long the program has to finish after a signal such as SIGTERM.
 const time_to_stop = 5s
+const retry_interval = 2s
 
 data Failure { message: Text }
+
+// `saved` is what the sign-in sheet held after the last save that succeeded.
+data State { app: App, saved: List<Entry> }
 
 fn load_company(path: Path) -> Company {
   contents = io.read(path) catch e {
@@ -33,16 +43,48 @@ fn load_company(path: Path) -> Company {
   Company.parse(contents) catch e { fail Failure { message: "{path.display()}: {e.message}" } }
 }
 
+fn load_day(take company: Company, files: DayFiles) -> Day {
+  saved = files.read_sheet() catch e {
+    fail Failure { message: "can't read the sign-ins: {e.unquoted()}" }
+  }
+
+  contents = saved else return Day.new(company, files.date)
+  Day.parse(company, files.date, contents) catch e {
+    reason = match e {
+      json.Error(problem) => "{problem}"
+      board.Refusal(refusal) => wording.refusal(refusal)
+    }
+
+    fail Failure { message: "{files.sheet().display()}: {reason}" }
+  }
+}
+
+// Rehearsals won't wait for a full disk, so a failure is only noted, for the screen to show.
+fn State.save_changes(edit self, files: DayFiles) {
+  if @app.day.entries == @saved and @app.save_failure is none { return }
+  files.save_sheet(@app.day) catch e {
+    @app.save_failure = "{e.unquoted()}"
+    return
+  }
+
+  @saved = @app.day.entries
+  @app.save_failure = none
+}
+
+// A change is saved before the frame that confirms it is drawn.
+fn State.show(edit self, files: DayFiles) {
+  if @app.save_failure is none or ui.every("retry", retry_interval) { @save_changes(files) }
+  view.show(edit @app, Clock.now().seconds())
+}
+
 // Takes over the terminal, runs the view until it ends, and then puts the terminal back.
-fn run_on_screen(edit app: App) -> ui.Ending {
+fn run_on_screen(edit state: State, files: DayFiles) -> ui.Ending {
   (ending, received) = terminal.full_screen(time_to_stop, screen => with ScreenIo = screen.io() {
     // No key uses Alt, so a key that follows Esc quickly should still count.
     ui.run(
-      edit app,
+      edit state,
       ui.Options { uses_alt: false },
-      (edit draft, edit provider) => with ui.View = edit provider {
-        view.show(edit draft, Clock.now().seconds())
-      },
+      (edit draft, edit provider) => with ui.View = edit provider { draft.show(files) },
     )
   }) catch e {
     fail Failure { message: "can't use the terminal: {e}" }
@@ -56,9 +98,26 @@ fn run_on_screen(edit app: App) -> ui.Ending {
 fn run(options: Options) -> ui.Ending {
   company = load_company(options.company.path())
   local_zone = zone.local(system.time_zone()) catch e { fail Failure { message: "{e}" } }
-  date = local_zone.to_local(Clock.now()).date
-  var app = App { day: Day.new(company, date), zone: local_zone }
-  run_on_screen(edit app)
+  files = DayFiles { folder: options.folder.path(), date: local_zone.to_local(Clock.now()).date }
+  _lock = files.lock() catch e {
+    if e.reason is :busy {
+      fail Failure { message: "the board for {files.date} is already open" }
+    }
+
+    fail Failure { message: "can't use the folder: {e.unquoted()}" }
+  }
+
+  day = load_day(company, files)
+  var state = State { saved: day.entries, app: App { day, zone: local_zone } }
+  ending = run_on_screen(edit state, files)
+
+  state.save_changes(files)
+  if state.app.save_failure is some(reason) {
+    Console.print(state.app.day.to_json())
+    fail Failure { message: "can't save the sign-ins, so they're printed above: {reason}" }
+  }
+
+  ending
 }
 
 fn main() -> u8 {

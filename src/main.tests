@@ -1,9 +1,14 @@
 // These tests run the real main on a simulated machine.
+import time
 import extra/tui
-import server/scenarios { HostProcess, becomes_true, run_command, start_command, write_file }
+import server/scenarios {
+  HostProcess, becomes_true, read_file, run_command, start_command, write_file,
+}
 import ./fixtures { company_json }
 
-const command = "company.json"
+const command = "company.json days"
+
+fn sheet_path() -> Text { "days/{time.date(Clock.now())}-sign-ins.json" }
 
 fn on_machine(scene: fn()) {
   scenarios.run(main, autostart: false, () => {
@@ -62,5 +67,53 @@ test "it doesn't start with a mistake in the company's file" with scenarios {
     ended = run_command(command)
     expect ended.exit_code == 1
     expect ended.stderr == "breakclock: company.json: the dancer Ana is listed twice\n"
+  })
+}
+
+test "a sign-in that's been confirmed outlasts a power cut, and its clock keeps running"
+    with scenarios {
+  on_machine(() => {
+    press(open_board(), "i", "Ana signed in to North")
+    scenarios.power_loss()
+    scenarios.wait(56m)
+    press(open_board(), "", "STOP North: Ana is due a rest (Five)")
+  })
+}
+
+test "a second board can't open the same day" with scenarios {
+  on_machine(() => {
+    first = open_board()
+    second = run_command(command)
+    expect second.exit_code == 1 and second.stderr.contains("is already open")
+    press(first, "i", "Ana signed in")
+  })
+}
+
+test "a full disk is shown, and the save is tried again" with scenarios {
+  on_machine(() => {
+    board = open_board()
+    scenarios.set_disk_fault(:full)
+    press(board, "i", "NOT SAVED")
+    scenarios.set_disk_fault(:ok)
+    expect becomes_true(5s, () => not screen(board).contains("NOT SAVED"))
+    expect read_file(sheet_path()) is some(sheet) and sheet.contains("Ana")
+  })
+}
+
+test "sign-ins that can't be saved are printed at the end" with scenarios {
+  on_machine(() => {
+    board = open_board()
+    scenarios.set_disk_fault(:full)
+    board.type_text("i\x03")
+    expect board.wait_for_exit(3s) == 1 and board.terminal_output().contains(`"dancer": "Ana"`)
+  })
+}
+
+test "a damaged sheet is left alone" with scenarios {
+  on_machine(() => {
+    write_file(sheet_path(), "pointe shoes")
+    ended = run_command(command)
+    expect ended.exit_code == 1 and ended.stderr.contains(sheet_path())
+    expect read_file(sheet_path()) == "pointe shoes"
   })
 }

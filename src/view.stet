@@ -16,6 +16,7 @@ pub fn show(edit app: App, now: Second) {
   _ = ui.every("clock", tick)
   ui.with_size((columns, rows) => {
     header(app, now)
+    if app.save_failure is some(reason) { banner("Sign-ins NOT SAVED: {reason}") }
     rooms.show(app, now, columns, rows)
     alert_lines(app, now)
     ui.column(padding: (1, 0), () => roster.show(edit app, now))
@@ -32,6 +33,10 @@ fn header(app: App, now: Second) {
     ui.label("{app.day.date}")
     ui.label(app.zone.format("%H:%M:%S", Moment.from_seconds(now)))
   })
+}
+
+fn banner(message: Str) {
+  ui.label(" {message} ", style: Style { color: :yellow, bold: true, reverse: true })
 }
 
 fn alert_lines(app: App, now: Second) {

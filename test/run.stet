@@ -29,7 +29,7 @@ fn main() {
   }
 
   io.save("company.json", company)
-  :started(child) = exec.start("{program} company.json", options) else panic("it didn't start")
+  :started(child) = exec.start("{program} company.json days", options) else panic("it didn't start")
   terminal = Exec.stream(child, :input) else panic("it has no terminal")
   var screen = tui.Pane.new(80, 24, 0)
   wait_for(terminal, edit screen, "Harbour Ballet")

@@ -1,0 +1,20 @@
+// The files that are kept for one day.
+import io
+import time { Date }
+import ./day { Day }
+
+pub data DayFiles { folder: Path, date: Date }
+
+// Keeps out a second board for the same day, whose saves would overwrite this one's.
+pub fn DayFiles.lock(self) -> io.Lock {
+  io.make_folders(@folder)
+  io.lock("{@folder}/.{@date}.lock", 0s)
+}
+
+pub fn DayFiles.sheet(self) -> Path { "{@folder}/{@date}-sign-ins.json" }
+
+pub fn DayFiles.read_sheet(self) -> List<u8>? {
+  io.read(@sheet()) catch io.Error { reason: :missing, .. } { none }
+}
+
+pub fn DayFiles.save_sheet(self, day: Day) { io.save(@sheet(), day.to_json()) }
