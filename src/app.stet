@@ -3,7 +3,9 @@
 import zone { Zone }
 import ./board { Move, Place }
 import ./day { Day }
+import ./preview { Recast }
 import ./rest
+import ./rules { PositiveMinutes }
 import ./timeline { Second }
 import ./wording
 
@@ -12,10 +14,16 @@ pub data App {
   zone: Zone,
   studio_index: Size = 0,
   dancer_index: Size = 0,
+  dialog: Dialog? = none,
   notice: Notice? = none,
   // Why the sign-ins couldn't be saved, for as long as that lasts.
   save_failure: Text? = none,
 }
+
+pub type Dialog = preview(Previewing)
+
+// With no understudy, the choice that's selected is to release the dancer.
+pub data Previewing { dancer: Text, understudy: Text? = none, extra_minutes: PositiveMinutes = 10 }
 
 pub data Notice { message: Text, is_warning: Bool = false }
 
@@ -70,6 +78,16 @@ pub fn App.resume(edit self, now: Second) {
   dancers = @day.board.dancers_on_break(@studio())
   if dancers.is_empty() { return @warn("Nobody is on a break from {@studio()}.") }
   @bring_in(dancers, now)
+}
+
+pub fn App.open_preview(edit self) {
+  limit = @day.board.countdown(@studio()) else return @warn("Nobody is in {@studio()}.")
+  @dialog = :preview(Previewing { dancer: limit.dancer })
+}
+
+pub fn App.choose(edit self, recast: Recast, now: Second) {
+  @dialog = none
+  _ = @record(recast.moves, now)
 }
 
 // The board records what happens, so a sign-in that cuts a rest short gets a warning, not a

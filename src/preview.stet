@@ -10,25 +10,29 @@ pub data Recast { moves: List<Move>, countdown: Limit?, understudy: Text? = none
 // Carrying on until the second `until`, with the minutes of overtime that it adds for each dancer.
 pub data RunOver { until: Second, added_minutes: List<(Text, Int)> }
 
-pub fn release(board: Board, studio: Str, dancer: Str, now: Second) -> Recast {
+pub fn recasts(board: Board, studio: Str, dancer: Str, now: Second) -> List<Recast> {
+  [release(board, studio, dancer, now)] + understudies(board, studio, dancer, now)
+}
+
+fn release(board: Board, studio: Str, dancer: Str, now: Second) -> Recast {
   moves: List<Move> = [Move { dancer, to: :out }]
   Recast { countdown: board.after(moves, now).countdown(studio), moves }
 }
 
 // Returns a recast for each of the dancer's understudies who isn't in the room already. Those who
 // give the room the most time come first, and ties keep the company's order.
-pub fn understudies(board: Board, studio: Str, dancer: Str, now: Second) -> List<Recast> {
-  var recasts = List<Recast>()
+fn understudies(board: Board, studio: Str, dancer: Str, now: Second) -> List<Recast> {
+  var found = List<Recast>()
   for understudy in board.company.understudies_of(dancer) {
     if board.timeline(understudy).is_in(studio) { continue }
     moves: List<Move> = [
       Move { dancer, to: :out },
       Move { dancer: understudy, to: :studio(studio) },
     ]
-    recasts.push(Recast { countdown: board.after(moves, now).countdown(studio), moves, understudy })
+    found.push(Recast { countdown: board.after(moves, now).countdown(studio), moves, understudy })
   }
 
-  recasts.sorted_by(recast => -(recast.countdown else panic("the understudy is in the room")).at)
+  found.sorted_by(recast => -(recast.countdown else panic("the understudy is in the room")).at)
 }
 
 // The extra minutes begin at the room's limit, or now if that has passed. Dancers whom they cost

@@ -3,6 +3,7 @@ import extra/term_ui as ui
 import extra/tui { Style }
 import ./alerts
 import ./app { App }
+import ./preview_dialog
 import ./rooms
 import ./roster
 import ./timeline { Second }
@@ -21,10 +22,11 @@ pub fn show(edit app: App, now: Second) {
     alert_lines(app, now)
     ui.column(padding: (1, 0), () => roster.show(edit app, now))
     notice_line(edit app)
-    ui.label("←→ studio  ↑↓ dancer  i in  o out  b break  r resume  q quit")
+    ui.label("←→ studio  ↑↓ dancer  i in  o out  b break  r resume  p preview  q quit")
   })
 
   handle_keys(edit app, now)
+  if app.dialog is some(:preview(state)) { preview_dialog.show(edit app, state, now) }
 }
 
 fn header(app: App, now: Second) {
@@ -75,5 +77,6 @@ fn handle_keys(edit app: App, now: Second) {
   if ui.is_pressed(:char('o')) { app.sign_out(now) }
   if ui.is_pressed(:char('b')) { app.call_break(now) }
   if ui.is_pressed(:char('r')) { app.resume(now) }
+  if ui.is_pressed(:char('p')) { app.open_preview() }
   if ui.is_pressed(:char('q')) { ui.quit() }
 }

@@ -1,0 +1,100 @@
+// Sets out the ways to keep the selected room going, and lets the stage manager choose one.
+import extra/term_ui as ui
+import extra/tui { Style }
+import ./alerts { Tone, tone_of }
+import ./app { App, Previewing }
+import ./preview { Recast }
+import ./rest
+import ./rules { PositiveMinutes }
+import ./timeline { Second }
+import ./wording
+import ./board { Limit }
+
+pub fn show(edit app: App, take state: Previewing, now: Second) {
+  // A move that's made now can be refused only if the computer's clock has been set back.
+  recasts = preview.recasts(app.day.board, app.studio(), state.dancer, now) catch refusal {
+    app.dialog = none
+    return app.warn(wording.refusal(refusal))
+  }
+
+  ui.dialog("preview", "Keep {app.studio()} going", width: :fixed(74), gap: 1, () => {
+    countdown_line(app, "As it is, the room", app.day.board.countdown(app.studio()), now)
+
+    // The order can change as understudies rest, so the selection goes by name.
+    selected = recasts.find_where(recast => recast.understudy == state.understudy)
+      else panic("nobody moves while the dialog is open")
+    chosen = recasts[
+      ui.list("recasts", recasts.size, selected, height: :at_most(9), index => {
+        recast_item(app, state.dancer, recasts[index], now)
+      })
+    ]
+
+    state.understudy = chosen.understudy
+    run_over(app, state.extra_minutes, now)
+    ui.label("↑↓ choose  Enter make the change  ←→ minutes over  Esc close", style: Style {
+      dim: true,
+    })
+
+    if ui.is_pressed(:left) and PositiveMinutes.of(state.extra_minutes - 1) is some(fewer) {
+      state.extra_minutes = fewer
+    }
+
+    if ui.is_pressed(:right) and PositiveMinutes.of(state.extra_minutes + 1) is some(more) {
+      state.extra_minutes = more
+    }
+
+    app.dialog = :preview(state)
+    if ui.is_pressed(:enter) { app.choose(chosen, now) }
+    if ui.is_pressed(:escape) { app.dialog = none }
+  })
+}
+
+fn recast_item(app: App, dancer: Str, recast: Recast, now: Second) {
+  if recast.understudy is some(understudy) {
+    ui.label("Use understudy {understudy}{drawback(app, understudy, now)}")
+  } else {
+    ui.label("Release {dancer}")
+  }
+
+  ui.column(padding: (2, 0), () => countdown_line(app, "The room", recast.countdown, now))
+}
+
+fn drawback(app: App, understudy: Str, now: Second) -> Text {
+  board = app.day.board
+  if board.timeline(understudy).studio() is some(studio) { return ", who leaves {studio}" }
+  if rest.owed_to_dancer(board, understudy, app.studio(), now) is some(owed) {
+    return ", who is {wording.countdown(owed.until - now)} short of a full break"
+  }
+
+  if board.on_break_from.get(understudy) is some(studio) and studio != app.studio() {
+    return ", who is expected back in {studio}"
+  }
+
+  ""
+}
+
+fn countdown_line(app: App, subject: Str, countdown: Limit?, now: Second) {
+  limit = countdown else return ui.text("{subject} is left empty.")
+  standing = if limit.at < now {
+    "is {wording.countdown(now - limit.at)} over"
+  } else {
+    "has {wording.countdown(limit.at - now)}, until {app.time_of_day(limit.at)}"
+  }
+
+  style = Style { color: tone_of(app.day.board, limit, now).color }
+  ui.text("{subject} {standing}: {limit.dancer} ({limit.rule.title()})", style: style)
+}
+
+fn run_over(app: App, minutes: PositiveMinutes, now: Second) {
+  outcome = preview.run_over(app.day.board, app.studio(), minutes, now)
+  total = wording.length(outcome.added_minutes.sum(((_, added)) => added))
+  shares = outcome.added_minutes.map(((dancer, added)) => "{dancer} {wording.length(added)}")
+  ui.column(() => {
+    ui.label("Or run over by {wording.length(minutes)}, until {app.time_of_day(outcome.until)}")
+    ui.column(height: :at_most(3), padding: (2, 0), () => {
+      ui.text("That adds {total} of overtime: {shares.join(", ")}", style: Style {
+        color: Tone.overtime.color,
+      })
+    })
+  })
+}

@@ -1,0 +1,89 @@
+import ./desk { Desk }
+
+const down = "\x1b[B"
+const right = "\x1b[C"
+const left = "\x1b[D"
+
+// At 10:50, Ana has been in North since 10:00 and Ben since 10:08, and Cleo in South since 10:03.
+fn busy_desk() -> Desk {
+  var desk = Desk.new((80, 20))
+  desk.press("i")
+  desk.wait(3m)
+  desk.press("2Ci")
+  desk.wait(5m)
+  desk.press("1Bi")
+  desk.wait(42m)
+  desk
+}
+
+test "the preview sets out a release, each understudy and running over" {
+  var desk = busy_desk()
+  desk.press("p")
+  for line in [
+    "As it is, the room has 5:00, until 10:55: Ana (Five)",
+    "Release Ana",
+    "The room has 13:00, until 11:03: Ben (Five)",
+    "Use understudy Dev",
+    "Use understudy Cleo, who leaves South",
+    "The room has 8:00, until 10:58: Cleo (Five)",
+    "Or run over by 10m, until 11:05",
+    "That adds 12m of overtime: Ana 10m, Ben 2m",
+  ] {
+    expect desk.text().contains(line)
+  }
+}
+
+test "a preview changes nothing, whatever is pressed but Enter" (choices: List<u8>) {
+  keys = [down, right, left, "\x1b[A", "i", "o", "b", "r", "u", "2", "\t", " "]
+  var desk = busy_desk()
+  desk.press("p")
+  for choice in choices.first_items(20) { desk.press(keys[choice % keys.size]) }
+  desk.press("\x1b")
+  expect desk.app.dialog is none and desk.app.day == busy_desk().app.day
+}
+
+test "a choice gives the countdown that it showed" {
+  var desk = busy_desk()
+  desk.press("p\r")
+  expect desk.text().contains("North 13:00 Break at 11:03 Ben Five")
+  expect desk.app.day.board.dancers_in("North") == ["Ben"]
+
+  desk = busy_desk()
+  desk.press("p{down}{down}\r")
+  expect desk.text().contains("North 8:00 Break at 10:58 Cleo Five\n2 South -:-- Empty")
+  expect desk.text().contains("10:50: Ana signed out, Cleo signed in to North.")
+}
+
+test "running over records the overtime that was shown" {
+  var desk = busy_desk()
+  desk.press("p{left.repeat(20)}{right.repeat(11)}")
+  expect desk.text().contains("until 11:07") and desk.text().contains("Ana 12m, Ben 4m")
+  desk.press("\x1b")
+  desk.wait(17m)
+  expect desk.text().contains("Ana North +12:00 Five 1h 07m 12m\nBen North +4:00 Five 59m 4m")
+}
+
+test "the selection stays on an understudy when the order changes" {
+  var desk = Desk.new()
+  desk.press("iCi")
+  desk.wait(48m)
+  desk.press("op{down}")
+  expect desk.text().contains("Use understudy Cleo, who is 5:00 short of a full break")
+  desk.wait(5m)
+  desk.press("\r")
+  expect desk.app.day.board.dancers_in("North") == ["Dev"]
+}
+
+test "an empty room has nothing to preview" {
+  var desk = Desk.new()
+  desk.press("p")
+  expect desk.app.dialog is none and desk.text().contains("Nobody is in North.")
+}
+
+test "the preview closes, and says why, if the clock is set back to before a sign-in" {
+  var desk = Desk.new()
+  desk.press("ip")
+  desk.now -= 60
+  desk.render()
+  expect desk.app.dialog is none and desk.text().contains("Ana has already signed in or out later")
+}
