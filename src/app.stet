@@ -1,12 +1,14 @@
 // The state of the interface, and what the stage manager can do to it. There are no ports here, so
 // the caller says what time it is.
+import io
 import zone { Zone }
 import ./board { Move, Place }
-import ./day { Day }
+import ./day { Day, Entry }
 import ./preview { Recast }
 import ./rest
 import ./rules { PositiveMinutes }
 import ./timeline { Second }
+import ./timesheet
 import ./wording
 
 pub data App {
@@ -18,9 +20,11 @@ pub data App {
   notice: Notice? = none,
   // Why the sign-ins couldn't be saved, for as long as that lasts.
   save_failure: Text? = none,
+  // The entries that there were when the hours were last saved.
+  hours_saved_for: List<Entry> = [],
 }
 
-pub type Dialog = preview(Previewing)
+pub type Dialog = preview(Previewing) | quit
 
 // With no understudy, the choice that's selected is to release the dancer.
 pub data Previewing { dancer: Text, understudy: Text? = none, extra_minutes: PositiveMinutes = 10 }
@@ -88,6 +92,36 @@ pub fn App.open_preview(edit self) {
 pub fn App.choose(edit self, recast: Recast, now: Second) {
   @dialog = none
   _ = @record(recast.moves, now)
+}
+
+// `save` stores a timesheet, and returns where. This returns whether that succeeded.
+pub fn App.save_hours(edit self, now: Second, save: fn(Str) -> Text fails io.Error) -> Bool {
+  place = save(timesheet.to_csv(@day, @zone, now)) catch e {
+    @warn("The hours were NOT SAVED: {e.unquoted()}")
+    return false
+  }
+
+  @hours_saved_for = @day.entries
+  if @still_signed_in() is some(reminder) {
+    @warn("Saved the hours so far in {place}. {reminder}")
+  } else {
+    @inform("Saved the day's hours in {place}.")
+  }
+
+  true
+}
+
+pub fn App.has_unsaved_hours(self) -> Bool {
+  @day.entries != @hours_saved_for or @still_signed_in() is not none
+}
+
+pub fn App.still_signed_in(self) -> Text? {
+  count = @day.board.timelines.count((_, timeline) => timeline.is_signed_in)
+  if count == 0 {
+    none
+  } else {
+    "{count.with_noun("dancer is", "dancers are")} still signed in."
+  }
 }
 
 // The board records what happens, so a sign-in that cuts a rest short gets a warning, not a

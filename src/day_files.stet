@@ -18,3 +18,10 @@ pub fn DayFiles.read_sheet(self) -> List<u8>? {
 }
 
 pub fn DayFiles.save_sheet(self, day: Day) { io.save(@sheet(), day.to_json()) }
+
+// Returns the file's name. It's replaced whole, so saving twice records nothing twice.
+pub fn DayFiles.save_hours(self, timesheet: Str) -> Text {
+  path: Path = "{@folder}/{@date}-hours.csv"
+  io.save(path, timesheet)
+  "{path.display()}"
+}

@@ -17,8 +17,10 @@ pub fn Desk.new(size: (Int, Int) = (80, 24)) -> Desk {
 }
 
 pub fn Desk.render(edit self) {
-  frame =
-    @session.render((edit provider) => with ui.View = edit provider { view.show(edit @app, @now) })
+  frame = @session.render((edit provider) => with ui.View = edit provider {
+    view.show(edit @app, @now, _ => "hours.csv")
+  })
+
   @screen = frame.text()
 }
 

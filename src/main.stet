@@ -74,7 +74,7 @@ fn State.save_changes(edit self, files: DayFiles) {
 // A change is saved before the frame that confirms it is drawn.
 fn State.show(edit self, files: DayFiles) {
   if @app.save_failure is none or ui.every("retry", retry_interval) { @save_changes(files) }
-  view.show(edit @app, Clock.now().seconds())
+  view.show(edit @app, Clock.now().seconds(), timesheet => files.save_hours(timesheet))
 }
 
 // Takes over the terminal, runs the view until it ends, and then puts the terminal back.

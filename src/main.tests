@@ -10,6 +10,8 @@ const command = "company.json days"
 
 fn sheet_path() -> Text { "days/{time.date(Clock.now())}-sign-ins.json" }
 
+fn hours_path() -> Text { "days/{time.date(Clock.now())}-hours.csv" }
+
 fn on_machine(scene: fn()) {
   scenarios.run(main, autostart: false, () => {
     write_file("company.json", company_json)
@@ -115,5 +117,34 @@ test "a damaged sheet is left alone" with scenarios {
     ended = run_command(command)
     expect ended.exit_code == 1 and ended.stderr.contains(sheet_path())
     expect read_file(sheet_path()) == "pointe shoes"
+  })
+}
+
+test "saving the hours again, even after a restart, records no overtime twice" with scenarios {
+  on_machine(() => {
+    board = open_board()
+    press(board, "i", "Ana signed in")
+    scenarios.move_clock(59m + 30s)
+    press(board, "os", "Saved the day's hours in {hours_path()}.")
+    saved = read_file(hours_path()) else panic("the hours weren't saved")
+    expect saved.lines().size == 2 and saved.replace(`"`, "").contains(",60,0,5,")
+    board.type_text("sq")
+    expect board.wait_for_exit(3s) == 0
+
+    reopened = open_board()
+    reopened.type_text("qs")
+    expect reopened.wait_for_exit(3s) == 0 and read_file(hours_path()) == saved
+  })
+}
+
+test "the board stays open if the hours can't be saved on the way out" with scenarios {
+  on_machine(() => {
+    board = open_board()
+    press(board, "io", "Ana signed out")
+    scenarios.set_disk_fault(:full)
+    press(board, "qs", "The hours were NOT SAVED")
+    scenarios.set_disk_fault(:ok)
+    board.type_text("qs")
+    expect board.wait_for_exit(3s) == 0 and read_file(hours_path()) is not none
   })
 }

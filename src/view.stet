@@ -1,4 +1,5 @@
 // The main screen and its keys.
+import io
 import extra/term_ui as ui
 import extra/tui { Style }
 import ./alerts
@@ -13,7 +14,7 @@ const notice_time = 8s
 const max_alert_rows = 3
 
 // This runs again after every key or timer, so it changes the state only inside a handler.
-pub fn show(edit app: App, now: Second) {
+pub fn show(edit app: App, now: Second, save_hours: fn(Str) -> Text fails io.Error) {
   _ = ui.every("clock", tick)
   ui.with_size((columns, rows) => {
     header(app, now)
@@ -22,11 +23,15 @@ pub fn show(edit app: App, now: Second) {
     alert_lines(app, now)
     ui.column(padding: (1, 0), () => roster.show(edit app, now))
     notice_line(edit app)
-    ui.label("←→ studio  ↑↓ dancer  i in  o out  b break  r resume  p preview  q quit")
+    ui.label("←→ studio  ↑↓ dancer  i in  o out  b break  r resume  p preview  s save  q quit")
   })
 
-  handle_keys(edit app, now)
-  if app.dialog is some(:preview(state)) { preview_dialog.show(edit app, state, now) }
+  handle_keys(edit app, now, save_hours)
+  dialog = app.dialog else return
+  match dialog {
+    :preview(state) => preview_dialog.show(edit app, state, now)
+    :quit => quit_dialog(edit app, now, save_hours)
+  }
 }
 
 fn header(app: App, now: Second) {
@@ -62,7 +67,7 @@ fn notice_line(edit app: App) {
   if ui.after(notice.message, notice_time) { app.notice = none }
 }
 
-fn handle_keys(edit app: App, now: Second) {
+fn handle_keys(edit app: App, now: Second, save_hours: fn(Str) -> Text fails io.Error) {
   if ui.is_pressed(:left) { app.step_studio(-1) }
   if ui.is_pressed(:right) { app.step_studio(1) }
   for index, digit in "123456789".char_list().first_items(app.day.board.company.studios.size) {
@@ -78,5 +83,24 @@ fn handle_keys(edit app: App, now: Second) {
   if ui.is_pressed(:char('b')) { app.call_break(now) }
   if ui.is_pressed(:char('r')) { app.resume(now) }
   if ui.is_pressed(:char('p')) { app.open_preview() }
-  if ui.is_pressed(:char('q')) { ui.quit() }
+  if ui.is_pressed(:char('s')) { _ = app.save_hours(now, save_hours) }
+  if ui.is_pressed(:char('q')) {
+    if app.has_unsaved_hours() { app.dialog = :quit } else { ui.quit() }
+  }
+}
+
+fn quit_dialog(edit app: App, now: Second, save_hours: fn(Str) -> Text fails io.Error) {
+  ui.dialog("quit", "Save the day's hours first?", gap: 1, () => {
+    if app.still_signed_in() is some(reminder) {
+      ui.text("{reminder} Their time keeps running while the board is closed.")
+    }
+
+    if ui.is_pressed(:char('s'), help: "save and quit") {
+      if app.save_hours(now, save_hours) { ui.quit() } else { app.dialog = none }
+    }
+
+    if ui.is_pressed(:char('q'), help: "just quit") { ui.quit() }
+    if ui.is_pressed(:escape, help: "stay") { app.dialog = none }
+    ui.key_help()
+  })
 }

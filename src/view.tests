@@ -109,6 +109,18 @@ test "an empty room can't take a break or resume" {
   expect desk.text().contains("Nobody is") and desk.app.day.entries.is_empty()
 }
 
+test "q asks first only while there are hours to save" {
+  var desk = Desk.new()
+  desk.press("isq")
+  expect desk.app.dialog == :quit and desk.text().contains("1 dancer is still signed in. Their")
+  desk.press("\x1boq")
+  expect desk.app.dialog == :quit and not desk.session.has_quit()
+  desk.press("\x1bs")
+  expect desk.text().contains("Saved the day's hours in hours.csv.")
+  desk.press("q")
+  expect desk.session.has_quit()
+}
+
 test "the arrows go round the studios, and a key that names nothing is ignored" {
   var desk = Desk.new()
   desk.press("\x1b[D\x1b[B4Z")

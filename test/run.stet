@@ -35,9 +35,12 @@ fn main() {
   wait_for(terminal, edit screen, "Harbour Ballet")
   terminal.add("i".bytes)
   wait_for(terminal, edit screen, "Hourly five")
-  terminal.add("q".bytes)
+  terminal.add("qs".bytes)
 
   // Read to the end, since it can't end while the terminal's buffer is full.
   while tasks.limit_waits(10s, () => terminal.next()) is not none {}
   if not exec.wait_for_end(child) is :exited(0) { panic("it didn't end cleanly") }
+  if not io.list_names("days").any(name => name.ends_with("-hours.csv")) {
+    panic("it saved no hours")
+  }
 }

@@ -1,0 +1,46 @@
+// The day's hours as a spreadsheet, with a row for each dancer who has signed in.
+import csv
+import zone { Zone }
+import ./day { Day }
+import ./hours { Hours }
+import ./timeline { Second }
+
+pub fn to_csv(day: Day, local_zone: Zone, now: Second) -> Text {
+  var writer = csv.Writer.for_people(',')
+  writer.write_row([
+    "date", "dancer", "first_in", "last_out", "worked_minutes", "walking_minutes",
+    "overtime_minutes", "overtime_periods",
+  ])
+
+  for dancer, timeline in day.board.timelines {
+    if timeline.stints.is_empty() { continue }
+    hours = Hours.of(day.board, dancer, now)
+    last_out = if timeline.is_signed_in {
+      "still in at {clock(local_zone, now)}"
+    } else {
+      clock(local_zone, timeline.stints[timeline.stints.size - 1].end)
+    }
+
+    periods = hours.overtime.map(
+      period => "{clock(local_zone, period.start)}-{clock(local_zone, period.end)} {period.rule.title()}"
+    )
+
+    writer.write_row([
+      "{day.date}",
+      dancer,
+      clock(local_zone, timeline.stints[0].arrival),
+      last_out,
+      "{hours.worked_minutes}",
+      "{hours.walking_minutes}",
+      "{hours.overtime_minutes}",
+      periods.join("; "),
+    ])
+  }
+
+  // Without a byte-order mark, Excel garbles names that have accents.
+  "\u{feff}{writer.take_text()}"
+}
+
+fn clock(local_zone: Zone, at: Second) -> Text {
+  local_zone.format("%H:%M:%S", Moment.from_seconds(at))
+}
