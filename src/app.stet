@@ -2,6 +2,7 @@
 // the caller says what time it is.
 import io
 import zone { Zone }
+import ./backdating
 import ./board { Move, Place }
 import ./day { Day, Entry }
 import ./preview { Recast }
@@ -16,6 +17,8 @@ pub data App {
   zone: Zone,
   studio_index: Size = 0,
   dancer_index: Size = 0,
+  // The time that sign-ins are recorded at, while late ones are being entered.
+  backdated_to: Second? = none,
   dialog: Dialog? = none,
   notice: Notice? = none,
   // Why the sign-ins couldn't be saved, for as long as that lasts.
@@ -24,7 +27,7 @@ pub data App {
   hours_saved_for: List<Entry> = [],
 }
 
-pub type Dialog = preview(Previewing) | quit
+pub type Dialog = preview(Previewing) | backdate(typed: Text) | quit
 
 // With no understudy, the choice that's selected is to release the dancer.
 pub data Previewing { dancer: Text, understudy: Text? = none, extra_minutes: PositiveMinutes = 10 }
@@ -86,12 +89,32 @@ pub fn App.resume(edit self, now: Second) {
 
 pub fn App.open_preview(edit self) {
   limit = @day.board.countdown(@studio()) else return @warn("Nobody is in {@studio()}.")
+  @backdated_to = none  // A preview is about now.
   @dialog = :preview(Previewing { dancer: limit.dancer })
 }
 
 pub fn App.choose(edit self, recast: Recast, now: Second) {
   @dialog = none
   _ = @record(recast.moves, now)
+}
+
+pub fn App.undo(edit self) {
+  entry = @day.undo() else return @warn("There's nothing to undo.")
+  @inform("Undid {@describe(entry.moves, entry.at.seconds())} Press y to redo it.")
+}
+
+pub fn App.redo(edit self) {
+  entry = @day.redo() else return @warn("There's nothing to redo.")
+  @inform(@describe(entry.moves, entry.at.seconds()))
+}
+
+pub fn App.backdate(edit self, digits: Str, now: Second) {
+  @backdated_to = backdating.read_time(digits, @day.date, @zone, now) catch problem {
+    return @warn(problem.message)
+  }
+
+  @dialog = none
+  @notice = none
 }
 
 // `save` stores a timesheet, and returns where. This returns whether that succeeded.
@@ -146,6 +169,10 @@ fn App.record(edit self, moves: [Move], at: Second) -> Bool {
     return false
   }
 
-  @inform("{@time_of_day(at)}: {wording.moves(moves)}.")
+  @inform(@describe(moves, at))
   true
+}
+
+fn App.describe(self, moves: [Move], at: Second) -> Text {
+  "{@time_of_day(at)}: {wording.moves(moves)}."
 }

@@ -1,4 +1,4 @@
-// breakclock COMPANY FOLDER
+// breakclock COMPANY FOLDER [--date YYYY-MM-DD]
 //
 // Shows the rehearsal board on the terminal. The day's sign-ins are saved in FOLDER as they're
 // made, and if some are there already, the day carries on from them.
@@ -8,6 +8,7 @@ import json
 import screen_io { ScreenIo }
 import system
 import terminal
+import time
 import zone
 import extra/term_ui as ui
 import ./app { App }
@@ -22,6 +23,7 @@ import ./wording
 data Options {
   company: cli.File,  // the company's rules, studios and dancers
   folder: cli.File,   // where each day's sign-ins and hours are kept
+  date: time.Date?,   // open an earlier day in place of today
 }
 
 Options is cli.Cli { company as "COMPANY", folder as "FOLDER" }
@@ -98,7 +100,10 @@ fn run_on_screen(edit state: State, files: DayFiles) -> ui.Ending {
 fn run(options: Options) -> ui.Ending {
   company = load_company(options.company.path())
   local_zone = zone.local(system.time_zone()) catch e { fail Failure { message: "{e}" } }
-  files = DayFiles { folder: options.folder.path(), date: local_zone.to_local(Clock.now()).date }
+  today = local_zone.to_local(Clock.now()).date
+  files = DayFiles { folder: options.folder.path(), date: options.date else today }
+  if files.date > today { fail Failure { message: "{files.date} hasn't come yet" } }
+
   _lock = files.lock() catch e {
     if e.reason is :busy {
       fail Failure { message: "the board for {files.date} is already open" }

@@ -148,3 +148,17 @@ test "the board stays open if the hours can't be saved on the way out" with scen
     expect board.wait_for_exit(3s) == 0 and read_file(hours_path()) is not none
   })
 }
+
+test "an earlier day can be opened to finish its hours, but a later one can't" with scenarios {
+  on_machine(() => {
+    yesterday = time.date(Clock.now() - 24h)
+    board = open_board("{command} --date {yesterday}")
+    press(board, "", "This is the board for {yesterday}, which isn't today.")
+    press(board, "t1000\rit1100\ros", "Saved the day's hours")
+    expect read_file("days/{yesterday}-hours.csv") is some(saved)
+      and saved.replace(`"`, "").contains("Ana,10:00:00,11:00:00,60,0,5,")
+
+    refused = run_command("{command} --date 9999-01-01")
+    expect refused.exit_code == 1 and refused.stderr == "breakclock: 9999-01-01 hasn't come yet\n"
+  })
+}

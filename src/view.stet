@@ -18,18 +18,35 @@ pub fn show(edit app: App, now: Second, save_hours: fn(Str) -> Text fails io.Err
   _ = ui.every("clock", tick)
   ui.with_size((columns, rows) => {
     header(app, now)
-    if app.save_failure is some(reason) { banner("Sign-ins NOT SAVED: {reason}") }
+    banners(app, now)
     rooms.show(app, now, columns, rows)
     alert_lines(app, now)
-    ui.column(padding: (1, 0), () => roster.show(edit app, now))
-    notice_line(edit app)
-    ui.label("←→ studio  ↑↓ dancer  i in  o out  b break  r resume  p preview  s save  q quit")
+    ui.column(padding: (1, 0), () => {
+      roster.show(edit app, now)
+      notice_line(edit app)
+      key_line([
+        ("←→ 1-9", "studio"),
+        ("↑↓ A-Z", "dancer"),
+        ("i", "sign in"),
+        ("o", "sign out"),
+        ("b", "break"),
+        ("r", "resume"),
+      ])
+      key_line([
+        ("p", "preview options"),
+        ("t", "earlier time"),
+        ("u", "undo"),
+        ("s", "save hours"),
+        ("q", "quit"),
+      ])
+    })
   })
 
   handle_keys(edit app, now, save_hours)
   dialog = app.dialog else return
   match dialog {
     :preview(state) => preview_dialog.show(edit app, state, now)
+    :backdate(typed) => backdate_dialog(edit app, typed, now)
     :quit => quit_dialog(edit app, now, save_hours)
   }
 }
@@ -40,6 +57,17 @@ fn header(app: App, now: Second) {
     ui.label("{app.day.date}")
     ui.label(app.zone.format("%H:%M:%S", Moment.from_seconds(now)))
   })
+}
+
+fn banners(app: App, now: Second) {
+  if app.save_failure is some(reason) { banner("Sign-ins NOT SAVED: {reason}") }
+  if app.zone.to_local(Moment.from_seconds(now)).date != app.day.date {
+    banner("This is the board for {app.day.date}, which isn't today.")
+  }
+
+  if app.backdated_to is some(at) {
+    banner("Sign-ins and breaks are being recorded at {app.time_of_day(at)}. Esc goes back to now.")
+  }
 }
 
 fn banner(message: Str) {
@@ -67,6 +95,18 @@ fn notice_line(edit app: App) {
   if ui.after(notice.message, notice_time) { app.notice = none }
 }
 
+fn key_line(keys: [(Str, Str)]) {
+  ui.row(
+    gap: 2,
+    () => for (key, action) in keys {
+      ui.row(gap: 1, () => {
+        ui.label(key, style: Style { bold: true })
+        ui.label(action, style: Style { dim: true })
+      })
+    },
+  )
+}
+
 fn handle_keys(edit app: App, now: Second, save_hours: fn(Str) -> Text fails io.Error) {
   if ui.is_pressed(:left) { app.step_studio(-1) }
   if ui.is_pressed(:right) { app.step_studio(1) }
@@ -78,15 +118,39 @@ fn handle_keys(edit app: App, now: Second, save_hours: fn(Str) -> Text fails io.
     if ui.is_pressed(:char(initial)) { app.jump_to(initial) }
   }
 
-  if ui.is_pressed(:char('i')) { app.sign_in(now) }
-  if ui.is_pressed(:char('o')) { app.sign_out(now) }
-  if ui.is_pressed(:char('b')) { app.call_break(now) }
-  if ui.is_pressed(:char('r')) { app.resume(now) }
+  at = app.backdated_to else now
+  if ui.is_pressed(:char('i')) { app.sign_in(at) }
+  if ui.is_pressed(:char('o')) { app.sign_out(at) }
+  if ui.is_pressed(:char('b')) { app.call_break(at) }
+  if ui.is_pressed(:char('r')) { app.resume(at) }
+
+  if ui.is_pressed(:char('t')) { app.dialog = :backdate("") }
+  if ui.is_pressed(:escape) { app.backdated_to = none }
+  if ui.is_pressed(:char('u')) { app.undo() }
+  if ui.is_pressed(:char('y')) { app.redo() }
   if ui.is_pressed(:char('p')) { app.open_preview() }
   if ui.is_pressed(:char('s')) { _ = app.save_hours(now, save_hours) }
   if ui.is_pressed(:char('q')) {
     if app.has_unsaved_hours() { app.dialog = :quit } else { ui.quit() }
   }
+}
+
+fn backdate_dialog(edit app: App, typed: Str, now: Second) {
+  ui.dialog("backdate", "Record at an earlier time", gap: 1, () => {
+    shown = typed.pad_start(4, '_')
+    ui.label("{shown[..2]}:{shown[2..]}", style: Style { bold: true }, align: :center)
+    for digit in "0123456789".chars {
+      if typed.size < 4 and ui.is_pressed(:char(digit)) { app.dialog = :backdate("{typed}{digit}") }
+    }
+
+    if typed.size > 0 and ui.is_pressed(:backspace) {
+      app.dialog = :backdate(typed[..typed.size - 1])
+    }
+
+    if ui.is_pressed(:enter, help: "use this time") { app.backdate(typed, now) }
+    if ui.is_pressed(:escape, help: "cancel") { app.dialog = none }
+    ui.key_help()
+  })
 }
 
 fn quit_dialog(edit app: App, now: Second, save_hours: fn(Str) -> Text fails io.Error) {

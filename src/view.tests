@@ -109,6 +109,37 @@ test "an empty room can't take a break or resume" {
   expect desk.text().contains("Nobody is") and desk.app.day.entries.is_empty()
 }
 
+test "a wrong key can be undone, and an undo can be redone" {
+  var desk = Desk.new()
+  desk.press("u")
+  expect desk.text().contains("There's nothing to undo.")
+  desk.press("io")
+  desk.wait(20m)
+  desk.press("u")
+  expect desk.text().contains("Undid 10:00: Ana signed out.")
+    and desk.text().contains("Ana North 35:00 Five 20m")
+  desk.press("yy")
+  expect desk.text().contains("There's nothing to redo.") and desk.text().contains("Ana out rested")
+}
+
+test "late sign-ins are recorded at the time that's typed, until Esc" {
+  var desk = Desk.new()
+  desk.press("t925\x7f0\riBi")
+  expect desk.text().contains("being recorded at 09:20")
+  desk.press("\x1bCi")
+  expect desk.text()
+    .contains("Ana North 15:00 Five 40m\nBen North 15:00 Five 40m\nCleo North 55:00 Five")
+}
+
+test "a time in the future, or before the dancer's last move, is refused" {
+  var desk = Desk.new()
+  desk.press("it1001\r")
+  expect desk.text().contains("That time hasn't come yet.") and desk.app.backdated_to is none
+  desk.press("\x1bt959\ro")
+  expect desk.text().contains("Ana has already signed in or out later than that.")
+  expect desk.app.day.entries.size == 1
+}
+
 test "q asks first only while there are hours to save" {
   var desk = Desk.new()
   desk.press("isq")
