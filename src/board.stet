@@ -48,7 +48,7 @@ pub fn Board.apply(edit self, move: Move, at: Second) {
     @timelines.get(move.dancer) is some(after)
       and after.stints is [.., left, entered]
       and entered.start - left.end
-        == max(at - left.end - @company.minutes_between(left.studio, to) * 60, 0)
+        == max(at - left.end - @company.minutes_between(left.studio, to) * 60 - before.walk_left, 0)
   }
 
   edit timeline = @timelines.get(move.dancer) else fail Refusal.unknown_dancer(move.dancer)

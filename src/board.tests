@@ -25,6 +25,16 @@ test "after a full break and a long walk, the clock runs from the start of the w
   expect described(board.countdown("Stage")) == "Ana, Five at 100"
 }
 
+test "a dancer who's still on their way when the room stops isn't resting yet" {
+  var board =
+    board_after([(0, "Ana", south), (40, "Ana", stage), (41, "Ana", :out), (46, "Ana", stage)])
+  expect described(board.countdown("Stage")) == "Ana, Five at 55"
+
+  board =
+    board_after([(0, "Ana", south), (40, "Ana", stage), (41, "Ana", :out), (51, "Ana", stage)])
+  expect described(board.countdown("Stage")) == "Ana, Five at 101"
+}
+
 test "short breaks don't put off a long one, which is named if both fall due together" {
   board = board_after([(0, "Ana", north), (100, "Ana", :out), (125, "Ana", north)])
   expect described(board.countdown("North")) == "Ana, Meal at 180"

@@ -21,7 +21,13 @@ const waits = [1, 2, 4, 5, 6, 7, 10, 11, 30, 54, 59, 60, 62, 125]
 const day_minutes = 720
 
 type Step { wait: u8, who: Who, to: Room? }
-type Sheet { worked: List<Bool> = [], room: Room? = none, last_exit: (Room, Size)? = none }
+
+type Sheet {
+  worked: List<Bool> = [],
+  room: Room? = none,
+  last_exit: (Room, Size)? = none,
+  minutes_to_walk: Int = 0,
+}
 
 fn walk_minutes(from: Room, to: Room) -> Int {
   if from == to { 0 } else if from is :north or to is :north { 2 } else { 6 }
@@ -31,10 +37,20 @@ fn Sheet.go(edit self, to: Room?) {
   now = @worked.size
   if @room is some(room) { @last_exit = (room, now) }
   if to is some(room) and @last_exit is some((left, left_at)) {
-    for minute in max(now - walk_minutes(left, room), left_at)..now { @worked[minute] = true }
+    @minutes_to_walk += walk_minutes(left, room)
+    for minute in reverse left_at..now {
+      if @minutes_to_walk == 0 { break }
+      @worked[minute] = true
+      @minutes_to_walk -= 1
+    }
   }
 
   @room = to
+}
+
+fn Sheet.pass_minute(edit self) {
+  @worked.push(@room is not none)
+  if @room is not none and @minutes_to_walk > 0 { @minutes_to_walk -= 1 }
 }
 
 // Says for each minute whether it was worked past a limit.
@@ -68,7 +84,10 @@ test "countdowns and hours agree with a minute-by-minute model" (steps: List<Ste
     wait = waits[step.wait % waits.size]
     if now + wait > day_minutes { break }
     now += wait
-    for edit sheet in sheets { sheet.worked.grow_by(wait, sheet.room is not none) }
+    for edit sheet in sheets {
+      for _ in 0..wait { sheet.pass_minute() }
+    }
+
     sheets[Int(step.who)].go(step.to)
     board.apply(
       Move {

@@ -9,15 +9,16 @@ pub data OwedRest { until: Int, dancer: Text, rule: Rule }
 // Returns what a dancer who's signed out needs before they join this studio, allowing for the walk.
 // That's the company's shortest break, or a longer one if it would be due as they arrive.
 pub fn owed_to_dancer(board: Board, dancer: Str, studio: Str, now: Second) -> OwedRest? {
-  stints = board.timeline(dancer).stints
+  timeline = board.timeline(dancer)
+  stints = timeline.stints
   last = try stints.last()
-  walk_minutes = board.company.minutes_between(last.studio, studio)
+  walk = timeline.walk_left + board.company.minutes_between(last.studio, studio) * 60
   rest_rules = board.company.rules.filter(rule => rule is :rest(_))
 
   var owed: OwedRest? = none
   for index, rule in rest_rules.sorted_by(rule => rule.break_minutes()) {
     arrival = owed?.until else now
-    until = last.end + (rule.break_minutes() + walk_minutes) * 60
+    until = last.end + rule.break_minutes() * 60 + walk
     is_needed = index == 0 or rule.due(stints, stints.size - 1) <= arrival
     if is_needed and until > arrival { owed = OwedRest { until, dancer, rule } }
   }

@@ -1,5 +1,5 @@
 import ./board { Move, Place }
-import ./fixtures { board_after, north, south }
+import ./fixtures { board_after, north, south, stage }
 
 const north_break = Place.break_from("North")
 
@@ -14,6 +14,11 @@ test "a dancer is owed the shortest break, and the walk on top of it" {
   expect described(owed_to_dancer(board, "Ana", "South", 35 * 60)) == "rested"
   expect described(owed_to_dancer(board, "Ana", "Stage", 35 * 60)) == "Ana, Five until 41"
   expect described(owed_to_dancer(board, "Ben", "Stage", 35 * 60)) == "rested"
+}
+
+test "a dancer who was signed in on their way is owed the rest of that walk too" {
+  board = board_after([(0, "Ana", south), (40, "Ana", stage), (41, "Ana", :out)])
+  expect described(owed_to_dancer(board, "Ana", "Stage", 41 * 60)) == "Ana, Five until 51"
 }
 
 test "a long break is owed once its limit comes, even during a short one" {

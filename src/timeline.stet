@@ -9,7 +9,13 @@ pub data Stint { studio: Text, start: Second, arrival: Second, end: Second }
   where start <= arrival <= end
 
 // While the dancer is signed in, their last stint is still open, and ends at its arrival.
-pub type Timeline { pub readonly stints: List<Stint> = [], pub readonly is_signed_in: Bool = false }
+pub type Timeline {
+  pub readonly stints: List<Stint> = [],
+  pub readonly is_signed_in: Bool = false,
+  // A dancer may be signed in before they could have arrived, as an understudy is when they're sent
+  // for. This is how many seconds of that walk were left at their last sign-in or sign-out.
+  pub readonly walk_left: Size = 0,
+}
   // A dancer is never in two places at once.
   claim in_order(@stints)
   claim if @is_signed_in { @stints.size > 0 }
@@ -34,8 +40,8 @@ pub fn Timeline.has_moved_since(self, at: Second) -> Bool {
   @stints.last() is some(last) and last.end > at
 }
 
-// The walk is taken out of the end of the time since the last sign-out, or is all of that time if
-// the dancer was quicker.
+// The walk is taken out of the end of the time since the last sign-out, along with what was left of
+// the one before.
 pub fn Timeline.sign_in(edit self, studio: Str, at: Second, walk_seconds: Size) {
   require not @is_signed_in, not @has_moved_since(at)
 
@@ -45,12 +51,15 @@ pub fn Timeline.sign_in(edit self, studio: Str, at: Second, walk_seconds: Size) 
 
   // Walking doesn't count as rest.
   claim if earlier.last() is some(last) {
-    @stints[earlier.size].start - last.end == max(at - last.end - walk_seconds, 0)
+    @stints[earlier.size].start - last.end == max(at - last.end - walk_seconds - old @walk_left, 0)
+      and (at - @stints[earlier.size].start) + @walk_left == walk_seconds + old @walk_left
   } else {
     @stints[0].start == at
   }
 
-  start = if @stints.last() is some(last) { max(at - walk_seconds, last.end) } else { at }
+  walk = @walk_left + walk_seconds
+  start = if @stints.last() is some(last) { max(at - walk, last.end) } else { at }
+  @walk_left = walk - (at - start)
   @stints.push(Stint { studio, start, arrival: at, end: at })
   @is_signed_in = true
 }
@@ -62,8 +71,11 @@ pub fn Timeline.sign_out(edit self, at: Second) {
   spec last = earlier.size - 1
   claim not @is_signed_in
   claim @stints == earlier.with_item_at(last, Stint { ..earlier[last], end: at })
+  claim @walk_left == max(old @walk_left - (at - earlier[last].arrival), 0)
 
-  @stints[@stints.size - 1].end = at
+  edit stint = @stints[@stints.size - 1]
+  stint.end = at
+  @walk_left = max(@walk_left - (at - stint.arrival), 0)
   @is_signed_in = false
 }
 
