@@ -11,11 +11,13 @@ import terminal
 import time
 import zone
 import extra/term_ui as ui
+import ./alerts
 import ./app { App }
 import ./board
 import ./company { Company }
 import ./day { Day, Entry }
 import ./day_files { DayFiles }
+import ./timeline { Second }
 import ./view
 import ./wording
 
@@ -34,8 +36,13 @@ const retry_interval = 2s
 
 data Failure { message: Text }
 
-// `saved` is what the sign-in sheet held after the last save that succeeded.
-data State { app: App, saved: List<Entry> }
+data State {
+  app: App,
+  // What the sign-in sheet held after the last save that succeeded.
+  saved: List<Entry>,
+  // The rooms that had to stop, when the bell was last checked.
+  stopped: List<Text> = [],
+}
 
 fn load_company(path: Path) -> Company {
   contents = io.read(path) catch e {
@@ -73,10 +80,21 @@ fn State.save_changes(edit self, files: DayFiles) {
   @app.save_failure = none
 }
 
+// The stage manager is watching the dancers, so the terminal's bell rings when a room has to stop.
+fn State.ring_for_new_stops(edit self, now: Second) {
+  stopped = alerts.current(@app.day.board, now)
+    .filter(alert => alert.tone is :stop)
+    .map(alert => alert.studio)
+  if stopped.any(studio => not @stopped.has(studio)) { ScreenIo.write("\x07") }
+  @stopped = stopped
+}
+
 // A change is saved before the frame that confirms it is drawn.
 fn State.show(edit self, files: DayFiles) {
   if @app.save_failure is none or ui.every("retry", retry_interval) { @save_changes(files) }
-  view.show(edit @app, Clock.now().seconds(), timesheet => files.save_hours(timesheet))
+  now = Clock.now().seconds()
+  if ui.every("bell", 1s) { @ring_for_new_stops(now) }
+  view.show(edit @app, now, timesheet => files.save_hours(timesheet))
 }
 
 // Takes over the terminal, runs the view until it ends, and then puts the terminal back.

@@ -162,3 +162,16 @@ test "an earlier day can be opened to finish its hours, but a later one can't" w
     expect refused.exit_code == 1 and refused.stderr == "breakclock: 9999-01-01 hasn't come yet\n"
   })
 }
+
+test "the bell rings once when a room has to stop" with scenarios {
+  on_machine(() => {
+    board = open_board()
+    press(board, "i", "Ana signed in")
+    scenarios.move_clock(54m)
+    scenarios.wait(3s)
+    expect board.terminal_output().count("\x07") == 0
+    scenarios.move_clock(1m)
+    scenarios.wait(5s)
+    expect board.terminal_output().count("\x07") == 1
+  })
+}

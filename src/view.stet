@@ -20,9 +20,11 @@ pub fn show(edit app: App, now: Second, save_hours: fn(Str) -> Text fails io.Err
     header(app, now)
     banners(app, now)
     rooms.show(app, now, columns, rows)
-    alert_lines(app, now)
     ui.column(padding: (1, 0), () => {
       roster.show(edit app, now)
+
+      // Down here, alerts don't move the roster as they come and go, and dialogs cover them less.
+      alert_lines(app, now)
       notice_line(edit app)
       key_line([
         ("←→ 1-9", "studio"),
@@ -77,14 +79,14 @@ fn banner(message: Str) {
 fn alert_lines(app: App, now: Second) {
   all = alerts.current(app.day.board, now)
   for alert in all.first_items(max_alert_rows) {
-    ui.label(" {alert.message(now)} ", style: Style {
+    ui.label(alert.message(now), style: Style {
       color: alert.tone.color,
       bold: true,
       reverse: alert.tone is :stop,
     })
   }
 
-  if all.size > max_alert_rows { ui.label(" and {all.size - max_alert_rows} more") }
+  if all.size > max_alert_rows { ui.label("and {all.size - max_alert_rows} more") }
 }
 
 fn notice_line(edit app: App) {

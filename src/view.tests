@@ -20,7 +20,7 @@ test "a screen with room for them has a card for each studio, and warnings below
   desk.wait(10m)
   desk.press("2Bi")
   desk.wait(46m)
-  expect desk.screen.lines()[1..11].map(line => line.trim_end()) == [
+  expect desk.screen.lines()[1..9].map(line => line.trim_end()) == [
     "╭ 1 North ─────────╮╭ ▸ 2 South ───────╮╭ 3 Stage ─────────╮",
     "│  ╻ ╺┓  ╻ ┏━┓┏━┓  ││   ┏━┓ ╻ ┏━┓┏━┓   ││       ╻          │",
     "│ ╺╋╸ ┃    ┃ ┃┃ ┃  ││   ┗━┫   ┃ ┃┃ ┃   ││   ╺━╸   ╺━╸╺━╸   │",
@@ -29,9 +29,10 @@ test "a screen with room for them has a card for each studio, and warnings below
     "│       Ana        ││       Ben        ││                  │",
     "│       Five       ││       Five       ││                  │",
     "╰──────────────────╯╰──────────────────╯╰──────────────────╯",
-    " STOP North: Ana is due a rest (Five)",
-    " South must stop in 9:00 for Ben (Five)",
   ]
+
+  expect desk.screen.lines()[19..21].map(line => line.trim_end())
+    == [" STOP North: Ana is due a rest (Five)", " South must stop in 9:00 for Ben (Five)"]
 }
 
 test "the selected studio is shown even if there aren't rows for them all" {
