@@ -82,6 +82,24 @@ test "a sign-in that's been confirmed outlasts a power cut, and its clock keeps 
   })
 }
 
+test "whatever fails during a save, the day reopens with every confirmed sign-in" with scenarios {
+  on_machine(() => {
+    board = open_board()
+    press(board, "i", "Ana signed in")
+    simulate(() => {
+      board.type_text("Bi")
+      scenarios.wait(1s)
+    })
+
+    is_confirmed =
+      screen(board).contains("Ben signed in") and not screen(board).contains("NOT SAVED")
+    scenarios.power_loss()
+    reopened = open_board()
+    press(reopened, "i", "Ana is already in North")
+    if is_confirmed { press(reopened, "Bi", "Ben is already in North") }
+  })
+}
+
 test "a second board can't open the same day" with scenarios {
   on_machine(() => {
     first = open_board()

@@ -82,6 +82,11 @@ pub fn Timeline.sign_out(edit self, at: Second) {
 // Returns the stints, with an open one carried on until `now`.
 pub fn Timeline.stints_until(self, now: Second) -> List<Stint> {
   claim in_order(result)
+  claim if @is_signed_in and @stints.last() is some(open) and open.end <= now {
+    result == @stints.with_item_at(@stints.size - 1, Stint { ..open, end: now })
+  } else {
+    result == @stints
+  }
 
   var closed = copy self
   if closed.is_signed_in and not closed.has_moved_since(now) { closed.sign_out(now) }

@@ -1,11 +1,12 @@
 // Types into the built program, PROGRAM, on a terminal of its own, and checks what it draws.
 //
-// Keep this to starting, a key or two and quitting. Test whole screens with a ui.Session.
+// It runs the example company, and then a day that's much busier than any real company's.
 import exec
 import io
 import net
 import settings
 import tasks
+import time
 import extra/tui
 
 const company: [u8] = embed "../example/company.json"
@@ -18,7 +19,8 @@ fn wait_for(terminal: net.Conn, edit screen: tui.Pane, text: Str) {
   }
 }
 
-fn main() {
+// Opens the board, types the keys, waits for the text, and then saves the hours and quits.
+fn run_board(keys: Str, expected: Str) {
   program = settings.program("PROGRAM") else panic("PROGRAM isn't set")
   options = exec.Start {
     input: :terminal,
@@ -28,19 +30,66 @@ fn main() {
     input_permit: exec.any_input(),
   }
 
-  io.save("company.json", company)
   :started(child) = exec.start("{program} company.json days", options) else panic("it didn't start")
   terminal = Exec.stream(child, :input) else panic("it has no terminal")
   var screen = tui.Pane.new(80, 24, 0)
   wait_for(terminal, edit screen, "Harbour Ballet")
-  terminal.add("i".bytes)
-  wait_for(terminal, edit screen, "Hourly five")
+  terminal.add(keys.bytes)
+  wait_for(terminal, edit screen, expected)
   terminal.add("qs".bytes)
 
   // Read to the end, since it can't end while the terminal's buffer is full.
   while tasks.limit_waits(10s, () => terminal.next()) is not none {}
   if not exec.wait_for_end(child) is :exited(0) { panic("it didn't end cleanly") }
-  if not io.list_names("days").any(name => name.ends_with("-hours.csv")) {
-    panic("it saved no hours")
+}
+
+fn check_hours(dancer_count: Int) {
+  names = io.list_names("days").filter(name => name.ends_with("-hours.csv"))
+  rows = io.read_text("days/{names[0]}").lines().size - 1
+  if rows != dancer_count {
+    panic("it saved hours for {rows} dancers, not {dancer_count}")
   }
+}
+
+// Writes a day on which 300 dancers move between 13 studios 40 times each.
+fn write_busy_day() {
+  var studios = List<Text>(), dancers = List<Text>(), entries = List<Text>()
+  for number in 0..13 { studios.push("\"Studio {number}\", ") }
+  for number in 0..300 {
+    dancers.push("\{\"name\": \"Dancer {number}\", \"understudies\": [\"Jun Park\"]}, ")
+  }
+
+  io.save(
+    "company.json",
+    company.utf8_lossy()
+      .replace(`"studios": [`, `"studios": [` + studios.join(""))
+      .replace(`"dancers": [`, `"dancers": [` + dancers.join("")),
+  )
+
+  start = Clock.now() - 11h
+  for number in 0..12_000 {
+    move =
+      "\{\"dancer\": \"Dancer {number % 300}\", \"to\": \{\"studio\": \"Studio {number % 13}\"}}"
+    entries.push("\{\"at\": \"{start + 3s * number}\", \"moves\": [{move}]}")
+  }
+
+  // The board goes by the local date, which may be on either side of UTC's.
+  for days in -1..=1 {
+    io.save(
+      "days/{time.date(Clock.now() + 24h * days)}-sign-ins.json",
+      "\{\"entries\": [{entries.join(", ")}]}",
+    )
+  }
+}
+
+fn main() {
+  io.save("company.json", company)
+  run_board("i", "Hourly five")
+  check_hours(1)
+
+  io.remove_tree("days")
+  io.make_folders("days")
+  write_busy_day()
+  run_board("bup\r", "signed out")
+  check_hours(300)
 }
