@@ -23,7 +23,7 @@ SPEC.md leaves these open. Each is settled for now in the way that's safer for t
 - Signing in to one studio signs a dancer out of any other. Even a sign-in of no length interrupts a rest, so undo a wrong one.
 - A sign-in that cuts a break short is warned about, and recorded. The board never signs anyone out by itself.
 - Running over needs no key: overtime is recorded as it's worked. A period of it is named after the first limit that was passed.
-- Daily limits count toward a room's countdown. Once one has passed, the room's rests still get their warnings.
+- Daily limits count toward a room's countdown. Once one has passed, the line below the countdown counts to the next break, which still gets its warnings.
 - If limits tie, the one with the longest break is named, and then the dancer who's first in the company's file.
 - A break is over when everyone has had the company's shortest break, or a longer one if its limit has come.
 - An understudy who's in the room already isn't offered. The rest are listed by the time that they'd give the room.

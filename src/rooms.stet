@@ -3,6 +3,7 @@ import extra/term_ui as ui
 import extra/tui { Style }
 import ./alerts { Tone, tone_of }
 import ./app { App }
+import ./board { Limit }
 import ./large_digits
 import ./rest
 import ./timeline { Second }
@@ -19,14 +20,7 @@ data Card { tone: Tone, clock: Text, status: Text, dancer: Text = "", rule: Text
 
 fn card_for(app: App, studio: Str, now: Second) -> Card {
   limit = app.day.board.countdown(studio) else return empty_room_card(app, studio, now)
-  tone = tone_of(app.day.board, limit, now)
-  status = match tone {
-    :stop => "STOP for a break"
-    :overtime => "In overtime"
-    _ if limit.rule is :rest(_) => "Break at {app.time_of_day(limit.at)}"
-    else => "Overtime at {app.time_of_day(limit.at)}"
-  }
-
+  (tone, status) = working_status(app, studio, limit, now)
   Card {
     tone,
     clock: wording.countdown(limit.at - now),
@@ -34,6 +28,23 @@ fn card_for(app: App, studio: Str, now: Second) -> Card {
     dancer: limit.dancer,
     rule: limit.rule.title(),
   }
+}
+
+fn working_status(app: App, studio: Str, limit: Limit, now: Second) -> (Tone, Text) {
+  tone = tone_of(app.day.board, limit, now)
+  match tone {
+    :stop => (tone, "STOP for a break")
+    :overtime => overtime_status(app.day.board.next_break(studio), now)
+    _ if limit.rule is :rest(_) => (tone, "Break at {app.time_of_day(limit.at)}")
+    else => (tone, "Overtime at {app.time_of_day(limit.at)}")
+  }
+}
+
+// The large clock stays on a daily limit that has passed, so the status counts down to the break.
+fn overtime_status(next_break: Limit?, now: Second) -> (Tone, Text) {
+  due = next_break else return (:overtime, "In overtime")
+  if due.at <= now { return (:stop, "STOP for {due.dancer}") }
+  (:overtime, "Break in {wording.countdown(due.at - now)}")
 }
 
 fn empty_room_card(app: App, studio: Str, now: Second) -> Card {

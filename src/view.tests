@@ -35,6 +35,18 @@ test "a screen with room for them has a card for each studio, and warnings below
     == [" STOP North: Ana is due a rest (Five)", " South must stop in 9:00 for Ben (Five)"]
 }
 
+test "a room that's in overtime still counts down to its next break" {
+  var desk = Desk.new((80, 16))
+  desk.press("io")
+  desk.wait(9h)
+  desk.press("Bi")
+  desk.wait(10m)
+  desk.press("Ai")
+  expect desk.text().contains("North +10:00 Break in 45:00 Ana Span")
+  desk.wait(45m)
+  expect desk.text().contains("North +55:00 STOP for Ben Ana Span")
+}
+
 test "the selected studio is shown even if there aren't rows for them all" {
   var desk = Desk.new((80, 5))
   desk.press("3")
