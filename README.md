@@ -50,7 +50,7 @@ Copy [example/company.json](example/company.json), whose rules are made up, and 
 
 ## What's proved, and what's tested
 
-Proved, for any rules and any sign-ins:
+Proved, for any rules and any sign-ins that the board has recorded:
 
 - A room's countdown is the limit of someone in it, and nobody in it is past any rule before then.
 - The time allowed for a walk is always taken out of the rest between two studios. Looking that time
@@ -59,6 +59,6 @@ Proved, for any rules and any sign-ins:
 - Each second that a dancer works past any limit is in exactly one of their periods of overtime, and
   no other second is. Their overtime minutes are that total rounded up, and never more than they worked.
 
-Only tested: reading the company's file, the previews, when a break is over, the warnings, undo,
-saving through kills and disk failures, the spreadsheet, and all that's drawn on the screen. The
-countdowns and hours are also compared with a minute-by-minute model.
+Only tested: reading the company's file, turning keys into sign-ins, the previews, when a break is
+over, the warnings, undo, saving through power cuts and disk failures, the spreadsheet, and all that's
+drawn on the screen. The countdowns and hours are also compared with a minute-by-minute model.

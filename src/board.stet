@@ -40,6 +40,14 @@ pub fn Board.dancers_on_break(self, studio: Str) -> List<Text> {
 pub fn Board.apply(edit self, move: Move, at: Second) {
   claim if fails { identical(self, old self) }
 
+  // A sign-in that's in order is never refused, and puts the dancer in that room.
+  claim if move.to is :studio(to)
+      and @company.studios.has(to)
+      and (old @timelines).get(move.dancer) is some(before)
+      and not before.has_moved_since(at) {
+    succeeds and @timelines.get(move.dancer) is some(after) and after.is_in(to)
+  }
+
   // Of the time between two studios, the company's time for that walk is never rest.
   claim if succeeds
       and move.to is :studio(to)
