@@ -10,6 +10,12 @@ pub type Board {
   // The studio that each dancer who's been sent on a break is expected back in.
   pub readonly on_break_from: Map<Text, Text> = Map(),
 }
+  // Whoever is signed in is in one of the company's studios, and isn't also on a break.
+  claim every dancer, timeline in @timelines {
+    if timeline.studio() is some(studio) {
+      @company.studios.has(studio) and not @on_break_from.has(dancer)
+    }
+  }
 
 pub type Place = studio(Text) | break_from(Text) | out
 pub data Move { dancer: Text, to: Place }
@@ -36,16 +42,45 @@ pub fn Board.dancers_on_break(self, studio: Str) -> List<Text> {
   @timelines.keys().filter(dancer => @on_break_from.get(dancer) == studio)
 }
 
+// The dancer is where this move sends them, and nowhere else.
+pub spec fn Board.shows(self, move: Move) -> Bool {
+  timeline = @timelines.get(move.dancer) else return false
+  match move.to {
+    :studio(studio) => timeline.is_in(studio) and not @on_break_from.has(move.dancer)
+    :break_from(studio) => not timeline.is_signed_in and @on_break_from.get(move.dancer) == studio
+    :out => not timeline.is_signed_in and not @on_break_from.has(move.dancer)
+  }
+}
+
+// The move names what the company has, and isn't dated before the dancer's latest.
+pub spec fn Board.allows(self, move: Move, at: Second) -> Bool {
+  @timelines.get(move.dancer) is some(timeline)
+    and not timeline.has_moved_since(at)
+    and if move.to is :studio(studio) | :break_from(studio) { @company.studios.has(studio) }
+}
+
+pub spec fn Board.agrees_on(self, dancer: Str, other: Board) -> Bool {
+  @timelines.get(dancer) == other.timelines.get(dancer)
+    and @on_break_from.get(dancer) == other.on_break_from.get(dancer)
+}
+
 // A dancer who signs in to one studio is signed out of any other.
 pub fn Board.apply(edit self, move: Move, at: Second) {
   claim if fails { identical(self, old self) }
 
-  // A sign-in that's in order is never refused, and puts the dancer in that room.
-  claim if move.to is :studio(to)
-      and @company.studios.has(to)
-      and (old @timelines).get(move.dancer) is some(before)
-      and not before.has_moved_since(at) {
-    succeeds and @timelines.get(move.dancer) is some(after) and after.is_in(to)
+  // A move that's in order is never refused, and puts the dancer where it says.
+  claim succeeds == (old self).allows(move, at)
+  claim if succeeds { @shows(move) }
+
+  // It changes nothing about anyone else.
+  claim @company == old @company
+  claim every other: Text { other == move.dancer or @agrees_on(other, old self) }
+
+  // The dancer's stints are kept, an open one ends now, and only a sign-in adds another.
+  claim if succeeds and (old @timelines).get(move.dancer) is some(before) {
+    @timelines.get(move.dancer) is some(after)
+      and after.stints.size == before.stints.size + Int(move.to is :studio(_))
+      and after.stints[..before.stints.size] == before.carried_on(at)
   }
 
   // Of the time between two studios, the company's time for that walk is never rest.
@@ -57,6 +92,15 @@ pub fn Board.apply(edit self, move: Move, at: Second) {
       and after.stints is [.., left, entered]
       and entered.start - left.end
         == max(at - left.end - @company.minutes_between(left.studio, to) * 60 - before.walk_left, 0)
+  }
+
+  // A new stint is dated as it was given, and no walk comes before the day's first.
+  claim if succeeds and move.to is :studio(_) {
+    @timelines.get(move.dancer) is some(after)
+      and after.stints is [.., entered]
+      and entered.arrival == at
+      and entered.end == at
+      and if after.stints.size == 1 { entered.start == at }
   }
 
   edit timeline = @timelines.get(move.dancer) else fail Refusal.unknown_dancer(move.dancer)

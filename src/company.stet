@@ -44,6 +44,17 @@ pub fn Company.understudies_of(self, name: Str) -> List<Text> {
 }
 
 pub fn Company.minutes_between(self, from: Str, to: Str) -> Minutes {
+  spec listed = @walks.filter(walk => walk.between == (from, to) or walk.between == (to, from))
+
+  // A walk takes the time that's listed for it in either direction, or else the usual time.
+  claim if from == to {
+    result == 0
+  } else if listed.is_empty() {
+    result == @walk_minutes
+  } else {
+    any walk in listed { result == walk.minutes }
+  }
+
   if from == to { return 0 }
   @walks.first_where(walk => walk.joins(from, to))?.minutes else @walk_minutes
 }

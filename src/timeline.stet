@@ -79,14 +79,18 @@ pub fn Timeline.sign_out(edit self, at: Second) {
   @is_signed_in = false
 }
 
-// Returns the stints, with an open one carried on until `now`.
+// The stints, with an open one carried on until `now`.
+pub spec fn Timeline.carried_on(self, now: Second) -> [Stint] {
+  if @is_signed_in and @stints.last() is some(open) and open.end <= now {
+    @stints.with_item_at(@stints.size - 1, Stint { ..open, end: now })
+  } else {
+    @stints
+  }
+}
+
 pub fn Timeline.stints_until(self, now: Second) -> List<Stint> {
   claim in_order(result)
-  claim if @is_signed_in and @stints.last() is some(open) and open.end <= now {
-    result == @stints.with_item_at(@stints.size - 1, Stint { ..open, end: now })
-  } else {
-    result == @stints
-  }
+  claim result == @carried_on(now)
 
   var closed = copy self
   if closed.is_signed_in and not closed.has_moved_since(now) { closed.sign_out(now) }
