@@ -122,10 +122,33 @@ pub fn Board.apply(edit self, move: Move, at: Second) {
   }
 }
 
+// If one move is refused, those before it stay made.
+pub fn Board.apply_all(edit self, moves: [Move], at: Second) {
+  claim @company == old @company
+  claim if succeeds { @follows(old self, moves) }
+
+  for index, move in moves {
+    invariant @company == old @company and @follows(old self, moves[..index])
+
+    @apply(move, at)
+  }
+}
+
+// Each dancer is where the last of their moves sent them, and those with no move are as they were.
+pub spec fn Board.follows(self, before: Board, moves: [Move]) -> Bool {
+  every dancer: Text {
+    if moves.last_where(move => move.dancer == dancer) is some(latest) {
+      @shows(latest)
+    } else {
+      @agrees_on(dancer, before)
+    }
+  }
+}
+
 // Returns the board as it would be after all of these moves.
 pub fn Board.after(self, moves: [Move], at: Second) -> Board {
   var board = copy self
-  for move in moves { board.apply(move, at) }
+  board.apply_all(moves, at)
   board
 }
 

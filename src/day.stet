@@ -14,6 +14,26 @@ pub type Day {
   pub readonly entries: List<Entry> = [],
   undone: List<Entry> = [],
 }
+  // The board is always just what the entries make of an empty one.
+  claim comes_of(@board, @entries)
+  // All that's been undone can be redone.
+  claim board_from(@board.company, @entries + @undone.reversed()) is not none
+
+spec fn comes_of(board: Board, entries: [Entry]) -> Bool {
+  board_from(board.company, entries) is some(expected) and identical(expected, board)
+}
+
+// The board that comes of these entries, or none if one is refused.
+spec fn board_from(company: Company, entries: [Entry]) -> Board? {
+  latest = entries.last() else return empty_board(company)
+  with_entry(try board_from(company, entries[..entries.size - 1]), latest)
+}
+
+fn empty_board(company: Company) -> Board? { Board.new(company) }
+
+fn with_entry(board: Board, entry: Entry) -> Board? {
+  board.after(entry.moves, entry.at.seconds()) catch _ { none }
+}
 
 data SavedDay { entries: List<Entry> }
 SavedDay is Json { is_saved = true }
@@ -32,6 +52,10 @@ pub fn Day.to_json(self) -> Text {
 // Makes all of the moves, or none of them.
 pub fn Day.record(edit self, take moves: List<Move>, at: Second) {
   claim if fails { identical(self, old self) }
+  claim if (old @board).after(moves, at) returns moved { succeeds and identical(@board, moved) }
+  claim if succeeds {
+    @entries == old @entries + [Entry { at: Moment.from_seconds(at), moves }] and @undone.is_empty()
+  }
 
   @board = @board.after(moves, at)
   @entries.push(Entry { at: Moment.from_seconds(at), moves })
@@ -40,6 +64,15 @@ pub fn Day.record(edit self, take moves: List<Move>, at: Second) {
 
 // Takes back the latest entry, and returns it.
 pub fn Day.undo(edit self) -> Entry? {
+  claim result == (old @entries).last() and @board.company == old @board.company
+  claim if result is some(entry) {
+    old @entries == @entries + [entry] and @undone == old @undone + [entry]
+  } else {
+    identical(self, old self)
+  }
+
+  claim replay never failed
+
   entry = try @entries.pop()
   @board = replay(@board.company, @entries) catch _ { panic("these entries were accepted before") }
   @undone.push(entry)
@@ -47,17 +80,65 @@ pub fn Day.undo(edit self) -> Entry? {
 }
 
 pub fn Day.redo(edit self) -> Entry? {
+  claim result == (old @undone).last() and @board.company == old @board.company
+  claim if result is some(entry) {
+    @entries == old @entries + [entry] and old @undone == @undone + [entry]
+  } else {
+    identical(self, old self)
+  }
+
+  claim replay never failed
+
+  spec whole = @entries + @undone.reversed()
   entry = try @undone.pop()
   @entries.push(entry)
+  prove @entries == whole[..@entries.size]
+  proof earlier_entries_are_accepted(@board.company, whole, @entries.size)
   @board = replay(@board.company, @entries) catch _ { panic("these entries were accepted before") }
   entry
 }
 
 fn replay(take company: Company, entries: [Entry]) -> Board {
+  spec given = old company
+  claim if succeeds { result.company == given and comes_of(result, entries) }
+  claim if fails { board_from(given, entries) is none }
+
   var board = Board.new(company)
-  for entry in entries {
-    for move in entry.moves { board.apply(move, entry.at.seconds()) }
+  for index, entry in entries {
+    invariant board.company == given and comes_of(board, entries[..index])
+
+    board.apply_all(entry.moves, entry.at.seconds())
   }
 
   board
+}
+
+// A day that's saved can be opened again, with the same entries and the same board.
+pub proof fn reopens_as_it_was(day: Day) {
+  claim if day.to_json() returns saved {
+    if Day.parse(day.board.company, day.date, saved) returns reopened {
+      reopened.entries == day.entries and identical(reopened.board, day.board)
+    }
+  }
+
+  claim if day.to_json() returns saved {
+    not (Day.parse(day.board.company, day.date, saved) fails _)
+  }
+}
+
+proof fn earlier_entries_are_accepted(company: Company, entries: [Entry], count: Int) {
+  require 0 <= count <= entries.size, board_from(company, entries) is not none
+
+  claim board_from(company, entries[..count]) is not none
+
+  if count < entries.size {
+    earlier_entries_are_accepted(company, entries[..entries.size - 1], count)
+  }
+}
+
+// So an undo, which puts the entries back as they were, puts the board back too.
+pub proof fn entries_decide_the_board(one: Day, other: Day) {
+  require one.board.company == other.board.company, one.entries == other.entries
+
+  claim identical(one.board, other.board)
 }
