@@ -161,22 +161,52 @@ spec fn keeps_rule_until(timeline: Timeline, rule: Rule, end: Int) -> Bool {
   }
 }
 
+// If nobody moves, someone in the room is past a rest limit during this second.
+pub spec fn Board.must_stop(self, studio: Str, second: Int) -> Bool {
+  any rule in @company.rules { rule is :rest(_) and @has_anyone_past(studio, rule, second) }
+}
+
+pub spec fn Board.is_past_daily_limit(self, studio: Str, second: Int) -> Bool {
+  any rule in @company.rules {
+    rule is not :rest(_) and @has_anyone_past(studio, rule, second)
+  }
+}
+
+spec fn Board.has_anyone_past(self, studio: Str, rule: Rule, second: Int) -> Bool {
+  any _, timeline in @timelines {
+    timeline.is_in(studio) and is_past(rule, timeline.stints, timeline.stints.size - 1, second)
+  }
+}
+
 // The limit is that of someone in the room, under one of the company's rules.
-spec fn Board.is_limit_in(self, studio: Str, limit: Limit) -> Bool {
+pub spec fn Board.is_limit_in(self, studio: Str, limit: Limit) -> Bool {
   @timelines.get(limit.dancer) is some(timeline)
     and timeline.is_in(studio)
     and @company.rules.has(limit.rule)
-    and limit.at == limit.rule.due(timeline.stints, timeline.stints.size - 1)
+    and every second: Int {
+      (second >= limit.at) == is_past(limit.rule, timeline.stints, timeline.stints.size - 1, second)
+    }
 }
 
 // Returns a limit for each rule, for each dancer in the room.
 pub fn Board.limits(self, studio: Str) -> List<Limit> {
   claim every limit in result { @is_limit_in(studio, limit) }
-  claim every _, timeline in @timelines {
+  claim every dancer, timeline in @timelines {
     if timeline.is_in(studio) {
       every rule in @company.rules {
-        any limit in result { keeps_rule_until(timeline, rule, limit.at) }
+        any limit in result {
+          limit.dancer == dancer
+            and limit.rule == rule
+            and keeps_rule_until(timeline, rule, limit.at)
+        }
       }
+    }
+  }
+
+  claim every second: Int {
+    every rule in @company.rules {
+      @has_anyone_past(studio, rule, second)
+        == any limit in result { limit.rule == rule and limit.at <= second }
     }
   }
 
@@ -209,15 +239,34 @@ pub fn Board.countdown(self, studio: Str) -> Limit? {
 
 // Like `countdown`, but only for rest rules.
 pub fn Board.next_break(self, studio: Str) -> Limit? {
+  claim if result is some(limit) { @is_limit_in(studio, limit) and limit.rule is :rest(_) }
+  claim every second: Int {
+    (result is some(limit) and limit.at <= second) == @must_stop(studio, second)
+  }
+
   earliest(@limits(studio).filter(limit => limit.rule is :rest(_)))
 }
 
 pub fn Board.next_daily_limit(self, studio: Str) -> Limit? {
+  claim if result is some(limit) { @is_limit_in(studio, limit) and limit.rule is not :rest(_) }
+  claim every second: Int {
+    (result is some(limit) and limit.at <= second) == @is_past_daily_limit(studio, second)
+  }
+
   earliest(@limits(studio).filter(limit => limit.rule is not :rest(_)))
 }
 
 // Returns a dancer's own earliest limit, or none if they're signed out.
 pub fn Board.countdown_for(self, dancer: Str) -> Limit? {
+  claim if @timelines.get(dancer) is some(timeline) and timeline.studio() is some(studio) {
+    result is some(limit)
+      and limit.dancer == dancer
+      and @is_limit_in(studio, limit)
+      and every rule in @company.rules { keeps_rule_until(timeline, rule, limit.at) }
+  } else {
+    result is none
+  }
+
   earliest(@limits(try @timeline(dancer).studio()).filter(limit => limit.dancer == dancer))
 }
 

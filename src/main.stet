@@ -82,6 +82,12 @@ fn State.save_changes(edit self, files: DayFiles) {
 
 // The stage manager is watching the dancers, so the terminal's bell rings when a room has to stop.
 fn State.ring_for_new_stops(edit self, now: Second) {
+  claim every studio: Text {
+    @stopped.has(studio) == @app.day.board.must_stop(studio, now)
+  }
+
+  claim (ScreenIo.write("\x07") called) == any studio in @stopped { not (old @stopped).has(studio) }
+
   stopped = alerts.current(@app.day.board, now)
     .filter(alert => alert.tone is :stop)
     .map(alert => alert.studio)

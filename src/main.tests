@@ -193,3 +193,30 @@ test "the bell rings once when a room has to stop" with scenarios {
     expect board.terminal_output().count("\x07") == 1
   })
 }
+
+test "the bell rings for each room that has to stop, even while a dialog is open" with scenarios {
+  on_machine(() => {
+    board = open_board()
+    press(board, "i", "Ana signed in")
+    scenarios.move_clock(10m)
+    press(board, "2Bip", "Keep South going")
+    for (wait, rings) in [(45m, 1), (10m, 2)] {
+      scenarios.move_clock(wait)
+      scenarios.wait(3s)
+      expect board.terminal_output().count("\x07") == rings
+    }
+  })
+}
+
+test "the bell rings again if a room comes back before it has had its break" with scenarios {
+  on_machine(() => {
+    board = open_board()
+    press(board, "i", "Ana signed in")
+    scenarios.move_clock(55m)
+    for (key, rings) in [("", 1), ("b", 1), ("r", 2)] {
+      board.type_text(key)
+      scenarios.wait(3s)
+      expect board.terminal_output().count("\x07") == rings
+    }
+  })
+}

@@ -19,6 +19,9 @@ const other_rows = 14
 data Card { tone: Tone, clock: Text, status: Text, dancer: Text = "", rule: Text = "" }
 
 fn card_for(app: App, studio: Str, now: Second) -> Card {
+  // A daily limit that has passed never hides that the room must stop.
+  claim (result.tone is :stop) == app.day.board.must_stop(studio, now)
+
   limit = app.day.board.countdown(studio) else return empty_room_card(app, studio, now)
   (tone, status) = working_status(app, studio, limit, now)
   Card {
