@@ -10,6 +10,7 @@ pub data OwedRest { until: Int, dancer: Text, rule: Rule }
 // That's the company's shortest break, or a longer one if it would be due as they arrive.
 pub fn owed_to_dancer(board: Board, dancer: Str, studio: Str, now: Second) -> OwedRest? {
   timeline = board.timeline(dancer)
+  if timeline.is_signed_in { return none }
   stints = timeline.stints
   last = try stints.last()
   walk = timeline.walk_left + board.company.minutes_between(last.studio, studio) * 60

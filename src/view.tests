@@ -116,6 +116,14 @@ test "two short pauses leave the countdown where it was, with a warning" {
   }
 }
 
+test "a dancer who goes straight to another studio isn't said to cut a break short" {
+  var desk = Desk.new()
+  desk.press("i")
+  desk.wait(each(3m, 30m))
+  desk.press("2i")
+  expect desk.text().contains("Ana signed in to South.") and not desk.text().contains("short of")
+}
+
 test "an empty room can't take a break or resume" {
   var desk = Desk.new()
   desk.press(each("b", "r"))
