@@ -25,7 +25,7 @@ SPEC.md leaves these open. Each is settled for now in the way that's safer for t
 - Running over needs no key: overtime is recorded as it's worked. A period of it is named after the first limit that was passed.
 - Daily limits count toward a room's countdown. Once one has passed, the line below the countdown counts to the next break, which still gets its warnings.
 - If limits tie, the one with the longest break is named, and then the dancer who's first in the company's file.
-- A break is over when everyone has had the company's shortest break, or a longer one if its limit has come.
+- A break is over when everyone has had the company's shortest break, or a longer one if its limit has come by then.
 - An understudy who's in the room already isn't offered. The rest are listed by the time that they'd give the room.
 - A late sign-in can't be dated in the future, or before that dancer's latest sign-in or sign-out. After midnight, type 2430 for 00:30.
 - A board stays on the day that it was opened for, and says so once that isn't today. Only one board can have a day open.

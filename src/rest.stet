@@ -1,23 +1,87 @@
 // When a dancer or a room that has stopped can start again.
 import ./board { Board }
-import ./rules { Rule }
-import ./timeline { Second }
+import ./rules { Rule, is_past }
+import ./timeline { Second, Stint }
 
 // A sign-in before the second `until` would cut this rule's break short.
 pub data OwedRest { until: Int, dancer: Text, rule: Rule }
 
+// After these stints, a dancer needs this rule's break before they work at `second`. They always
+// need the company's shortest, and any other once its limit has come.
+spec fn needs_break(rules: [Rule], rule: Rule, stints: [Stint], second: Int) -> Bool {
+  :rest(rest) = rule else return false
+  is_shortest = every other in rules {
+    if other is :rest(longer) { rest.break_minutes <= longer.break_minutes }
+  }
+
+  is_shortest or is_past(rule, stints, stints.size - 1, second)
+}
+
+spec fn is_enough_rest(seconds: Int, rules: [Rule], stints: [Stint], second: Int) -> Bool {
+  every rule in rules {
+    if rule is :rest(rest) and needs_break(rules, rule, stints, second) {
+      seconds >= rest.break_minutes * 60
+    }
+  }
+}
+
+// The dancer would cut no break short by joining this studio at `second`.
+pub spec fn is_ready(board: Board, dancer: Str, studio: Str, second: Int) -> Bool {
+  if board.timelines.get(dancer) is some(timeline)
+      and not timeline.is_signed_in
+      and timeline.stints.last() is some(last) {
+    walk = timeline.walk_left + board.company.minutes_between(last.studio, studio) * 60
+    is_enough_rest(second - last.end - walk, board.company.rules, timeline.stints, second)
+  } else {
+    true
+  }
+}
+
+pub spec fn are_ready(board: Board, dancers: [Text], studio: Str, second: Int) -> Bool {
+  every dancer in dancers { is_ready(board, dancer, studio, second) }
+}
+
 // Returns what a dancer who's signed out needs before they join this studio, allowing for the walk.
 // That's the company's shortest break, or a longer one if it would be due as they arrive.
 pub fn owed_to_dancer(board: Board, dancer: Str, studio: Str, now: Second) -> OwedRest? {
+  claim (result is none) == is_ready(board, dancer, studio, now)
+  claim if result is some(owed) {
+    owed.dancer == dancer
+      and owed.until > now
+      and is_ready(board, dancer, studio, owed.until)
+      and every second in now..owed.until { not is_ready(board, dancer, studio, second) }
+  }
+
   timeline = board.timeline(dancer)
   if timeline.is_signed_in { return none }
   stints = timeline.stints
   last = try stints.last()
   walk = timeline.walk_left + board.company.minutes_between(last.studio, studio) * 60
-  rest_rules = board.company.rules.filter(rule => rule is :rest(_))
+  rest_rules =
+    board.company.rules.filter(rule => rule is :rest(_)).sorted_by(rule => rule.break_minutes())
+  prove every rule in rest_rules { rule is :rest(_) and board.company.rules.has(rule) }
+  prove every rule in board.company.rules {
+    if rule is :rest(_) { rest_rules.has(rule) }
+  }
+
+  prove if rest_rules.size > 0 {
+    every second: Int {
+      needs_break(board.company.rules, rest_rules[0], stints, second)
+    }
+  }
 
   var owed: OwedRest? = none
-  for index, rule in rest_rules.sorted_by(rule => rule.break_minutes()) {
+  for index, rule in rest_rules {
+    spec end = owed?.until else now
+
+    invariant if owed is some(found) { found.dancer == dancer and found.until > now }
+    invariant every second in now..end { not is_ready(board, dancer, studio, second) }
+    invariant every done in 0..index {
+      if done == 0 or is_past(rest_rules[done], stints, stints.size - 1, end) {
+        end - last.end - walk >= rest_rules[done].break_minutes() * 60
+      }
+    }
+
     arrival = owed?.until else now
     until = last.end + rule.break_minutes() * 60 + walk
     is_needed = index == 0 or rule.due(stints, stints.size - 1) <= arrival
@@ -27,13 +91,41 @@ pub fn owed_to_dancer(board: Board, dancer: Str, studio: Str, now: Second) -> Ow
   owed
 }
 
-// Returns the last rest to end, among these dancers'.
+// Returns the rest that ends when these dancers are first all ready together. While they wait for
+// one of them, another may fall due for a longer break.
 pub fn owed_to_group(board: Board, dancers: [Text], studio: Str, now: Second) -> OwedRest? {
-  dancers
-    .filter_map(dancer => owed_to_dancer(board, dancer, studio, now))
-    .max_by(owed => owed.until)
+  claim (result is none) == are_ready(board, dancers, studio, now)
+  claim if result is some(owed) {
+    owed.until > now
+      and are_ready(board, dancers, studio, owed.until)
+      and every second in now..owed.until { not are_ready(board, dancers, studio, second) }
+  }
+
+  var owed: OwedRest? = none
+  loop {
+    invariant if owed is some(found) { found.until > now }
+    invariant every second in now..(owed?.until else now) {
+      not are_ready(board, dancers, studio, second)
+    }
+
+    arrival = owed?.until else now
+    owed = dancers
+        .filter_map(dancer => owed_to_dancer(board, dancer, studio, arrival))
+        .max_by(rest => rest.until)
+      else return owed
+  }
 }
 
 pub fn owed_to_room(board: Board, studio: Str, now: Second) -> OwedRest? {
+  claim (result is none) == every dancer, from in board.on_break_from {
+    from != studio or is_ready(board, dancer, studio, now)
+  }
+
+  claim if result is some(owed) {
+    every dancer, from in board.on_break_from {
+      from != studio or is_ready(board, dancer, studio, owed.until)
+    }
+  }
+
   owed_to_group(board, board.dancers_on_break(studio), studio, now)
 }

@@ -41,6 +41,19 @@ test "a room's break lasts until everyone who's expected back is rested" {
   expect described(owed_to_room(board, "North", 176 * 60)) == "Ana, Five until 180"
 }
 
+test "a room's break allows for a long one that falls due while it waits for someone else" {
+  board = board_after([
+    (0, "Ben", north),
+    (150, "Ana", south),
+    (174, "Ana", north),
+    (174, "Ana", north_break),
+    (174, "Ben", north_break),
+  ])
+  expect described(owed_to_dancer(board, "Ana", "North", 174 * 60)) == "Ana, Five until 181"
+  expect described(owed_to_dancer(board, "Ben", "North", 174 * 60)) == "Ben, Five until 179"
+  expect described(owed_to_room(board, "North", 174 * 60)) == "Ben, Meal until 234"
+}
+
 test "a dancer who waits as long as they're told comes back with time to work" (
   worked: u8,
   waited: u8,
