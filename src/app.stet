@@ -82,6 +82,16 @@ pub fn App.call_break(edit self, now: Second) {
 }
 
 pub fn App.resume(edit self, now: Second) {
+  spec before = old @day.board
+
+  // A room that comes back when the board says that its break is over has had a full break.
+  claim if @day.entries != old @day.entries
+      and rest.owed_to_room(before, (old self).studio(), now) is none {
+    every dancer in before.dancers_on_break((old self).studio()) {
+      rest.came_back_rested(before, @day.board, dancer, now)
+    }
+  }
+
   dancers = @day.board.dancers_on_break(@studio())
   if dancers.is_empty() { return @warn("Nobody is on a break from {@studio()}.") }
   @bring_in(dancers, now)
@@ -150,6 +160,18 @@ pub fn App.still_signed_in(self) -> Text? {
 // The board records what happens, so a sign-in that cuts a rest short gets a warning, not a
 // refusal.
 fn App.bring_in(edit self, dancers: [Text], now: Second) {
+  proved require every later in 0..dancers.size {
+    every earlier in 0..later { dancers[earlier] != dancers[later] }
+  }
+
+  // There's a warning exactly when someone's break is cut short.
+  claim if @day.entries != old @day.entries {
+    @notice is some(notice)
+      and notice.is_warning == not every dancer in dancers {
+        rest.came_back_rested(old @day.board, @day.board, dancer, now)
+      }
+  }
+
   owed = rest.owed_to_group(@day.board, dancers, @studio(), now)
   if @send(dancers, :studio(@studio()), now) and owed is some(cut) {
     @warn(

@@ -64,6 +64,18 @@ pub spec fn Board.agrees_on(self, dancer: Str, other: Board) -> Bool {
     and @on_break_from.get(dancer) == other.on_break_from.get(dancer)
 }
 
+pub spec fn Board.leaves_out_walk(self, earlier: Board, move: Move, at: Second) -> Bool {
+  if move.to is :studio(to)
+      and earlier.timelines.get(move.dancer) is some(before)
+      and before.stints.size > 0 {
+    @timelines.get(move.dancer) is some(after)
+      and after.stints is [.., left, entered]
+      and before.carried_on(at).last() == left
+      and entered.start - left.end
+        == max(at - left.end - @company.minutes_between(left.studio, to) * 60 - before.walk_left, 0)
+  }
+}
+
 // A dancer who signs in to one studio is signed out of any other.
 pub fn Board.apply(edit self, move: Move, at: Second) {
   claim if fails { identical(self, old self) }
@@ -84,15 +96,7 @@ pub fn Board.apply(edit self, move: Move, at: Second) {
   }
 
   // Of the time between two studios, the company's time for that walk is never rest.
-  claim if succeeds
-      and move.to is :studio(to)
-      and (old @timelines).get(move.dancer) is some(before)
-      and before.stints.size > 0 {
-    @timelines.get(move.dancer) is some(after)
-      and after.stints is [.., left, entered]
-      and entered.start - left.end
-        == max(at - left.end - @company.minutes_between(left.studio, to) * 60 - before.walk_left, 0)
-  }
+  claim if succeeds { @leaves_out_walk(old self, move, at) }
 
   // A new stint is dated as it was given, and no walk comes before the day's first.
   claim if succeeds and move.to is :studio(_) {
@@ -125,12 +129,26 @@ pub fn Board.apply(edit self, move: Move, at: Second) {
 // If one move is refused, those before it stay made.
 pub fn Board.apply_all(edit self, moves: [Move], at: Second) {
   claim @company == old @company
+  claim succeeds == every move in moves { (old self).allows(move, at) }
   claim if succeeds { @follows(old self, moves) }
+  claim if succeeds and are_for_different_dancers(moves) {
+    every move in moves { @leaves_out_walk(old self, move, at) }
+  }
 
   for index, move in moves {
     invariant @company == old @company and @follows(old self, moves[..index])
+    invariant every other in moves { @allows(other, at) == (old self).allows(other, at) }
+    invariant if are_for_different_dancers(moves) {
+      every made in moves[..index] { @leaves_out_walk(old self, made, at) }
+    }
 
     @apply(move, at)
+  }
+}
+
+pub spec fn are_for_different_dancers(moves: [Move]) -> Bool {
+  every later in 0..moves.size {
+    every earlier in 0..later { moves[earlier].dancer != moves[later].dancer }
   }
 }
 

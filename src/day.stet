@@ -52,6 +52,7 @@ pub fn Day.to_json(self) -> Text {
 // Makes all of the moves, or none of them.
 pub fn Day.record(edit self, take moves: List<Move>, at: Second) {
   claim if fails { identical(self, old self) }
+  claim succeeds == every move in moves { (old @board).allows(move, at) }
   claim if (old @board).after(moves, at) returns moved { succeeds and identical(@board, moved) }
   claim if succeeds {
     @entries == old @entries + [Entry { at: Moment.from_seconds(at), moves }] and @undone.is_empty()

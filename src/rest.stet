@@ -1,5 +1,5 @@
 // When a dancer or a room that has stopped can start again.
-import ./board { Board }
+import ./board { Board, Move }
 import ./rules { Rule, is_past }
 import ./timeline { Second, Stint }
 
@@ -128,4 +128,23 @@ pub fn owed_to_room(board: Board, studio: Str, now: Second) -> OwedRest? {
   }
 
   owed_to_group(board, board.dancers_on_break(studio), studio, now)
+}
+
+// If the dancer was away from work in `before`, the rest that `after` has on record for them is as
+// long as every break that they needed.
+pub spec fn came_back_rested(before: Board, after: Board, dancer: Str, at: Second) -> Bool {
+  if before.timelines.get(dancer) is some(away) and not away.is_signed_in and away.stints.size > 0 {
+    after.timelines.get(dancer) is some(back)
+      and back.stints is [.., left, entered]
+      and is_enough_rest(entered.start - left.end, before.company.rules, away.stints, at)
+  }
+}
+
+// What the board says of a break agrees with what it then records.
+pub proof fn ready_means_rested(before: Board, after: Board, move: Move, at: Second) {
+  require after.company == before.company, after.leaves_out_walk(before, move, at)
+
+  claim if move.to is :studio(studio) {
+    is_ready(before, move.dancer, studio, at) == came_back_rested(before, after, move.dancer, at)
+  }
 }

@@ -51,6 +51,9 @@ fn overtime_status(next_break: Limit?, now: Second) -> (Tone, Text) {
 }
 
 fn empty_room_card(app: App, studio: Str, now: Second) -> Card {
+  claim (result.tone is :resting)
+    == not rest.are_ready(app.day.board, app.day.board.dancers_on_break(studio), studio, now)
+
   if app.day.board.dancers_on_break(studio).is_empty() {
     return Card { tone: :idle, clock: "-:--", status: "Empty" }
   }
