@@ -24,6 +24,7 @@ SPEC.md leaves these open. Each is settled for now in the way that's safer for t
 - A sign-in that cuts a break short is warned about, and recorded. The board never signs anyone out by itself.
 - Running over needs no key: overtime is recorded as it's worked. A period of it is named after the first limit that was passed.
 - Daily limits count toward a room's countdown. Once one has passed, the line below the countdown counts to the next break, which still gets its warnings.
+- A countdown that's past a limit on the day's work shows the time worked over it, so it stands still while that dancer rests.
 - If limits tie, the one with the longest break is named, and then the dancer who's first in the company's file.
 - A break is over when everyone has had the company's shortest break, or a longer one if its limit has come by then.
 - An understudy who's in the room already isn't offered. The rest are listed by the time that they'd give the room.

@@ -1,7 +1,7 @@
 // A dancer's hours for the day, and which of them are overtime.
 import ./board { Board }
 import ./company { Rules }
-import ./rules { Rule, is_past }
+import ./rules { Rule, is_past, was_passed_by }
 import ./timeline { Second, Stint, in_order }
 
 // A period of overtime, with the first rule whose limit was passed.
@@ -43,6 +43,21 @@ spec fn is_overtime(rules: [Rule], stints: [Stint], count: Int, second: Int) -> 
   }
 }
 
+spec fn is_rightly_named(period: Overtime, rules: [Rule], stints: [Stint], index: Int) -> Bool {
+  stints[index].start <= period.start
+    and period.end == stints[index].end
+    and is_past(period.rule, stints, index, period.start)
+    and is_passed_first(period.rule, rules, stints, index)
+}
+
+spec fn is_passed_first(rule: Rule, rules: [Rule], stints: [Stint], index: Int) -> Bool {
+  rules.has(rule) and every other in rules {
+    every second: Int {
+      if was_passed_by(other, stints, index, second) { was_passed_by(rule, stints, index, second) }
+    }
+  }
+}
+
 // A limit that has been passed stays so until the stint ends. So each stint has at most one period
 // of overtime, which begins at its earliest limit.
 fn overtime(rules: Rules, stints: [Stint]) -> List<Overtime> {
@@ -57,6 +72,11 @@ fn overtime(rules: Rules, stints: [Stint]) -> List<Overtime> {
   claim result.sum(period => period.end - period.start)
     <= stints.sum(stint => stint.end - stint.start)
 
+  // Each period is named after a rule that it breaks, and no other's limit was passed before that.
+  claim every period in result {
+    any index in 0..stints.size { is_rightly_named(period, rules, stints, index) }
+  }
+
   var periods = List<Overtime>()
   for index, stint in stints {
     invariant every second: Int {
@@ -64,8 +84,8 @@ fn overtime(rules: Rules, stints: [Stint]) -> List<Overtime> {
         == Int(is_overtime(rules, stints, index, second))
     }
 
-    (due, rule) = first_limit(rules, stints, index)
-    start = max(due, stint.start)
+    (passed, rule) = first_limit(rules, stints, index)
+    start = max(passed, stint.start)
     if start < stint.end { periods.push(Overtime { start, end: stint.end, rule }) }
   }
 
@@ -77,9 +97,13 @@ fn first_limit(rules: Rules, stints: [Stint], index: Size) -> (Int, Rule) {
   proved require in_order(stints)
 
   claim every second: Int {
-    (second >= result.0) == any rule in rules { is_past(rule, stints, index, second) }
+    if second >= stints[index].start {
+      (second >= result.0) == any rule in rules { is_past(rule, stints, index, second) }
+    }
   }
 
-  rules.map(rule => (rule.due(stints, index), rule)).min_by(((due, _)) => due)
+  claim is_passed_first(result.1, rules, stints, index)
+
+  rules.map(rule => (rule.passed_at(stints, index), rule)).min_by(((passed, _)) => passed)
     else panic("there's at least one rule")
 }

@@ -33,3 +33,10 @@ test "parts of one minute in two studios are one minute of overtime" {
 test "a dancer who hasn't signed in has no hours" {
   expect Hours.of(board_after([]), "Ana", 600).worked_minutes == 0
 }
+
+test "overtime is named after the limit that was passed first, however long ago that was" {
+  for (left_at, rule) in [(361, "Day"), (360, "Span"), (359, "Span")] {
+    board = board_after([(0, "Ana", north), (left_at, "Ana", :out), (600, "Ana", north)])
+    expect periods(Hours.of(board, "Ana", 610 * 60)) == ["55-{left_at} Five", "600-610 {rule}"]
+  }
+}

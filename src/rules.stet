@@ -62,6 +62,63 @@ pub fn Rule.due(self, stints: [Stint], index: Size) -> Int {
   }
 }
 
+// Whether the limit that applies to the stint at `index` had been passed by `second`. A day's work
+// stops growing between stints, so its limit may have been passed in an earlier one.
+pub spec fn was_passed_by(rule: Rule, stints: [Stint], index: Int, second: Int) -> Bool {
+  is_past(rule, stints, index, second)
+    or (rule is :daily_work(_) and any earlier in 0..index {
+      is_past(rule, stints, earlier, min(second, stints[earlier].end - 1))
+    })
+}
+
+// Like `due`, but a limit that was passed before this stint keeps the time when that happened.
+pub fn Rule.passed_at(self, stints: [Stint], index: Size) -> Int {
+  require index < stints.size
+  proved require in_order(stints)
+
+  claim every second: Int {
+    (second >= result) == was_passed_by(self, stints, index, second)
+  }
+
+  claim every second: Int {
+    if second >= stints[index].start { (second >= result) == is_past(self, stints, index, second) }
+  }
+
+  :daily_work(daily) = self else return @due(stints, index)
+  var seconds_left = daily.limit_minutes * 60, current = 0
+  while current < index and stints[current].end - stints[current].start <= seconds_left {
+    invariant 0 <= current <= index and seconds_left >= 0
+    invariant seconds_left
+      == daily.limit_minutes * 60 - stints[..current].sum(stint => stint.end - stint.start)
+    invariant every earlier in 0..current {
+      not is_past(self, stints, earlier, stints[earlier].end - 1)
+    }
+
+    seconds_left -= stints[current].end - stints[current].start
+    current += 1
+  }
+
+  prove every later in current..=index {
+    idle_before(stints, current) <= idle_before(stints, later)
+  } by {
+    idle_time_only_grows(stints, current, later)
+  }
+
+  stints[current].start + seconds_left
+}
+
+spec fn idle_before(stints: [Stint], index: Int) -> Int {
+  stints[index].start - stints[0].start - stints[..index].sum(stint => stint.end - stint.start)
+}
+
+proof fn idle_time_only_grows(stints: [Stint], from: Int, to: Int) {
+  require in_order(stints), 0 <= from <= to < stints.size
+
+  claim idle_before(stints, from) <= idle_before(stints, to)
+
+  if from < to { idle_time_only_grows(stints, from, to - 1) }
+}
+
 // Returns when the dancer last came back from a full break, or else when their day began.
 fn RestRule.last_break_end(self, stints: [Stint], index: Size) -> Second {
   require index < stints.size
