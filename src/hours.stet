@@ -1,4 +1,6 @@
 // A dancer's hours for the day, and which of them are overtime.
+part proofs/hours
+
 import ./board { Board }
 import ./company { Rules }
 import ./rules { Rule, is_past, was_passed_by }
@@ -22,17 +24,44 @@ pub fn Hours.of(board: Board, dancer: Str, now: Second) -> Hours {
     <= result.overtime_minutes * 60 - result.overtime.sum(period => period.end - period.start)
     < 60
 
+  // Each total is the number of seconds that were spent that way, rounded up to a minute.
+  spec day = board.timeline(dancer).carried_on(now)
+  claim rounds_up_to(seconds_worked(day), result.worked_minutes)
+  claim rounds_up_to(seconds_walked(day), result.walking_minutes)
+  claim rounds_up_to(seconds_over(board.company.rules, day), result.overtime_minutes)
+
   // Nobody has more overtime than they've worked.
   claim result.overtime_minutes <= result.worked_minutes
 
   stints = board.timeline(dancer).stints_until(now)
   periods = overtime(board.company.rules, stints)
+  proof work_adds_up(stints)
+  proof walks_add_up(stints)
   Hours {
     worked_minutes: stints.sum(stint => stint.end - stint.start).ceil_div(60),
     walking_minutes: stints.sum(stint => stint.arrival - stint.start).ceil_div(60),
     overtime_minutes: periods.sum(period => period.end - period.start).ceil_div(60),
     overtime: periods,
   }
+}
+
+pub spec fn rounds_up_to(seconds: Int, minutes: Int) -> Bool { 0 <= minutes * 60 - seconds < 60 }
+
+// Every second from the start of the first stint to the end of the last.
+spec fn seconds_of(stints: [Stint]) -> [Int] {
+  range_list(stints.first()?.start else 0, stints.last()?.end else 0)
+}
+
+spec fn seconds_worked(stints: [Stint]) -> Int {
+  seconds_of(stints).count(second => any stint in stints { stint.start <= second < stint.end })
+}
+
+spec fn seconds_walked(stints: [Stint]) -> Int {
+  seconds_of(stints).count(second => any stint in stints { stint.start <= second < stint.arrival })
+}
+
+pub spec fn seconds_over(rules: [Rule], stints: [Stint]) -> Int {
+  seconds_of(stints).count(second => is_overtime(rules, stints, stints.size, second))
 }
 
 // The dancer worked this second in one of their first `count` stints, past some rule's limit.
@@ -71,6 +100,10 @@ fn overtime(rules: Rules, stints: [Stint]) -> List<Overtime> {
 
   claim result.sum(period => period.end - period.start)
     <= stints.sum(stint => stint.end - stint.start)
+
+  claim result.sum(period => period.end - period.start) == seconds_over(rules, stints) by {
+    overtime_adds_up(rules, stints, result)
+  }
 
   // Each period is named after a rule that it breaks, and no other's limit was passed before that.
   claim every period in result {

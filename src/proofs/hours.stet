@@ -1,0 +1,92 @@
+// Why adding up lengths of time gives the same totals as counting seconds.
+part of hours
+
+spec data Span { start: Int, end: Int }
+
+spec fn covering(spans: [Span], second: Int) -> Int {
+  spans.count(span => span.start <= second < span.end)
+}
+
+proof fn length_counts_seconds(span: Span, from: Int, to: Int) {
+  require from <= span.start <= span.end, from <= to
+  decreases to - from
+
+  claim range_list(from, to).sum(second => Int(span.start <= second < span.end))
+    == min(to, span.end) - min(to, span.start)
+
+  if from < to { length_counts_seconds(span, from, to - 1) }
+}
+
+proof fn lengths_count_seconds(spans: [Span], from: Int, to: Int) {
+  require from <= to, every span in spans { from <= span.start <= span.end <= to }
+
+  claim spans.sum(span => span.end - span.start)
+    == range_list(from, to).sum(second => covering(spans, second))
+
+  if spans.last() is some(last) {
+    lengths_count_seconds(spans[..spans.size - 1], from, to)
+    length_counts_seconds(last, from, to)
+    prove every second in from..to {
+      covering(spans, second)
+        == covering(spans[..spans.size - 1], second) + Int(last.start <= second < last.end)
+    }
+  }
+}
+
+proof fn covered_at_most_once(spans: [Span], second: Int) {
+  require every later in 0..spans.size {
+    every earlier in 0..later { spans[earlier].end <= spans[later].start }
+  }
+
+  claim covering(spans, second) == Int(any span in spans { span.start <= second < span.end })
+
+  if spans.size > 0 { covered_at_most_once(spans[..spans.size - 1], second) }
+}
+
+proof fn work_adds_up(stints: [Stint]) {
+  require in_order(stints)
+
+  claim stints.sum(stint => stint.end - stint.start) == seconds_worked(stints)
+
+  spans = stints.map(stint => Span { start: stint.start, end: stint.end })
+  lengths_count_seconds(spans, stints.first()?.start else 0, stints.last()?.end else 0)
+  prove every second in seconds_of(stints) {
+    covering(spans, second) == Int(any stint in stints { stint.start <= second < stint.end })
+  } by {
+    covered_at_most_once(spans, second)
+  }
+}
+
+proof fn walks_add_up(stints: [Stint]) {
+  require in_order(stints)
+
+  claim stints.sum(stint => stint.arrival - stint.start) == seconds_walked(stints)
+
+  spans = stints.map(stint => Span { start: stint.start, end: stint.arrival })
+  lengths_count_seconds(spans, stints.first()?.start else 0, stints.last()?.end else 0)
+  prove every second in seconds_of(stints) {
+    covering(spans, second) == Int(any stint in stints { stint.start <= second < stint.arrival })
+  } by {
+    covered_at_most_once(spans, second)
+  }
+}
+
+proof fn overtime_adds_up(rules: [Rule], stints: [Stint], periods: [Overtime]) {
+  require in_order(stints)
+  require every period in periods {
+    any stint in stints { stint.start <= period.start and period.end <= stint.end }
+  }
+
+  require every second: Int {
+    periods.count(period => period.start <= second < period.end)
+      == Int(is_overtime(rules, stints, stints.size, second))
+  }
+
+  claim periods.sum(period => period.end - period.start) == seconds_over(rules, stints)
+
+  spans = periods.map(period => Span { start: period.start, end: period.end })
+  lengths_count_seconds(spans, stints.first()?.start else 0, stints.last()?.end else 0)
+  prove every second in seconds_of(stints) {
+    covering(spans, second) == Int(is_overtime(rules, stints, stints.size, second))
+  }
+}
