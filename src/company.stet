@@ -39,8 +39,10 @@ pub fn Company.parse(contents: [u8]) -> Company {
 
 pub fn Company.has_dancer(self, name: Str) -> Bool { @dancers.any(dancer => dancer.name == name) }
 
+// A name that the file repeats is returned once.
 pub fn Company.understudies_of(self, name: Str) -> List<Text> {
-  @dancers.filter(dancer => dancer.name == name).flat_map(dancer => dancer.understudies)
+  listed = @dancers.filter(dancer => dancer.name == name).flat_map(dancer => dancer.understudies)
+  Set.of(listed).keys()
 }
 
 pub fn Company.minutes_between(self, from: Str, to: Str) -> Minutes {

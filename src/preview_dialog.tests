@@ -1,4 +1,7 @@
+import ./company { Company }
+import ./day { Day }
 import ./desk { Desk }
+import ./fixtures { company_json, first_day }
 
 const down = "\x1b[B"
 const right = "\x1b[C"
@@ -71,6 +74,16 @@ test "the selection stays on an understudy when the order changes" {
   expect desk.text().contains("Use understudy Cleo, who is 5:00 short of a full break")
   desk.wait(5m)
   desk.press("\r")
+  expect desk.app.day.board.dancers_in("North") == ["Dev"]
+}
+
+test "an understudy who's listed twice doesn't keep the selection from the next one" {
+  repeated = company_json.replace(`["Cleo", "Dev"]`, `["Cleo", "Cleo", "Dev"]`)
+  var desk = Desk.new()
+  desk.app.day = Day.new(Company.parse(repeated), first_day)
+  desk.press("ip")
+  expect desk.text().count("Use understudy Cleo") == 1
+  desk.press("{down}{down}\r")
   expect desk.app.day.board.dancers_in("North") == ["Dev"]
 }
 
