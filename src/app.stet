@@ -104,6 +104,10 @@ pub fn App.open_preview(edit self) {
 }
 
 pub fn App.choose(edit self, recast: Recast, now: Second) {
+  claim if (old @day.board).after(recast.moves, now) returns previewed {
+    identical(@day.board, previewed)
+  }
+
   @dialog = none
   _ = @record(recast.moves, now)
 }

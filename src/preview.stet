@@ -10,11 +10,34 @@ pub data Recast { moves: List<Move>, countdown: Limit?, understudy: Text? = none
 // Carrying on until the second `until`, with the minutes of overtime that it adds for each dancer.
 pub data RunOver { until: Second, added_minutes: List<(Text, Int)> }
 
+// The board that the moves lead to has the countdown that was shown and the cast that was named,
+// and they move nobody else.
+spec fn Recast.is_true_of(self, changed: Board, studio: Str, dancer: Str) -> Bool {
+  changed.countdown(studio) == @countdown
+    and changed.shows(Move { dancer, to: :out })
+    and every move in @moves { move.dancer == dancer or move.dancer == @understudy }
+    and if @understudy is some(understudy) {
+      changed.shows(Move { dancer: understudy, to: :studio(studio) })
+    }
+}
+
 pub fn recasts(board: Board, studio: Str, dancer: Str, now: Second) -> List<Recast> {
+  require board.timeline(dancer).is_in(studio)
+
+  claim if succeeds {
+    every recast in result {
+      board.after(recast.moves, now) returns changed and recast.is_true_of(changed, studio, dancer)
+    }
+  }
+
   [release(board, studio, dancer, now)] + understudies(board, studio, dancer, now)
 }
 
 fn release(board: Board, studio: Str, dancer: Str, now: Second) -> Recast {
+  claim if succeeds {
+    board.after(result.moves, now) returns changed and result.is_true_of(changed, studio, dancer)
+  }
+
   moves: List<Move> = [Move { dancer, to: :out }]
   Recast { countdown: board.after(moves, now).countdown(studio), moves }
 }
@@ -22,6 +45,14 @@ fn release(board: Board, studio: Str, dancer: Str, now: Second) -> Recast {
 // Returns a recast for each of the dancer's understudies who isn't in the room already. Those who
 // give the room the most time come first, and ties keep the company's order.
 fn understudies(board: Board, studio: Str, dancer: Str, now: Second) -> List<Recast> {
+  require board.timeline(dancer).is_in(studio)
+
+  claim if succeeds {
+    every recast in result {
+      board.after(recast.moves, now) returns changed and recast.is_true_of(changed, studio, dancer)
+    }
+  }
+
   var found = List<Recast>()
   for understudy in board.company.understudies_of(dancer) {
     if board.timeline(understudy).is_in(studio) { continue }

@@ -11,6 +11,17 @@ import ./wording
 import ./board { Limit }
 
 pub fn show(edit app: App, take state: Previewing, now: Second) {
+  // Nothing changes unless Enter is pressed.
+  claim if App.choose never called { identical(app.day, old app.day) }
+  claim before App.choose(chooser, recast, at) {
+    last ui.is_pressed(:enter) returned true
+      and at == now
+      and identical(chooser.day, old app.day)
+      and any preview.recasts(board, _, _, asked_at) returned shown {
+        identical(board, chooser.day.board) and asked_at == now and shown.has(recast)
+      }
+  }
+
   // A move that's made now can be refused only if the computer's clock has been set back.
   recasts = preview.recasts(app.day.board, app.studio(), state.dancer, now) catch refusal {
     app.dialog = none
