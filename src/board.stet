@@ -64,6 +64,14 @@ pub spec fn Board.agrees_on(self, dancer: Str, other: Board) -> Bool {
     and @on_break_from.get(dancer) == other.on_break_from.get(dancer)
 }
 
+pub spec fn Board.keeps_stints(self, earlier: Board, move: Move, at: Second) -> Bool {
+  if earlier.timelines.get(move.dancer) is some(before) {
+    @timelines.get(move.dancer) is some(after)
+      and after.stints.size == before.stints.size + Int(move.to is :studio(_))
+      and after.stints[..before.stints.size] == before.carried_on(at)
+  }
+}
+
 pub spec fn Board.leaves_out_walk(self, earlier: Board, move: Move, at: Second) -> Bool {
   if move.to is :studio(to)
       and earlier.timelines.get(move.dancer) is some(before)
@@ -89,11 +97,7 @@ pub fn Board.apply(edit self, move: Move, at: Second) {
   claim every other: Text { other == move.dancer or @agrees_on(other, old self) }
 
   // The dancer's stints are kept, an open one ends now, and only a sign-in adds another.
-  claim if succeeds and (old @timelines).get(move.dancer) is some(before) {
-    @timelines.get(move.dancer) is some(after)
-      and after.stints.size == before.stints.size + Int(move.to is :studio(_))
-      and after.stints[..before.stints.size] == before.carried_on(at)
-  }
+  claim if succeeds { @keeps_stints(old self, move, at) }
 
   // Of the time between two studios, the company's time for that walk is never rest.
   claim if succeeds { @leaves_out_walk(old self, move, at) }
@@ -132,14 +136,18 @@ pub fn Board.apply_all(edit self, moves: [Move], at: Second) {
   claim succeeds == every move in moves { (old self).allows(move, at) }
   claim if succeeds { @follows(old self, moves) }
   claim if succeeds and are_for_different_dancers(moves) {
-    every move in moves { @leaves_out_walk(old self, move, at) }
+    every move in moves {
+      @keeps_stints(old self, move, at) and @leaves_out_walk(old self, move, at)
+    }
   }
 
   for index, move in moves {
     invariant @company == old @company and @follows(old self, moves[..index])
     invariant every other in moves { @allows(other, at) == (old self).allows(other, at) }
     invariant if are_for_different_dancers(moves) {
-      every made in moves[..index] { @leaves_out_walk(old self, made, at) }
+      every made in moves[..index] {
+        @keeps_stints(old self, made, at) and @leaves_out_walk(old self, made, at)
+      }
     }
 
     @apply(move, at)

@@ -4,7 +4,7 @@ part proofs/hours
 import ./board { Board }
 import ./company { Rules }
 import ./rules { Rule, is_past, was_passed_by }
-import ./timeline { Second, Stint, in_order }
+import ./timeline { Second, Stint, Timeline, in_order }
 
 // A period of overtime, with the first rule whose limit was passed.
 pub data Overtime { start: Second, end: Second, rule: Rule } where start < end

@@ -1,5 +1,5 @@
 // What would come of each way to keep a room going. Nothing here changes the board.
-import ./board { Board, Limit, Move }
+import ./board { Board, Limit, Move, are_for_different_dancers }
 import ./hours { Hours }
 import ./rules { PositiveMinutes }
 import ./timeline { Second }
@@ -66,9 +66,28 @@ fn understudies(board: Board, studio: Str, dancer: Str, now: Second) -> List<Rec
   found.sorted_by(recast => -(recast.countdown else panic("the understudy is in the room")).at)
 }
 
+// The dancer is listed with these minutes and no others, or is left out if there are none.
+spec fn RunOver.shows(self, dancer: Str, minutes: Int) -> Bool {
+  every (name, added) in @added_minutes { name != dancer or added == minutes }
+    and (minutes == 0 or any (name, _) in @added_minutes { name == dancer })
+}
+
 // The extra minutes begin at the room's limit, or now if that has passed. Dancers whom they cost
 // nothing are left out.
 pub fn run_over(board: Board, studio: Str, minutes: PositiveMinutes, now: Second) -> RunOver {
+  claim result.until == max(board.countdown(studio)?.at else now, now) + minutes * 60
+  claim every (dancer, added) in result.added_minutes {
+    board.dancers_in(studio).has(dancer) and added > 0
+  }
+
+  claim every dancer in board.dancers_in(studio) {
+    result.shows(
+      dancer,
+      Hours.of(board, dancer, result.until).overtime_minutes
+        - Hours.of(board, dancer, now).overtime_minutes,
+    )
+  }
+
   until = max(board.countdown(studio)?.at else now, now) + minutes * 60
   added_minutes = board.dancers_in(studio).filter_map(dancer => {
     added = Hours.of(board, dancer, until).overtime_minutes
@@ -76,5 +95,37 @@ pub fn run_over(board: Board, studio: Str, minutes: PositiveMinutes, now: Second
     if added > 0 { (dancer, added) } else { none }
   })
 
+  prove every dancer in board.dancers_in(studio) {
+    Hours.of(board, dancer, until).overtime_minutes >= Hours.of(board, dancer, now).overtime_minutes
+  } by {
+    hours.overtime_only_grows(board.company.rules, board.timeline(dancer), now, until)
+  }
+
   RunOver { until, added_minutes: added_minutes.sorted_by(((_, added)) => -added) }
+}
+
+// Suppose that a dancer stays while the room runs over, whatever anyone else does meanwhile, and
+// leaves at the time that was shown. Their hours then gain just the overtime that was shown.
+pub proof fn running_over_costs_what_was_shown(
+  board: Board,
+  studio: Text,
+  minutes: PositiveMinutes,
+  now: Second,
+  meanwhile: Board,
+  moves: List<Move>,
+  leaving: Move,
+  saved_at: Second,
+) {
+  require board.dancers_in(studio).has(leaving.dancer)
+  require meanwhile.company == board.company, meanwhile.agrees_on(leaving.dancer, board)
+  require are_for_different_dancers(moves), moves.has(leaving), leaving.to is not :studio(_)
+
+  claim if run_over(board, studio, minutes, now) returns shown
+      and meanwhile.after(moves, shown.until) returns stopped {
+    shown.shows(
+      leaving.dancer,
+      Hours.of(stopped, leaving.dancer, saved_at).overtime_minutes
+        - Hours.of(board, leaving.dancer, now).overtime_minutes,
+    )
+  }
 }

@@ -90,3 +90,36 @@ proof fn overtime_adds_up(rules: [Rule], stints: [Stint], periods: [Overtime]) {
     covering(spans, second) == Int(is_overtime(rules, stints, stints.size, second))
   }
 }
+
+// Staying longer takes no overtime away.
+pub proof fn overtime_only_grows(rules: [Rule], timeline: Timeline, now: Second, later: Second) {
+  require now <= later
+
+  claim seconds_over(rules, timeline.carried_on(now))
+    <= seconds_over(rules, timeline.carried_on(later))
+
+  (shorter, longer) = (timeline.carried_on(now), timeline.carried_on(later))
+  prove every index in 0..shorter.size {
+    shorter[..index] == longer[..index] and shorter[index].start == longer[index].start
+  }
+
+  prove every index in 0..shorter.size {
+    every rule in rules {
+      every second: Int {
+        is_past(rule, shorter, index, second) == is_past(rule, longer, index, second)
+      }
+    }
+  }
+
+  prove every second in seconds_of(shorter) {
+    if is_overtime(rules, shorter, shorter.size, second) {
+      is_overtime(rules, longer, longer.size, second)
+    }
+  }
+
+  prove seconds_over(rules, shorter)
+    <= seconds_of(shorter).count(second => is_overtime(rules, longer, longer.size, second))
+
+  extra = range_list(shorter.last()?.end else 0, longer.last()?.end else 0)
+  prove seconds_of(longer) == seconds_of(shorter) + extra
+}
