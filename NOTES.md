@@ -32,4 +32,4 @@ SPEC.md leaves these open. Each is settled for now in the way that's safer for t
 - A board stays on the day that it was opened for, and says so once that isn't today. Only one board can have a day open.
 - The company's file is read at the start, and applies to the whole of the day that's opened, even an earlier one. A day won't open if it names a dancer or a studio that the file no longer has.
 - Saving the hours replaces that day's spreadsheet. A dancer who's still signed in is counted up to that moment, and marked.
-- If the sign-ins still can't be saved when the board closes, they're printed, and it exits with 1.
+- If the sign-ins still can't be saved when the board closes, they're printed, and it exits with 1, or by the signal that closed it.

@@ -17,7 +17,15 @@ pub fn DayFiles.read_sheet(self) -> List<u8>? {
   io.read(@sheet()) catch io.Error { reason: :missing, .. } { none }
 }
 
-pub fn DayFiles.save_sheet(self, day: Day) { io.save(@sheet(), day.to_json()) }
+pub fn DayFiles.save_sheet(self, day: Day) {
+  claim if succeeds {
+    any io.save(path, contents, durable) returned _ {
+      durable and path == @sheet() and contents == day.to_json().bytes
+    }
+  }
+
+  io.save(@sheet(), day.to_json())
+}
 
 // Returns the file's name. It's replaced whole, so saving twice records nothing twice.
 pub fn DayFiles.save_hours(self, timesheet: Str) -> Text {

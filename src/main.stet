@@ -70,6 +70,15 @@ fn load_day(take company: Company, files: DayFiles) -> Day {
 
 // Rehearsals won't wait for a full disk, so a failure is only noted, for the screen to show.
 fn State.save_changes(edit self, files: DayFiles) {
+  claim identical(@app.day, old @app.day)
+
+  // Unless a failure is noted, these entries were saved, either now or by the last try.
+  claim if @app.save_failure is none {
+    @saved == @app.day.entries
+      and ((old @app.save_failure is none and @saved == old @saved)
+        or any DayFiles.save_sheet(_, written) returned _ { written.entries == @saved })
+  }
+
   if @app.day.entries == @saved and @app.save_failure is none { return }
   files.save_sheet(@app.day) catch e {
     @app.save_failure = "{e.unquoted()}"

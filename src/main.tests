@@ -1,5 +1,6 @@
 // These tests run the real main on a simulated machine.
 import time
+import unix
 import extra/tui
 import server/scenarios {
   HostProcess, becomes_true, read_file, run_command, start_command, write_file,
@@ -126,6 +127,52 @@ test "sign-ins that can't be saved are printed at the end" with scenarios {
     scenarios.set_disk_fault(:full)
     board.type_text("i\x03")
     expect board.wait_for_exit(3s) == 1 and board.terminal_output().contains(`"dancer": "Ana"`)
+  })
+}
+
+test "sign-ins that couldn't be saved aren't lost to a signal" with scenarios {
+  signal = each(unix.SignalKind.term, :hup)
+  is_mended = each(true, false)
+  on_machine(() => {
+    board = open_board()
+    scenarios.set_disk_fault(:full)
+    press(board, "i", "NOT SAVED")
+    if is_mended { scenarios.set_disk_fault(:ok) }
+    board.signal(signal)
+    expect board.wait_for_exit(6s) == if signal is :term { 143 } else { 129 }
+    kept = if is_mended { read_file(sheet_path()) else "" } else { board.terminal_output() }
+    expect kept.contains(`"dancer": "Ana"`)
+  })
+}
+
+test "an undo and a redo outlast a power cut too" with scenarios {
+  on_machine(() => {
+    press(open_board(), "iBiCiuuy", "Ben signed in")
+    scenarios.power_loss()
+    reopened = open_board()
+    press(reopened, "Bi", "Ben is already in North")
+    press(reopened, "Co", "Cleo isn't signed in")
+  })
+}
+
+test "a sheet that can't be read isn't taken for a new day" with scenarios {
+  on_machine(() => {
+    write_file("{sheet_path()}/in-a-folder", "")
+    ended = run_command(command)
+    expect ended.exit_code == 1 and ended.stderr.contains("can't read the sign-ins")
+  })
+}
+
+test "a day isn't opened if the company has lost a name that's in it" with scenarios {
+  (kind, name) = each(("dancer", "Ben"), ("studio", "North"))
+  on_machine(() => {
+    press(open_board(), "Bi", "Ben signed in")
+    scenarios.power_loss()
+    sheet = read_file(sheet_path())
+    write_file("company.json", company_json.replace(name, "Other"))
+    ended = run_command(command)
+    expect ended.exit_code == 1 and ended.stderr.contains("has no {kind} called {name}.")
+    expect read_file(sheet_path()) == sheet
   })
 }
 
