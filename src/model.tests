@@ -1,8 +1,10 @@
 // Compares the board with a plain model, which writes down what each dancer did in each minute. The
 // model has its own copy of the test company's numbers.
 import ./board { Move }
+import ./desk { Desk }
 import ./fixtures { board_after }
 import ./hours { Hours }
+import ./timesheet
 
 table Who | title: Str {
   ana     | "Ana"
@@ -54,7 +56,7 @@ fn Sheet.pass_minute(edit self) {
 }
 
 // Says for each minute whether it was worked past a limit.
-fn overtime_by_minute(worked: [Bool]) -> List<Bool> {
+fn overtime_by_minute(worked: [Bool], has_daily_limits: Bool = true) -> List<Bool> {
   var is_overtime = List<Bool>(), rested = 0, total = 0, span = 0, since_five = 0, since_meal = 0
   for is_working in worked {
     rested = if is_working { 0 } else { rested + 1 }
@@ -65,9 +67,8 @@ fn overtime_by_minute(worked: [Bool]) -> List<Bool> {
       since_meal = if rested >= 60 { 0 } else { since_meal + 1 }
     }
 
-    is_overtime.push(
-      is_working and (since_five > 55 or since_meal > 180 or total > 360 or span > 540)
-    )
+    is_day_over = has_daily_limits and (total > 360 or span > 540)
+    is_overtime.push(is_working and (since_five > 55 or since_meal > 180 or is_day_over))
   }
 
   is_overtime
@@ -76,6 +77,10 @@ fn overtime_by_minute(worked: [Bool]) -> List<Bool> {
 fn Sheet.minutes_left(self) -> Int {
   carried_on = overtime_by_minute(@worked + List.filled(56, true))
   carried_on[@worked.size..].find(true) else panic("nobody may work for 56 minutes")
+}
+
+fn Sheet.is_due_a_rest(self) -> Bool {
+  overtime_by_minute(@worked + [true], has_daily_limits: false)[@worked.size]
 }
 
 test "countdowns and hours agree with a minute-by-minute model" (steps: List<Step>) {
@@ -108,5 +113,80 @@ test "countdowns and hours agree with a minute-by-minute model" (steps: List<Ste
     worked = sheets[Int(who)].worked
     expect hours.worked_minutes == worked.count(is_working => is_working)
     expect hours.overtime_minutes == overtime_by_minute(worked).count(is_over => is_over)
+  }
+}
+
+type Action = sign_in | sign_out | call_break | resume
+type Correction = kept | undone | redone
+type Turn { wait: u8, who: Who, room: Room, action: Action, correction: Correction }
+type Turns = List<Turn> where it.size <= 16
+
+type Cast { sheets: [Sheet; 2] = [Sheet {}, Sheet {}], expected_in: [Room?; 2] = [none, none] }
+
+// Returns whether anyone was moved.
+fn Cast.act(edit self, turn: Turn) -> Bool {
+  var has_moved = false
+  for who in Who.all {
+    (room, expected) = (@sheets[Int(who)].room, @expected_in[Int(who)])
+    is_moved = match turn.action {
+      :sign_in => who == turn.who and room != turn.room
+      :sign_out => who == turn.who and (room else expected) is not none
+      :call_break => room == turn.room
+      :resume => expected == turn.room
+    }
+
+    if not is_moved { continue }
+    has_moved = true
+    @sheets[Int(who)].go(if turn.action is :sign_in | :resume { turn.room } else { none })
+    @expected_in[Int(who)] = if turn.action is :call_break { turn.room } else { none }
+  }
+
+  has_moved
+}
+
+table key_for(action: Action) -> Str {
+  :sign_in    => "i"
+  :sign_out   => "o"
+  :call_break => "b"
+  :resume     => "r"
+}
+
+test "the keys lead to the model's stops on the screen, and its hours in the spreadsheet" (
+  turns: Turns,
+) {
+  var desk = Desk.new((80, 16)), cast = Cast {}
+  desk.press("iBi")
+  for edit sheet in cast.sheets { sheet.go(:north) }
+
+  for turn in turns {
+    wait = waits[turn.wait % waits.size]
+    desk.now += wait * 60
+    for edit sheet in cast.sheets {
+      for _ in 0..wait { sheet.pass_minute() }
+    }
+
+    var keys = "{Int(turn.room) + 1}{turn.who.title[..1]}{key_for(turn.action)}"
+    before = copy cast
+    if cast.act(turn) and turn.correction is not :kept {
+      keys += if turn.correction is :undone { "u" } else { "uy" }
+      if turn.correction is :undone { cast = before }
+    }
+
+    desk.press(keys)
+    for room in Room.all {
+      expect desk.screen.contains("STOP {room.title}:")
+        == cast.sheets.any(sheet => sheet.room == room and sheet.is_due_a_rest())
+    }
+  }
+
+  spreadsheet = timesheet.to_csv(desk.app.day, desk.app.zone, desk.now).replace(`"`, "")
+  rows = spreadsheet.lines()
+  expect rows.size == 3
+  for who in Who.all {
+    worked = cast.sheets[Int(who)].worked
+    cells = rows[Int(who) + 1].split(',').list()
+    expect cells[1] == who.title
+    expect cells[4].to_int() == worked.count(is_working => is_working)
+    expect cells[6].to_int() == overtime_by_minute(worked).count(is_over => is_over)
   }
 }
