@@ -26,6 +26,15 @@ pub type Refusal = unknown_dancer(Text) | unknown_studio(Text) | too_early(dance
 pub data Limit { at: Int, dancer: Text, rule: Rule }
 
 pub fn Board.new(take company: Company) -> Board {
+  claim result.company == old company
+  claim every dancer: Text {
+    result.shows(Move { dancer, to: :out }) == result.company.has_dancer(dancer)
+  }
+
+  claim every _, timeline in result.timelines {
+    timeline.stints.is_empty() and timeline.walk_left == 0
+  }
+
   timelines = Map.of(company.dancers, dancer => (dancer.name, Timeline.new()))
   Board { company, timelines }
 }
@@ -35,10 +44,18 @@ pub fn Board.timeline(self, dancer: Str) -> read Timeline {
 }
 
 pub fn Board.dancers_in(self, studio: Str) -> List<Text> {
+  claim every dancer: Text {
+    result.has(dancer) == @shows(Move { dancer, to: :studio(studio) })
+  }
+
   @timelines.keys().filter(dancer => @timeline(dancer).is_in(studio))
 }
 
 pub fn Board.dancers_on_break(self, studio: Str) -> List<Text> {
+  claim every dancer: Text {
+    result.has(dancer) == @shows(Move { dancer, to: :break_from(studio) })
+  }
+
   @timelines.keys().filter(dancer => @on_break_from.get(dancer) == studio)
 }
 
@@ -258,6 +275,12 @@ pub fn Board.countdown(self, studio: Str) -> Limit? {
       result is some(limit)
         and every rule in @company.rules { keeps_rule_until(timeline, rule, limit.at) }
     }
+  }
+
+  // A tie never hides a longer break.
+  claim every other in @limits(studio) {
+    result is some(limit)
+      and (limit.at < other.at or limit.rule.break_minutes() >= other.rule.break_minutes())
   }
 
   earliest(@limits(studio))

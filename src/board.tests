@@ -40,6 +40,16 @@ test "short breaks don't put off a long one, which is named if both fall due tog
   expect described(board.countdown("North")) == "Ana, Meal at 180"
 }
 
+test "of dancers whose limits tie, the first in the company's file is named" {
+  board = board_after([(0, "Cleo", north), (0, "Ben", north), (0, "Dev", north)])
+  expect described(board.countdown("North")) == "Ben, Five at 55"
+}
+
+test "a countdown that's past the day's work stands still during a rest" {
+  board = board_after([(0, "Ana", north), (370, "Ana", :out), (500, "Ana", north)])
+  expect described(board.countdown("North")) == "Ana, Day at 490"
+}
+
 test "a daily limit that has passed doesn't hide the next break" {
   board =
     board_after([(0, "Ana", north), (10, "Ana", :out), (590, "Ben", north), (600, "Ana", north)])

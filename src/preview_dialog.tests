@@ -87,6 +87,25 @@ test "an understudy who's listed twice doesn't keep the selection from the next 
   expect desk.app.day.board.dancers_in("North") == ["Dev"]
 }
 
+test "a choice is made now, even if late sign-ins were being entered" {
+  var desk = busy_desk()
+  desk.press("Bot1030\rp{down}")
+  expect desk.text().contains("The room has 55:00, until 11:45: Dev (Five)")
+  desk.press("\r")
+  expect desk.text().contains("North 55:00 Break at 11:45 Dev Five")
+}
+
+test "an understudy who's taken from another room's break doesn't go back with it" {
+  var desk = busy_desk()
+  desk.press("2b1")
+  desk.wait(7m)
+  desk.press("p{down}")
+  expect desk.text().contains("Use understudy Cleo, who is expected back in South")
+  desk.press("\r2r")
+  expect desk.text().contains("Nobody is on a break from South.")
+  expect desk.app.day.board.dancers_in("North") == ["Ben", "Cleo"]
+}
+
 test "an empty room has nothing to preview" {
   var desk = Desk.new()
   desk.press("p")

@@ -1,4 +1,7 @@
+import ./company { Company }
+import ./day { Day }
 import ./desk { Desk }
+import ./fixtures { first_day, test_company }
 
 test "a dancer's clock follows them to the next studio" {
   var desk = Desk.new((80, 16))
@@ -45,6 +48,18 @@ test "a room that's in overtime still counts down to its next break" {
   expect desk.text().contains("North +10:00 Break in 45:00 Ana Span")
   desk.wait(45m)
   expect desk.text().contains("North +55:00 STOP for Ben Ana Span")
+}
+
+test "a company with no rest rules has overtime, but no stops and no waiting" {
+  rules = test_company().rules.filter(rule => rule is not :rest(_))
+  var desk = Desk.new((80, 16))
+  desk.app.day = Day.new(Company { ..test_company(), rules }, first_day)
+  desk.press("i")
+  desk.wait(6h + 1m)
+  expect desk.text().contains("North +1:00 In overtime Ana Day")
+    and not desk.text().contains("STOP")
+  desk.press("b")
+  expect desk.text().contains("North -:-- Ready to resume")
 }
 
 test "the selected studio is shown even if there aren't rows for them all" {
