@@ -29,6 +29,7 @@ spec fn board_from(company: Company, entries: [Entry]) -> Board? {
   with_entry(try board_from(company, entries[..entries.size - 1]), latest)
 }
 
+// A recursive spec can call code that allocates only through a function with an optional result.
 fn empty_board(company: Company) -> Board? { Board.new(company) }
 
 fn with_entry(board: Board, entry: Entry) -> Board? {
@@ -93,7 +94,6 @@ pub fn Day.redo(edit self) -> Entry? {
   spec whole = @entries + @undone.reversed()
   entry = try @undone.pop()
   @entries.push(entry)
-  prove @entries == whole[..@entries.size]
   proof earlier_entries_are_accepted(@board.company, whole, @entries.size)
   @board = replay(@board.company, @entries) catch _ { panic("these entries were accepted before") }
   entry
@@ -137,7 +137,7 @@ proof fn earlier_entries_are_accepted(company: Company, entries: [Entry], count:
   }
 }
 
-// So an undo, which puts the entries back as they were, puts the board back too.
+// An undo puts the entries back as they were, and so it puts the board back too.
 pub proof fn entries_decide_the_board(one: Day, other: Day) {
   require one.board.company == other.board.company, one.entries == other.entries
 

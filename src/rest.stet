@@ -103,6 +103,7 @@ pub fn owed_to_group(board: Board, dancers: [Text], studio: Str, now: Second) ->
 
   var owed: OwedRest? = none
   loop {
+    // Each pass moves on to the end of a later break, and skips no second when all were ready.
     invariant if owed is some(found) { found.until > now }
     invariant every second in now..(owed?.until else now) {
       not are_ready(board, dancers, studio, second)

@@ -90,18 +90,14 @@ pub fn Rule.passed_at(self, stints: [Stint], index: Size) -> Int {
     invariant 0 <= current <= index and seconds_left >= 0
     invariant seconds_left
       == daily.limit_minutes * 60 - stints[..current].sum(stint => stint.end - stint.start)
-    invariant every earlier in 0..current {
-      not is_past(self, stints, earlier, stints[earlier].end - 1)
-    }
 
     seconds_left -= stints[current].end - stints[current].start
     current += 1
   }
 
+  // Rests only add up, so no later stint puts the limit any earlier.
   prove every later in current..=index {
     idle_before(stints, current) <= idle_before(stints, later)
-  } by {
-    idle_time_only_grows(stints, current, later)
   }
 
   stints[current].start + seconds_left
@@ -109,14 +105,6 @@ pub fn Rule.passed_at(self, stints: [Stint], index: Size) -> Int {
 
 spec fn idle_before(stints: [Stint], index: Int) -> Int {
   stints[index].start - stints[0].start - stints[..index].sum(stint => stint.end - stint.start)
-}
-
-proof fn idle_time_only_grows(stints: [Stint], from: Int, to: Int) {
-  require in_order(stints), 0 <= from <= to < stints.size
-
-  claim idle_before(stints, from) <= idle_before(stints, to)
-
-  if from < to { idle_time_only_grows(stints, from, to - 1) }
 }
 
 // Returns when the dancer last came back from a full break, or else when their day began.

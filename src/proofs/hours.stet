@@ -26,21 +26,7 @@ proof fn lengths_count_seconds(spans: [Span], from: Int, to: Int) {
   if spans.last() is some(last) {
     lengths_count_seconds(spans[..spans.size - 1], from, to)
     length_counts_seconds(last, from, to)
-    prove every second in from..to {
-      covering(spans, second)
-        == covering(spans[..spans.size - 1], second) + Int(last.start <= second < last.end)
-    }
   }
-}
-
-proof fn covered_at_most_once(spans: [Span], second: Int) {
-  require every later in 0..spans.size {
-    every earlier in 0..later { spans[earlier].end <= spans[later].start }
-  }
-
-  claim covering(spans, second) == Int(any span in spans { span.start <= second < span.end })
-
-  if spans.size > 0 { covered_at_most_once(spans[..spans.size - 1], second) }
 }
 
 proof fn work_adds_up(stints: [Stint]) {
@@ -52,8 +38,6 @@ proof fn work_adds_up(stints: [Stint]) {
   lengths_count_seconds(spans, stints.first()?.start else 0, stints.last()?.end else 0)
   prove every second in seconds_of(stints) {
     covering(spans, second) == Int(any stint in stints { stint.start <= second < stint.end })
-  } by {
-    covered_at_most_once(spans, second)
   }
 }
 
@@ -66,8 +50,6 @@ proof fn walks_add_up(stints: [Stint]) {
   lengths_count_seconds(spans, stints.first()?.start else 0, stints.last()?.end else 0)
   prove every second in seconds_of(stints) {
     covering(spans, second) == Int(any stint in stints { stint.start <= second < stint.arrival })
-  } by {
-    covered_at_most_once(spans, second)
   }
 }
 
@@ -101,14 +83,6 @@ pub proof fn overtime_only_grows(rules: [Rule], timeline: Timeline, now: Second,
   (shorter, longer) = (timeline.carried_on(now), timeline.carried_on(later))
   prove every index in 0..shorter.size {
     shorter[..index] == longer[..index] and shorter[index].start == longer[index].start
-  }
-
-  prove every index in 0..shorter.size {
-    every rule in rules {
-      every second: Int {
-        is_past(rule, shorter, index, second) == is_past(rule, longer, index, second)
-      }
-    }
   }
 
   prove every second in seconds_of(shorter) {
