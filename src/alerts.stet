@@ -37,12 +37,19 @@ pub spec fn are_right_for(alerts: [Alert], board: Board, studio: Str, now: Secon
       == (any alert in alerts { alert.studio == studio and alert.limit.rule is not :rest(_) })
 }
 
+// An alert names someone in its room, and a stop names someone whose rest is due.
+spec fn Alert.names_who_is_due(self, board: Board, now: Second) -> Bool {
+  board.is_limit_in(@studio, @limit)
+    and if @tone is :stop { @limit.rule is :rest(_) and @limit.at <= now }
+}
+
 // Returns the most urgent first.
 pub fn current(board: Board, now: Second) -> List<Alert> {
   // A room is told to stop exactly when someone in it is past a rest limit, and that it's in
   // overtime exactly when someone is past a daily one. It gets the company's warning of either.
   claim every studio: Text { are_right_for(result, board, studio, now) }
-  claim every alert in result { board.is_limit_in(alert.studio, alert.limit) }
+
+  claim every alert in result { alert.names_who_is_due(board, now) }
 
   // The screen has room for only a few, and no milder alert pushes a stop off it.
   claim every later in 0..result.size {
@@ -70,7 +77,7 @@ pub fn current(board: Board, now: Second) -> List<Alert> {
 fn for_room(board: Board, studio: Str, now: Second) -> List<Alert> {
   claim are_right_for(result, board, studio, now)
   claim every alert in result {
-    alert.studio == studio and board.is_limit_in(studio, alert.limit)
+    alert.studio == studio and alert.names_who_is_due(board, now)
   }
 
   var alerts = List<Alert>()
