@@ -19,7 +19,7 @@ SPEC.md leaves these open. Each is settled for now in the way that's safer for t
 
 ## Other rules that a user would notice
 - A walk is taken to happen just before the sign-in that ends it, so after a break the clock starts with the walk.
-- If a dancer is signed in before they could have walked there, no rest begins until the walk would have ended.
+- If a dancer is signed in before they could have walked there, no rest begins until the walk would have ended. What's left of it when they sign out goes into their hours with their next sign-in.
 - Signing in to one studio signs a dancer out of any other. Even a sign-in of no length interrupts a rest, so undo a wrong one.
 - A sign-in that cuts a break short is warned about, and recorded. The board never signs anyone out by itself.
 - Running over needs no key: overtime is recorded as it's worked. A period of it is named after the first limit that was passed.
@@ -27,7 +27,7 @@ SPEC.md leaves these open. Each is settled for now in the way that's safer for t
 - A countdown that's past a limit on the day's work shows the time worked over it, so it stands still while that dancer rests.
 - If limits tie, the one with the longest break is named, and then the dancer who's first in the company's file.
 - A break is over when everyone has had the company's shortest break, or a longer one if its limit has come by then.
-- An understudy who's in the room already isn't offered. The rest are listed by the time that they'd give the room.
+- An understudy who's in the room already isn't offered. The rest are listed once each, by the time that they'd give the room.
 - A late sign-in can't be dated in the future, or before that dancer's latest sign-in or sign-out. After midnight, type 2430 for 00:30.
 - A board stays on the day that it was opened for, and says so once that isn't today. Only one board can have a day open.
 - The company's file is read at the start, and applies to the whole of the day that's opened, even an earlier one. A day won't open if it names a dancer or a studio that the file no longer has.

@@ -50,15 +50,44 @@ Copy [example/company.json](example/company.json), whose rules are made up, and 
 
 ## What's proved, and what's tested
 
-Proved, for any rules and any sign-ins that the board has recorded:
+These are proved for any rules and any sign-ins. Each ends with where its proof stops.
 
-- A room's countdown is the limit of someone in it, and nobody in it is past any rule before then.
-- The time allowed for a walk is always taken out of the rest between two studios. Looking that time
-  up in the company's file is only tested.
-- Pauses that are each shorter than a rule's break never put that break off, however many there are.
-- Each second that a dancer works past any limit is in exactly one of their periods of overtime, and
-  no other second is. Their overtime minutes are that total rounded up, and never more than they worked.
+- **Countdowns.** A room's countdown is the limit of someone in it, and nobody in it is past any rule
+  before then. Of limits that tie, it has the longest break. Which dancer a tie names is only tested.
+- **Warnings.** A room gets an alert to stop, and its card the color for one, exactly when someone in
+  it is past a rest limit. It gets an alert of overtime exactly when someone is past a daily limit,
+  and a warning when either is within the company's warning time. Stops are listed first. A check of
+  the bell rings it exactly when a room must stop that didn't at the last check. That it's checked
+  every second is only tested.
+- **Walks and pauses.** The company's time for a walk is always taken out of the rest between two
+  studios. Pauses that are each shorter than a rule's break never put that break off, however many
+  there are. Reading the company's file is only tested.
+- **The end of a break.** The time worked out for it is the first second when everyone has had the
+  company's shortest break, and any other that's due by then, with walks left out. A room that
+  resumes while no rest is owed has those breaks on record, and `i` and `r` warn of a short break
+  exactly when someone doesn't. A longer break can still fall due if the room stays out past that
+  time. The preview's note about an understudy's short break is only tested.
+- **Sign-ins.** A sign-in, sign-out or break is refused only for an unknown name, or a time before
+  that dancer's latest, and then nothing changes. Otherwise it puts the dancer where it says, keeps
+  their earlier work, and changes nobody else. The board is always just what the day's entries make
+  of an empty one. An undo takes off the latest entry, and a redo puts it back. Which entry a key
+  makes, if any, is only tested.
+- **Hours.** The minutes worked, walked and over are each the number of seconds on record for that,
+  rounded up once. Each second that a dancer works past any limit is in exactly one of their periods
+  of overtime, and no other second is. A period is named after a rule that it breaks, whose limit was
+  passed first. Writing these into the spreadsheet is only tested.
+- **Previews.** The dialog leaves the day alone unless `Enter` is pressed. A release or an understudy
+  then gives the cast and the countdown that were worked out for that second, and moves nobody else.
+  A dancer who stays until the time given for running over, and then leaves, gains just the overtime
+  that was worked out for them. Which understudies are offered, their order, that `Enter` takes the
+  selected one, and that the dialog shuts out the other keys are only tested.
+- **Saving.** A saved day reads back with the same entries and the same board, given the same
+  company. When the board saves its changes, either they're written or a failure is noted. That it
+  does so after every change and on closing, shows the failure, and gets through power cuts, disk
+  faults and signals is only tested.
 
-Only tested: reading the company's file, turning keys into sign-ins, the previews, when a break is
-over, the warnings, undo, saving through power cuts and disk failures, the spreadsheet, and all that's
-drawn on the screen. The countdowns and hours are also compared with a minute-by-minute model.
+All the words, times and layout on the screen are only tested. The countdowns, and the path from keys
+to stops on the screen and minutes in the spreadsheet, are also compared with a minute-by-minute model.
+
+The proofs are about calls that finish, so they don't rule out a panic or a hang. Overflows, indexes,
+that a dancer who's looked up exists, and that one who's previewed is in the room are checked at run time.
