@@ -76,11 +76,12 @@ These are proved for any rules and any sign-ins. Each ends with where its proof 
   rounded up once. Each second that a dancer works past any limit is in exactly one of their periods
   of overtime, and no other second is. A period is named after a rule that it breaks, whose limit was
   passed first. Writing these into the spreadsheet is only tested.
-- **Previews.** The dialog leaves the day alone unless `Enter` is pressed. A release or an understudy
-  then gives the cast and the countdown that were worked out for that second, and moves nobody else.
-  A dancer who stays until the time given for running over, and then leaves, gains just the overtime
-  that was worked out for them. Which understudies are offered, their order, that `Enter` takes the
-  selected one, and that the dialog shuts out the other keys are only tested.
+- **Previews.** A preview offers a release, and every understudy who isn't in the room. The dialog
+  leaves the day alone unless `Enter` is pressed. The choice then gives the cast and the countdown
+  that were worked out for that second, and moves nobody else. A dancer who stays until the time given
+  for running over, and then leaves, gains just the overtime that was worked out for them. The order
+  of the understudies is only tested, as is that the dialog opens, shuts out the other keys and takes
+  the selected choice.
 - **Saving.** A saved day reads back with the same entries and the same board, given the same
   company. When the board saves its changes, either they're written or a failure is noted. That it
   does so after every change and on closing, shows the failure, and gets through power cuts, disk

@@ -84,12 +84,17 @@ pub fn App.call_break(edit self, now: Second) {
 pub fn App.resume(edit self, now: Second) {
   spec before = old @day.board
 
+  // Everyone who's expected comes back, unless the board refuses one of them.
+  spec expected = before.dancers_on_break((old self).studio())
+  spec to = Place.studio((old self).studio())
+  claim if every dancer in expected { before.allows(Move { dancer, to }, now) } {
+    every dancer in expected { @day.board.shows(Move { dancer, to }) }
+  }
+
   // A room that comes back when the board says that its break is over has had a full break.
   claim if @day.entries != old @day.entries
       and rest.owed_to_room(before, (old self).studio(), now) is none {
-    every dancer in before.dancers_on_break((old self).studio()) {
-      rest.came_back_rested(before, @day.board, dancer, now)
-    }
+    every dancer in expected { rest.came_back_rested(before, @day.board, dancer, now) }
   }
 
   dancers = @day.board.dancers_on_break(@studio())
@@ -166,6 +171,11 @@ pub fn App.still_signed_in(self) -> Text? {
 fn App.bring_in(edit self, dancers: [Text], now: Second) {
   proved require every later in 0..dancers.size {
     every earlier in 0..later { dancers[earlier] != dancers[later] }
+  }
+
+  spec to = Place.studio((old self).studio())
+  claim if every dancer in dancers { (old @day.board).allows(Move { dancer, to }, now) } {
+    every dancer in dancers { @day.board.shows(Move { dancer, to }) }
   }
 
   // There's a warning exactly when someone's break is cut short.

@@ -41,6 +41,11 @@ pub fn Company.has_dancer(self, name: Str) -> Bool { @dancers.any(dancer => danc
 
 // A name that the file repeats is returned once.
 pub fn Company.understudies_of(self, name: Str) -> List<Text> {
+  claim every understudy: Text {
+    result.has(understudy)
+      == any dancer in @dancers { dancer.name == name and dancer.understudies.has(understudy) }
+  }
+
   listed = @dancers.filter(dancer => dancer.name == name).flat_map(dancer => dancer.understudies)
   Set.of(listed).keys()
 }

@@ -21,6 +21,15 @@ spec fn Recast.is_true_of(self, changed: Board, studio: Str, dancer: Str) -> Boo
     }
 }
 
+spec fn offers_every_understudy(offers: [Recast], board: Board, studio: Str, dancer: Str) -> Bool {
+  every listed in board.company.dancers {
+    listed.name != dancer or every understudy in listed.understudies {
+      board.shows(Move { dancer: understudy, to: :studio(studio) })
+        or any offer in offers { offer.understudy == understudy }
+    }
+  }
+}
+
 pub fn recasts(board: Board, studio: Str, dancer: Str, now: Second) -> List<Recast> {
   require board.timeline(dancer).is_in(studio)
 
@@ -28,6 +37,13 @@ pub fn recasts(board: Board, studio: Str, dancer: Str, now: Second) -> List<Reca
     every recast in result {
       board.after(recast.moves, now) returns changed and recast.is_true_of(changed, studio, dancer)
     }
+  }
+
+  // A release is offered first, and then every understudy who isn't in the room.
+  claim if succeeds {
+    result is [first, ..]
+      and first.understudy is none
+      and offers_every_understudy(result, board, studio, dancer)
   }
 
   [release(board, studio, dancer, now)] + understudies(board, studio, dancer, now)
@@ -42,6 +58,17 @@ fn release(board: Board, studio: Str, dancer: Str, now: Second) -> Recast {
   Recast { countdown: board.after(moves, now).countdown(studio), moves }
 }
 
+fn cover(board: Board, studio: Str, dancer: Str, understudy: Str, now: Second) -> Recast {
+  proved require understudy != dancer
+
+  claim if succeeds {
+    board.after(result.moves, now) returns changed and result.is_true_of(changed, studio, dancer)
+  }
+
+  moves: List<Move> = [Move { dancer, to: :out }, Move { dancer: understudy, to: :studio(studio) }]
+  Recast { countdown: board.after(moves, now).countdown(studio), moves, understudy }
+}
+
 // Returns a recast for each of the dancer's understudies who isn't in the room already. Those who
 // give the room the most time come first, and ties keep the company's order.
 fn understudies(board: Board, studio: Str, dancer: Str, now: Second) -> List<Recast> {
@@ -53,14 +80,18 @@ fn understudies(board: Board, studio: Str, dancer: Str, now: Second) -> List<Rec
     }
   }
 
+  claim if succeeds { offers_every_understudy(result, board, studio, dancer) }
+
   var found = List<Recast>()
-  for understudy in board.company.understudies_of(dancer) {
+  names = board.company.understudies_of(dancer)
+  for index, understudy in names {
+    invariant every name in names[..index] {
+      board.shows(Move { dancer: name, to: :studio(studio) })
+        or any offer in found { offer.understudy == name }
+    }
+
     if board.timeline(understudy).is_in(studio) { continue }
-    moves: List<Move> = [
-      Move { dancer, to: :out },
-      Move { dancer: understudy, to: :studio(studio) },
-    ]
-    found.push(Recast { countdown: board.after(moves, now).countdown(studio), moves, understudy })
+    found.push(cover(board, studio, dancer, understudy, now))
   }
 
   found.sorted_by(recast => -(recast.countdown else panic("the understudy is in the room")).at)
