@@ -103,8 +103,10 @@ pub fn owed_to_group(board: Board, dancers: [Text], studio: Str, now: Second) ->
 
   var owed: OwedRest? = none
   loop {
-    // Each pass moves on to the end of a later break, and skips no second when all were ready.
+    // Each pass moves on to the end of a later break.
     invariant if owed is some(found) { found.until > now }
+
+    // It skips no second when all were ready.
     invariant every second in now..(owed?.until else now) {
       not are_ready(board, dancers, studio, second)
     }
