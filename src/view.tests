@@ -139,6 +139,19 @@ test "a dancer who goes straight to another studio isn't said to cut a break sho
   expect desk.text().contains("Ana signed in to South.") and not desk.text().contains("short of")
 }
 
+test "a room that resumes early is warned about the dancer whose break is cut short" {
+  var desk = Desk.new()
+  desk.press("Bi")
+  desk.wait(150m)
+  desk.press("2Ai")
+  desk.wait(24m)
+  desk.press("1ib")
+  desk.wait(5m + 30s)
+  expect desk.text().contains("Ana on a break rested in 1:30 24m\nBen on a break rested 2h")
+  desk.press("r")
+  expect desk.text().contains("Ana is signed in 1:30 short of a full break (Five).")
+}
+
 test "an empty room can't take a break or resume" {
   var desk = Desk.new()
   desk.press(each("b", "r"))
