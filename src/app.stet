@@ -6,7 +6,7 @@ import ./backdating
 import ./board { Move, Place }
 import ./day { Day, Entry }
 import ./preview { Recast }
-import ./rest
+import ./rest { OwedRest }
 import ./rules { PositiveMinutes }
 import ./timeline { Second }
 import ./timesheet
@@ -186,12 +186,21 @@ fn App.bring_in(edit self, dancers: [Text], now: Second) {
       }
   }
 
+  // It names one of those whose break is.
+  claim before App.warn_of_short_break(warned, cut, _) {
+    dancers.has(cut.dancer)
+      and not rest.came_back_rested(old @day.board, warned.day.board, cut.dancer, now)
+  }
+
   owed = rest.owed_to_group(@day.board, dancers, @studio(), now)
   if @send(dancers, :studio(@studio()), now) and owed is some(cut) {
-    @warn(
-      "{cut.dancer} is signed in {wording.countdown(cut.until - now)} short of a full break ({cut.rule.title()})."
-    )
+    @warn_of_short_break(cut, now)
   }
+}
+
+fn App.warn_of_short_break(edit self, cut: OwedRest, now: Second) {
+  missing = wording.countdown(cut.until - now)
+  @warn("{cut.dancer} is signed in {missing} short of a full break ({cut.rule.title()}).")
 }
 
 fn App.send(edit self, dancers: [Text], to: Place, now: Second) -> Bool {
