@@ -93,7 +93,7 @@ pub fn App.resume(edit self, now: Second) {
 
   // A room that comes back when the board says that its break is over has had a full break.
   claim if @day.entries != old @day.entries
-      and rest.owed_to_room(before, (old self).studio(), now) is none {
+      and rest.are_ready(before, expected, (old self).studio(), now) {
     every dancer in expected { rest.came_back_rested(before, @day.board, dancer, now) }
   }
 
@@ -178,6 +178,14 @@ fn App.bring_in(edit self, dancers: [Text], now: Second) {
     every dancer in dancers { @day.board.shows(Move { dancer, to }) }
   }
 
+  // Those who were ready, and only they, have a full break on record.
+  claim if @day.entries != old @day.entries {
+    every dancer in dancers {
+      rest.came_back_rested(old @day.board, @day.board, dancer, now)
+        == rest.is_ready(old @day.board, dancer, (old self).studio(), now)
+    }
+  }
+
   // There's a warning exactly when someone's break is cut short.
   claim if @day.entries != old @day.entries {
     @notice is some(notice)
@@ -186,13 +194,13 @@ fn App.bring_in(edit self, dancers: [Text], now: Second) {
       }
   }
 
-  // It names one of those whose break is.
+  // The warning names such a dancer.
   claim before App.warn_of_short_break(warned, cut, _) {
     dancers.has(cut.dancer)
       and not rest.came_back_rested(old @day.board, warned.day.board, cut.dancer, now)
   }
 
-  owed = rest.owed_to_group(@day.board, dancers, @studio(), now)
+  owed = rest.most_owed(@day.board, dancers, @studio(), now)
   if @send(dancers, :studio(@studio()), now) and owed is some(cut) {
     @warn_of_short_break(cut, now)
   }

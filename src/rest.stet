@@ -91,9 +91,23 @@ pub fn owed_to_dancer(board: Board, dancer: Str, studio: Str, now: Second) -> Ow
   owed
 }
 
+// Returns the longest rest that any one of these dancers is owed.
+pub fn most_owed(board: Board, dancers: [Text], studio: Str, now: Second) -> OwedRest? {
+  claim (result is none) == are_ready(board, dancers, studio, now)
+  claim if result is some(owed) {
+    dancers.has(owed.dancer)
+      and owed.until > now
+      and every second in now..owed.until { not is_ready(board, owed.dancer, studio, second) }
+  }
+
+  dancers
+    .filter_map(dancer => owed_to_dancer(board, dancer, studio, now))
+    .max_by(rest => rest.until)
+}
+
 // Returns the rest that ends when these dancers are first all ready together. While they wait for
 // one of them, another may fall due for a longer break.
-pub fn owed_to_group(board: Board, dancers: [Text], studio: Str, now: Second) -> OwedRest? {
+fn owed_to_group(board: Board, dancers: [Text], studio: Str, now: Second) -> OwedRest? {
   claim (result is none) == are_ready(board, dancers, studio, now)
   claim if result is some(owed) {
     owed.until > now
@@ -112,10 +126,7 @@ pub fn owed_to_group(board: Board, dancers: [Text], studio: Str, now: Second) ->
     }
 
     arrival = owed?.until else now
-    owed = dancers
-        .filter_map(dancer => owed_to_dancer(board, dancer, studio, arrival))
-        .max_by(rest => rest.until)
-      else return owed
+    owed = most_owed(board, dancers, studio, arrival) else return owed
   }
 }
 
