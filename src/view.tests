@@ -118,6 +118,18 @@ test "a room takes a break, and comes back with a new countdown" {
   expect desk.text().contains("North 55:00 Break at 11:50 Ana Five")
 }
 
+test "a break's end isn't rounded up to a time when a longer one is due" {
+  var desk = Desk.new((80, 16))
+  desk.press("i")
+  desk.wait(174m + 30s)
+  desk.press("b")
+  expect desk.text().contains("North 5:00 Rest to 12:59:30 Ana Five")
+  desk.wait(5m)
+  expect desk.text().contains("North -:-- Ready to resume")
+  desk.wait(30s)
+  expect desk.text().contains("North 54:30 Rest until 13:55 Ana Meal")
+}
+
 test "two short pauses leave the countdown where it was, with a warning" {
   var desk = Desk.new((80, 16))
   desk.press("i")
