@@ -3,7 +3,7 @@ import extra/term_ui as ui
 import extra/tui { Style }
 import ./alerts { Tone, tone_of }
 import ./app { App }
-import ./board { Limit }
+import ./board { Board, Limit }
 import ./large_digits
 import ./rest
 import ./timeline { Second }
@@ -61,8 +61,7 @@ fn empty_room_card(app: App, studio: Str, now: Second) -> Card {
   owed = rest.owed_to_room(app.day.board, studio, now)
     else return Card { tone: :clear, clock: "-:--", status: "Ready to resume" }
 
-  // This is rounded up, so that a room that goes by the time shown doesn't come back early.
-  status = "Rest until {app.time_of_day(owed.until.round_up(60))}"
+  status = "Rest until {app.time_of_day(time_to_resume(app.day.board, studio, owed.until))}"
   Card {
     tone: :resting,
     clock: wording.countdown(owed.until - now),
@@ -70,6 +69,17 @@ fn empty_room_card(app: App, studio: Str, now: Second) -> Card {
     dancer: owed.dancer,
     rule: owed.rule.title(),
   }
+}
+
+// This is rounded up, so that a room that goes by the time shown doesn't come back early.
+fn time_to_resume(board: Board, studio: Str, break_end: Second) -> Second {
+  proved require rest.are_ready(board, board.dancers_on_break(studio), studio, break_end)
+
+  // A room that comes back at the time shown is owed no rest.
+  claim rest.are_ready(board, board.dancers_on_break(studio), studio, result)
+  claim break_end <= result < break_end + 60
+
+  break_end.round_up(60)
 }
 
 // Draws a card for each studio, or a row for each if the screen is too small for that.
