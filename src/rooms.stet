@@ -61,7 +61,12 @@ fn empty_room_card(app: App, studio: Str, now: Second) -> Card {
   owed = rest.owed_to_room(app.day.board, studio, now)
     else return Card { tone: :clear, clock: "-:--", status: "Ready to resume" }
 
-  status = "Rest until {app.time_of_day(time_to_resume(app.day.board, studio, owed.until))}"
+  back_at = time_to_resume(app.day.board, studio, owed.until)
+  status = match back_at.floor_mod(60) {
+    0 => "Rest until {app.time_of_day(back_at)}"
+    seconds => "Rest to {app.time_of_day(back_at)}:{seconds.zero_pad(2)}"
+  }
+
   Card {
     tone: :resting,
     clock: wording.countdown(owed.until - now),
@@ -71,7 +76,7 @@ fn empty_room_card(app: App, studio: Str, now: Second) -> Card {
   }
 }
 
-// This is rounded up, so that a room that goes by the time shown doesn't come back early.
+// Rounds the break's end up to a whole minute, unless a longer break would be due by then.
 fn time_to_resume(board: Board, studio: Str, break_end: Second) -> Second {
   proved require rest.are_ready(board, board.dancers_on_break(studio), studio, break_end)
 
@@ -79,7 +84,8 @@ fn time_to_resume(board: Board, studio: Str, break_end: Second) -> Second {
   claim rest.are_ready(board, board.dancers_on_break(studio), studio, result)
   claim break_end <= result < break_end + 60
 
-  break_end.round_up(60)
+  rounded = break_end.round_up(60)
+  if rest.owed_to_room(board, studio, rounded) is none { rounded } else { break_end }
 }
 
 // Draws a card for each studio, or a row for each if the screen is too small for that.
