@@ -23,6 +23,13 @@ test "overtime follows a dancer to the next studio, with the walk but without th
   expect (hours.worked_minutes, hours.walking_minutes, hours.overtime_minutes) == (62, 2, 7)
 }
 
+test "a walk is in the hours, even if the dancer is signed in before they could have arrived" {
+  signed_in = each(30, 31, 32)
+  board = board_after([(0, "Ana", north), (30, "Ana", :out), (signed_in, "Ana", south)])
+  hours = Hours.of(board, "Ana", 40 * 60)
+  expect (hours.worked_minutes, hours.walking_minutes) == (40, 2)
+}
+
 test "parts of one minute in two studios are one minute of overtime" {
   var board = board_after([(0, "Ana", north)])
   board.apply(Move { dancer: "Ana", to: south }, 55 * 60 + 20)
