@@ -29,6 +29,7 @@ type Sheet {
   room: Room? = none,
   last_exit: (Room, Size)? = none,
   minutes_to_walk: Int = 0,
+  minutes_walked: Int = 0,
 }
 
 fn walk_minutes(from: Room, to: Room) -> Int {
@@ -43,7 +44,7 @@ fn Sheet.go(edit self, to: Room?) {
     for minute in reverse left_at..now {
       if @minutes_to_walk == 0 { break }
       @worked[minute] = true
-      @minutes_to_walk -= 1
+      @walk_for_a_minute()
     }
   }
 
@@ -52,7 +53,12 @@ fn Sheet.go(edit self, to: Room?) {
 
 fn Sheet.pass_minute(edit self) {
   @worked.push(@room is not none)
-  if @room is not none and @minutes_to_walk > 0 { @minutes_to_walk -= 1 }
+  if @room is not none and @minutes_to_walk > 0 { @walk_for_a_minute() }
+}
+
+fn Sheet.walk_for_a_minute(edit self) {
+  @minutes_to_walk -= 1
+  @minutes_walked += 1
 }
 
 // Says for each minute whether it was worked past a limit.
@@ -112,6 +118,7 @@ test "countdowns and hours agree with a minute-by-minute model" (steps: List<Ste
     hours = Hours.of(board, who.title, now * 60)
     worked = sheets[Int(who)].worked
     expect hours.worked_minutes == worked.count(is_working => is_working)
+    expect hours.walking_minutes == sheets[Int(who)].minutes_walked
     expect hours.overtime_minutes == overtime_by_minute(worked).count(is_over => is_over)
   }
 }
@@ -187,6 +194,7 @@ test "the keys lead to the model's stops on the screen, and its hours in the spr
     cells = rows[Int(who) + 1].split(',').list()
     expect cells[1] == who.title
     expect cells[4].to_int() == worked.count(is_working => is_working)
+    expect cells[5].to_int() == cast.sheets[Int(who)].minutes_walked
     expect cells[6].to_int() == overtime_by_minute(worked).count(is_over => is_over)
   }
 }
