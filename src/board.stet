@@ -31,9 +31,7 @@ pub fn Board.new(take company: Company) -> Board {
     result.shows(Move { dancer, to: :out }) == result.company.has_dancer(dancer)
   }
 
-  claim every _, timeline in result.timelines {
-    timeline.stints.is_empty() and timeline.walk_left == 0
-  }
+  claim every _, timeline in result.timelines { timeline.stints.is_empty() }
 
   timelines = Map.of(company.dancers, dancer => (dancer.name, Timeline.new()))
   Board { company, timelines }
@@ -96,8 +94,8 @@ pub spec fn Board.leaves_out_walk(self, earlier: Board, move: Move, at: Second) 
     @timelines.get(move.dancer) is some(after)
       and after.stints is [.., left, entered]
       and before.carried_on(at).last() == left
-      and entered.start - left.end
-        == max(at - left.end - @company.minutes_between(left.studio, to) * 60 - before.walk_left, 0)
+      and entered.walk_seconds == @company.minutes_between(left.studio, to) * 60 + left.walk_left()
+      and entered.start - left.end == max(at - left.end - entered.walk_seconds, 0)
   }
 }
 
@@ -125,7 +123,7 @@ pub fn Board.apply(edit self, move: Move, at: Second) {
       and after.stints is [.., entered]
       and entered.arrival == at
       and entered.end == at
-      and if after.stints.size == 1 { entered.start == at }
+      and if after.stints.size == 1 { entered.start == at and entered.walk_seconds == 0 }
   }
 
   edit timeline = @timelines.get(move.dancer) else fail Refusal.unknown_dancer(move.dancer)

@@ -39,7 +39,7 @@ pub fn Hours.of(board: Board, dancer: Str, now: Second) -> Hours {
   proof walks_add_up(stints)
   Hours {
     worked_minutes: stints.sum(stint => stint.end - stint.start).ceil_div(60),
-    walking_minutes: stints.sum(stint => stint.arrival - stint.start).ceil_div(60),
+    walking_minutes: stints.sum(stint => stint.seconds_walked()).ceil_div(60),
     overtime_minutes: periods.sum(period => period.end - period.start).ceil_div(60),
     overtime: periods,
   }
@@ -57,7 +57,11 @@ spec fn seconds_worked(stints: [Stint]) -> Int {
 }
 
 spec fn seconds_walked(stints: [Stint]) -> Int {
-  seconds_of(stints).count(second => any stint in stints { stint.start <= second < stint.arrival })
+  seconds_of(stints).count(second => any stint in stints { is_walking(stint, second) })
+}
+
+spec fn is_walking(stint: Stint, second: Int) -> Bool {
+  stint.start <= second < stint.end and second - stint.start < stint.walk_seconds
 }
 
 pub spec fn seconds_over(rules: [Rule], stints: [Stint]) -> Int {

@@ -30,7 +30,7 @@ pub spec fn is_ready(board: Board, dancer: Str, studio: Str, second: Int) -> Boo
   if board.timelines.get(dancer) is some(timeline)
       and not timeline.is_signed_in
       and timeline.stints.last() is some(last) {
-    walk = timeline.walk_left + board.company.minutes_between(last.studio, studio) * 60
+    walk = last.walk_left() + board.company.minutes_between(last.studio, studio) * 60
     is_enough_rest(second - last.end - walk, board.company.rules, timeline.stints, second)
   } else {
     true
@@ -56,7 +56,7 @@ pub fn owed_to_dancer(board: Board, dancer: Str, studio: Str, now: Second) -> Ow
   if timeline.is_signed_in { return none }
   stints = timeline.stints
   last = try stints.last()
-  walk = timeline.walk_left + board.company.minutes_between(last.studio, studio) * 60
+  walk = last.walk_left() + board.company.minutes_between(last.studio, studio) * 60
   rest_rules =
     board.company.rules.filter(rule => rule is :rest(_)).sorted_by(rule => rule.break_minutes())
   prove every rule in rest_rules { rule is :rest(_) and board.company.rules.has(rule) }

@@ -4,18 +4,22 @@
 // would pass for five minutes. The range is a Moment's.
 pub type Second = Int where -576_460_752_304 <= it <= 576_460_752_303
 
-// A stay in a studio, with the walk that led to it, which lasted from `start` until `arrival`.
-pub data Stint { studio: Text, start: Second, arrival: Second, end: Second }
+// A stay in a studio, which begins with the walk to it. `arrival` is the time of its sign-in. That
+// may be before the walk could have ended, as it is when an understudy is sent for.
+pub data Stint { studio: Text, start: Second, arrival: Second, end: Second, walk_seconds: Size = 0 }
   where start <= arrival <= end
 
-// While the dancer is signed in, their last stint is still open, and ends at its arrival.
-pub type Timeline {
-  pub readonly stints: List<Stint> = [],
-  pub readonly is_signed_in: Bool = false,
-  // A dancer may be signed in before they could have arrived, as an understudy is when they're sent
-  // for. This is how many seconds of that walk were left at their last sign-in or sign-out.
-  pub readonly walk_left: Size = 0,
+pub fn Stint.seconds_walked(self) -> Size { min(@walk_seconds, @end - @start) }
+
+// What's left of the walk when the stint ends is added to the next one's.
+pub fn Stint.walk_left(self) -> Size {
+  claim result == max(@start + @walk_seconds - @end, 0)
+
+  @walk_seconds - @seconds_walked()
 }
+
+// While the dancer is signed in, their last stint is still open, and ends at its arrival.
+pub type Timeline { pub readonly stints: List<Stint> = [], pub readonly is_signed_in: Bool = false }
   // A dancer is never in two places at once.
   claim in_order(@stints)
   claim if @is_signed_in { @stints.size > 0 }
@@ -51,16 +55,16 @@ pub fn Timeline.sign_in(edit self, studio: Str, at: Second, walk_seconds: Size) 
 
   // Walking doesn't count as rest.
   claim if earlier.last() is some(last) {
-    @stints[earlier.size].start - last.end == max(at - last.end - walk_seconds - old @walk_left, 0)
-      and (at - @stints[earlier.size].start) + @walk_left == walk_seconds + old @walk_left
+    @stints[earlier.size].start - last.end
+        == max(at - last.end - walk_seconds - last.walk_left(), 0)
+      and @stints[earlier.size].walk_seconds == walk_seconds + last.walk_left()
   } else {
     @stints[0].start == at
   }
 
-  walk = @walk_left + walk_seconds
+  walk = (@stints.last()?.walk_left() else 0) + walk_seconds
   start = if @stints.last() is some(last) { max(at - walk, last.end) } else { at }
-  @walk_left = walk - (at - start)
-  @stints.push(Stint { studio, start, arrival: at, end: at })
+  @stints.push(Stint { studio, start, arrival: at, end: at, walk_seconds: walk })
   @is_signed_in = true
 }
 
@@ -71,11 +75,8 @@ pub fn Timeline.sign_out(edit self, at: Second) {
   spec last = earlier.size - 1
   claim not @is_signed_in
   claim @stints == earlier.with_item_at(last, Stint { ..earlier[last], end: at })
-  claim @walk_left == max(old @walk_left - (at - earlier[last].arrival), 0)
 
-  edit stint = @stints[@stints.size - 1]
-  stint.end = at
-  @walk_left = max(@walk_left - (at - stint.arrival), 0)
+  @stints[@stints.size - 1].end = at
   @is_signed_in = false
 }
 

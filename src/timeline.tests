@@ -10,7 +10,7 @@ fn after_walk(arrival: Second) -> Timeline {
 test "a stint begins with the walk to it" {
   expect after_walk(500).stints_until(600) == [
     Stint { studio: "North", start: 0, arrival: 0, end: 100 },
-    Stint { studio: "South", start: 380, arrival: 500, end: 600 },
+    Stint { studio: "South", start: 380, arrival: 500, end: 600, walk_seconds: 120 },
   ]
 }
 

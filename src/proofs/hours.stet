@@ -44,12 +44,13 @@ proof fn work_adds_up(stints: [Stint]) {
 proof fn walks_add_up(stints: [Stint]) {
   require in_order(stints)
 
-  claim stints.sum(stint => stint.arrival - stint.start) == seconds_walked(stints)
+  claim stints.sum(stint => stint.seconds_walked()) == seconds_walked(stints)
 
-  spans = stints.map(stint => Span { start: stint.start, end: stint.arrival })
+  spans =
+    stints.map(stint => Span { start: stint.start, end: stint.start + stint.seconds_walked() })
   lengths_count_seconds(spans, stints.first()?.start else 0, stints.last()?.end else 0)
   prove every second in seconds_of(stints) {
-    covering(spans, second) == Int(any stint in stints { stint.start <= second < stint.arrival })
+    covering(spans, second) == Int(any stint in stints { is_walking(stint, second) })
   }
 }
 
