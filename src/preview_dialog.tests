@@ -106,6 +106,27 @@ test "an understudy who's taken from another room's break doesn't go back with i
   expect desk.app.day.board.dancers_in("North") == ["Ben", "Cleo"]
 }
 
+// At 19:10, Ana is ten minutes past her day's span, and joins Ben, who's been in North since 19:00.
+fn overtime_desk() -> Desk {
+  var desk = Desk.new()
+  desk.press("io")
+  desk.wait(9h)
+  desk.press("Bi")
+  desk.wait(10m)
+  desk.press("Ai")
+  desk
+}
+
+test "a room that's in overtime for one dancer can release another who stops it" {
+  var desk = overtime_desk()
+  desk.wait(45m)
+  expect desk.text().contains("STOP North: Ben is due a rest (Five)")
+  desk.press("p")
+  expect desk.text().contains("Release Ben") and desk.text().contains("Release Ana")
+  desk.press("\r")
+  expect desk.app.day.board.dancers_in("North") == ["Ana"] and not desk.text().contains("STOP")
+}
+
 test "an empty room has nothing to preview" {
   var desk = Desk.new()
   desk.press("p")
