@@ -5,7 +5,7 @@ import zone { Zone }
 import ./backdating
 import ./board { Move, Place }
 import ./day { Day, Entry }
-import ./preview { Recast }
+import ./preview { Choice, Recast }
 import ./rest { OwedRest }
 import ./rules { PositiveMinutes }
 import ./timeline { Second }
@@ -29,8 +29,7 @@ pub data App {
 
 pub type Dialog = preview(Previewing) | backdate(typed: Text) | quit
 
-// With no understudy, the choice that's selected is to release the dancer.
-pub data Previewing { dancer: Text, understudy: Text? = none, extra_minutes: PositiveMinutes = 10 }
+pub data Previewing { selected: Choice, extra_minutes: PositiveMinutes = 10 }
 
 pub data Notice { message: Text, is_warning: Bool = false }
 
@@ -103,9 +102,10 @@ pub fn App.resume(edit self, now: Second) {
 }
 
 pub fn App.open_preview(edit self) {
-  limit = @day.board.countdown(@studio()) else return @warn("Nobody is in {@studio()}.")
+  [dancer, ..] =
+    preview.limiting_dancers(@day.board, @studio()) else return @warn("Nobody is in {@studio()}.")
   @backdated_to = none  // A preview is about now.
-  @dialog = :preview(Previewing { dancer: limit.dancer })
+  @dialog = :preview(Previewing { selected: Choice { dancer } })
 }
 
 pub fn App.choose(edit self, recast: Recast, now: Second) {

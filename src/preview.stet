@@ -4,19 +4,24 @@ import ./hours { Hours }
 import ./rules { PositiveMinutes }
 import ./timeline { Second }
 
+// Who leaves the room, and who takes their place, if anyone does.
+pub data Choice { dancer: Text, understudy: Text? = none }
+
 // A change of cast, with the countdown that the room would then have.
-pub data Recast { moves: List<Move>, countdown: Limit?, understudy: Text? = none }
+pub data Recast { choice: Choice, moves: List<Move>, countdown: Limit? }
 
 // Carrying on until the second `until`, with the minutes of overtime that it adds for each dancer.
 pub data RunOver { until: Second, added_minutes: List<(Text, Int)> }
 
 // The board that the moves lead to has the countdown that was shown and the cast that was named,
 // and they move nobody else.
-spec fn Recast.is_true_of(self, changed: Board, studio: Str, dancer: Str) -> Bool {
+spec fn Recast.is_true_of(self, changed: Board, studio: Str) -> Bool {
   changed.countdown(studio) == @countdown
-    and changed.shows(Move { dancer, to: :out })
-    and every move in @moves { move.dancer == dancer or move.dancer == @understudy }
-    and if @understudy is some(understudy) {
+    and changed.shows(Move { dancer: @choice.dancer, to: :out })
+    and every move in @moves {
+      move.dancer == @choice.dancer or move.dancer == @choice.understudy
+    }
+    and if @choice.understudy is some(understudy) {
       changed.shows(Move { dancer: understudy, to: :studio(studio) })
     }
 }
@@ -25,24 +30,55 @@ spec fn offers_every_understudy(offers: [Recast], board: Board, studio: Str, dan
   every listed in board.company.dancers {
     listed.name != dancer or every understudy in listed.understudies {
       board.shows(Move { dancer: understudy, to: :studio(studio) })
-        or any offer in offers { offer.understudy == understudy }
+        or any offer in offers { offer.choice == Choice { dancer, understudy } }
     }
   }
 }
 
-pub fn recasts(board: Board, studio: Str, dancer: Str, now: Second) -> List<Recast> {
+spec fn offers_to_replace(offers: [Recast], board: Board, studio: Str, dancer: Str) -> Bool {
+  (any offer in offers { offer.choice == Choice { dancer } })
+    and offers_every_understudy(offers, board, studio, dancer)
+}
+
+pub fn limiting_dancers(board: Board, studio: Str) -> List<Text> {
+  limit = board.countdown(studio) else return []
+  [limit.dancer]
+}
+
+pub fn recasts(board: Board, studio: Str, now: Second) -> List<Recast> {
+  claim if succeeds {
+    every recast in result {
+      board.after(recast.moves, now) returns changed and recast.is_true_of(changed, studio)
+    }
+  }
+
+  // Whoever the room counts down for, or must next stop for, can be released or replaced.
+  claim if succeeds and board.countdown(studio) is some(limit) {
+    offers_to_replace(result, board, studio, limit.dancer)
+  }
+
+  claim if succeeds and board.next_break(studio) is some(limit) {
+    offers_to_replace(result, board, studio, limit.dancer)
+  }
+
+  var found = List<Recast>()
+  for dancer in limiting_dancers(board, studio) { found += recasts_of(board, studio, dancer, now) }
+  found
+}
+
+fn recasts_of(board: Board, studio: Str, dancer: Str, now: Second) -> List<Recast> {
   require board.timeline(dancer).is_in(studio)
 
   claim if succeeds {
     every recast in result {
-      board.after(recast.moves, now) returns changed and recast.is_true_of(changed, studio, dancer)
+      board.after(recast.moves, now) returns changed and recast.is_true_of(changed, studio)
     }
   }
 
   // A release is offered first, and then every understudy who isn't in the room.
   claim if succeeds {
     result is [first, ..]
-      and first.understudy is none
+      and first.choice == Choice { dancer }
       and offers_every_understudy(result, board, studio, dancer)
   }
 
@@ -51,22 +87,26 @@ pub fn recasts(board: Board, studio: Str, dancer: Str, now: Second) -> List<Reca
 
 fn release(board: Board, studio: Str, dancer: Str, now: Second) -> Recast {
   claim if succeeds {
-    board.after(result.moves, now) returns changed and result.is_true_of(changed, studio, dancer)
+    board.after(result.moves, now) returns changed and result.is_true_of(changed, studio)
   }
 
   moves: List<Move> = [Move { dancer, to: :out }]
-  Recast { countdown: board.after(moves, now).countdown(studio), moves }
+  Recast { countdown: board.after(moves, now).countdown(studio), moves, choice: Choice { dancer } }
 }
 
 fn cover(board: Board, studio: Str, dancer: Str, understudy: Str, now: Second) -> Recast {
   proved require understudy != dancer
 
   claim if succeeds {
-    board.after(result.moves, now) returns changed and result.is_true_of(changed, studio, dancer)
+    board.after(result.moves, now) returns changed and result.is_true_of(changed, studio)
   }
 
   moves: List<Move> = [Move { dancer, to: :out }, Move { dancer: understudy, to: :studio(studio) }]
-  Recast { countdown: board.after(moves, now).countdown(studio), moves, understudy }
+  Recast {
+    countdown: board.after(moves, now).countdown(studio),
+    moves,
+    choice: Choice { dancer, understudy },
+  }
 }
 
 // Returns a recast for each of the dancer's understudies who isn't in the room already. Those who
@@ -76,7 +116,7 @@ fn understudies(board: Board, studio: Str, dancer: Str, now: Second) -> List<Rec
 
   claim if succeeds {
     every recast in result {
-      board.after(recast.moves, now) returns changed and recast.is_true_of(changed, studio, dancer)
+      board.after(recast.moves, now) returns changed and recast.is_true_of(changed, studio)
     }
   }
 
@@ -87,7 +127,7 @@ fn understudies(board: Board, studio: Str, dancer: Str, now: Second) -> List<Rec
   for index, understudy in names {
     invariant every name in names[..index] {
       board.shows(Move { dancer: name, to: :studio(studio) })
-        or any offer in found { offer.understudy == name }
+        or any offer in found { offer.choice == Choice { dancer, understudy: name } }
     }
 
     if board.timeline(understudy).is_in(studio) { continue }

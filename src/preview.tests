@@ -29,7 +29,8 @@ test "an understudy's walk is taken out of their rest" {
 
 test "an understudy who's already in the room isn't offered" {
   board = board_after([(0, "Ana", north), (0, "Cleo", north), (0, "Ben", north)])
-  expect understudies(board, "North", "Ana", now).filter_map(recast => recast.understudy) == ["Dev"]
+  expect understudies(board, "North", "Ana", now).filter_map(recast => recast.choice.understudy)
+    == ["Dev"]
   expect understudies(board, "North", "Ben", now).is_empty()
 }
 

@@ -17,13 +17,13 @@ pub fn show(edit app: App, take state: Previewing, now: Second) {
     last ui.is_pressed(:enter) returned true
       and at == now
       and identical(chooser.day, old app.day)
-      and any preview.recasts(board, _, _, asked_at) returned shown {
+      and any preview.recasts(board, _, asked_at) returned shown {
         identical(board, chooser.day.board) and asked_at == now and shown.has(recast)
       }
   }
 
   // A move that's made now can be refused only if the computer's clock has been set back.
-  recasts = preview.recasts(app.day.board, app.studio(), state.dancer, now) catch refusal {
+  recasts = preview.recasts(app.day.board, app.studio(), now) catch refusal {
     app.dialog = none
     return app.warn(wording.refusal(refusal))
   }
@@ -32,15 +32,15 @@ pub fn show(edit app: App, take state: Previewing, now: Second) {
     countdown_line(app, "As it is, the room", app.day.board.countdown(app.studio()), now)
 
     // The order can change as understudies rest, so the selection goes by name.
-    selected = recasts.find_where(recast => recast.understudy == state.understudy)
+    selected = recasts.find_where(recast => recast.choice == state.selected)
       else panic("nobody moves while the dialog is open")
     chosen = recasts[
       ui.list("recasts", recasts.size, selected, height: :at_most(9), index => {
-        recast_item(app, state.dancer, recasts[index], now)
+        recast_item(app, recasts[index], now)
       })
     ]
 
-    state.understudy = chosen.understudy
+    state.selected = chosen.choice
     run_over(app, state.extra_minutes, now)
     ui.label("↑↓ choose  Enter make the change  ←→ minutes over  Esc close", style: Style {
       dim: true,
@@ -60,11 +60,11 @@ pub fn show(edit app: App, take state: Previewing, now: Second) {
   })
 }
 
-fn recast_item(app: App, dancer: Str, recast: Recast, now: Second) {
-  if recast.understudy is some(understudy) {
+fn recast_item(app: App, recast: Recast, now: Second) {
+  if recast.choice.understudy is some(understudy) {
     ui.label("Use understudy {understudy}{drawback(app, understudy, now)}")
   } else {
-    ui.label("Release {dancer}")
+    ui.label("Release {recast.choice.dancer}")
   }
 
   ui.column(padding: (2, 0), () => countdown_line(app, "The room", recast.countdown, now))
