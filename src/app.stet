@@ -101,9 +101,9 @@ pub fn App.resume(edit self, now: Second) {
   @bring_in(dancers, now)
 }
 
-pub fn App.open_preview(edit self) {
-  [dancer, ..] =
-    preview.limiting_dancers(@day.board, @studio()) else return @warn("Nobody is in {@studio()}.")
+pub fn App.open_preview(edit self, now: Second) {
+  [dancer, ..] = preview.limiting_dancers(@day.board, @studio(), now)
+    else return @warn("Nobody is in {@studio()}.")
   @backdated_to = none  // A preview is about now.
   @dialog = :preview(Previewing { selected: Choice { dancer } })
 }

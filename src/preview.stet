@@ -40,9 +40,13 @@ spec fn offers_to_replace(offers: [Recast], board: Board, studio: Str, dancer: S
     and offers_every_understudy(offers, board, studio, dancer)
 }
 
-pub fn limiting_dancers(board: Board, studio: Str) -> List<Text> {
+// A room can count down to one dancer's daily limit, and next have to stop for another's rest. That
+// dancer comes first once their rest is due.
+pub fn limiting_dancers(board: Board, studio: Str, now: Second) -> List<Text> {
   limit = board.countdown(studio) else return []
-  [limit.dancer]
+  stop = board.next_break(studio) else limit
+  if stop.dancer == limit.dancer { return [limit.dancer] }
+  if stop.at <= now { [stop.dancer, limit.dancer] } else { [limit.dancer, stop.dancer] }
 }
 
 pub fn recasts(board: Board, studio: Str, now: Second) -> List<Recast> {
@@ -62,7 +66,10 @@ pub fn recasts(board: Board, studio: Str, now: Second) -> List<Recast> {
   }
 
   var found = List<Recast>()
-  for dancer in limiting_dancers(board, studio) { found += recasts_of(board, studio, dancer, now) }
+  for dancer in limiting_dancers(board, studio, now) {
+    found += recasts_of(board, studio, dancer, now)
+  }
+
   found
 }
 

@@ -62,7 +62,9 @@ pub fn show(edit app: App, take state: Previewing, now: Second) {
 
 fn recast_item(app: App, recast: Recast, now: Second) {
   if recast.choice.understudy is some(understudy) {
-    ui.label("Use understudy {understudy}{drawback(app, understudy, now)}")
+    ui.text(
+      "Use understudy {understudy} for {recast.choice.dancer}{drawback(app, understudy, now)}"
+    )
   } else {
     ui.label("Release {recast.choice.dancer}")
   }

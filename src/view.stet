@@ -130,7 +130,7 @@ fn handle_keys(edit app: App, now: Second, save_hours: fn(Str) -> Text fails io.
   if ui.is_pressed(:escape) { app.backdated_to = none }
   if ui.is_pressed(:char('u')) { app.undo() }
   if ui.is_pressed(:char('y')) { app.redo() }
-  if ui.is_pressed(:char('p')) { app.open_preview() }
+  if ui.is_pressed(:char('p')) { app.open_preview(now) }
   if ui.is_pressed(:char('s')) { _ = app.save_hours(now, save_hours) }
   if ui.is_pressed(:char('q')) {
     if app.has_unsaved_hours() { app.dialog = :quit } else { ui.quit() }
