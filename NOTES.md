@@ -28,7 +28,7 @@ SPEC.md leaves these open. Each is settled for now in the way that's safer for t
 - If limits tie, the one with the longest break is named, and then the dancer who's first in the company's file.
 - A break is over when everyone has had the company's shortest break, or a longer one if its limit has come by then. The card rounds that time up to a minute, or shows its seconds if a longer break would be due by that minute.
 - A preview offers to replace the dancer on the room's countdown, and also the one whose rest is next, if that's someone else. The second comes first once their rest is due. Opening it goes back to now from an earlier time.
-- An understudy who's in the room already isn't offered. The rest are listed once each, by the time that they'd give the room.
+- An understudy who's in the room already isn't offered. The rest are listed once each, by the time that they'd give the room, and then by its next break.
 - A late sign-in can't be dated in the future, or before that dancer's latest sign-in or sign-out. After midnight, type 2430 for 00:30.
 - A board stays on the day that it was opened for, and says so once that isn't today. Only one board can have a day open.
 - The company's file is read at the start, and applies to the whole of the day that's opened, even an earlier one. A day won't open if it names a dancer or a studio that the file no longer has.

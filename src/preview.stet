@@ -7,16 +7,26 @@ import ./timeline { Second }
 // Who leaves the room, and who takes their place, if anyone does.
 pub data Choice { dancer: Text, understudy: Text? = none }
 
-// A change of cast, with the countdown that the room would then have.
-pub data Recast { choice: Choice, moves: List<Move>, countdown: Limit? }
+// A change of cast, with the countdown and the next break that the room would then have.
+pub data Recast { choice: Choice, moves: List<Move>, countdown: Limit?, next_break: Limit? }
+
+fn Recast.of(changed: Board, studio: Str, take choice: Choice, take moves: List<Move>) -> Recast {
+  Recast {
+    choice,
+    moves,
+    countdown: changed.countdown(studio),
+    next_break: changed.next_break(studio),
+  }
+}
 
 // Carrying on until the second `until`, with the minutes of overtime that it adds for each dancer.
 pub data RunOver { until: Second, added_minutes: List<(Text, Int)> }
 
-// The board that the moves lead to has the countdown that was shown and the cast that was named,
+// The board that the moves lead to has the limits that were shown and the cast that was named,
 // and they move nobody else.
 spec fn Recast.is_true_of(self, changed: Board, studio: Str) -> Bool {
   changed.countdown(studio) == @countdown
+    and changed.next_break(studio) == @next_break
     and changed.shows(Move { dancer: @choice.dancer, to: :out })
     and every move in @moves {
       move.dancer == @choice.dancer or move.dancer == @choice.understudy
@@ -98,7 +108,7 @@ fn release(board: Board, studio: Str, dancer: Str, now: Second) -> Recast {
   }
 
   moves: List<Move> = [Move { dancer, to: :out }]
-  Recast { countdown: board.after(moves, now).countdown(studio), moves, choice: Choice { dancer } }
+  Recast.of(board.after(moves, now), studio, Choice { dancer }, moves)
 }
 
 fn cover(board: Board, studio: Str, dancer: Str, understudy: Str, now: Second) -> Recast {
@@ -109,15 +119,11 @@ fn cover(board: Board, studio: Str, dancer: Str, understudy: Str, now: Second) -
   }
 
   moves: List<Move> = [Move { dancer, to: :out }, Move { dancer: understudy, to: :studio(studio) }]
-  Recast {
-    countdown: board.after(moves, now).countdown(studio),
-    moves,
-    choice: Choice { dancer, understudy },
-  }
+  Recast.of(board.after(moves, now), studio, Choice { dancer, understudy }, moves)
 }
 
 // Returns a recast for each of the dancer's understudies who isn't in the room already. Those who
-// give the room the most time come first, and ties keep the company's order.
+// give the room the most time come first. Ties go by its next break, and then the company's order.
 fn understudies(board: Board, studio: Str, dancer: Str, now: Second) -> List<Recast> {
   require board.timeline(dancer).is_in(studio)
 
@@ -141,7 +147,10 @@ fn understudies(board: Board, studio: Str, dancer: Str, now: Second) -> List<Rec
     found.push(cover(board, studio, dancer, understudy, now))
   }
 
-  found.sorted_by(recast => -(recast.countdown else panic("the understudy is in the room")).at)
+  found.sorted_by(recast => {
+    countdown = recast.countdown else panic("the understudy is in the room")
+    (-countdown.at, -(recast.next_break else countdown).at)
+  })
 }
 
 // The dancer is listed with these minutes and no others, or is left out if there are none.

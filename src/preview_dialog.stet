@@ -29,7 +29,11 @@ pub fn show(edit app: App, take state: Previewing, now: Second) {
   }
 
   ui.dialog("preview", "Keep {app.studio()} going", width: :fixed(74), gap: 1, () => {
-    countdown_line(app, "As it is, the room", app.day.board.countdown(app.studio()), now)
+    ui.column(() => {
+      countdown = app.day.board.countdown(app.studio())
+      countdown_line(app, "As it is, the room", countdown, now)
+      break_line(app, countdown, app.day.board.next_break(app.studio()), now)
+    })
 
     // The order can change as understudies rest, so the selection goes by name.
     selected = recasts.find_where(recast => recast.choice == state.selected)
@@ -69,7 +73,10 @@ fn recast_item(app: App, recast: Recast, now: Second) {
     ui.label("Release {recast.choice.dancer}")
   }
 
-  ui.column(padding: (2, 0), () => countdown_line(app, "The room", recast.countdown, now))
+  ui.column(padding: (2, 0), () => {
+    countdown_line(app, "The room", recast.countdown, now)
+    break_line(app, recast.countdown, recast.next_break, now)
+  })
 }
 
 fn drawback(app: App, understudy: Str, now: Second) -> Text {
@@ -96,6 +103,13 @@ fn countdown_line(app: App, subject: Str, countdown: Limit?, now: Second) {
 
   style = Style { color: tone_of(app.day.board, limit, now).color }
   ui.text("{subject} {standing}: {limit.dancer} ({limit.rule.title()})", style: style)
+}
+
+// A countdown to a daily limit doesn't say when the room must stop.
+fn break_line(app: App, countdown: Limit?, next_break: Limit?, now: Second) {
+  if next_break is not none and next_break != countdown {
+    countdown_line(app, "Its break clock", next_break, now)
+  }
 }
 
 fn run_over(app: App, minutes: PositiveMinutes, now: Second) {

@@ -135,6 +135,31 @@ test "the selection stays on a dancer when another's rest falls due" {
   expect desk.app.day.board.dancers_in("North") == ["Ben"]
 }
 
+test "a room that stays in overtime is shown what each choice does to its next break" {
+  var desk = Desk.new()
+  desk.press("Bio")
+  desk.wait(9h)
+  desk.press("Ai")
+  desk.wait(10m)
+  desk.press("2Ci")
+  desk.wait(20m)
+  desk.press("1Bi")
+  desk.wait(25m)
+  desk.press("p")
+  expect desk.text().count("room is 55:00 over: Ben (Span)") == 4
+  for line in [
+    "Its break clock has 0:00, until 19:55: Ana (Five)",
+    "Its break clock has 30:00, until 20:25: Ben (Five)",
+    "Its break clock has 10:00, until 20:05: Cleo (Five)",
+  ] {
+    expect desk.text().contains(line)
+  }
+
+  desk.press("{down}\r")
+  expect desk.app.day.board.dancers_in("North") == ["Ben", "Dev"]
+  expect desk.text().contains("Break in 30:00")
+}
+
 test "an empty room has nothing to preview" {
   var desk = Desk.new()
   desk.press("p")
