@@ -19,6 +19,16 @@ test "each dancer who has signed in has one row, in local time" {
   ]
 }
 
+test "a time that isn't on the board's day says so" {
+  var day = Day.new(test_company(), first_day)
+  day.record([Move { dancer: "Ana", to: north }, Move { dancer: "Ben", to: north }], 10 * 3600)
+  day.record([Move { dancer: "Ana", to: :out }], 35 * 3600)
+  expect to_csv(day, Zone.new_utc(), 59 * 3600).replace(`"`, "").lines()[1..] == [
+    "1970-01-01,Ana,10:00:00,11:00:00 (+1 day),1500,0,1445,10:55:00-11:00:00 (+1 day) Five",
+    "1970-01-01,Ben,10:00:00,still in at 11:00:00 (+2 days),2940,0,2885,10:55:00-11:00:00 (+2 days) Five",
+  ]
+}
+
 test "a name can't split a row or become a formula" {
   var day = Day.new(Company.parse(company_json.replace("Ben", "=Ben, Jr")), first_day)
   day.record([Move { dancer: "=Ben, Jr", to: north }], 0)
