@@ -2,6 +2,7 @@ import ./company { Company }
 import ./day { Day }
 import ./desk { Desk }
 import ./fixtures { first_day, test_company }
+import ./timesheet
 
 test "a dancer's clock follows them to the next studio" {
   var desk = Desk.new((80, 16))
@@ -199,6 +200,23 @@ test "a time in the future, or before the dancer's last move, is refused" {
   desk.press("\x1bt959\ro")
   expect desk.text().contains("Ana has already signed in or out later than that.")
   expect desk.app.day.entries.size == 1
+}
+
+// Returns how a sign-out at this hour reads on the screen, and as a last_out and an overtime's end.
+fn readings_of(hour: Int) -> List<Text> {
+  var desk = Desk.new((80, 16))
+  desk.press("i")
+  desk.now = hour * 3600
+  desk.press("o")
+  row = timesheet.to_csv(desk.app.day, desk.app.zone, desk.now).lines()[1].replace(`"`, "")
+  cells = row.split(',').list()
+  [desk.app.notice?.message else "", cells[3], cells[7]]
+}
+
+test "two sign-outs read the same only if they're at the same time" (hour: u8, days_apart: u8) {
+  one = readings_of(11 + Int(hour))
+  other = readings_of(11 + Int(hour) + Int(days_apart) * 24)
+  for index, reading in one { expect (reading == other[index]) == (days_apart == 0) }
 }
 
 test "q asks first only while there are hours to save" {
