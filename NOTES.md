@@ -32,5 +32,6 @@ SPEC.md leaves these open. Each is settled for now in the way that's safer for t
 - A late sign-in can't be dated in the future, or before that dancer's latest sign-in or sign-out. After midnight, type 2430 for 00:30.
 - A board stays on the day that it was opened for, and says so once that isn't today. Only one board can have a day open.
 - The company's file is read at the start, and applies to the whole of the day that's opened, even an earlier one. A day won't open if it names a dancer or a studio that the file no longer has.
+- A recorded time that isn't on the board's date is marked, as in `00:30 (+1 day)`, on the screen and in the spreadsheet.
 - Saving the hours replaces that day's spreadsheet. A dancer who's still signed in is counted up to that moment, and marked.
 - If the sign-ins still can't be saved when the board closes, they're printed, and it exits with 1, or by the signal that closed it.

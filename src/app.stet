@@ -38,6 +38,11 @@ pub fn App.dancer(self) -> Text { @day.board.company.dancers[@dancer_index].name
 
 pub fn App.time_of_day(self, at: Second) -> Text { @zone.format("%H:%M", Moment.from_seconds(at)) }
 
+// An entry can be made long after the board's day, so its time says if it's on another.
+pub fn App.time_of_entry(self, at: Second) -> Text {
+  @time_of_day(at) + wording.day_suffix(@day.date, @zone, at)
+}
+
 pub fn App.inform(edit self, take message: Text) { @notice = Notice { message } }
 pub fn App.warn(edit self, take message: Text) { @notice = Notice { message, is_warning: true } }
 
@@ -227,5 +232,5 @@ fn App.record(edit self, moves: [Move], at: Second) -> Bool {
 }
 
 fn App.describe(self, moves: [Move], at: Second) -> Text {
-  "{@time_of_day(at)}: {wording.moves(moves)}."
+  "{@time_of_entry(at)}: {wording.moves(moves)}."
 }

@@ -4,6 +4,7 @@ import zone { Zone }
 import ./day { Day }
 import ./hours { Hours }
 import ./timeline { Second }
+import ./wording
 
 pub fn to_csv(day: Day, local_zone: Zone, now: Second) -> Text {
   var writer = csv.Writer.for_people(',')
@@ -16,19 +17,20 @@ pub fn to_csv(day: Day, local_zone: Zone, now: Second) -> Text {
     if timeline.stints.is_empty() { continue }
     hours = Hours.of(day.board, dancer, now)
     last_out = if timeline.is_signed_in {
-      "still in at {clock(local_zone, now)}"
+      "still in at {clock(day, local_zone, now)}"
     } else {
-      clock(local_zone, timeline.stints[timeline.stints.size - 1].end)
+      clock(day, local_zone, timeline.stints[timeline.stints.size - 1].end)
     }
 
-    periods = hours.overtime.map(
-      period => "{clock(local_zone, period.start)}-{clock(local_zone, period.end)} {period.rule.title()}"
-    )
+    periods = hours.overtime.map(period => {
+      (start, end) = (clock(day, local_zone, period.start), clock(day, local_zone, period.end))
+      "{start}-{end} {period.rule.title()}"
+    })
 
     writer.write_row([
       "{day.date}",
       dancer,
-      clock(local_zone, timeline.stints[0].arrival),
+      clock(day, local_zone, timeline.stints[0].arrival),
       last_out,
       "{hours.worked_minutes}",
       "{hours.walking_minutes}",
@@ -41,6 +43,7 @@ pub fn to_csv(day: Day, local_zone: Zone, now: Second) -> Text {
   "\u{feff}{writer.take_text()}"
 }
 
-fn clock(local_zone: Zone, at: Second) -> Text {
+fn clock(day: Day, local_zone: Zone, at: Second) -> Text {
   local_zone.format("%H:%M:%S", Moment.from_seconds(at))
+    + wording.day_suffix(day.date, local_zone, at)
 }

@@ -68,7 +68,7 @@ fn banners(app: App, now: Second) {
   }
 
   if app.backdated_to is some(at) {
-    banner("Sign-ins and breaks are being recorded at {app.time_of_day(at)}. Esc goes back to now.")
+    banner("Sign-ins and breaks are being recorded at {app.time_of_entry(at)}. Esc returns to now.")
   }
 }
 

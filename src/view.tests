@@ -193,6 +193,14 @@ test "late sign-ins are recorded at the time that's typed, until Esc" {
     .contains("Ana North 15:00 Five 40m\nBen North 15:00 Five 40m\nCleo North 55:00 Five")
 }
 
+test "after midnight, the banner tells 0030 from 2430" {
+  (typed, shown) = each(("0030", "00:30"), ("2430", "00:30 (+1 day)"))
+  var desk = Desk.new()
+  desk.wait(15h)
+  desk.press("t{typed}\r")
+  expect desk.text().contains("being recorded at {shown}. Esc returns to now.")
+}
+
 test "a time in the future, or before the dancer's last move, is refused" {
   var desk = Desk.new()
   desk.press("it1001\r")
