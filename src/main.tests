@@ -202,6 +202,15 @@ test "saving the hours again, even after a restart, records no overtime twice" w
   })
 }
 
+test "q asks about saved hours whose sign-ins were all undone after a restart" with scenarios {
+  on_machine(() => {
+    board = open_board()
+    board.type_text("iosq")
+    expect board.wait_for_exit(3s) == 0
+    press(open_board(), "uuq", "Save the day's hours first?")
+  })
+}
+
 test "the board stays open if the hours can't be saved on the way out" with scenarios {
   on_machine(() => {
     board = open_board()
