@@ -5,7 +5,8 @@ import extra/tui
 import server/scenarios {
   HostProcess, becomes_true, read_file, run_command, start_command, write_file,
 }
-import ./fixtures { company_json }
+import ./fixtures { company_json, test_company }
+import ./timesheet
 
 const command = "company.json days"
 
@@ -208,6 +209,28 @@ test "q asks about saved hours whose sign-ins were all undone after a restart" w
     board.type_text("iosq")
     expect board.wait_for_exit(3s) == 0
     press(open_board(), "uuq", "Save the day's hours first?")
+  })
+}
+
+// A day with no spreadsheet counts as one with no rows.
+fn saved_hours_match_sign_ins() -> Bool {
+  sheet = read_file(sheet_path()) else panic("the sign-ins weren't saved")
+  day = Day.parse(test_company(), time.date(Clock.now()), sheet)
+  saved = read_file(hours_path()) else return day.entries.is_empty()
+  saved == timesheet.to_csv(day, zone.Zone.new_utc(), Clock.now().seconds())
+}
+
+test "whatever is changed around restarts, saying yes to q leaves the right hours" with scenarios {
+  sessions = [each("io", "ios"), each("", "uu", "uus"), each("", "uu", "Bio")]
+  on_machine(() => {
+    for index, keys in sessions {
+      is_last = index == sessions.size - 1
+      board = open_board()
+      board.type_text(keys + if is_last { "qs" } else { "\x03" })
+      expect board.wait_for_exit(3s) == if is_last { 0 } else { 130 }
+    }
+
+    expect saved_hours_match_sign_ins()
   })
 }
 
