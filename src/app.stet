@@ -23,8 +23,8 @@ pub data App {
   notice: Notice? = none,
   // Why the sign-ins couldn't be saved, for as long as that lasts.
   save_failure: Text? = none,
-  // The entries that there were when the hours were last saved.
-  hours_saved_for: List<Entry> = [],
+  // The entries that there were when the hours were last saved, or none if that isn't known.
+  hours_saved_for: List<Entry>? = none,
 }
 
 pub type Dialog = preview(Previewing) | backdate(typed: Text) | quit
@@ -144,6 +144,7 @@ pub fn App.backdate(edit self, digits: Str, now: Second) {
 // `save` stores a timesheet, and returns where. This returns whether that succeeded.
 pub fn App.save_hours(edit self, now: Second, save: fn(Str) -> Text fails io.Error) -> Bool {
   place = save(timesheet.to_csv(@day, @zone, now)) catch e {
+    @hours_saved_for = none  // A save that fails may still have replaced the file.
     @warn("The hours were NOT SAVED: {e.unquoted()}")
     return false
   }
@@ -159,7 +160,7 @@ pub fn App.save_hours(edit self, now: Second, save: fn(Str) -> Text fails io.Err
 }
 
 pub fn App.has_unsaved_hours(self) -> Bool {
-  @day.entries != @hours_saved_for or @still_signed_in() is not none
+  @hours_saved_for != @day.entries or @still_signed_in() is not none
 }
 
 pub fn App.still_signed_in(self) -> Text? {

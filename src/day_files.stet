@@ -27,9 +27,14 @@ pub fn DayFiles.save_sheet(self, day: Day) {
   io.save(@sheet(), day.to_json())
 }
 
+fn DayFiles.hours(self) -> Path { "{@folder}/{@date}-hours.csv" }
+
+pub fn DayFiles.may_have_hours(self) -> Bool {
+  io.exists(@hours()) catch _ { true }
+}
+
 // Returns the file's name. It's replaced whole, so saving twice records nothing twice.
 pub fn DayFiles.save_hours(self, timesheet: Str) -> Text {
-  path: Path = "{@folder}/{@date}-hours.csv"
-  io.save(path, timesheet)
-  "{path.display()}"
+  io.save(@hours(), timesheet)
+  "{@hours().display()}"
 }

@@ -147,6 +147,7 @@ fn run(options: Options) -> ui.Ending {
 
   day = load_day(company, files)
   var state = State { saved: day.entries, app: App { day, zone: local_zone } }
+  if not files.may_have_hours() { state.app.hours_saved_for = List<Entry>() }
   ending = run_on_screen(edit state, files)
 
   state.save_changes(files)

@@ -239,6 +239,14 @@ test "q asks first only while there are hours to save" {
   expect desk.session.has_quit()
 }
 
+test "q asks after a save that failed, since that may have replaced the hours" {
+  var desk = Desk.new()
+  desk.press("iosBi")
+  expect not desk.app.save_hours(desk.now, _ => fail io.error("hours.csv", :full))
+  desk.press("uq")
+  expect desk.app.dialog == :quit
+}
+
 test "the arrows go round the studios, and a key that names nothing is ignored" {
   var desk = Desk.new()
   desk.press("\x1b[D\x1b[B4Z")
