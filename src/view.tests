@@ -1,7 +1,7 @@
 import ./company { Company }
 import ./day { Day }
 import ./desk { Desk }
-import ./fixtures { first_day, test_company }
+import ./fixtures { company_json, first_day, test_company }
 import ./timesheet
 
 test "a dancer's clock follows them to the next studio" {
@@ -253,6 +253,18 @@ test "the arrows go round the studios, and a key that names nothing is ignored" 
   expect desk.app.studio() == "Stage" and desk.app.dancer() == "Ben"
   desk.press("\x1b[C")
   expect desk.app.studio() == "North"
+}
+
+// Returns who's selected after these keys, in a company whose second dancer has this name.
+fn selected_after(keys: Str, name: Str) -> Text {
+  var desk = Desk.new((80, 16))
+  desk.app.day = Day.new(Company.parse(company_json.replace("Ben", name)), first_day)
+  desk.press(keys)
+  desk.app.dancer()
+}
+
+test "an initial that has an accent can be typed with it or without" {
+  expect selected_after(each("E", "É"), each("Élodie", "E\u{301}lodie")).ends_with("lodie")
 }
 
 test "any keys can be pressed, at any time, on a screen of any size" (
