@@ -1,3 +1,4 @@
+import unicode
 import ./company { Company }
 import ./day { Day }
 import ./desk { Desk }
@@ -265,6 +266,14 @@ fn selected_after(keys: Str, name: Str) -> Text {
 
 test "an initial that has an accent can be typed with it or without" {
   expect selected_after(each("E", "É"), each("Élodie", "E\u{301}lodie")).ends_with("lodie")
+}
+
+test "a Latin, Greek or Cyrillic capital selects the dancer whose name begins with it" {
+  for code in 0..0x500 {
+    if Char.of(u32(code)) is some(initial) and unicode.is_upper(initial) {
+      expect selected_after("{initial}", "{initial}x") == "{initial}x"
+    }
+  }
 }
 
 test "any keys can be pressed, at any time, on a screen of any size" (
