@@ -1,6 +1,7 @@
 // The state of the interface, and what the stage manager can do to it. There are no ports here, so
 // the caller says what time it is.
 import io
+import text_search
 import zone { Zone }
 import ./backdating
 import ./board { Move, Place }
@@ -50,12 +51,13 @@ pub fn App.step_studio(edit self, step: Int) {
   @studio_index = (@studio_index + step).floor_mod(@day.board.company.studios.size)
 }
 
-// Selects the next dancer whose name begins with this capital letter.
+// Selects the next dancer whose name begins with this letter, whatever its case and accents.
 pub fn App.jump_to(edit self, initial: Char) {
   dancers = @day.board.company.dancers
+  letter = text_search.fold("{initial}")
   for step in 1..dancers.size {
     index = (@dancer_index + step) % dancers.size
-    if dancers[index].name.upper_ascii().starts_with("{initial}") {
+    if text_search.fold(dancers[index].name).starts_with(letter) {
       @dancer_index = index
       return
     }

@@ -1,5 +1,6 @@
 // The main screen and its keys.
 import io
+import unicode
 import extra/term_ui as ui
 import extra/tui { Style }
 import ./alerts
@@ -116,9 +117,12 @@ fn handle_keys(edit app: App, now: Second, save_hours: fn(Str) -> Text fails io.
     if ui.is_pressed(:char(digit)) { app.studio_index = index }
   }
 
-  for initial in "ABCDEFGHIJKLMNOPQRSTUVWXYZ".chars {
-    if ui.is_pressed(:char(initial)) { app.jump_to(initial) }
-  }
+  ui.on_event(event => {
+    :key(:char(initial), :plain) = event else return false
+    if not unicode.is_upper(initial) { return false }
+    app.jump_to(initial)
+    true
+  })
 
   at = app.backdated_to else now
   if ui.is_pressed(:char('i')) { app.sign_in(at) }

@@ -276,6 +276,10 @@ test "a Latin, Greek or Cyrillic capital selects the dancer whose name begins wi
   }
 }
 
+test "an initial does nothing while a dialog is open" {
+  expect selected_after(each("ipB", "itB", "iqB"), "Ben") == "Ana"
+}
+
 test "any keys can be pressed, at any time, on a screen of any size" (
   columns: u8,
   rows: u8,
@@ -284,8 +288,9 @@ test "any keys can be pressed, at any time, on a screen of any size" (
   var desk = Desk.new((columns % 128, rows % 48))
   desk.press("iBi2Ci1")
   for (choice, minutes) in steps {
-    // Most capitals match no dancer, and would crowd out the other keys.
-    events = desk.session.active_events().filter(event => event is not :key(:char('E'..='Z'), _))
+    // The session can't list the keys that `on_event` takes.
+    var events = desk.session.active_events()
+    for initial in "ABCD".chars { events.push(:key(:char(initial), :plain)) }
     desk.session.send_event(events[choice % events.size])
     desk.wait(1m * minutes)
   }
