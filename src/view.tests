@@ -70,6 +70,23 @@ test "the selected studio is shown even if there aren't rows for them all" {
   expect desk.text().contains("▸ 3 Stage")
 }
 
+// The studios that are added to the test company's are called Room 4 and so on.
+fn desk_with_studios(count: Int, size: (Int, Int)) -> Desk {
+  var studios: List<Text> = test_company().studios
+  for number in 4..=count { studios.push("Room {number}") }
+  var desk = Desk.new(size)
+  desk.app.day = Day.new(Company { ..test_company(), studios }, first_day)
+  desk
+}
+
+test "twelve studios and their alerts leave room for the selected dancer" {
+  var desk = desk_with_studios(12, (80, 24))
+  desk.press("i2Bi3Ci4Di")
+  desk.wait(15h)
+  desk.press("t1100\r")
+  expect desk.text().contains("\nDev Room 4")
+}
+
 test "a sign-in is confirmed for a few seconds" {
   var desk = Desk.new()
   desk.press("i")
