@@ -87,6 +87,19 @@ test "twelve studios and their alerts leave room for the selected dancer" {
   expect desk.text().contains("\nDev Room 4")
 }
 
+test "from 80 by 20 up, nothing crowds out the selections, a stop or a failed save" {
+  var desk = desk_with_studios(each(4, 8, 9, 12, 13, 30), (each(80, 160), each(20..=32)))
+  desk.press("i2Bi3Ci4Di")
+  desk.now += 15 * 3600
+  desk.app.save_failure = "the disk is full"
+  desk.press("t1100\r")
+  desk.app.warn("A notice can take two lines. ".repeat(4))
+  desk.render()
+  for shown in ["▸ 4 Room 4", "\nDev Room 4", "STOP North", "NOT SAVED", "q quit"] {
+    expect desk.text().contains(shown)
+  }
+}
+
 test "a sign-in is confirmed for a few seconds" {
   var desk = Desk.new()
   desk.press("i")
