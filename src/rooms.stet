@@ -15,6 +15,9 @@ const card_rows = 8
 // Cards are drawn only if they leave this much for the rest of the screen.
 const other_rows = 14
 
+// A page of studios is followed by a hint and a separator.
+const rows_below_page = 2
+
 // What the board says about one studio.
 data Card { tone: Tone, clock: Text, status: Text, dancer: Text = "", rule: Text = "" }
 
@@ -89,11 +92,11 @@ fn time_to_resume(board: Board, studio: Str, break_end: Second) -> Second {
 }
 
 // Draws a card for each studio, or a row for each if the screen is too small for that.
-pub fn show(app: App, now: Second, screen_columns: Size, screen_rows: Size) {
+pub fn show(app: App, now: Second, screen_columns: Size, screen_rows: Size, max_rows: Int) {
   studios = app.day.board.company.studios
   tiers = studios.size.ceil_div(max(screen_columns / min_card_columns, 1))
   if tiers * card_rows + other_rows > screen_rows {
-    return show_rows(app, now, max(screen_rows / 2, 1))
+    return show_rows(app, now, max(min(screen_rows / 2, max_rows - rows_below_page), 1))
   }
 
   per_tier = studios.size.ceil_div(tiers)

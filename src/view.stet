@@ -13,6 +13,7 @@ import ./timeline { Second }
 const tick = 250ms
 const notice_time = 8s
 const max_alert_rows = 3
+const min_roster_rows = 2  // its heading, and the selected dancer
 
 // This runs again after every key or timer, so it changes the state only inside a handler.
 pub fn show(edit app: App, now: Second, save_hours: fn(Str) -> Text fails io.Error) {
@@ -20,10 +21,12 @@ pub fn show(edit app: App, now: Second, save_hours: fn(Str) -> Text fails io.Err
   ui.with_size((columns, rows) => {
     header(app, now)
     banners(app, now)
-    rooms.show(app, now, columns, rows)
-    ui.column(padding: (1, 0), () => {
-      roster.show(edit app, now)
+    ui.with_size((_, rows_left) => {
+      rooms.show(app, now, columns, rows, max_rows: rows_left - min_roster_rows)
+      ui.column(padding: (1, 0), () => roster.show(edit app, now))
+    })
 
+    ui.column(padding: (1, 0), () => {
       // Down here, alerts don't move the roster as they come and go, and dialogs cover them less.
       alert_lines(app, now)
       notice_line(edit app)
