@@ -141,6 +141,15 @@ pub fn owed_to_room(board: Board, studio: Str, now: Second) -> OwedRest? {
     }
   }
 
+  // The room isn't kept out any longer than it has to be.
+  claim if result is some(owed) {
+    owed.until > now and every second in now..owed.until {
+      any dancer, from in board.on_break_from {
+        from == studio and not is_ready(board, dancer, studio, second)
+      }
+    }
+  }
+
   owed_to_group(board, board.dancers_on_break(studio), studio, now)
 }
 
