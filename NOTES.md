@@ -9,6 +9,14 @@ SPEC.md leaves these open. Each is settled for now in the way that's safer for t
 - **How is part of a minute recorded?** Here a dancer's seconds are added up for the day, and rounded up once.
 - **Are there rules that span days,** such as a night's rest or weekly hours? Here each day stands alone.
 
+These are open too, and what's built isn't always the safer choice.
+
+- **Does a dancer who's signed out partway through a walk finish it?** Here what's left delays their rest, but goes into their hours only with their next sign-in. So one who's sent on a 6-minute walk at minute 54 of 55, and signed out a minute later, has no overtime. Counting it at once would give them 5 minutes.
+- **Does an understudy who's signed out walk before they're chosen, or after?** Here it's before, as for any sign-in, so choose them as they arrive. If they're chosen when they're sent for, and the room stops while they're on their way, that part of the walk counts as rest. The alternative is to start the walk when they're chosen.
+- **What should a card show once a daily limit has passed?** SPEC.md asks for both the earliest limit and the next break. Here the large clock, the dancer and the rule stay on the daily limit that's furthest over, which may not be the one that the spreadsheet names. The break gets the status line, and its dancer and rule are in its warning and the preview. The alternative is to give it the whole card.
+- **Should a short break become a long one if that's nearly due?** Here it doesn't, so a room can be "Ready to resume" with seconds left before a meal break. The alternative is a margin, such as the warning time.
+- **When does the day end for a dancer who's never signed out?** Here it doesn't. Their overtime grows overnight, until they're signed out at the right time with `--date` and `t`. The alternative is a closing time in the company's file.
+
 ## Rules that must always hold
 1. A room's countdown is the earliest limit of anyone in it, wherever they worked before, and names that dancer and rule.
 2. Walking between studios doesn't count as rest.
@@ -19,7 +27,7 @@ SPEC.md leaves these open. Each is settled for now in the way that's safer for t
 
 ## Other rules that a user would notice
 - A walk is taken to happen just before the sign-in that ends it, so after a break the clock starts with the walk.
-- If a dancer is signed in before they could have walked there, no rest begins until the walk would have ended. What's left of it when they sign out goes into their hours with their next sign-in.
+- If a dancer is signed in before they could have walked there, no rest begins until the walk would have ended. That time counts as walking.
 - Signing in to one studio signs a dancer out of any other. Even a sign-in of no length interrupts a rest, so undo a wrong one.
 - A sign-in that cuts a break short is warned about, and recorded. The board never signs anyone out by itself.
 - Running over needs no key: overtime is recorded as it's worked. A period of it is named after the first limit that was passed.
@@ -34,4 +42,5 @@ SPEC.md leaves these open. Each is settled for now in the way that's safer for t
 - The company's file is read at the start, and applies to the whole of the day that's opened, even an earlier one. A day won't open if it names a dancer or a studio that the file no longer has.
 - A recorded time that isn't on the board's date is marked, as in `00:30 (+1 day)`, on the screen and in the spreadsheet.
 - Saving the hours replaces that day's spreadsheet. A dancer who's still signed in is counted up to that moment, and marked.
-- If the sign-ins still can't be saved when the board closes, they're printed, and it exits with 1, or by the signal that closed it.
+- `q` offers to save the hours, unless this board has just saved them, or the day has neither sign-ins nor a spreadsheet. It always asks while anyone is signed in.
+- If the sign-ins still can't be saved when the board closes, they're printed, and it exits with 1, or by the signal that closed it. If the terminal itself was closed, there's nowhere to print them, and they're lost.

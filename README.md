@@ -24,7 +24,7 @@ midnight, add its date, as in `--date 2027-01-07`.
 | Key | What it does |
 |-|-|
 | `←` `→`, or `1` to `9` | Selects a studio |
-| `↑` `↓`, or a capital initial | Selects a dancer |
+| `↑` `↓`, or a capital initial | Selects a dancer. An initial's accent can be left off |
 | `i`, `o` | Signs the dancer in to that studio, or out |
 | `b`, `r` | Sends the whole room on a break, or brings it back |
 | `p` | Previews releasing the dancer who limits the room, using an understudy, or running over |
@@ -65,8 +65,10 @@ These are proved for any rules and any sign-ins. Each ends with where its proof 
 - **The end of a break.** The time worked out for it is the first second when everyone has had the
   company's shortest break, and any other that's due by then, with walks left out. A room that
   resumes while no rest is owed has those breaks on record, and `i` and `r` warn of a short break
-  exactly when someone doesn't. A longer break can still fall due if the room stays out past that
-  time. The preview's note about an understudy's short break is only tested.
+  exactly when someone doesn't, and name such a dancer. No rest is owed at the rounded time for the
+  card either, but a longer break can still fall due if the room stays out past it. The rule that's
+  named, the dancer on a resting room's card, and the preview's note about an understudy's short
+  break are only tested.
 - **Sign-ins.** A sign-in, sign-out or break is refused only for an unknown name, or a time before
   that dancer's latest, and then nothing changes. Otherwise it puts the dancer where it says, keeps
   their earlier work, and changes nobody else. The board is always just what the day's entries make
@@ -75,13 +77,15 @@ These are proved for any rules and any sign-ins. Each ends with where its proof 
 - **Hours.** The minutes worked, walked and over are each the number of seconds on record for that,
   rounded up once. Each second that a dancer works past any limit is in exactly one of their periods
   of overtime, and no other second is. A period is named after a rule that it breaks, whose limit was
-  passed first. Writing these into the spreadsheet is only tested.
-- **Previews.** A preview offers a release, and every understudy who isn't in the room. The dialog
-  leaves the day alone unless `Enter` is pressed. The choice then gives the cast and the countdown
-  that were worked out for that second, and moves nobody else. A dancer who stays until the time given
-  for running over, and then leaves, gains just the overtime that was worked out for them. The order
-  of the understudies is only tested, as is that the dialog opens, shuts out the other keys and takes
-  the selected choice.
+  passed first. What's left of a walk at a sign-out isn't on record until the next sign-in. That the
+  minutes walked add up to the company's walks is only tested, as is writing the spreadsheet.
+- **Previews.** A preview offers a release, and every understudy who isn't in the room, both for the
+  dancer on the countdown and for the one whose rest is next. The dialog leaves the day alone unless
+  `Enter` is pressed. The choice then gives the cast, the countdown and the next break that were
+  worked out for that second, and moves nobody else. A dancer who stays until the time given for
+  running over, and then leaves, gains just the overtime that was worked out for them. The order of
+  the choices is only tested, as is that the dialog opens, shuts out the other keys and takes the
+  selected choice.
 - **Saving.** A saved day reads back with the same entries and the same board, given the same
   company. When the board saves its changes, either they're written or a failure is noted. That it
   does so after every change and on closing, shows the failure, and gets through power cuts, disk
