@@ -46,7 +46,7 @@ pub fn Board.dancers_in(self, studio: Str) -> List<Text> {
     result.has(dancer) == @shows(Move { dancer, to: :studio(studio) })
   }
 
-  @timelines.keys().filter(dancer => @timeline(dancer).is_in(studio))
+  @timelines.filter_map((dancer, timeline) => if timeline.is_in(studio) { dancer } else { none })
 }
 
 pub fn Board.dancers_on_break(self, studio: Str) -> List<Text> {
