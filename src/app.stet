@@ -220,6 +220,10 @@ fn App.warn_of_short_break(edit self, cut: OwedRest, now: Second) {
 }
 
 fn App.send(edit self, dancers: [Text], to: Place, now: Second) -> Bool {
+  claim if every dancer in dancers { (old @day.board).allows(Move { dancer, to }, now) } {
+    result and every dancer in dancers { @day.board.shows(Move { dancer, to }) }
+  }
+
   @record(dancers.map(dancer => Move { dancer, to }), now)
 }
 
