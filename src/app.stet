@@ -210,6 +210,8 @@ fn App.bring_in(edit self, dancers: [Text], now: Second) {
 
   owed = rest.most_owed(@day.board, dancers, @studio(), now)
   if @send(dancers, :studio(@studio()), now) and owed is some(cut) {
+    prove not rest.is_ready(old @day.board, cut.dancer, (old self).studio(), now)
+    prove @day.board.leaves_out_walk(old @day.board, Move { dancer: cut.dancer, to }, now)
     @warn_of_short_break(cut, now)
   }
 }
