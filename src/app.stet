@@ -209,11 +209,19 @@ fn App.bring_in(edit self, dancers: [Text], now: Second) {
   }
 
   owed = rest.most_owed(@day.board, dancers, @studio(), now)
-  if @send(dancers, :studio(@studio()), now) and owed is some(cut) {
-    prove not rest.is_ready(old @day.board, cut.dancer, (old self).studio(), now)
-    prove @day.board.leaves_out_walk(old @day.board, Move { dancer: cut.dancer, to }, now)
-    @warn_of_short_break(cut, now)
+  if not @send(dancers, :studio(@studio()), now) { return }
+  prove every dancer in dancers {
+    @day.board.leaves_out_walk(old @day.board, Move { dancer, to }, now)
   }
+
+  prove every dancer in dancers {
+    rest.came_back_rested(old @day.board, @day.board, dancer, now)
+      == rest.is_ready(old @day.board, dancer, (old self).studio(), now)
+  } by {
+    rest.ready_means_rested(old @day.board, @day.board, Move { dancer, to }, now)
+  }
+
+  if owed is some(cut) { @warn_of_short_break(cut, now) }
 }
 
 fn App.warn_of_short_break(edit self, cut: OwedRest, now: Second) {
