@@ -1,40 +1,46 @@
 # Notes
 
 ## Open questions for the owner
-SPEC.md leaves these open. Each is settled for now in the way that's safer for the dancer.
-
-- **Is a walk between studios work?** Here it is. It counts toward every limit and in the hours.
-- **Does a short pause stop a dancer's break clock?** Here it doesn't. A rest rule limits the time since the last full break, pauses included. A pause isn't counted as time worked.
-- **Is running past a rest limit overtime?** Here it is, just as running past a daily limit is.
-- **How is part of a minute recorded?** Here a dancer's seconds are added up for the day, and rounded up once.
-- **Are there rules that span days,** such as a night's rest or weekly hours? Here each day stands alone.
-
-These are open too, and what's built isn't always the safer choice.
-
-- **Does a dancer who's signed out partway through a walk finish it?** Here what's left delays their rest, but goes into their hours only with their next sign-in. So one who's sent on a 6-minute walk at minute 54 of 55, and signed out a minute later, has no overtime. Counting it at once would give them 5 minutes.
-- **Does an understudy who's signed out walk before they're chosen, or after?** Here it's before, as for any sign-in, so choose them as they arrive. If they're chosen when they're sent for, and the room stops while they're on their way, that part of the walk counts as rest. The alternative is to start the walk when they're chosen.
-- **What should a card show once a daily limit has passed?** SPEC.md asks for both the earliest limit and the next break. Here the large clock, the dancer and the rule stay on the daily limit that's furthest over, which may not be the one that the spreadsheet names. The break gets the status line, and its dancer and rule are in its warning and the preview. The alternative is to give it the whole card.
-- **Should a short break become a long one if that's nearly due?** Here it doesn't, so a room can be "Ready to resume" with seconds left before a meal break. The alternative is a margin, such as the warning time.
-- **When does the day end for a dancer who's never signed out?** Here it doesn't. Their overtime grows overnight, until they're signed out at the right time with `--date` and `t`. The alternative is a closing time in the company's file.
+- **Is a room still resting once someone is signed in to it by `i`,** while the others are on their break? Here it isn't, as on its card, so its notice of a longer rest goes. The alternative is to keep the notice for as long as `r` would bring that dancer back.
+- **Is an understudy short of a longer break that falls due during their walk?** Here they aren't, since their break ends when they're chosen. The preview's countdown names that limit, but there's no note. The alternative is to go by when they'd arrive.
 
 ## Rules that must always hold
 1. A room's countdown is the earliest limit of anyone in it, wherever they worked before, and names that dancer and rule.
-2. Walking between studios doesn't count as rest.
+2. No part of a walk between studios counts as rest, including an understudy's.
 3. Two short pauses never make one full break.
 4. Each overtime minute is recorded once per dancer, however many rules it breaks.
-5. A preview changes nothing, and choosing it does just what it showed.
+5. A preview changes nothing, and choosing it does just what it showed, also after a restart.
 6. A sign-in isn't lost when the board is closed, and if it can't be saved, the board says so.
+7. Every second of a walk is worked once, and is overtime once if it's past a limit.
 
 ## Other rules that a user would notice
-- A walk is taken to happen just before the sign-in that ends it, so after a break the clock starts with the walk.
+The owner has settled these:
+
+- A walk between studios is work. It counts toward every limit and in the hours.
+- A short pause doesn't stop the break clock, though it isn't counted as time worked.
+- Running past a rest limit is overtime, just as running past a daily limit is.
+- A dancer's seconds are added up for the day, and rounded up once.
+- Each day stands alone, with no rule for a night's rest or weekly hours.
+- The board never signs anyone out, even overnight, and has no closing time.
+- A dancer who's signed out or sent on a break partway through a walk finishes it at once, and rests from its end. Their hours have all of it straight away. The sign-out keeps its own time, in the spreadsheet and for dating a late sign-in.
+- If they're signed in again before that walk ends, any new walk follows it.
+- `i` and `r` mean that the dancer has arrived, with the walk just before, so after a break the clock starts with the walk. So does a saved sign-in that isn't marked as sent for.
+- Choosing an understudy sends for them. They rest until they're chosen, and their walk starts then.
+- Once a daily limit has passed, a card keeps the large clock with its dancer and rule, and shows the next break with its own. That break still gets its warnings.
+- A break isn't lengthened because a longer rest is nearly due. The room gets a notice if resuming, now or at the break's end if that's later, would leave no more than the warning time before a rest limit that the break hasn't met. It names the earliest, with ties as for a countdown, and rings no bell.
+
+These are the program's own choices:
+
 - If a dancer is signed in before they could have walked there, no rest begins until the walk would have ended. That time counts as walking.
 - Signing in to one studio signs a dancer out of any other. Even a sign-in of no length interrupts a rest, so undo a wrong one.
-- A sign-in that cuts a break short is warned about, and recorded. The board never signs anyone out by itself.
+- A sign-in that cuts a break short is warned about, and recorded.
 - Running over needs no key: overtime is recorded as it's worked. A period of it is named after the first limit that was passed.
-- Daily limits count toward a room's countdown. Once one has passed, the line below the countdown counts to the next break, which still gets its warnings.
+- The overtime that's previewed for running over includes the rest of any walk that a dancer would still be on.
+- Daily limits count toward a room's countdown. A card that shows the next break as well is two rows taller, and if the cards then don't fit, each studio gets one line.
 - A countdown that's past a limit on the day's work shows the time worked over it, so it stands still while that dancer rests.
 - If limits tie, the one with the longest break is named, and then the dancer who's first in the company's file.
 - A break is over when everyone has had the company's shortest break, or a longer one if its limit has come by then. The card rounds that time up to a minute, or shows its seconds if a longer break would be due by that minute.
+- A notice of a longer rest shares the three places for alerts, after stops and warnings and before rooms in overtime. Its time to stay out until is rounded up to a minute.
 - A preview offers to replace the dancer on the room's countdown, and also the one whose rest is next, if that's someone else. The second comes first once their rest is due. Opening it goes back to now from an earlier time.
 - An understudy who's in the room already isn't offered. The rest are listed once each, by the time that they'd give the room, and then by its next break.
 - A late sign-in can't be dated in the future, or before that dancer's latest sign-in or sign-out. After midnight, type 2430 for 00:30.
