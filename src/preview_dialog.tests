@@ -77,6 +77,14 @@ test "the selection stays on an understudy when the order changes" {
   expect desk.app.day.board.dancers_in("North") == ["Dev"]
 }
 
+test "a note on a short break is about the understudy, and not the dancer they replace" {
+  var desk = Desk.new()
+  desk.press("iCi")
+  desk.wait(48m)
+  desk.press("op")
+  expect desk.text().contains("Cleo is 5:00 short of a full break")
+}
+
 test "an understudy who's listed twice doesn't keep the selection from the next one" {
   repeated = company_json.replace(`["Cleo", "Dev"]`, `["Cleo", "Cleo", "Dev"]`)
   var desk = Desk.new()
