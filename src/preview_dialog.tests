@@ -85,6 +85,32 @@ test "a note on a short break is about the understudy, and not the dancer they r
   expect desk.text().contains("Cleo is 5:00 short of a full break")
 }
 
+// Returns who's named last before each of these words on the screen.
+fn subjects_of(words: Str, desk: Desk) -> List<Text> {
+  pieces = desk.text().split_text(words).map(piece => copy piece)
+  pieces[..pieces.size - 1].map(piece => {
+    before = piece.words().map(word => copy word.trim_suffix(","))
+    before.last_where(word => desk.app.day.board.company.has_dancer(word)) else "nobody"
+  })
+}
+
+test "every note in the preview follows the name of the dancer that it's true of" {
+  understudy = each("Cleo", "Dev")
+  (keys, wait, note) = each(
+    ("", 1m, "leaves South"),
+    ("o", 1m, "short of a full break"),
+    ("b", 1m, "short of a full break"),
+    ("b", 10m, "expected back in South"),
+  )
+
+  var desk = Desk.new((80, each(20, 24)))
+  desk.press("i2{understudy[..1]}i")
+  desk.wait(20m)
+  desk.press("{keys}1p")
+  desk.wait(wait)
+  expect subjects_of(note, desk) == [understudy]
+}
+
 test "an understudy who's listed twice doesn't keep the selection from the next one" {
   repeated = company_json.replace(`["Cleo", "Dev"]`, `["Cleo", "Cleo", "Dev"]`)
   var desk = Desk.new()
