@@ -39,7 +39,7 @@ pub fn show(edit app: App, take state: Previewing, now: Second) {
     selected = recasts.find_where(recast => recast.choice == state.selected)
       else panic("nobody moves while the dialog is open")
     chosen = recasts[
-      ui.list("recasts", recasts.size, selected, height: :at_most(9), index => {
+      ui.list("recasts", recasts.size, selected, height: :at_most(10), index => {
         recast_item(app, recasts[index], now)
       })
     ]
@@ -66,31 +66,34 @@ pub fn show(edit app: App, take state: Previewing, now: Second) {
 
 fn recast_item(app: App, recast: Recast, now: Second) {
   if recast.choice.understudy is some(understudy) {
-    ui.text(
-      "Use understudy {understudy} for {recast.choice.dancer}{drawback(app, understudy, now)}"
-    )
+    ui.text("Use understudy {understudy} for {recast.choice.dancer}")
   } else {
     ui.label("Release {recast.choice.dancer}")
   }
 
   ui.column(padding: (2, 0), () => {
+    if recast.choice.understudy is some(understudy)
+        and drawback(app, understudy, now) is some(note) {
+      ui.text(note)
+    }
+
     countdown_line(app, "The room", recast.countdown, now)
     break_line(app, recast.countdown, recast.next_break, now)
   })
 }
 
-fn drawback(app: App, understudy: Str, now: Second) -> Text {
+fn drawback(app: App, understudy: Str, now: Second) -> Text? {
   board = app.day.board
-  if board.timeline(understudy).studio() is some(studio) { return ", who leaves {studio}" }
+  if board.timeline(understudy).studio() is some(studio) { return "{understudy} leaves {studio}." }
   if rest.owed_to_dancer(board, understudy, app.studio(), now) is some(owed) {
-    return ", who is {wording.countdown(owed.until - now)} short of a full break"
+    return "{understudy} is {wording.countdown(owed.until - now)} short of a full break."
   }
 
   if board.on_break_from.get(understudy) is some(studio) and studio != app.studio() {
-    return ", who is expected back in {studio}"
+    return "{understudy} is expected back in {studio}."
   }
 
-  ""
+  none
 }
 
 fn countdown_line(app: App, subject: Str, countdown: Limit?, now: Second) {

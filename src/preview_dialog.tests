@@ -27,7 +27,8 @@ test "the preview sets out a release, each understudy and running over" {
     "Release Ana",
     "The room has 13:00, until 11:03: Ben (Five)",
     "Use understudy Dev",
-    "Use understudy Cleo for Ana, who leaves South",
+    "Use understudy Cleo for Ana",
+    "Cleo leaves South.",
     "The room has 8:00, until 10:58: Cleo (Five)",
     "Or run over by 10m, until 11:05",
     "That adds 12m of overtime: Ana 10m, Ben 2m",
@@ -71,7 +72,7 @@ test "the selection stays on an understudy when the order changes" {
   desk.press("iCi")
   desk.wait(48m)
   desk.press("op{down}")
-  expect desk.text().contains("Use understudy Cleo for Ana, who is 5:00 short of a full break")
+  expect desk.text().contains("Cleo is 5:00 short of a full break.")
   desk.wait(5m)
   desk.press("\r")
   expect desk.app.day.board.dancers_in("North") == ["Dev"]
@@ -134,7 +135,7 @@ test "an understudy who's taken from another room's break doesn't go back with i
   desk.press("2b1")
   desk.wait(7m)
   desk.press("p{down}")
-  expect desk.text().contains("Use understudy Cleo for Ana, who is expected back in South")
+  expect desk.text().contains("Cleo is expected back in South.")
   desk.press("\r2r")
   expect desk.text().contains("Nobody is on a break from South.")
   expect desk.app.day.board.dancers_in("North") == ["Ben", "Cleo"]
