@@ -1,7 +1,7 @@
 // Where every dancer is, and what that means for each room.
 import ./company { Company }
 import ./rules { Rule, is_past }
-import ./timeline { Second, Timeline }
+import ./timeline { Second, Timeline, finished_by }
 
 pub type Board {
   pub readonly company: Company,
@@ -83,7 +83,12 @@ pub spec fn Board.keeps_stints(self, earlier: Board, move: Move, at: Second) -> 
   if earlier.timelines.get(move.dancer) is some(before) {
     @timelines.get(move.dancer) is some(after)
       and after.stints.size == before.stints.size + Int(move.to is :studio(_))
-      and after.stints[..before.stints.size] == before.carried_on(at)
+      and after.stints[..before.stints.size]
+        == if move.to is :studio(_) {
+          finished_by(before.carried_on(at), at)
+        } else {
+          before.carried_on(at)
+        }
   }
 }
 
@@ -93,7 +98,7 @@ pub spec fn Board.leaves_out_walk(self, earlier: Board, move: Move, at: Second) 
       and before.stints.size > 0 {
     @timelines.get(move.dancer) is some(after)
       and after.stints is [.., left, entered]
-      and before.carried_on(at).last() == left
+      and finished_by(before.carried_on(at), at).last() == left
       and entered.walk_seconds == @company.minutes_between(left.studio, to) * 60 + left.walk_left()
       and entered.start - left.end == max(at - left.end - entered.walk_seconds, 0)
   }
@@ -111,7 +116,8 @@ pub fn Board.apply(edit self, move: Move, at: Second) {
   claim @company == old @company
   claim every other: Text { other == move.dancer or @agrees_on(other, old self) }
 
-  // The dancer's stints are kept, an open one ends now, and only a sign-in adds another.
+  // The dancer's stints are kept, an open one ends now, and only a sign-in adds another. The one
+  // before that then has its whole walk, unless the dancer is still on it.
   claim if succeeds { @keeps_stints(old self, move, at) }
 
   // Of the time between two studios, the company's time for that walk is never rest.

@@ -32,7 +32,7 @@ test "a dancer who's still on their way when the room stops isn't resting yet" {
 
   board =
     board_after([(0, "Ana", south), (40, "Ana", stage), (41, "Ana", :out), (51, "Ana", stage)])
-  expect described(board.countdown("Stage")) == "Ana, Five at 101"
+  expect described(board.countdown("Stage")) == "Ana, Five at 106"
 }
 
 test "short breaks don't put off a long one, which is named if both fall due together" {

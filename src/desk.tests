@@ -1,10 +1,13 @@
-// Runs the test company's board with no terminal, for the tests of each screen.
+// Runs a board with no terminal, for the tests of each screen.
 import zone { Zone }
 import extra/term_ui as ui
 import ./app { App }
+import ./company { Company }
 import ./day { Day }
 import ./fixtures { first_day, test_company }
 import ./view
+
+const example_json: [u8] = embed "../example/company.json"
 
 pub data Desk { app: App, session: ui.Session, now: Int, screen: Text = "" }
 
@@ -13,6 +16,14 @@ pub fn Desk.new(size: (Int, Int) = (80, 24)) -> Desk {
   app = App { day: Day.new(test_company(), first_day), zone: Zone.new_utc() }
   var desk = Desk { app, session: ui.Session.new(size), now: 10 * 3600 }
   desk.render()
+  desk
+}
+
+// Returns the example company's board, after these keys at these times, such as 1030 for 10:30.
+pub fn Desk.example(steps: [(Int, Str)], size: (Int, Int) = (80, 24)) -> Desk {
+  var desk = Desk.new(size)
+  desk.app.day = Day.new(Company.parse(example_json), first_day)
+  for (time, keys) in steps { desk.press_at(time, keys) }
   desk
 }
 
@@ -27,6 +38,11 @@ pub fn Desk.render(edit self) {
 pub fn Desk.press(edit self, keys: Str) {
   @session.send_keys(keys, uses_alt: false)
   @render()
+}
+
+pub fn Desk.press_at(edit self, time: Int, keys: Str) {
+  @now = time / 100 * 3600 + time % 100 * 60
+  @press(keys)
 }
 
 pub fn Desk.wait(edit self, time: Duration) {

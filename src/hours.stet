@@ -25,7 +25,7 @@ pub fn Hours.of(board: Board, dancer: Str, now: Second) -> Hours {
     < 60
 
   // Each total is the number of seconds that were spent that way, rounded up to a minute.
-  spec day = board.timeline(dancer).carried_on(now)
+  spec day = board.timeline(dancer).worked_until(now)
   claim rounds_up_to(seconds_worked(day), result.worked_minutes)
   claim rounds_up_to(seconds_walked(day), result.walking_minutes)
   claim rounds_up_to(seconds_over(board.company.rules, day), result.overtime_minutes)

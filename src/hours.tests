@@ -30,10 +30,10 @@ test "a walk is in the hours, even if the dancer is signed in before they could 
   expect (hours.worked_minutes, hours.walking_minutes) == (40, 2)
 }
 
-test "what's left of a walk at a sign-out goes into the hours with the next sign-in" {
+test "what's left of a walk at a sign-out goes into the hours at once, and only once" {
   var board = board_after([(0, "Ana", north), (30, "Ana", south), (31, "Ana", :out)])
-  away = Hours.of(board, "Ana", 50 * 60)
-  expect (away.worked_minutes, away.walking_minutes) == (31, 1)
+  away = Hours.of(board, "Ana", each(31, 50) * 60)
+  expect (away.worked_minutes, away.walking_minutes) == (32, 2)
   board.apply(Move { dancer: "Ana", to: south }, 50 * 60)
   back = Hours.of(board, "Ana", 50 * 60)
   expect (back.worked_minutes, back.walking_minutes) == (32, 2)

@@ -42,7 +42,7 @@ fn Sheet.go(edit self, to: Room?) {
   if to is some(room) and @last_exit is some((left, left_at)) {
     @minutes_to_walk += walk_minutes(left, room)
     for minute in reverse left_at..now {
-      if @minutes_to_walk == 0 { break }
+      if @minutes_to_walk == 0 or @worked[minute] { break }
       @worked[minute] = true
       @walk_for_a_minute()
     }
@@ -52,8 +52,13 @@ fn Sheet.go(edit self, to: Room?) {
 }
 
 fn Sheet.pass_minute(edit self) {
-  @worked.push(@room is not none)
-  if @room is not none and @minutes_to_walk > 0 { @walk_for_a_minute() }
+  @worked.push(@room is not none or @minutes_to_walk > 0)
+  if @minutes_to_walk > 0 { @walk_for_a_minute() }
+}
+
+// The hours of a dancer who's signed out have all of their last walk.
+fn Sheet.finish_walk(edit self) {
+  while @room is none and @minutes_to_walk > 0 { @pass_minute() }
 }
 
 fn Sheet.walk_for_a_minute(edit self) {
@@ -114,6 +119,7 @@ test "countdowns and hours agree with a minute-by-minute model" (steps: List<Ste
     }
   }
 
+  for edit sheet in sheets { sheet.finish_walk() }
   for who in Who.all {
     hours = Hours.of(board, who.title, now * 60)
     worked = sheets[Int(who)].worked
@@ -189,6 +195,7 @@ test "the keys lead to the model's stops on the screen, and its hours in the spr
   spreadsheet = timesheet.to_csv(desk.app.day, desk.app.zone, desk.now).replace(`"`, "")
   rows = spreadsheet.lines()
   expect rows.size == 3
+  for edit sheet in cast.sheets { sheet.finish_walk() }
   for who in Who.all {
     worked = cast.sheets[Int(who)].worked
     cells = rows[Int(who) + 1].split(',').list()

@@ -160,7 +160,7 @@ spec fn RunOver.shows(self, dancer: Str, minutes: Int) -> Bool {
 }
 
 // The extra minutes begin at the room's limit, or now if that has passed. Dancers whom they cost
-// nothing are left out.
+// nothing are left out. One who'd still be on their way at the end has to finish the walk.
 pub fn run_over(board: Board, studio: Str, minutes: PositiveMinutes, now: Second) -> RunOver {
   claim result.until == max(board.countdown(studio)?.at else now, now) + minutes * 60
   claim every (dancer, added) in result.added_minutes {
@@ -170,22 +170,24 @@ pub fn run_over(board: Board, studio: Str, minutes: PositiveMinutes, now: Second
   claim every dancer in board.dancers_in(studio) {
     result.shows(
       dancer,
-      Hours.of(board, dancer, result.until).overtime_minutes
+      Hours.of(board, dancer, board.timeline(dancer).work_end(result.until)).overtime_minutes
         - Hours.of(board, dancer, now).overtime_minutes,
     )
   }
 
   until = max(board.countdown(studio)?.at else now, now) + minutes * 60
   added_minutes = board.dancers_in(studio).filter_map(dancer => {
-    added = Hours.of(board, dancer, until).overtime_minutes
+    added = Hours.of(board, dancer, board.timeline(dancer).work_end(until)).overtime_minutes
       - Hours.of(board, dancer, now).overtime_minutes
     if added > 0 { (dancer, added) } else { none }
   })
 
   prove every dancer in board.dancers_in(studio) {
-    Hours.of(board, dancer, until).overtime_minutes >= Hours.of(board, dancer, now).overtime_minutes
+    Hours.of(board, dancer, board.timeline(dancer).work_end(until)).overtime_minutes
+      >= Hours.of(board, dancer, now).overtime_minutes
   } by {
-    hours.overtime_only_grows(board.company.rules, board.timeline(dancer), now, until)
+    timeline = board.timeline(dancer)
+    hours.overtime_only_grows(board.company.rules, timeline, now, timeline.work_end(until))
   }
 
   RunOver { until, added_minutes: added_minutes.sorted_by(((_, added)) => -added) }

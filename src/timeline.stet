@@ -7,18 +7,32 @@ pub type Second = Int where -576_460_752_304 <= it <= 576_460_752_303
 // A stay in a studio, which begins with the walk to it. `arrival` is the time of its sign-in. That
 // may be before the walk could have ended, as it is when an understudy is sent for.
 pub data Stint { studio: Text, start: Second, arrival: Second, end: Second, walk_seconds: Size = 0 }
-  where start <= arrival <= end
+  where start <= arrival <= end and Second.of(start + walk_seconds) is not none
 
 pub fn Stint.seconds_walked(self) -> Size { min(@walk_seconds, @end - @start) }
 
-// What's left of the walk when the stint ends is added to the next one's.
 pub fn Stint.walk_left(self) -> Size {
   claim result == max(@start + @walk_seconds - @end, 0)
 
   @walk_seconds - @seconds_walked()
 }
 
-// While the dancer is signed in, their last stint is still open, and ends at its arrival.
+// A walk that has begun is finished, so work goes on until then, whenever the dancer signs out.
+pub fn Stint.work_end(self) -> Second { max(@end, @start + @walk_seconds) }
+
+pub spec fn Stint.finished(self) -> Stint { Stint { ..self, end: @work_end() } }
+
+// The stints, with the last one's walk finished if it's over by `at`.
+pub spec fn finished_by(stints: [Stint], at: Int) -> [Stint] {
+  if stints.last() is some(last) and last.work_end() <= at {
+    stints.with_item_at(stints.size - 1, last.finished())
+  } else {
+    stints
+  }
+}
+
+// The last stint ends at the dancer's latest sign-in or sign-out, even if they work on after it.
+// `stints_until` has that work too.
 pub type Timeline { pub readonly stints: List<Stint> = [], pub readonly is_signed_in: Bool = false }
   // A dancer is never in two places at once.
   claim in_order(@stints)
@@ -44,22 +58,25 @@ pub fn Timeline.has_moved_since(self, at: Second) -> Bool {
   @stints.last() is some(last) and last.end > at
 }
 
-// The walk is taken out of the end of the time since the last sign-out, along with what was left of
-// the one before.
+// The walk is taken out of the end of the dancer's rest. If they're still on the one before, what
+// was left of that at their sign-out comes first in the new stint.
 pub fn Timeline.sign_in(edit self, studio: Str, at: Second, walk_seconds: Size) {
   require not @is_signed_in, not @has_moved_since(at)
 
   spec earlier = old @stints
   claim @is_in(studio) and @stints.size == earlier.size + 1
-  claim @stints[..earlier.size] == earlier and @stints[earlier.size].arrival == at
+  claim @stints[..earlier.size] == finished_by(earlier, at) and @stints[earlier.size].arrival == at
 
   // Walking doesn't count as rest.
-  claim if earlier.last() is some(last) {
-    @stints[earlier.size].start - last.end
-        == max(at - last.end - walk_seconds - last.walk_left(), 0)
-      and @stints[earlier.size].walk_seconds == walk_seconds + last.walk_left()
+  claim if @stints is [.., left, entered] {
+    entered.start - left.end == max(at - left.work_end() - walk_seconds, 0)
+      and entered.walk_seconds == walk_seconds + left.walk_left()
   } else {
     @stints[0].start == at
+  }
+
+  if @stints.last() is some(last) and last.work_end() <= at {
+    @stints[@stints.size - 1].end = last.work_end()
   }
 
   walk = (@stints.last()?.walk_left() else 0) + walk_seconds
@@ -89,11 +106,26 @@ pub spec fn Timeline.carried_on(self, now: Second) -> [Stint] {
   }
 }
 
+// Like `carried_on`, but a dancer who's signed out has all of their last walk, whatever the time.
+pub spec fn Timeline.worked_until(self, now: Second) -> [Stint] {
+  if not @is_signed_in and @stints.last() is some(last) {
+    @stints.with_item_at(@stints.size - 1, last.finished())
+  } else {
+    @carried_on(now)
+  }
+}
+
 pub fn Timeline.stints_until(self, now: Second) -> List<Stint> {
   claim in_order(result)
-  claim result == @carried_on(now)
+  claim result == @worked_until(now)
 
-  var closed = copy self
-  if closed.is_signed_in and not closed.has_moved_since(now) { closed.sign_out(now) }
-  closed.stints
+  var stints = copy @stints
+  if @stints.last() is some(last) {
+    stints[stints.size - 1].end = if @is_signed_in { max(last.end, now) } else { last.work_end() }
+  }
+
+  stints
 }
+
+// Returns when a dancer who's signed out at `at` stops working.
+pub fn Timeline.work_end(self, at: Second) -> Second { max(@stints.last()?.work_end() else at, at) }

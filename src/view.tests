@@ -191,7 +191,7 @@ test "a room that resumes early is warned about the dancer whose break is cut sh
   desk.wait(24m)
   desk.press("1ib")
   desk.wait(5m + 30s)
-  expect desk.text().contains("Ana on a break rested in 1:30 24m\nBen on a break rested 2h")
+  expect desk.text().contains("Ana on a break rested in 1:30 26m\nBen on a break rested 2h")
   desk.press("r")
   expect desk.text().contains("Ana is signed in 1:30 short of a full break (Five).")
 }
