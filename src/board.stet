@@ -18,7 +18,9 @@ pub type Board {
   }
 
 pub type Place = studio(Text) | break_from(Text) | out
-pub data Move { dancer: Text, to: Place }
+
+// A dancer who's signed in to a studio has arrived there, unless they're only now being sent for.
+pub data Move { dancer: Text, to: Place, is_sent_for: Bool = false }
 
 pub type Refusal = unknown_dancer(Text) | unknown_studio(Text) | too_early(dancer: Text)
 
@@ -100,7 +102,12 @@ pub spec fn Board.leaves_out_walk(self, earlier: Board, move: Move, at: Second) 
       and after.stints is [.., left, entered]
       and finished_by(before.carried_on(at), at).last() == left
       and entered.walk_seconds == @company.minutes_between(left.studio, to) * 60 + left.walk_left()
-      and entered.start - left.end == max(at - left.end - entered.walk_seconds, 0)
+      and entered.start - left.end
+        == if move.is_sent_for {
+          max(at - left.work_end(), 0)
+        } else {
+          max(at - left.end - entered.walk_seconds, 0)
+        }
   }
 }
 
@@ -144,7 +151,7 @@ pub fn Board.apply(edit self, move: Move, at: Second) {
   match move.to {
     :studio(studio) => {
       walk_minutes = @company.minutes_between(timeline.stints.last()?.studio else studio, studio)
-      timeline.sign_in(studio, at, walk_minutes * 60)
+      timeline.sign_in(studio, at, walk_minutes * 60, move.is_sent_for)
     }
     :break_from(studio) => @on_break_from[move.dancer] = studio
     :out => {}

@@ -1,15 +1,17 @@
 import ./board { Place }
-import ./fixtures { first_day, north, south, test_company }
+import ./fixtures { described, first_day, north, south, test_company }
 
 const dancers = ["Ana", "Ben", "Cleo"]
 const places = [north, south, Place.break_from("North"), Place.out]
 
-// Each step has a wait in seconds, a dancer and a place.
+// Each step has a wait in seconds, a dancer and a place, whose number also says if they're sent
+// for.
 fn day_after(steps: [(u8, u8, u8)]) -> Day {
   var day = Day.new(test_company(), first_day), now = 0
   for (wait, dancer, place) in steps {
     now += wait
-    day.record([Move { dancer: dancers[dancer % 3], to: places[place % 4] }], now)
+    is_sent_for = place % 8 >= 4
+    day.record([Move { dancer: dancers[dancer % 3], to: places[place % 4], is_sent_for }], now)
   }
 
   day
@@ -48,4 +50,20 @@ test "if one move of an entry is refused, none is made" {
 test "a saved day isn't read if that would drop a dancer's hours" {
   saved = day_after([(0, 0, 0)]).to_json().replace("Ana", "Zoe")
   expect Day.parse(test_company(), first_day, saved) fails board.Refusal(:unknown_dancer("Zoe"))
+}
+
+test "a saved sign-in that doesn't say whether the dancer was sent for is an arrival" {
+  saved = """
+    \{ "entries": [
+      \{ "at": "1970-01-01T00:00:00Z", "moves": [\{ "dancer": "Cleo", "to": \{ "studio": "South" } }] },
+      \{ "at": "1970-01-01T00:00:00Z", "moves": [\{ "dancer": "Ana", "to": \{ "studio": "Stage" } }] },
+      \{ "at": "1970-01-01T00:10:00Z", "moves": [\{ "dancer": "Cleo", "to": "out" }] },
+      \{ "at": "1970-01-01T00:50:00Z", "moves": [
+        \{ "dancer": "Ana", "to": "out" },
+        \{ "dancer": "Cleo", "to": \{ "studio": "Stage" } }
+      ] }
+    ] }
+    """
+  day = Day.parse(test_company(), first_day, saved)
+  expect described(day.board.countdown("Stage")) == "Cleo, Five at 99"
 }

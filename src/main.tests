@@ -156,6 +156,19 @@ test "an undo and a redo outlast a power cut too" with scenarios {
   })
 }
 
+test "an understudy who was sent for is still on their way after a power cut" with scenarios {
+  on_machine(() => {
+    board = open_board()
+    press(board, "3i2Cio", "Cleo signed out")
+    scenarios.move_clock(20m)
+    press(board, "3p\x1b[B\r", "Cleo signed in to Stage")
+    scenarios.power_loss()
+    reopened = open_board()
+    scenarios.move_clock(30s)
+    press(reopened, "3b", "rested in 10:")
+  })
+}
+
 test "a sheet that can't be read isn't taken for a new day" with scenarios {
   on_machine(() => {
     write_file("{sheet_path()}/in-a-folder", "")

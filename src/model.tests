@@ -22,7 +22,7 @@ table Room | title: Str {
 const waits = [1, 2, 4, 5, 6, 7, 10, 11, 30, 54, 59, 60, 62, 125]
 const day_minutes = 720
 
-type Step { wait: u8, who: Who, to: Room? }
+type Step { wait: u8, who: Who, to: Room?, is_sent_for: Bool }
 
 type Sheet {
   worked: List<Bool> = [],
@@ -36,13 +36,13 @@ fn walk_minutes(from: Room, to: Room) -> Int {
   if from == to { 0 } else if from is :north or to is :north { 2 } else { 6 }
 }
 
-fn Sheet.go(edit self, to: Room?) {
+fn Sheet.go(edit self, to: Room?, is_sent_for: Bool = false) {
   now = @worked.size
   if @room is some(room) { @last_exit = (room, now) }
   if to is some(room) and @last_exit is some((left, left_at)) {
     @minutes_to_walk += walk_minutes(left, room)
     for minute in reverse left_at..now {
-      if @minutes_to_walk == 0 or @worked[minute] { break }
+      if is_sent_for or @minutes_to_walk == 0 or @worked[minute] { break }
       @worked[minute] = true
       @walk_for_a_minute()
     }
@@ -104,11 +104,12 @@ test "countdowns and hours agree with a minute-by-minute model" (steps: List<Ste
       for _ in 0..wait { sheet.pass_minute() }
     }
 
-    sheets[Int(step.who)].go(step.to)
+    sheets[Int(step.who)].go(step.to, step.is_sent_for)
     board.apply(
       Move {
         dancer: step.who.title,
         to: if step.to is some(room) { :studio(room.title) } else { :out },
+        is_sent_for: step.is_sent_for,
       },
       now * 60,
     )

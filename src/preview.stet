@@ -23,7 +23,7 @@ fn Recast.of(changed: Board, studio: Str, take choice: Choice, take moves: List<
 pub data RunOver { until: Second, added_minutes: List<(Text, Int)> }
 
 // The board that the moves lead to has the limits that were shown and the cast that was named,
-// and they move nobody else.
+// and they move nobody else. An understudy is sent for.
 spec fn Recast.is_true_of(self, changed: Board, studio: Str) -> Bool {
   changed.countdown(studio) == @countdown
     and changed.next_break(studio) == @next_break
@@ -33,6 +33,7 @@ spec fn Recast.is_true_of(self, changed: Board, studio: Str) -> Bool {
     }
     and if @choice.understudy is some(understudy) {
       changed.shows(Move { dancer: understudy, to: :studio(studio) })
+        and every move in @moves { move.dancer != understudy or move.is_sent_for }
     }
 }
 
@@ -118,7 +119,10 @@ fn cover(board: Board, studio: Str, dancer: Str, understudy: Str, now: Second) -
     board.after(result.moves, now) returns changed and result.is_true_of(changed, studio)
   }
 
-  moves: List<Move> = [Move { dancer, to: :out }, Move { dancer: understudy, to: :studio(studio) }]
+  moves: List<Move> = [
+    Move { dancer, to: :out },
+    Move { dancer: understudy, to: :studio(studio), is_sent_for: true },
+  ]
   Recast.of(board.after(moves, now), studio, Choice { dancer, understudy }, moves)
 }
 

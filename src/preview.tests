@@ -15,16 +15,16 @@ test "an understudy brings their own day with them, and the freshest comes first
     == ["Dev, Five at 105", "Cleo, Five at 58"]
 }
 
-test "an understudy's walk is taken out of their rest" {
+test "an understudy rests until they're chosen, and then walks" {
   board = board_after([
     (0, "Ana", north),
     (0, "Dev", south),
     (2, "Cleo", south),
-    (43, "Dev", :out),
-    (44, "Cleo", :out),
+    (45, "Dev", :out),
+    (46, "Cleo", :out),
   ])
   expect understudies(board, "North", "Ana", now).map(recast => described(recast.countdown))
-    == ["Dev, Five at 103", "Cleo, Five at 57"]
+    == ["Dev, Five at 105", "Cleo, Five at 57"]
 }
 
 test "an understudy who's already in the room isn't offered" {

@@ -85,7 +85,7 @@ fn recast_item(app: App, recast: Recast, now: Second) {
 fn drawback(app: App, understudy: Str, now: Second) -> Text? {
   board = app.day.board
   if board.timeline(understudy).studio() is some(studio) { return "{understudy} leaves {studio}." }
-  if rest.owed_to_dancer(board, understudy, app.studio(), now) is some(owed) {
+  if rest.owed_before_setting_off(board, understudy, now) is some(owed) {
     return "{understudy} is {wording.countdown(owed.until - now)} short of a full break."
   }
 

@@ -91,6 +91,12 @@ pub fn owed_to_dancer(board: Board, dancer: Str, studio: Str, now: Second) -> Ow
   owed
 }
 
+// A dancer who's sent for rests until then, so they need only what they would if they had no walk.
+pub fn owed_before_setting_off(board: Board, dancer: Str, now: Second) -> OwedRest? {
+  last = try board.timeline(dancer).stints.last()
+  owed_to_dancer(board, dancer, last.studio, now)
+}
+
 // Returns the longest rest that any one of these dancers is owed.
 pub fn most_owed(board: Board, dancers: [Text], studio: Str, now: Second) -> OwedRest? {
   claim (result is none) == are_ready(board, dancers, studio, now)
@@ -167,7 +173,16 @@ pub spec fn came_back_rested(before: Board, after: Board, dancer: Str, at: Secon
 pub proof fn ready_means_rested(before: Board, after: Board, move: Move, at: Second) {
   require after.company == before.company, after.leaves_out_walk(before, move, at)
 
-  claim if move.to is :studio(studio) {
+  claim if move.to is :studio(studio) and not move.is_sent_for {
     is_ready(before, move.dancer, studio, at) == came_back_rested(before, after, move.dancer, at)
   }
+}
+
+// So does what it says of the break of a dancer who's sent for.
+pub proof fn ready_to_set_off_means_rested(before: Board, after: Board, move: Move, at: Second) {
+  require after.company == before.company, after.leaves_out_walk(before, move, at)
+  require before.timelines.has(move.dancer), move.to is :studio(_), move.is_sent_for
+
+  claim (owed_before_setting_off(before, move.dancer, at) is none)
+    == came_back_rested(before, after, move.dancer, at)
 }

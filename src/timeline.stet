@@ -58,9 +58,16 @@ pub fn Timeline.has_moved_since(self, at: Second) -> Bool {
   @stints.last() is some(last) and last.end > at
 }
 
-// The walk is taken out of the end of the dancer's rest. If they're still on the one before, what
-// was left of that at their sign-out comes first in the new stint.
-pub fn Timeline.sign_in(edit self, studio: Str, at: Second, walk_seconds: Size) {
+// A dancer who's sent for sets off at `at`. Any other has arrived, so their walk is taken out of
+// the end of their rest. If they're still on the walk before, what was left of that at their
+// sign-out comes first in the new stint.
+pub fn Timeline.sign_in(
+  edit self,
+  studio: Str,
+  at: Second,
+  walk_seconds: Size,
+  is_sent_for: Bool = false,
+) {
   require not @is_signed_in, not @has_moved_since(at)
 
   spec earlier = old @stints
@@ -69,7 +76,8 @@ pub fn Timeline.sign_in(edit self, studio: Str, at: Second, walk_seconds: Size) 
 
   // Walking doesn't count as rest.
   claim if @stints is [.., left, entered] {
-    entered.start - left.end == max(at - left.work_end() - walk_seconds, 0)
+    entered.start - left.end
+        == max(at - left.work_end() - if is_sent_for { 0 } else { walk_seconds }, 0)
       and entered.walk_seconds == walk_seconds + left.walk_left()
   } else {
     @stints[0].start == at
@@ -79,9 +87,17 @@ pub fn Timeline.sign_in(edit self, studio: Str, at: Second, walk_seconds: Size) 
     @stints[@stints.size - 1].end = last.work_end()
   }
 
-  walk = (@stints.last()?.walk_left() else 0) + walk_seconds
-  start = if @stints.last() is some(last) { max(at - walk, last.end) } else { at }
-  @stints.push(Stint { studio, start, arrival: at, end: at, walk_seconds: walk })
+  walk_left = @stints.last()?.walk_left() else 0
+  set_off = if is_sent_for { at } else { at - walk_seconds }
+  start = if @stints.last() is some(last) { max(set_off - walk_left, last.end) } else { at }
+  @stints.push(Stint {
+    studio,
+    start,
+    arrival: at,
+    end: at,
+    walk_seconds: walk_left + walk_seconds,
+  })
+
   @is_signed_in = true
 }
 

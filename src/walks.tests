@@ -1,7 +1,10 @@
 // Follows the example company's walks from the keys to the screen and the spreadsheet. Studio 1 is
 // Main Studio, 2 is Garden Studio and 3 is Stage, which is six minutes from it.
+import ./day { Day }
 import ./desk { Desk }
 import ./timesheet
+
+const down = "\x1b[B"
 
 fn Desk.first_row(self) -> Text {
   timesheet.to_csv(@app.day, @app.zone, @now).lines()[1].replace(`"`, "")
@@ -27,4 +30,36 @@ test "a second walk follows one that hasn't ended, whether or not it's entered l
   for desk in [on_time, late] {
     expect desk.first_row() == "1970-01-01,Ana Reyes,10:00:00,10:50:00,50,8,0,"
   }
+}
+
+test "an understudy walks once they're chosen, also after an undo and a redo, or a restart" {
+  var desk = Desk.example([(900, "2Ci"), (940, "o"), (1000, "3Ai"), (1050, "p")])
+  expect desk.text().contains("The room has 55:00, until 11:45: Cleo Marsh")
+  desk.press("{down}\r")
+  expect desk.app.day.board.dancers_in("Stage") == ["Cleo Marsh"]
+  expect desk.text().contains("Break at 11:45")
+  desk.press_at(1052, each("b", "buuyy"))
+  expect desk.text().contains("Rest until 11:01")
+
+  desk.app.day = Day.parse(desk.app.day.board.company, desk.app.day.date, desk.app.day.to_json())
+  desk.render()
+  expect desk.text().contains("Rest until 11:01")
+}
+
+test "an understudy who's rested enough to be sent for isn't rested enough to have arrived" {
+  var desk = Desk.example([(1000, "3i2Ci"), (1045, "o"), (1048, "3p")])
+  expect desk.text().contains("Cleo Marsh is 2:00 short of a full break.")
+  expect desk.text().contains("The room has 7:00, until 10:55: Cleo Marsh")
+  desk.wait(2m)
+  expect desk.text().contains("The room has 55:00, until 11:45: Cleo Marsh")
+  expect not desk.text().contains("short of")
+  desk.press("\x1bi")
+  expect desk.text().contains("Cleo Marsh is signed in 6:00 short of a full break (Hourly five).")
+}
+
+test "an understudy who's chosen while they finish one walk starts the next at its end" {
+  var desk = Desk.example([(1000, "i2Ci"), (1030, "3i"), (1031, "o"), (1033, "1p{down}{down}\r")])
+  expect desk.app.day.board.dancers_in("Main Studio") == ["Cleo Marsh"]
+  desk.press_at(1034, "b")
+  expect desk.text().contains("Rest until 10:43")
 }
