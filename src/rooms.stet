@@ -11,6 +11,12 @@ import ./wording
 
 const min_card_columns = 20
 const card_rows = 8
+const next_break_rows = 2
+
+// The columns of a studio that has only one line.
+const clock_columns = 8
+const status_columns = 17
+const gap_columns = 4
 
 // Cards are drawn only if they leave this much for the rest of the screen.
 const other_rows = 14
@@ -19,28 +25,49 @@ const other_rows = 14
 const rows_below_page = 2
 
 // What the board says about one studio.
-data Card { tone: Tone, clock: Text, status: Text, dancer: Text = "", rule: Text = "" }
+data Card {
+  tone: Tone,
+  clock: Text,
+  status: Text,
+  // These are the clock's.
+  dancer: Text = "",
+  rule: Text = "",
+  // The limit that the status is about, if it isn't the clock's.
+  next_break: Limit? = none,
+}
 
 fn card_for(app: App, studio: Str, now: Second) -> Card {
   // A daily limit that has passed never hides that the room must stop.
   claim (result.tone is :stop) == app.day.board.must_stop(studio, now)
 
-  limit = app.day.board.countdown(studio) else return empty_room_card(app, studio, now)
-  (tone, status) = working_status(app, studio, limit, now)
+  // Nor does it hide whose break is next.
+  claim if app.day.board.countdown(studio) is some(first) {
+    result.dancer == first.dancer
+      and result.rule == first.rule.title()
+      and if first.rule is not :rest(_) and first.at <= now {
+        result.next_break == app.day.board.next_break(studio)
+      }
+  }
+
+  board = app.day.board
+  limit = board.countdown(studio) else return empty_room_card(app, studio, now)
+  next_break = if tone_of(board, limit, now) is :overtime { board.next_break(studio) } else { none }
+  (tone, status) = working_status(app, limit, next_break, now)
   Card {
     tone,
     clock: wording.countdown(limit.at - now),
     status,
     dancer: limit.dancer,
     rule: limit.rule.title(),
+    next_break,
   }
 }
 
-fn working_status(app: App, studio: Str, limit: Limit, now: Second) -> (Tone, Text) {
+fn working_status(app: App, limit: Limit, next_break: Limit?, now: Second) -> (Tone, Text) {
   tone = tone_of(app.day.board, limit, now)
   match tone {
     :stop => (tone, "STOP for a break")
-    :overtime => overtime_status(app.day.board.next_break(studio), now)
+    :overtime => overtime_status(next_break, now)
     _ if limit.rule is :rest(_) => (tone, "Break at {app.time_of_day(limit.at)}")
     else => (tone, "Overtime at {app.time_of_day(limit.at)}")
   }
@@ -49,7 +76,7 @@ fn working_status(app: App, studio: Str, limit: Limit, now: Second) -> (Tone, Te
 // The large clock stays on a daily limit that has passed, so the status counts down to the break.
 fn overtime_status(next_break: Limit?, now: Second) -> (Tone, Text) {
   due = next_break else return (:overtime, "In overtime")
-  if due.at <= now { return (:stop, "STOP for {due.dancer}") }
+  if due.at <= now { return (:stop, "STOP for a break") }
   (:overtime, "Break in {wording.countdown(due.at - now)}")
 }
 
@@ -95,26 +122,30 @@ fn time_to_resume(board: Board, studio: Str, break_end: Second) -> Second {
 pub fn show(app: App, now: Second, screen_columns: Size, screen_rows: Size, max_rows: Int) {
   studios = app.day.board.company.studios
   tiers = studios.size.ceil_div(max(screen_columns / min_card_columns, 1))
-  if tiers * card_rows + other_rows > screen_rows {
-    return show_rows(app, now, max(min(screen_rows / 2, max_rows - rows_below_page), 1))
-  }
+  per_page = max(min(screen_rows / 2, max_rows - rows_below_page), 1)
+  rows_for_cards = screen_rows - other_rows
+  if tiers * card_rows > rows_for_cards { return show_rows(app, now, screen_columns, per_page) }
 
   per_tier = studios.size.ceil_div(tiers)
-  for tier in 0..tiers {
+  cards = studios.map(studio => card_for(app, studio, now))
+  heights = cards.chunks(per_tier).map(tier_rows)
+  if heights.sum() > rows_for_cards { return show_rows(app, now, screen_columns, per_page) }
+
+  for tier, height in heights {
     ui.row(
       () => for index in tier * per_tier..min((tier + 1) * per_tier, studios.size) {
-        card_panel(
-          "{index + 1} {studios[index]}",
-          card_for(app, studios[index], now),
-          index == app.studio_index,
-        )
+        card_panel("{index + 1} {studios[index]}", cards[index], index == app.studio_index, height)
       }
     )
   }
 }
 
+fn tier_rows(cards: [Card]) -> Size {
+  if cards.all(card => card.next_break is none) { card_rows } else { card_rows + next_break_rows }
+}
+
 // Shows the page of studios that has the selected one.
-fn show_rows(app: App, now: Second, per_page: Size) {
+fn show_rows(app: App, now: Second, screen_columns: Size, per_page: Size) {
   studios = app.day.board.company.studios
   first = app.studio_index / per_page * per_page
   for index in first..min(first + per_page, studios.size) {
@@ -122,6 +153,7 @@ fn show_rows(app: App, now: Second, per_page: Size) {
       "{index + 1} {studios[index]}",
       card_for(app, studios[index], now),
       index == app.studio_index,
+      screen_columns,
     )
   }
 
@@ -132,13 +164,13 @@ fn show_rows(app: App, now: Second, per_page: Size) {
   ui.separator()
 }
 
-fn card_panel(title: Str, card: Card, is_selected: Bool) {
+fn card_panel(title: Str, card: Card, is_selected: Bool, height: Size) {
   style = Style { color: card.tone.color, bold: card.tone is not :idle, dim: card.tone is :idle }
   border_style = Style { bold: is_selected, dim: not is_selected }
   ui.panel(
     "{if is_selected { "▸ " } else { "" }}{title}",
     width: :fill,
-    height: :fixed(card_rows),
+    height: :fixed(height),
     border_style: border_style,
     () => {
       ui.with_size(height: :fixed(3), (columns, _) => {
@@ -147,20 +179,47 @@ fn card_panel(title: Str, card: Card, is_selected: Bool) {
         for line in lines { ui.label(line, style: style, align: :center) }
       })
 
-      ui.label(card.status, style: Style { ..style, reverse: card.tone is :stop }, align: :center)
-      ui.label(card.dancer, align: :center)
-      ui.label(card.rule, align: :center)
+      status_style = Style { ..style, reverse: card.tone is :stop }
+      if card.next_break is some(due) {
+        name_lines(card.dancer, card.rule)
+        heading(card.status, status_style)
+        name_lines(due.dancer, due.rule.title())
+      } else {
+        ui.label(card.status, style: status_style, align: :center)
+        name_lines(card.dancer, card.rule)
+      }
     },
   )
 }
 
-fn card_row(title: Str, card: Card, is_selected: Bool) {
+fn name_lines(dancer: Str, rule: Str) {
+  ui.label(dancer, align: :center)
+  ui.label(rule, align: :center)
+}
+
+// Draws a line across the card, with the title in its middle.
+fn heading(title: Str, style: Style) {
+  ui.with_size(height: :fixed(1), (columns, _) => {
+    line = "─".repeat(max(columns - title.size - 2, 0) / 2)
+    ui.label("{line} {title} {line}".trim(), style: style, align: :center)
+  })
+}
+
+fn card_row(title: Str, card: Card, is_selected: Bool, screen_columns: Size) {
+  // This is fixed so that the clocks line up, whatever follows them.
+  title_columns = max(screen_columns - clock_columns - status_columns - gap_columns, 0).ceil_div(3)
   style = Style { color: card.tone.color, bold: true }
   ui.row(gap: 1, () => {
-    ui.label("{if is_selected { "▸" } else { " " }} {title}", width: :fill)
-    ui.label(card.clock, style: style, align: :right, width: :fixed(8))
-    ui.label(card.status, style: style, width: :fixed(17))
-    ui.label(card.dancer, width: :fill)
-    ui.label(card.rule, width: :fill)
+    ui.label("{if is_selected { "▸" } else { " " }} {title}", width: :fixed(title_columns))
+    ui.label(card.clock, style: style, align: :right, width: :fixed(clock_columns))
+    if card.next_break is some(due) {
+      ui.label("{card.dancer}, {card.rule}", width: :fill)
+      ui.label("│ {card.status}", style: style)
+      ui.label("{due.dancer}, {due.rule.title()}", width: :fill)
+    } else {
+      ui.label(card.status, style: style, width: :fixed(status_columns))
+      ui.label(card.dancer, width: :fill)
+      ui.label(card.rule, width: :fill)
+    }
   })
 }

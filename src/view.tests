@@ -47,9 +47,36 @@ test "a room that's in overtime still counts down to its next break" {
   desk.press("Bi")
   desk.wait(10m)
   desk.press("Ai")
-  expect desk.text().contains("North +10:00 Break in 45:00 Ana Span")
+  expect desk.text().contains("North +10:00 Ana, Span │ Break in 45:00 Ben, Five")
   desk.wait(45m)
-  expect desk.text().contains("North +55:00 STOP for Ben Ana Span")
+  expect desk.text().contains("North +55:00 Ana, Span │ STOP for a break Ben, Five")
+}
+
+// At 17:20, Ana is 20 minutes past her day's span, and Ben is due a break in 25.
+fn desk_with_two_limits(size: (Int, Int)) -> Desk {
+  Desk.example([(800, "i"), (840, "o"), (1650, "Bi"), (1655, "Ai"), (1720, "")], size)
+}
+
+test "a card shows a daily limit that has passed and the next break, each with its own names" {
+  desk = desk_with_two_limits((80, 24))
+  expect desk.text().lines()[2..10].map(line => copy line.split_text("│").list()[1].trim()) == [
+    "╻ ┏━┓┏━┓ ╻ ┏━┓┏━┓",
+    "╺╋╸┏━┛┃ ┃ ┃ ┃┃ ┃",
+    "╹ ┗━╸┗━┛ ╹ ┗━┛┗━┛",
+    "Ana Reyes",
+    "Nine-hour span",
+    "──── Break in 25:00 ────",
+    "Ben Okafor",
+    "Hourly five",
+  ]
+}
+
+test "on one line of any width, each time is followed by as much as fits of its own names" {
+  desk = desk_with_two_limits((each(40..=140), each(16, 23)))
+  (_, some(after_clock)) = desk.text().lines()[1].cut_text("+20:00") else panic("there's no clock")
+  (first, some(second)) = after_clock.cut_text("│ Break in 25:00") else panic("there's no break")
+  expect "Ana Reyes, Nine-hour span".starts_with(first.trim().trim_suffix("…"))
+  expect "Ben Okafor, Hourly five".starts_with(second.trim().trim_suffix("…"))
 }
 
 test "a company with no rest rules has overtime, but no stops and no waiting" {
