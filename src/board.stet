@@ -27,6 +27,9 @@ pub type Refusal = unknown_dancer(Text) | unknown_studio(Text) | too_early(dance
 // The dancer reaches the rule's limit at the second `at`, if they keep working.
 pub data Limit { at: Int, dancer: Text, rule: Rule }
 
+// Sorts the earliest first, and then the one that needs the longest break.
+pub fn Limit.order(self) -> (Int, Int) { (@at, -@rule.break_minutes()) }
+
 pub fn Board.new(take company: Company) -> Board {
   claim result.company == old company
   claim every dancer: Text {
@@ -330,6 +333,4 @@ pub fn Board.countdown_for(self, dancer: Str) -> Limit? {
   earliest(@limits(try @timeline(dancer).studio()).filter(limit => limit.dancer == dancer))
 }
 
-fn earliest(limits: [Limit]) -> Limit? {
-  limits.min_by(limit => (limit.at, -limit.rule.break_minutes()))
-}
+fn earliest(limits: [Limit]) -> Limit? { limits.min_by(limit => limit.order()) }

@@ -1,10 +1,14 @@
 // When a dancer or a room that has stopped can start again.
-import ./board { Board, Move }
+import ./board { Board, Limit, Move }
 import ./rules { Rule, is_past }
 import ./timeline { Second, Stint }
 
 // A sign-in before the second `until` would cut this rule's break short.
 pub data OwedRest { until: Int, dancer: Text, rule: Rule }
+
+// A rest limit that a break hasn't met, but would if the dancer stayed out until the second
+// `until`.
+pub data LongerRest { limit: Limit, until: Int }
 
 // After these stints, a dancer needs this rule's break before they work at `second`. They always
 // need the company's shortest, and any other once its limit has come.
@@ -157,6 +161,93 @@ pub fn owed_to_room(board: Board, studio: Str, now: Second) -> OwedRest? {
   }
 
   owed_to_group(board, board.dancers_on_break(studio), studio, now)
+}
+
+// The break wouldn't count as this rest if the dancer came back at `second`.
+spec fn falls_short(board: Board, dancer: Str, studio: Str, rule: Rule, second: Int) -> Bool {
+  rule is :rest(rest)
+    and board.timelines.get(dancer) is some(timeline)
+    and timeline.stints.last() is some(last)
+    and second - last.work_end() - board.company.minutes_between(last.studio, studio) * 60
+      < rest.break_minutes * 60
+}
+
+// A dancer who came back at `resume_at` would be past this rest's limit at `second`.
+spec fn would_be_due(
+  board: Board,
+  dancer: Str,
+  studio: Str,
+  rule: Rule,
+  resume_at: Int,
+  second: Int,
+) -> Bool {
+  falls_short(board, dancer, studio, rule, resume_at)
+    and board.timelines.get(dancer) is some(timeline)
+    and is_past(rule, timeline.stints, timeline.stints.size - 1, second)
+}
+
+// Both of its times are exact, for a room that comes back at `resume_at`.
+spec fn LongerRest.is_true_of(self, board: Board, studio: Str, resume_at: Int) -> Bool {
+  board.company.rules.has(@limit.rule) and every second: Int {
+    (second >= @limit.at)
+        == would_be_due(board, @limit.dancer, studio, @limit.rule, resume_at, second)
+      and (second < @until) == falls_short(board, @limit.dancer, studio, @limit.rule, second)
+  }
+}
+
+fn unmet_rest(board: Board, dancer: Str, studio: Str, rule: Rule, resume_at: Int) -> LongerRest? {
+  claim (result is not none) == falls_short(board, dancer, studio, rule, resume_at)
+  claim if result is some(found) {
+    found.limit.dancer == dancer
+      and found.limit.rule == rule
+      and if board.company.rules.has(rule) { found.is_true_of(board, studio, resume_at) }
+  }
+
+  :rest(rest) = rule else return none
+  stints = board.timeline(dancer).stints
+  last = try stints.last()
+  walk_minutes = board.company.minutes_between(last.studio, studio)
+  until = last.work_end() + (rest.break_minutes + walk_minutes) * 60
+  if until <= resume_at { return none }
+  LongerRest { limit: Limit { at: rule.due(stints, stints.size - 1), dancer, rule }, until }
+}
+
+// Returns the rest that a resting room would have to stop for within the company's warning time, if
+// it came back as soon as it could.
+pub fn nearly_due(board: Board, studio: Str, now: Second) -> LongerRest? {
+  spec back_at = owed_to_room(board, studio, now)?.until else now
+  spec ahead = back_at + board.company.warning_minutes * 60
+  claim if result is some(found) {
+    board.dancers_in(studio).is_empty()
+      and board.dancers_on_break(studio).has(found.limit.dancer)
+      and found.is_true_of(board, studio, back_at)
+      and found.limit.at <= ahead
+  }
+
+  // No such rest is missed, and none comes before the one that's named.
+  claim if board.dancers_in(studio).is_empty() {
+    every dancer in board.dancers_on_break(studio) {
+      every rule in board.company.rules {
+        every second: Int {
+          if second <= ahead and would_be_due(board, dancer, studio, rule, back_at, second) {
+            result is some(found) and found.limit.at <= second
+          }
+        }
+      }
+    }
+  }
+
+  if not board.dancers_in(studio).is_empty() { return none }
+  resume_at = owed_to_room(board, studio, now)?.until else now
+  var unmet = List<LongerRest>()
+  for dancer in board.dancers_on_break(studio) {
+    for rule in board.company.rules {
+      if unmet_rest(board, dancer, studio, rule, resume_at) is some(found) { unmet.push(found) }
+    }
+  }
+
+  first = try unmet.min_by(found => found.limit.order())
+  if first.limit.at - resume_at <= board.company.warning_minutes * 60 { first } else { none }
 }
 
 // If the dancer was away from work in `before`, the rest that `after` has on record for them is as

@@ -64,3 +64,61 @@ test "a dancer who waits as long as they're told comes back with time to work" (
   board.apply(Move { dancer: "Ana", to: :studio("Stage") }, arrival)
   expect board.next_break("Stage") is some(limit) and limit.at > arrival
 }
+
+fn nearly_due_in_north(board: Board, now: Second) -> Text {
+  found = nearly_due(board, "North", now) else return "nothing"
+  "{fixtures.described(found.limit)}, or until {found.until / 60}"
+}
+
+test "a longer rest is nearly due from the warning time before it, until it's owed" {
+  board = board_after([(0, "Ana", north), (160, "Ana", north_break)])
+  expect nearly_due_in_north(board, each(160 * 60, 170 * 60 - 1, 180 * 60, 220 * 60)) == "nothing"
+  expect nearly_due_in_north(board, each(170 * 60, 180 * 60 - 1))
+    == "Ana, Meal at 180, or until 220"
+}
+
+test "the warning time counts from the end of the whole room's break, walks included" {
+  board = board_after([
+    (0, "Ben", north),
+    (150, "Ana", south),
+    (163, "Ana", north),
+    (163, "Ana", north_break),
+    (163, "Ben", north_break),
+  ])
+  expect nearly_due_in_north(board, 163 * 60) == "Ben, Meal at 180, or until 223"
+}
+
+test "a longer rest would count from the end of a walk" {
+  board = board_after([(0, "Ana", south), (170, "Ana", north), (171, "Ana", north_break)])
+  expect nearly_due_in_north(board, 171 * 60) == "Ana, Meal at 180, or until 232"
+}
+
+test "of several longer rests, the earliest is named, and then the first dancer's" {
+  (ana_start, named) = each((0, "Ana"), (1, "Ben"))
+  board = board_after([
+    (0, "Ben", north),
+    (ana_start, "Ana", north),
+    (172, "Ben", north_break),
+    (172, "Ana", north_break),
+  ])
+  expect nearly_due_in_north(board, 172 * 60) == "{named}, Meal at 180, or until 232"
+}
+
+test "of longer rests that fall due together, the longest is named" {
+  var company = fixtures.test_company()
+  company.rules.insert(0, :rest(rules.RestRule {
+    name: "Tea",
+    limit_minutes: 180,
+    break_minutes: 20,
+  }))
+
+  var board = Board.new(company)
+  board.apply(Move { dancer: "Ana", to: north }, 0)
+  board.apply(Move { dancer: "Ana", to: north_break }, 172 * 60)
+  expect nearly_due_in_north(board, 172 * 60) == "Ana, Meal at 180, or until 232"
+}
+
+test "a room that someone is working in isn't resting" {
+  board = board_after([(0, "Ana", north), (172, "Ana", north_break), (173, "Ben", north)])
+  expect nearly_due_in_north(board, 173 * 60) == "nothing"
+}
