@@ -8,9 +8,9 @@ import ./wording
 pub table Tone | color: Color {
   stop         | :red
   soon         | :yellow
+  resting      | :cyan
   overtime     | :magenta
   clear        | :green
-  resting      | :cyan
   idle         | :usual
 }
 

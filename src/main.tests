@@ -312,3 +312,18 @@ test "the bell rings again if a room comes back before it has had its break" wit
     }
   })
 }
+
+test "a notice of a longer rest rings no bell" with scenarios {
+  on_machine(() => {
+    board = open_board()
+    press(board, "io", "Ana signed out")
+    for keys in ["io", "io", "ib"] {
+      scenarios.move_clock(57m)
+      board.type_text(keys)
+      scenarios.wait(3s)
+    }
+
+    expect screen(board).contains("North: Ana's Meal is due")
+    expect board.terminal_output().count("\x07") == 0
+  })
+}

@@ -123,7 +123,7 @@ pub fn show(app: App, now: Second, screen_columns: Size, screen_rows: Size, max_
   studios = app.day.board.company.studios
   tiers = studios.size.ceil_div(max(screen_columns / min_card_columns, 1))
   per_page = max(min(screen_rows / 2, max_rows - rows_below_page), 1)
-  rows_for_cards = screen_rows - other_rows
+  rows_for_cards = min(screen_rows - other_rows, max_rows)
   if tiers * card_rows > rows_for_cards { return show_rows(app, now, screen_columns, per_page) }
 
   per_tier = studios.size.ceil_div(tiers)

@@ -3,16 +3,17 @@ import io
 import unicode
 import extra/term_ui as ui
 import extra/tui { Style }
-import ./alerts
+import ./alerts { Tone }
 import ./app { App }
 import ./preview_dialog
+import ./rest
 import ./rooms
 import ./roster
 import ./timeline { Second }
 
 const tick = 250ms
 const notice_time = 8s
-const max_alert_rows = 3
+const max_alerts = 3
 const min_roster_rows = 2  // its heading, and the selected dancer
 
 // This runs again after every key or timer, so it changes the state only inside a handler.
@@ -81,16 +82,26 @@ fn banner(message: Str) {
 }
 
 fn alert_lines(app: App, now: Second) {
-  all = alerts.current(app.day.board, now)
-  for alert in all.first_items(max_alert_rows) {
-    ui.label(alert.message(now), style: Style {
-      color: alert.tone.color,
-      bold: true,
-      reverse: alert.tone is :stop,
-    })
+  var all = alerts.current(app.day.board, now).map(alert => (alert.tone, alert.message(now)))
+  for studio in app.day.board.company.studios {
+    if longer_rest_notice(app, studio, now) is some(message) { all.push((:resting, message)) }
   }
 
-  if all.size > max_alert_rows { ui.label("and {all.size - max_alert_rows} more") }
+  all.sort_by(((tone, _)) => Int(tone))
+  for (tone, message) in all.first_items(max_alerts) {
+    style = Style { color: tone.color, bold: true, reverse: tone is :stop }
+
+    // No card repeats a notice of a longer rest, so it wraps where the others are cut short.
+    if tone is :resting { ui.text(message, style: style) } else { ui.label(message, style: style) }
+  }
+
+  if all.size > max_alerts { ui.label("and {all.size - max_alerts} more") }
+}
+
+fn longer_rest_notice(app: App, studio: Str, now: Second) -> Text? {
+  rest.LongerRest { limit, until } = try rest.nearly_due(app.day.board, studio, now)
+  "{studio}: {limit.dancer}'s {limit.rule.title()} is due at {app.time_of_day(limit.at)}. "
+    + "Staying out until {app.time_of_day(until.round_up(60))} would count as it."
 }
 
 fn notice_line(edit app: App) {

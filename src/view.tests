@@ -189,6 +189,62 @@ test "a break's end isn't rounded up to a time when a longer one is due" {
   expect desk.text().contains("North 54:30 Rest until 13:55 Ana Meal")
 }
 
+const meal_notice = "Main Studio: Ana Reyes's Meal break is due at 13:00. Staying out until"
+
+// Ana has worked since 10:00 with only short breaks, and begins another at this time.
+fn desk_before_a_meal(break_time: Int) -> Desk {
+  Desk.example([(1000, "i"), (1055, "b"), (1100, "r"), (1155, "b"), (1200, "r"), (break_time, "b")])
+}
+
+test "a resting room is told that a meal is nearly due, until it resumes" {
+  var desk = desk_before_a_meal(1252)
+  for (time, status) in [(1253, "Rest until 12:57"), (1258, "Ready to resume")] {
+    desk.press_at(time, "")
+    expect desk.text().contains(status)
+    expect desk.text().contains("{meal_notice} 13:52\nwould count as it.")
+  }
+
+  desk.press("r")
+  expect not desk.text().contains("Staying out") and desk.text().contains("must stop in 2:00")
+}
+
+test "a room that stays out gets that notice at the warning time" {
+  var desk = desk_before_a_meal(1240)
+  for wait in [5m, 4m + 59s] {
+    desk.wait(wait)
+    expect not desk.text().contains("Meal break")
+  }
+
+  desk.wait(1s)
+  expect desk.text().contains("{meal_notice} 13:40")
+}
+
+test "a room that stays out until the notice's time has had its meal" {
+  var desk = Desk.example([(1000, "i"), (1252, "")], (80, 16))
+  desk.wait(each(1s, 59s, 60s))
+  desk.press("b")
+  expect desk.text().contains("{meal_notice} 13:53")
+  desk.press_at(1353, "r")
+  expect desk.text().contains("55:00 Break at 14:48") and not desk.text().contains("short of")
+}
+
+test "notices of longer rests crowd out neither a stop, the selections nor a failed save" {
+  stop_count = each(1..=3)
+  var desk = desk_with_studios(each(4, 5, 12), (80, each(20..=25)))
+  rules = Company.parse(company_json.replace("Meal", "Meal with a name that wraps")).rules
+  desk.app.day = Day.new(Company { ..desk.app.day.board.company, rules }, first_day)
+  desk.press("i2Bi3Ci4Di")
+  desk.press_at(1252, "1b2b3b"[..(4 - stop_count) * 2] + "4t1100\r")
+  desk.app.save_failure = "the disk is full"
+  desk.app.warn("A notice can take two lines. ".repeat(4))
+  desk.render()
+  expect desk.text().count("is due a rest") == stop_count
+  expect desk.text().replace("\n", " ").count("Staying out until 13:52") == 3 - stop_count
+  for shown in ["▸ 4 Room 4", "\nDev Room 4", "and 1 more", "NOT SAVED", "q quit"] {
+    expect desk.text().contains(shown)
+  }
+}
+
 test "two short pauses leave the countdown where it was, with a warning" {
   var desk = Desk.new((80, 16))
   desk.press("i")
