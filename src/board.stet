@@ -333,4 +333,8 @@ pub fn Board.countdown_for(self, dancer: Str) -> Limit? {
   earliest(@limits(try @timeline(dancer).studio()).filter(limit => limit.dancer == dancer))
 }
 
-fn earliest(limits: [Limit]) -> Limit? { limits.min_by(limit => limit.order()) }
+fn earliest(limits: [Limit]) -> Limit? {
+  claim every other in limits { result is some(limit) and limit.at <= other.at }
+
+  limits.min_by(limit => limit.order())
+}

@@ -1,8 +1,8 @@
 // What would come of each way to keep a room going. Nothing here changes the board.
 import ./board { Board, Limit, Move, are_for_different_dancers }
-import ./hours { Hours }
-import ./rules { PositiveMinutes }
-import ./timeline { Second }
+import ./hours { Hours, seconds_over }
+import ./rules { PositiveMinutes, Rule }
+import ./timeline { Second, Timeline }
 
 // Who leaves the room, and who takes their place, if anyone does.
 pub data Choice { dancer: Text, understudy: Text? = none }
@@ -163,8 +163,26 @@ spec fn RunOver.shows(self, dancer: Str, minutes: Int) -> Bool {
     and (minutes == 0 or any (name, _) in @added_minutes { name == dancer })
 }
 
+spec fn overtime_gained(rules: [Rule], timeline: Timeline, now: Second, until: Second) -> Int {
+  seconds_over(rules, timeline.worked_until(timeline.work_end(until))).ceil_div(60)
+    - seconds_over(rules, timeline.worked_until(now)).ceil_div(60)
+}
+
+// A dancer who's still on their way at `until` has to finish the walk.
+fn added_overtime(board: Board, dancer: Str, now: Second, until: Second) -> Int {
+  proved require now <= until
+
+  claim result >= 0
+  claim result == overtime_gained(board.company.rules, board.timeline(dancer), now, until)
+
+  timeline = board.timeline(dancer)
+  work_end = timeline.work_end(until)
+  proof hours.overtime_only_grows(board.company.rules, timeline, now, work_end)
+  Hours.of(board, dancer, work_end).overtime_minutes - Hours.of(board, dancer, now).overtime_minutes
+}
+
 // The extra minutes begin at the room's limit, or now if that has passed. Dancers whom they cost
-// nothing are left out. One who'd still be on their way at the end has to finish the walk.
+// nothing are left out.
 pub fn run_over(board: Board, studio: Str, minutes: PositiveMinutes, now: Second) -> RunOver {
   claim result.until == max(board.countdown(studio)?.at else now, now) + minutes * 60
   claim every (dancer, added) in result.added_minutes {
@@ -174,25 +192,15 @@ pub fn run_over(board: Board, studio: Str, minutes: PositiveMinutes, now: Second
   claim every dancer in board.dancers_in(studio) {
     result.shows(
       dancer,
-      Hours.of(board, dancer, board.timeline(dancer).work_end(result.until)).overtime_minutes
-        - Hours.of(board, dancer, now).overtime_minutes,
+      overtime_gained(board.company.rules, board.timeline(dancer), now, result.until),
     )
   }
 
   until = max(board.countdown(studio)?.at else now, now) + minutes * 60
   added_minutes = board.dancers_in(studio).filter_map(dancer => {
-    added = Hours.of(board, dancer, board.timeline(dancer).work_end(until)).overtime_minutes
-      - Hours.of(board, dancer, now).overtime_minutes
+    added = added_overtime(board, dancer, now, until)
     if added > 0 { (dancer, added) } else { none }
   })
-
-  prove every dancer in board.dancers_in(studio) {
-    Hours.of(board, dancer, board.timeline(dancer).work_end(until)).overtime_minutes
-      >= Hours.of(board, dancer, now).overtime_minutes
-  } by {
-    timeline = board.timeline(dancer)
-    hours.overtime_only_grows(board.company.rules, timeline, now, timeline.work_end(until))
-  }
 
   RunOver { until, added_minutes: added_minutes.sorted_by(((_, added)) => -added) }
 }
@@ -214,11 +222,20 @@ pub proof fn running_over_costs_what_was_shown(
   require are_for_different_dancers(moves), moves.has(leaving), leaving.to is not :studio(_)
 
   claim if run_over(board, studio, minutes, now) returns shown
-      and meanwhile.after(moves, shown.until) returns stopped {
-    shown.shows(
-      leaving.dancer,
-      Hours.of(stopped, leaving.dancer, saved_at).overtime_minutes
-        - Hours.of(board, leaving.dancer, now).overtime_minutes,
-    )
+      and meanwhile.after(moves, shown.until) returns stopped
+      and Hours.of(stopped, leaving.dancer, saved_at) returns saved
+      and Hours.of(board, leaving.dancer, now) returns so_far {
+    shown.shows(leaving.dancer, saved.overtime_minutes - so_far.overtime_minutes)
+  }
+
+  if run_over(board, studio, minutes, now) returns shown
+      and meanwhile.after(moves, shown.until) returns stopped
+      and Hours.of(stopped, leaving.dancer, saved_at) returns saved
+      and Hours.of(board, leaving.dancer, now) returns so_far {
+    timeline = board.timeline(leaving.dancer)
+    prove stopped.timeline(leaving.dancer).worked_until(saved_at)
+      == timeline.worked_until(timeline.work_end(shown.until))
+    prove saved.overtime_minutes - so_far.overtime_minutes
+      == overtime_gained(board.company.rules, timeline, now, shown.until)
   }
 }

@@ -212,6 +212,29 @@ fn unmet_rest(board: Board, dancer: Str, studio: Str, rule: Rule, resume_at: Int
   LongerRest { limit: Limit { at: rule.due(stints, stints.size - 1), dancer, rule }, until }
 }
 
+fn unmet_rests(board: Board, dancers: [Text], studio: Str, resume_at: Int) -> List<LongerRest> {
+  claim every found in result {
+    dancers.has(found.limit.dancer) and found.is_true_of(board, studio, resume_at)
+  }
+
+  claim every dancer in dancers {
+    every rule in board.company.rules {
+      if falls_short(board, dancer, studio, rule, resume_at) {
+        any found in result { found.limit.dancer == dancer and found.limit.rule == rule }
+      }
+    }
+  }
+
+  var unmet = List<LongerRest>()
+  for dancer in dancers {
+    for rule in board.company.rules {
+      if unmet_rest(board, dancer, studio, rule, resume_at) is some(found) { unmet.push(found) }
+    }
+  }
+
+  unmet
+}
+
 // Returns the rest that a resting room would have to stop for within the company's warning time, if
 // it came back as soon as it could.
 pub fn nearly_due(board: Board, studio: Str, now: Second) -> LongerRest? {
@@ -239,13 +262,7 @@ pub fn nearly_due(board: Board, studio: Str, now: Second) -> LongerRest? {
 
   if not board.dancers_in(studio).is_empty() { return none }
   resume_at = owed_to_room(board, studio, now)?.until else now
-  var unmet = List<LongerRest>()
-  for dancer in board.dancers_on_break(studio) {
-    for rule in board.company.rules {
-      if unmet_rest(board, dancer, studio, rule, resume_at) is some(found) { unmet.push(found) }
-    }
-  }
-
+  unmet = unmet_rests(board, board.dancers_on_break(studio), studio, resume_at)
   first = try unmet.min_by(found => found.limit.order())
   if first.limit.at - resume_at <= board.company.warning_minutes * 60 { first } else { none }
 }
@@ -272,8 +289,9 @@ pub proof fn ready_means_rested(before: Board, after: Board, move: Move, at: Sec
 // So does what it says of the break of a dancer who's sent for.
 pub proof fn ready_to_set_off_means_rested(before: Board, after: Board, move: Move, at: Second) {
   require after.company == before.company, after.leaves_out_walk(before, move, at)
-  require before.timelines.has(move.dancer), move.to is :studio(_), move.is_sent_for
+  require move.to is :studio(_), move.is_sent_for
 
-  claim (owed_before_setting_off(before, move.dancer, at) is none)
-    == came_back_rested(before, after, move.dancer, at)
+  claim if owed_before_setting_off(before, move.dancer, at) returns owed {
+    (owed is none) == came_back_rested(before, after, move.dancer, at)
+  }
 }
