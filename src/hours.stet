@@ -30,6 +30,11 @@ pub fn Hours.of(board: Board, dancer: Str, now: Second) -> Hours {
   claim rounds_up_to(seconds_walked(day), result.walking_minutes)
   claim rounds_up_to(seconds_over(board.company.rules, day), result.overtime_minutes)
 
+  // A dancer who's signed out has the whole of every walk, however soon the hours are saved.
+  claim if not board.timeline(dancer).is_signed_in {
+    rounds_up_to(board.timeline(dancer).walks_begun(), result.walking_minutes)
+  }
+
   // Nobody has more overtime than they've worked.
   claim result.overtime_minutes <= result.worked_minutes
 

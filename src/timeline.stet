@@ -37,6 +37,10 @@ pub type Timeline { pub readonly stints: List<Stint> = [], pub readonly is_signe
   // A dancer is never in two places at once.
   claim in_order(@stints)
   claim if @is_signed_in { @stints.size > 0 }
+  // No rest begins partway through a walk.
+  claim every later in 1..@stints.size {
+    if @stints[later - 1].walk_left() > 0 { @stints[later].start == @stints[later - 1].end }
+  }
 
 pub spec fn in_order(stints: [Stint]) -> Bool {
   every later in 0..stints.size {
@@ -58,6 +62,11 @@ pub fn Timeline.has_moved_since(self, at: Second) -> Bool {
   @stints.last() is some(last) and last.end > at
 }
 
+// The length of all the walks that have begun.
+pub spec fn Timeline.walks_begun(self) -> Int {
+  @stints.sum(stint => stint.seconds_walked()) + (@stints.last()?.walk_left() else 0)
+}
+
 // A dancer who's sent for sets off at `at`. Any other has arrived, so their walk is taken out of
 // the end of their rest. If they're still on the walk before, what was left of that at their
 // sign-out comes first in the new stint.
@@ -73,6 +82,9 @@ pub fn Timeline.sign_in(
   spec earlier = old @stints
   claim @is_in(studio) and @stints.size == earlier.size + 1
   claim @stints[..earlier.size] == finished_by(earlier, at) and @stints[earlier.size].arrival == at
+
+  // No second of a walk is lost, or counted twice.
+  claim @walks_begun() == (old self).walks_begun() + walk_seconds
 
   // Walking doesn't count as rest.
   claim if @stints is [.., left, entered] {
@@ -106,7 +118,7 @@ pub fn Timeline.sign_out(edit self, at: Second) {
 
   spec earlier = old @stints
   spec last = earlier.size - 1
-  claim not @is_signed_in
+  claim not @is_signed_in and @walks_begun() == (old self).walks_begun()
   claim @stints == earlier.with_item_at(last, Stint { ..earlier[last], end: at })
 
   @stints[@stints.size - 1].end = at
