@@ -36,6 +36,22 @@ midnight, add its date, as in `--date 2027-01-07`.
 To see a warning without waiting, press `t`, type the time 50 minutes ago and `Enter`, and press `i`.
 Then try `p`.
 
+## Walks and breaks
+
+The board can't know when someone really set off for another studio, so it goes by the key:
+
+- **`i` and `r` mean that the dancer has arrived.** Their walk was just before, and comes out of
+  their rest. Press them as the dancer comes in.
+- **Choosing an understudy in the preview sends for them.** They rest until then, and their walk
+  starts as you press `Enter`. Choose them when you call them.
+
+A dancer who's signed out or sent on a break partway through a walk finishes it, and rests from its
+end. All of the walk is work, and it's overtime where it's past a limit.
+
+Once a daily limit has passed, the large clock stays on it, and the card shows the next break below,
+with its own dancer and rule. If a resting room would have to stop again within the warning time, a
+notice says for whose rest, and how long they'd have to stay out for this break to count as it.
+
 ## The company's file
 
 Copy [example/company.json](example/company.json), whose rules are made up, and put in your own.
@@ -59,16 +75,21 @@ These are proved for any rules and any sign-ins. Each ends with where its proof 
   and a warning when either is within the company's warning time. Stops are listed first. A check of
   the bell rings it exactly when a room must stop that didn't at the last check. That it's checked
   every second is only tested.
-- **Walks and pauses.** The company's time for a walk is always taken out of the rest between two
-  studios. Pauses that are each shorter than a rule's break never put that break off, however many
-  there are. Reading the company's file is only tested.
+- **A longer rest.** One is found for a resting room exactly when a limit that its break hasn't met
+  is within the warning time of resuming. It's the earliest, and both of its times are exact. Which
+  one a tie names is only tested, as is that its notice rings no bell, and that stops stay first once
+  notices are put among the alerts.
+- **Walks and pauses.** The company's time for a walk is never rest. It comes out of the rest before
+  an arrival, and an understudy's starts when they're chosen, or after any walk that they're still
+  on. No rest begins partway through a walk. Pauses that are each shorter than a rule's break never
+  put that break off, however many there are. Reading the company's file is only tested.
 - **The end of a break.** The time worked out for it is the first second when everyone has had the
   company's shortest break, and any other that's due by then, with walks left out. A room that
   resumes while no rest is owed has those breaks on record, and `i` and `r` warn of a short break
   exactly when someone doesn't, and name such a dancer. No rest is owed at the rounded time for the
-  card either, but a longer break can still fall due if the room stays out past it. The rule that's
-  named, the dancer on a resting room's card, and the preview's note about an understudy's short
-  break are only tested.
+  card either, but a longer break can still fall due if the room stays out past it. An understudy is
+  found to be short of a break exactly when sending for them would record a short one. The preview's
+  note of that, the rule that's named and the dancer on a resting room's card are only tested.
 - **Sign-ins.** A sign-in, sign-out or break is refused only for an unknown name, or a time before
   that dancer's latest, and then nothing changes. Otherwise it puts the dancer where it says, keeps
   their earlier work, and changes nobody else. The board is always just what the day's entries make
@@ -77,8 +98,8 @@ These are proved for any rules and any sign-ins. Each ends with where its proof 
 - **Hours.** The minutes worked, walked and over are each the number of seconds on record for that,
   rounded up once. Each second that a dancer works past any limit is in exactly one of their periods
   of overtime, and no other second is. A period is named after a rule that it breaks, whose limit was
-  passed first. What's left of a walk at a sign-out isn't on record until the next sign-in. That the
-  minutes walked add up to the company's walks is only tested, as is writing the spreadsheet.
+  passed first. Once a dancer is signed out, their minutes walked are all of their walks added up,
+  even one that they're still on. Writing the spreadsheet is only tested.
 - **Previews.** A preview offers a release, and every understudy who isn't in the room, both for the
   dancer on the countdown and for the one whose rest is next. The dialog leaves the day alone unless
   `Enter` is pressed. The choice then gives the cast, the countdown and the next break that were
