@@ -3,10 +3,10 @@ import io
 import unicode
 import extra/term_ui as ui
 import extra/tui { Style }
-import ./alerts { Tone }
+import ./alerts
 import ./app { App }
 import ./preview_dialog
-import ./rest
+import ./rest { LongerRest }
 import ./rooms
 import ./roster
 import ./timeline { Second }
@@ -82,13 +82,15 @@ fn banner(message: Str) {
 }
 
 fn alert_lines(app: App, now: Second) {
-  var all = alerts.current(app.day.board, now).map(alert => (alert.tone, alert.message(now)))
+  var all = alerts.current(app.day.board, now)
+    .map(alert => (alert.tone, alert.limit.at, alert.message(now)))
   for studio in app.day.board.company.studios {
-    if longer_rest_notice(app, studio, now) is some(message) { all.push((:resting, message)) }
+    longer = rest.nearly_due(app.day.board, studio, now) else continue
+    all.push((:resting, longer.limit.at, longer_rest_notice(app, studio, longer)))
   }
 
-  all.sort_by(((tone, _)) => Int(tone))
-  for (tone, message) in all.first_items(max_alerts) {
+  all.sort_by(((tone, due, _)) => (Int(tone), due))
+  for (tone, _, message) in all.first_items(max_alerts) {
     style = Style { color: tone.color, bold: true, reverse: tone is :stop }
 
     // No card repeats a notice of a longer rest, so it wraps where the others are cut short.
@@ -98,8 +100,8 @@ fn alert_lines(app: App, now: Second) {
   if all.size > max_alerts { ui.label("and {all.size - max_alerts} more") }
 }
 
-fn longer_rest_notice(app: App, studio: Str, now: Second) -> Text? {
-  rest.LongerRest { limit, until } = try rest.nearly_due(app.day.board, studio, now)
+fn longer_rest_notice(app: App, studio: Str, longer: LongerRest) -> Text {
+  LongerRest { limit, until } = longer
   "{studio}: {limit.dancer}'s {limit.rule.title()} is due at {app.time_of_day(limit.at)}. "
     + "Staying out until {app.time_of_day(until.round_up(60))} would count as it."
 }

@@ -228,6 +228,12 @@ test "a room that stays out until the notice's time has had its meal" {
   expect desk.text().contains("55:00 Break at 14:48") and not desk.text().contains("short of")
 }
 
+test "of several rooms' notices, the soonest comes first" {
+  desk = Desk.example([(1000, "3i"), (1001, "1Bi"), (1252, "b3b")])
+  notices = desk.text().lines().filter(line => line.contains("is due at"))
+  expect notices.map(line => copy line.cut(':').0) == ["Stage", "Main Studio"]
+}
+
 test "notices of longer rests crowd out neither a stop, the selections nor a failed save" {
   stop_count = each(1..=3)
   var desk = desk_with_studios(each(4, 5, 12), (80, each(20..=25)))
