@@ -234,7 +234,15 @@ fn App.send(edit self, dancers: [Text], to: Place, now: Second) -> Bool {
     result and every dancer in dancers { @day.board.shows(Move { dancer, to }) }
   }
 
-  @record(dancers.map(dancer => Move { dancer, to }), now)
+  moves = dancers.map(dancer => Move { dancer, to })
+
+  // Each dancer has just that move. Without these steps, the search takes over a minute.
+  prove every move in moves { move.to == to and dancers.has(move.dancer) }
+  prove every dancer in dancers {
+    moves.last_where(move => move.dancer == dancer) == Move { dancer, to }
+  }
+
+  @record(moves, now)
 }
 
 // Returns whether the moves were accepted, and tells the stage manager either way.

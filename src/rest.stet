@@ -79,6 +79,8 @@ pub fn owed_to_dancer(board: Board, dancer: Str, studio: Str, now: Second) -> Ow
     spec end = owed?.until else now
 
     invariant if owed is some(found) { found.dancer == dancer and found.until > now }
+
+    // It skips no second when the dancer was ready.
     invariant every second in now..end { not is_ready(board, dancer, studio, second) }
     invariant every done in 0..index {
       if done == 0 or is_past(rest_rules[done], stints, stints.size - 1, end) {
