@@ -32,6 +32,7 @@ The owner has settled these:
 These are the program's own choices:
 
 - If a dancer is signed in before they could have walked there, no rest begins until the walk would have ended. That time counts as walking.
+- No walk comes with a dancer's first sign-in of the day, even if they're sent for, since the board doesn't know where they were.
 - Signing in to one studio signs a dancer out of any other. Even a sign-in of no length interrupts a rest, so undo a wrong one.
 - A sign-in that cuts a break short is warned about, and recorded.
 - Running over needs no key: overtime is recorded as it's worked. A period of it is named after the first limit that was passed.
