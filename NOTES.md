@@ -1,8 +1,8 @@
 # Notes
 
 ## Open questions for the owner
-- **Is a room still resting once someone is signed in to it by `i`,** while the others are on their break? Here it isn't, as on its card, so its notice of a longer rest goes. The alternative is to keep the notice for as long as `r` would bring that dancer back.
-- **Is an understudy short of a longer break that falls due during their walk?** Here they aren't, since their break ends when they're chosen. The preview's countdown names that limit, but there's no note. The alternative is to go by when they'd arrive.
+- **Should a call that's started by `t` be refused if someone in its cast came into the room after that time?** Here it isn't. They're already there, so they keep their later sign-in, as with `i`. The alternative is to refuse it and name them.
+- **Should `p` show a call's plan while its room is on a break?** Here it does, and the plan resumes the room as soon as it can. The alternative is to say that nobody is in, as it does with no call.
 
 ## Rules that must always hold
 1. A room's countdown is the earliest limit of anyone in it, wherever they worked before, and names that dancer and rule.
@@ -12,6 +12,9 @@
 5. A preview changes nothing, and choosing it does just what it showed, also after a restart.
 6. A sign-in isn't lost when the board is closed, and if it can't be saved, the board says so.
 7. Every second of a walk is worked once, and is overtime once if it's past a limit.
+8. Starting or ending a call gives each dancer just the clocks and hours that single sign-ins and sign-outs in that second would. If one dancer is refused, nothing changes.
+9. A room that follows its plan, and is ended on time, gains just the overtime that was shown.
+10. The call sheet and the clock alone never move anyone or change their hours.
 
 ## Other rules that a user would notice
 The owner has settled these:
@@ -28,6 +31,13 @@ The owner has settled these:
 - Choosing an understudy sends for them. They rest until they're chosen, and their walk starts then.
 - Once a daily limit has passed, a card keeps the large clock with its dancer and rule, and shows the next break with its own. That break still gets its warnings.
 - A break isn't lengthened because a longer rest is nearly due. The room gets a notice if resuming, now or at the break's end if that's later, would leave no more than the warning time before a rest limit that the break hasn't met. It names the earliest, with ties as for a countdown, and rings no bell.
+- A room isn't resting once someone is signed in to it by `i`, even if others are still on their break, so its notice of a longer rest goes.
+- An understudy isn't short of a longer break that falls due during their walk. The preview's countdown names that limit, with no note.
+- The call sheet is read at the start. Anyone listed twice in a cast counts once. The board won't open, and names the mistake, for an unknown name, a group named like a dancer, an empty cast, an end that isn't after its start, or overlapping calls in one studio.
+- `c` selects the studio's first call that's neither running nor past its end, or else its last. Any can be started. Those ticked are signed in as by `i`, unless they're there already, and anyone else in the room or on a break from it is signed out.
+- A call runs until `e` or that studio's next call, through breaks and restarts, and keeps its title and end if the sheet changes. `e` signs out everyone in the room or on a break from it, call or no call. Each `c` or `e` is one change, and obeys `t`.
+- A plan runs from now to the call's end, if that's ahead. The room breaks at each rest limit before the end, or at once if one has passed, and resumes the second that the break is over. A limit exactly at the end needs no break.
+- The preview has a running call's plan, and the overtime for running on to its end if the countdown comes before that. It offers to release all who share the room's limit to the second, and all with a limit before the call's end if that's ahead. Either is left out if it's one dancer, everybody, or the same as the other.
 
 These are the program's own choices:
 
@@ -44,6 +54,15 @@ These are the program's own choices:
 - A notice of a longer rest shares the three places for alerts, after stops and warnings and before rooms in overtime. Its time to stay out until is rounded up to a minute.
 - A preview offers to replace the dancer on the room's countdown, and also the one whose rest is next, if that's someone else. The second comes first once their rest is due. Opening it goes back to now from an earlier time.
 - An understudy who's in the room already isn't offered. The rest are listed once each, by the time that they'd give the room, and then by its next break.
+- The releases of several dancers come after the other choices. "The room's limit" is its countdown, even if that's a daily limit that has passed. If the call's end takes away the selected release, the preview closes and says so.
+- A group lists dancers, and not other groups. A time on the call sheet that the clocks skip is a mistake, and one that they show twice is the first.
+- A call is past its end from that very second. After the sheet has changed, the running call is the one there with its title whose times overlap its own.
+- A dancer who's unticked is signed out if they're in the room or on a break from it, and is otherwise left alone. Ticks start afresh for each call that's selected, and a call can be started with nobody ticked.
+- Clashes between calls go by the sheet's times, and are shown for the whole cast, ticked or not.
+- Of a studio's `c`s and `e`s, the one that was entered last says what's running, whatever times `t` gave them.
+- A plan's overtime includes the walks to the call, and the rest of any walk of someone whom it signs out. Its last break is shown whole, even if that's past the end. Anyone who's still on a break from a working room comes back with it after the next break, as `r` would have it.
+- With `t`, there's no plan if one of its breaks, or its end, would come before the latest sign-in of someone in the room.
+- A running call adds two rows to its card, or a second line if each studio has only one.
 - A late sign-in can't be dated in the future, or before that dancer's latest sign-in or sign-out. After midnight, type 2430 for 00:30.
 - A board stays on the day that it was opened for, and says so once that isn't today. Only one board can have a day open.
 - The company's file is read at the start, and applies to the whole of the day that's opened, even an earlier one. A day won't open if it names a dancer or a studio that the file no longer has.
