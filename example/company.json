@@ -23,5 +23,11 @@
     { "name": "Hana Sato" },
     { "name": "Imani Cole" },
     { "name": "Jun Park" }
+  ],
+  "groups": [
+    {
+      "name": "Corps",
+      "dancers": ["Elodie Laurent", "Freya Lind", "Gabriel Silva", "Hana Sato", "Imani Cole", "Jun Park"]
+    }
   ]
 }

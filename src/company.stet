@@ -1,4 +1,4 @@
-// The company's own file: its rules, its studios and its dancers.
+// The company's own file: its rules, its studios, its dancers and their groups.
 import json { Json }
 import unicode
 import ./rules { Minutes, Rule }
@@ -13,6 +13,7 @@ pub data Company {
   walk_minutes: Minutes,
   walks: List<Walk> = [],
   dancers: Dancers,
+  groups: List<Group> = [],
 }
 
 pub type Rules = List<Rule> where it.size > 0, "needs at least one rule"
@@ -21,6 +22,9 @@ pub type Dancers = List<Dancer> where it.size > 0, "needs at least one dancer"
 
 pub data Walk { between: (Text, Text), minutes: Minutes }
 pub data Dancer { name: Text, understudies: List<Text> = [] }
+
+// A name that stands for several dancers in a call's cast.
+pub data Group { name: Text, dancers: List<Text> }
 
 Company is Json
 
@@ -32,12 +36,20 @@ pub fn Company.parse(contents: [u8]) -> Company {
   check_names("rule", company.rules.map(rule => copy rule.title()))
   check_names("studio", company.studios)
   check_names("dancer", company.dancers.map(dancer => dancer.name))
+  check_names("group", company.groups.map(group => group.name))
   company.check_walks()
   company.check_understudies()
+  company.check_groups()
   company
 }
 
 pub fn Company.has_dancer(self, name: Str) -> Bool { @dancers.any(dancer => dancer.name == name) }
+
+// Returns the dancers whom a name in a cast stands for, or none if the company has no such name.
+pub fn Company.dancers_called(self, name: Str) -> List<Text>? {
+  if @has_dancer(name) { return [name] }
+  @groups.first_where(group => group.name == name)?.dancers
+}
 
 // A name that the file repeats is returned once.
 pub fn Company.understudies_of(self, name: Str) -> List<Text> {
@@ -103,6 +115,19 @@ fn Company.check_understudies(self) {
       if understudy == dancer.name or not @has_dancer(understudy) {
         fail Mistake { message: "{dancer.name}'s understudy {understudy} isn't another dancer" }
       }
+    }
+  }
+}
+
+fn Company.check_groups(self) {
+  for group in @groups {
+    key = unicode.name_key(group.name)
+    if @dancers.any(dancer => unicode.name_key(dancer.name) == key) {
+      fail Mistake { message: "the group {group.name} is named like a dancer" }
+    }
+
+    if group.dancers.first_where(dancer => not @has_dancer(dancer)) is some(unknown) {
+      fail Mistake { message: "the group {group.name} has {unknown}, who isn't a dancer" }
     }
   }
 }

@@ -47,3 +47,23 @@ test "a misspelled or missing field is refused" {
   expect mistake_with(`"walk_minutes": 2,`, "").contains("walk_minutes")
   expect mistake_with(`, "break_minutes": 60`, "").contains("break_minutes")
 }
+
+test "a name in a cast stands for a dancer, or for a group's dancers" {
+  company = Company.parse(example)
+  expect company.dancers_called("Ana Reyes") == ["Ana Reyes"]
+  expect company.dancers_called("Corps") is some(corps) and corps.size == 6
+  expect company.dancers_called("Crops") is none
+}
+
+fn mistake_in_groups(groups: Str) -> Text {
+  mistake_with(`"walks":`, `"groups": [` + groups + `], "walks":`)
+}
+
+test "a group has a name of its own, and lists only dancers" {
+  pair = `{ "name": "Pair", "dancers": ["Ana", "Ben", "Ana"] }`
+  expect mistake_in_groups(pair) == "nothing"
+  expect mistake_in_groups("{pair}, {pair}") == "the group Pair is listed twice"
+  expect mistake_in_groups(pair.replace("Pair", "dev")) == "the group dev is named like a dancer"
+  expect mistake_in_groups(pair.replace("Ben", "Zoe"))
+    == "the group Pair has Zoe, who isn't a dancer"
+}
