@@ -5,6 +5,7 @@ import text_search
 import zone { Zone }
 import ./backdating
 import ./board { Move, Place }
+import ./call_sheet { CallSheet }
 import ./day { Day, Entry }
 import ./preview { Choice, Recast }
 import ./rest { OwedRest }
@@ -16,6 +17,7 @@ import ./wording
 pub data App {
   day: Day,
   zone: Zone,
+  call_sheet: CallSheet = CallSheet {},
   studio_index: Size = 0,
   dancer_index: Size = 0,
   // The time that sign-ins are recorded at, while late ones are being entered.

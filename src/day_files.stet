@@ -27,6 +27,13 @@ pub fn DayFiles.save_sheet(self, day: Day) {
   io.save(@sheet(), day.to_json())
 }
 
+// The stage manager writes this file, and the board only reads it.
+pub fn DayFiles.calls(self) -> Path { "{@folder}/{@date}-calls.json" }
+
+pub fn DayFiles.read_calls(self) -> List<u8>? {
+  io.read(@calls()) catch io.Error { reason: :missing, .. } { none }
+}
+
 fn DayFiles.hours(self) -> Path { "{@folder}/{@date}-hours.csv" }
 
 pub fn DayFiles.may_have_hours(self) -> Bool {

@@ -2,12 +2,9 @@
 import zone { Zone }
 import extra/term_ui as ui
 import ./app { App }
-import ./company { Company }
 import ./day { Day }
-import ./fixtures { first_day, test_company }
+import ./fixtures { example_calls, example_company, first_day, test_company }
 import ./view
-
-const example_json: [u8] = embed "../example/company.json"
 
 pub data Desk { app: App, session: ui.Session, now: Int, screen: Text = "" }
 
@@ -22,7 +19,8 @@ pub fn Desk.new(size: (Int, Int) = (80, 24)) -> Desk {
 // Returns the example company's board, after these keys at these times, such as 1030 for 10:30.
 pub fn Desk.example(steps: [(Int, Str)], size: (Int, Int) = (80, 24)) -> Desk {
   var desk = Desk.new(size)
-  desk.app.day = Day.new(Company.parse(example_json), first_day)
+  desk.app.day = Day.new(example_company(), first_day)
+  desk.app.call_sheet = example_calls()
   for (time, keys) in steps { desk.press_at(time, keys) }
   desk
 }

@@ -1,5 +1,7 @@
 // The small company that most tests use.
 import time { Date }
+import zone { Zone }
+import ./call_sheet { CallSheet }
 import ./board { Board, Limit, Move, Place }
 import ./company { Company }
 import ./timeline { Stint }
@@ -29,6 +31,21 @@ pub const company_json = """
 pub const first_day = Date { year: 1970, month: 1, day: 1 }
 
 pub fn test_company() -> Company { Company.parse(company_json) }
+
+pub const example_company_json: [u8] = embed "../example/company.json"
+pub const example_calls_json: [u8] = embed "../example/calls.json"
+
+pub fn example_company() -> Company { Company.parse(example_company_json) }
+
+// Returns the example's calls, once `part` of their file has been replaced.
+pub fn example_calls_with(part: Str, replacement: Str) -> CallSheet {
+  contents = example_calls_json.replace(part, replacement)
+  CallSheet.parse(contents, example_company(), first_day, Zone.new_utc())
+}
+
+pub fn example_calls() -> CallSheet {
+  CallSheet.parse(example_calls_json, example_company(), first_day, Zone.new_utc())
+}
 
 // Returns stints that start and end at these minutes.
 pub fn stints_at(minutes: [(Int, Int)]) -> List<Stint> {

@@ -1,7 +1,8 @@
 // breakclock COMPANY FOLDER [--date YYYY-MM-DD]
 //
 // Shows the rehearsal board on the terminal. The day's sign-ins are saved in FOLDER as they're
-// made, and if some are there already, the day carries on from them.
+// made, and if some are there already, the day carries on from them. Any call sheet for the day is
+// read from there too.
 import cli
 import io
 import json
@@ -14,6 +15,7 @@ import extra/term_ui as ui
 import ./alerts
 import ./app { App }
 import ./board
+import ./call_sheet { CallSheet }
 import ./company { Company }
 import ./day { Day, Entry }
 import ./day_files { DayFiles }
@@ -24,7 +26,7 @@ import ./wording
 // Follows dancers across studios, and warns when a room must stop for someone's rest.
 data Options {
   company: cli.File,  // the company's rules, studios and dancers
-  folder: cli.File,   // where each day's sign-ins and hours are kept
+  folder: cli.File,   // where each day's calls, sign-ins and hours are kept
   date: time.Date?,   // open an earlier day in place of today
 }
 
@@ -50,6 +52,17 @@ fn load_company(path: Path) -> Company {
   }
 
   Company.parse(contents) catch e { fail Failure { message: "{path.display()}: {e.message}" } }
+}
+
+fn load_calls(company: Company, files: DayFiles, local_zone: zone.Zone) -> CallSheet {
+  written = files.read_calls() catch e {
+    fail Failure { message: "can't read the call sheet: {e.unquoted()}" }
+  }
+
+  contents = written else return CallSheet {}
+  CallSheet.parse(contents, company, files.date, local_zone) catch e {
+    fail Failure { message: "{files.calls().display()}: {e.message}" }
+  }
 }
 
 fn load_day(take company: Company, files: DayFiles) -> Day {
@@ -145,8 +158,9 @@ fn run(options: Options) -> ui.Ending {
     fail Failure { message: "can't use the folder: {e.unquoted()}" }
   }
 
+  call_sheet = load_calls(company, files, local_zone)
   day = load_day(company, files)
-  var state = State { saved: day.entries, app: App { day, zone: local_zone } }
+  var state = State { saved: day.entries, app: App { day, zone: local_zone, call_sheet } }
   if not files.may_have_hours() { state.app.hours_saved_for = List<Entry>() }
   ending = run_on_screen(edit state, files)
 

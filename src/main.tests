@@ -5,12 +5,14 @@ import extra/tui
 import server/scenarios {
   HostProcess, becomes_true, read_file, run_command, start_command, write_file,
 }
-import ./fixtures { company_json, test_company }
+import ./fixtures { company_json, example_calls_json, example_company_json, test_company }
 import ./timesheet
 
 const command = "company.json days"
 
 fn sheet_path() -> Text { "days/{time.date(Clock.now())}-sign-ins.json" }
+
+fn calls_path() -> Text { "days/{time.date(Clock.now())}-calls.json" }
 
 fn hours_path() -> Text { "days/{time.date(Clock.now())}-hours.csv" }
 
@@ -325,5 +327,29 @@ test "a notice of a longer rest rings no bell" with scenarios {
 
     expect screen(board).contains("North: Ana's Meal is due")
     expect board.terminal_output().count("\x07") == 0
+  })
+}
+
+test "it doesn't start with a mistake in the call sheet" with scenarios {
+  (part, replacement, message) = each(
+    (`"start": "10:45"`, `"start": "10:44"`, "Pas de deux at 10:44 overlaps Class"),
+    ("14:00", "13:32", "Solo at 13:32 ends at 13:32, which isn't after its start"),
+    (`["Corps", "Ana Reyes"]`, `["Crops", "Ana Reyes"]`, "Act II at 10:50 has Crops in its cast"),
+  )
+
+  on_machine(() => {
+    write_file("company.json", example_company_json)
+    write_file(calls_path(), example_calls_json.replace(part, replacement))
+    ended = run_command(command)
+    expect ended.exit_code == 1
+    expect ended.stderr.starts_with("breakclock: {calls_path()}: the call {message}")
+  })
+}
+
+test "a call sheet that can't be read isn't taken for a day with no calls" with scenarios {
+  on_machine(() => {
+    write_file("{calls_path()}/in-a-folder", "")
+    ended = run_command(command)
+    expect ended.exit_code == 1 and ended.stderr.contains("can't read the call sheet")
   })
 }

@@ -1,0 +1,88 @@
+// The day's calls, as the stage manager wrote them down.
+import json { Json }
+import time { Date, TimeOfDay }
+import zone { LocalTime, Zone }
+import ./company { Company, Mistake }
+
+// What's rehearsed, where and when.
+pub data Slot { title: Text, studio: Text, start: Moment, end: Moment }
+
+// The cast has each dancer once, in the order of the company's file.
+pub data Call { slot: Slot, cast: List<Text> }
+
+// The calls are in order of their starts.
+pub data CallSheet { calls: List<Call> = [] }
+
+data WrittenSheet { calls: List<WrittenCall> }
+data WrittenCall { title: Text, studio: Text, start: Text, end: Text, cast: List<Text> }
+
+WrittenSheet is Json
+
+// One slot can start in the second that another ends.
+pub fn Slot.overlaps(self, other: Slot) -> Bool { @start < other.end and other.start < @end }
+
+pub fn CallSheet.parse(
+  contents: [u8],
+  company: Company,
+  date: Date,
+  local_zone: Zone,
+) -> CallSheet {
+  sheet = json.decode_strict<WrittenSheet>(contents) catch e { fail Mistake { message: "{e}" } }
+  var calls = List<Call>()
+  for written in sheet.calls {
+    call = written.read(company, date, local_zone)
+    clash = calls.find_where(other => {
+      other.slot.studio == call.slot.studio and other.slot.overlaps(call.slot)
+    })
+
+    if clash is some(index) {
+      fail written.mistake("overlaps {sheet.calls[index].label()} in {written.studio}")
+    }
+
+    calls.push(call)
+  }
+
+  CallSheet { calls: calls.sorted_by(call => call.slot.start) }
+}
+
+// A title can come up more than once in a day.
+fn WrittenCall.label(self) -> Text { "{@title} at {@start}" }
+
+fn WrittenCall.mistake(self, problem: Str) -> Mistake {
+  Mistake { message: "the call {@label()} {problem}" }
+}
+
+fn WrittenCall.read(self, company: Company, date: Date, local_zone: Zone) -> Call {
+  if not company.studios.has(@studio) { fail @mistake("is in {@studio}, which isn't a studio") }
+  (start, end) = (@read_time(@start, date, local_zone), @read_time(@end, date, local_zone))
+  if end <= start { fail @mistake("ends at {@end}, which isn't after its start") }
+  Call { slot: Slot { title: @title, studio: @studio, start, end }, cast: @read_cast(company) }
+}
+
+fn WrittenCall.read_cast(self, company: Company) -> List<Text> {
+  var listed = Set<Text>()
+  for name in @cast {
+    dancers = company.dancers_called(name)
+      else fail @mistake("has {name} in its cast, which isn't a dancer or a group")
+    listed.extend(dancers)
+  }
+
+  if listed.is_empty() { fail @mistake("has an empty cast") }
+  company.dancers.map(dancer => dancer.name).filter(name => listed.has(name))
+}
+
+fn WrittenCall.read_time(self, text: Str, date: Date, local_zone: Zone) -> Moment {
+  wall = local_time(text, date) else fail @mistake("has {text}, which isn't a time like 14:30")
+  match local_zone.to_moment(wall) {
+    :unique(first) | :ambiguous(first, _) => first
+    :skipped(_, _) => fail @mistake("has {text}, which the clocks skip")
+  }
+}
+
+// A day that runs past midnight carries on counting its hours, so 24:30 is half past midnight.
+fn local_time(text: Str, date: Date) -> LocalTime? {
+  (before, some(after)) = text.cut(':') else return none
+  if before.size > 2 or after.size != 2 { return none }
+  (hours, minutes) = (Int(try before.parse_digits(10)), Int(try after.parse_digits(10)))
+  LocalTime { date: try date.plus_days(hours / 24), time: try TimeOfDay.of(hours % 24, minutes, 0) }
+}
