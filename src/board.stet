@@ -1,4 +1,5 @@
 // Where every dancer is, and what that means for each room.
+import ./call_sheet { Slot }
 import ./company { Company }
 import ./rules { Rule, is_past }
 import ./timeline { Second, Timeline, finished_by }
@@ -9,6 +10,8 @@ pub type Board {
   pub readonly timelines: Map<Text, Timeline>,
   // The studio that each dancer who's been sent on a break is expected back in.
   pub readonly on_break_from: Map<Text, Text> = Map(),
+  // The call that's running in each studio, as the sheet had it when it was started.
+  pub readonly running: Map<Text, Slot> = Map(),
 }
   // Whoever is signed in is in one of the company's studios, and isn't also on a break.
   claim every dancer, timeline in @timelines {
@@ -21,6 +24,8 @@ pub type Place = studio(Text) | break_from(Text) | out
 
 // A dancer who's signed in to a studio has arrived there, unless they're only now being sent for.
 pub data Move { dancer: Text, to: Place, is_sent_for: Bool = false }
+
+pub type CallChange = started(Slot) | ended(Slot)
 
 pub type Refusal = unknown_dancer(Text) | unknown_studio(Text) | too_early(dancer: Text)
 
@@ -207,6 +212,33 @@ pub fn Board.after(self, moves: [Move], at: Second) -> Board {
   var board = copy self
   board.apply_all(moves, at)
   board
+}
+
+pub fn CallChange.slot(self) -> read Slot {
+  match self {
+    :started(slot) | :ended(slot) => slot
+  }
+}
+
+// A call that starts takes the place of any that's running in its studio.
+pub fn Board.change_call(edit self, change: CallChange) {
+  claim succeeds == @company.studios.has(change.slot().studio)
+  claim if succeeds {
+    @running.get(change.slot().studio) == if change is :started(slot) { slot } else { none }
+  }
+
+  // It moves nobody, and changes no other studio's call.
+  claim identical(self, Board { ..old self, running: @running })
+  claim every other: Text {
+    other == change.slot().studio or @running.get(other) == (old @running).get(other)
+  }
+
+  studio = change.slot().studio
+  if not @company.studios.has(studio) { fail Refusal.unknown_studio(studio) }
+  match change {
+    :started(slot) => @running[studio] = slot
+    :ended(_) => _ = @running.swap_remove(studio)
+  }
 }
 
 // If the dancer stays where they are, they aren't past the rule's limit before `end`.

@@ -1,12 +1,13 @@
 // The day's sign-in sheet. It's what is saved, and the board is worked out from it.
 import json { Json }
 import time { Date }
-import ./board { Board, Move }
+import ./board { Board, CallChange, Move }
 import ./company { Company }
 import ./timeline { Second }
 
-// The moves that one key made, such as all of a room going on a break.
-pub data Entry { at: Moment, moves: List<Move> }
+// The moves that one key made, such as all of a room going on a break, and any call that it started
+// or ended.
+pub data Entry { at: Moment, moves: List<Move>, call: CallChange? = none }
 
 pub type Day {
   pub readonly date: Date,
@@ -33,7 +34,14 @@ spec fn board_from(company: Company, entries: [Entry]) -> Board? {
 fn empty_board(company: Company) -> Board? { Board.new(company) }
 
 fn with_entry(board: Board, entry: Entry) -> Board? {
-  board.after(entry.moves, entry.at.seconds()) catch _ { none }
+  var changed = copy board
+  entry.apply_to(edit changed) catch _ { return none }
+  changed
+}
+
+fn Entry.apply_to(self, edit board: Board) {
+  board.apply_all(@moves, @at.seconds())
+  if @call is some(change) { board.change_call(change) }
 }
 
 data SavedDay { entries: List<Entry> }
@@ -50,17 +58,33 @@ pub fn Day.to_json(self) -> Text {
   json.pretty(json.encode(SavedDay { entries: @entries })) + "\n"
 }
 
-// Makes all of the moves, or none of them.
-pub fn Day.record(edit self, take moves: List<Move>, at: Second) {
+// Makes all of the moves and any change of call, or none of them.
+pub fn Day.record(edit self, take moves: List<Move>, at: Second, take call: CallChange? = none) {
   claim if fails { identical(self, old self) }
-  claim succeeds == every move in moves { (old @board).allows(move, at) }
-  claim if (old @board).after(moves, at) returns moved { succeeds and identical(@board, moved) }
-  claim if succeeds {
-    @entries == old @entries + [Entry { at: Moment.from_seconds(at), moves }] and @undone.is_empty()
+  claim succeeds
+    == ((every move in moves { (old @board).allows(move, at) })
+      and if call is some(change) { (old @board).company.studios.has(change.slot().studio) })
+
+  claim if call is none and (old @board).after(moves, at) returns moved {
+    succeeds and identical(@board, moved)
   }
 
-  @board = @board.after(moves, at)
-  @entries.push(Entry { at: Moment.from_seconds(at), moves })
+  // A change of call adds nothing to what the moves do.
+  claim if succeeds and (old @board).after(moves, at) returns moved {
+    identical(@board.timelines, moved.timelines)
+      and identical(@board.on_break_from, moved.on_break_from)
+  }
+
+  claim if succeeds {
+    @entries == old @entries + [Entry { at: Moment.from_seconds(at), moves, call }]
+      and @undone.is_empty()
+  }
+
+  entry = Entry { at: Moment.from_seconds(at), moves, call }
+  var changed = copy @board
+  entry.apply_to(edit changed)
+  @board = changed
+  @entries.push(entry)
   @undone.clear()
 }
 
@@ -108,7 +132,7 @@ fn replay(take company: Company, entries: [Entry]) -> Board {
   for index, entry in entries {
     invariant board.company == given and comes_of(board, entries[..index])
 
-    board.apply_all(entry.moves, entry.at.seconds())
+    entry.apply_to(edit board)
   }
 
   board

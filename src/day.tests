@@ -1,17 +1,28 @@
 import ./board { Place }
+import ./call_sheet { Slot }
 import ./fixtures { described, first_day, north, south, test_company }
 
 const dancers = ["Ana", "Ben", "Cleo"]
 const places = [north, south, Place.break_from("North"), Place.out]
 
+const class = Slot {
+  title: "Class",
+  studio: "North",
+  start: Moment.epoch(),
+  end: Moment.epoch() + 45m,
+}
+
+const call_changes: List<CallChange?> = [none, none, :started(class), :ended(class)]
+
 // Each step has a wait in seconds, a dancer and a place, whose number also says if they're sent
-// for.
+// for, and if a call starts or ends.
 fn day_after(steps: [(u8, u8, u8)]) -> Day {
   var day = Day.new(test_company(), first_day), now = 0
   for (wait, dancer, place) in steps {
     now += wait
     is_sent_for = place % 8 >= 4
-    day.record([Move { dancer: dancers[dancer % 3], to: places[place % 4], is_sent_for }], now)
+    move = Move { dancer: dancers[dancer % 3], to: places[place % 4], is_sent_for }
+    day.record([move], now, call_changes[place / 8 % 4])
   }
 
   day
@@ -43,6 +54,7 @@ test "if one move of an entry is refused, none is made" {
   expect day.record(
     [Move { dancer: "Ana", to: south }, Move { dancer: "Ben", to: south }],
     50,
+    each(call_changes),
   ) fails :too_early("Ben")
   expect day == day_after([(100, 1, 0)])
 }
@@ -66,4 +78,23 @@ test "a saved sign-in that doesn't say whether the dancer was sent for is an arr
     """
   day = Day.parse(test_company(), first_day, saved)
   expect described(day.board.countdown("Stage")) == "Cleo, Five at 99"
+}
+
+test "a call runs until it's ended, or its studio's next is started" {
+  var day = day_after([])
+  (solo, notes) = (Slot { ..class, title: "Solo" }, Slot { ..class, studio: "South" })
+  for slot in [class, notes, solo] { day.record([], 0, :started(slot)) }
+  expect day.board.running.values() == [solo, notes]
+  day.record([], 0, :ended(solo))
+  expect day.board.running.values() == [notes]
+}
+
+test "a saved day isn't read if its call is in a studio that the company has lost" {
+  var day = day_after([])
+  day.record([], 0, :started(class))
+  expect Day.parse(
+    test_company(),
+    first_day,
+    day.to_json().replace("North", "Roof"),
+  ) fails board.Refusal(:unknown_studio("Roof"))
 }
