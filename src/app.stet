@@ -4,8 +4,9 @@ import io
 import text_search
 import zone { Zone }
 import ./backdating
-import ./board { Move, Place }
-import ./call_sheet { CallSheet }
+import ./board { CallChange, Move, Place }
+import ./call_sheet { CallSheet, Slot }
+import ./calls
 import ./day { Day, Entry }
 import ./preview { Choice, Recast }
 import ./rest { OwedRest }
@@ -110,6 +111,23 @@ pub fn App.resume(edit self, now: Second) {
   @bring_in(dancers, now)
 }
 
+pub fn App.start_call(edit self, slot: Slot, cast: [Text], now: Second) {
+  owed = rest.most_owed(@day.board, cast, slot.studio, now)
+  moves = calls.moves_for_cast(@day.board, slot.studio, cast)
+  if not @record(moves, now, :started(slot)) { return }
+  if owed is some(cut) { @warn_of_short_break(cut, now) }
+}
+
+pub fn App.end_call(edit self, now: Second) {
+  moves = calls.moves_for_cast(@day.board, @studio(), [])
+  ending = @day.board.running.get(@studio()).map(slot => CallChange.ended(slot))
+  if moves.is_empty() and ending is none {
+    return @warn("Nobody is in {@studio()}, and no call is running there.")
+  }
+
+  _ = @record(moves, now, ending)
+}
+
 pub fn App.open_preview(edit self, now: Second) {
   [dancer, ..] = preview.limiting_dancers(@day.board, @studio(), now)
     else return @warn("Nobody is in {@studio()}.")
@@ -128,12 +146,12 @@ pub fn App.choose(edit self, recast: Recast, now: Second) {
 
 pub fn App.undo(edit self) {
   entry = @day.undo() else return @warn("There's nothing to undo.")
-  @inform("Undid {@describe(entry.moves, entry.at.seconds())} Press y to redo it.")
+  @inform("Undid {@describe(entry)} Press y to redo it.")
 }
 
 pub fn App.redo(edit self) {
   entry = @day.redo() else return @warn("There's nothing to redo.")
-  @inform(@describe(entry.moves, entry.at.seconds()))
+  @inform(@describe(entry))
 }
 
 pub fn App.backdate(edit self, digits: Str, now: Second) {
@@ -248,16 +266,22 @@ fn App.send(edit self, dancers: [Text], to: Place, now: Second) -> Bool {
 }
 
 // Returns whether the moves were accepted, and tells the stage manager either way.
-fn App.record(edit self, moves: [Move], at: Second) -> Bool {
-  @day.record(moves, at) catch refusal {
+fn App.record(edit self, moves: [Move], at: Second, call: CallChange? = none) -> Bool {
+  @day.record(moves, at, call) catch refusal {
     @warn(wording.refusal(refusal))
     return false
   }
 
-  @inform(@describe(moves, at))
+  @inform(@describe(@day.entries[@day.entries.size - 1]))
   true
 }
 
-fn App.describe(self, moves: [Move], at: Second) -> Text {
-  "{@time_of_entry(at)}: {wording.moves(moves)}."
+fn App.describe(self, entry: Entry) -> Text {
+  what = if entry.call is some(change) {
+    wording.call_change(change, entry.moves)
+  } else {
+    wording.moves(entry.moves)
+  }
+
+  "{@time_of_entry(entry.at.seconds())}: {what}."
 }

@@ -53,3 +53,11 @@ pub fn Desk.wait(edit self, time: Duration) {
 pub fn Desk.text(self) -> Text {
   @screen.lines().map(line => line.words().list().join(" ")).join("\n")
 }
+
+// Returns the first names of the dancers in the selected studio.
+pub fn Desk.room(self) -> Text {
+  @app.day.board.dancers_in(@app.studio()).map(name => copy name.cut(' ').0).join(" ")
+}
+
+// Returns the title of the call that's running in the selected studio.
+pub fn Desk.running(self) -> Text? { @app.day.board.running.get(@app.studio())?.title }

@@ -40,7 +40,8 @@ pub fn show(edit app: App, now: Second, save_hours: fn(Str) -> Text fails io.Err
         ("r", "resume"),
       ])
       key_line([
-        ("p", "preview options"),
+        ("e", "end call"),
+        ("p", "preview"),
         ("t", "earlier time"),
         ("u", "undo"),
         ("s", "save hours"),
@@ -145,6 +146,7 @@ fn handle_keys(edit app: App, now: Second, save_hours: fn(Str) -> Text fails io.
   if ui.is_pressed(:char('o')) { app.sign_out(at) }
   if ui.is_pressed(:char('b')) { app.call_break(at) }
   if ui.is_pressed(:char('r')) { app.resume(at) }
+  if ui.is_pressed(:char('e')) { app.end_call(at) }
 
   if ui.is_pressed(:char('t')) { app.dialog = :backdate("") }
   if ui.is_pressed(:escape) { app.backdated_to = none }

@@ -1,7 +1,7 @@
 // How times and sign-ins are put into words.
 import time { Date }
 import zone { Zone }
-import ./board { Move, Place, Refusal }
+import ./board { CallChange, Move, Place, Refusal }
 import ./timeline { Second }
 
 // Writes the time left as 4:05 or 1:04:05, and the time past a limit as +4:05.
@@ -34,6 +34,23 @@ pub fn moves(all: [Move]) -> Text {
   }
 
   all.map(move => "{move.dancer} {destination(move.to)}").join(", ")
+}
+
+// A call can move too many dancers to name on a line, so they're counted.
+pub fn call_change(change: CallChange, made: [Move]) -> Text {
+  var parts: List<Text> = [
+    match change {
+      :started(slot) => "{slot.title} started in {slot.studio}"
+      :ended(slot) => "{slot.title} ended in {slot.studio}"
+    },
+  ]
+
+  leaving = made.count(move => move.to is :out)
+  for (count, way) in [(made.size - leaving, "in"), (leaving, "out")] {
+    if count > 0 { parts.push("{count} signed {way}") }
+  }
+
+  parts.join(", ")
 }
 
 fn destination(place: Place) -> Text {
