@@ -1,14 +1,5 @@
 import ./desk { Desk }
 
-// Starts one of the example's calls at this time, with all of its cast.
-fn Desk.start_at(edit self, time: Int, title: Str) {
-  @press_at(time, "")
-  call = @app.call_sheet.calls.first_where(call => call.slot.title == title)
-    else panic("the example has that call")
-  @app.start_call(call.slot, call.cast, @now)
-  @render()
-}
-
 test "starting a call is one change" {
   var desk = Desk.example([])
   desk.start_at(1000, "Class")

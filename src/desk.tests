@@ -61,3 +61,12 @@ pub fn Desk.room(self) -> Text {
 
 // Returns the title of the call that's running in the selected studio.
 pub fn Desk.running(self) -> Text? { @app.day.board.running.get(@app.studio())?.title }
+
+// Starts one of the example's calls at this time, with all of its cast.
+pub fn Desk.start_at(edit self, time: Int, title: Str) {
+  @press_at(time, "")
+  call = @app.call_sheet.calls.first_where(call => call.slot.title == title)
+    else panic("the example has that call")
+  @app.start_call(call.slot, call.cast, @now)
+  @render()
+}

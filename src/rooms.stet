@@ -4,6 +4,7 @@ import extra/tui { Style }
 import ./alerts { Tone, tone_of }
 import ./app { App }
 import ./board { Board, Limit }
+import ./call_sheet { Slot }
 import ./large_digits
 import ./rest
 import ./timeline { Second }
@@ -12,13 +13,15 @@ import ./wording
 const min_card_columns = 20
 const card_rows = 8
 const next_break_rows = 2
+const call_rows = 2
 
 // The columns of a studio that has only one line.
 const clock_columns = 8
 const status_columns = 17
 const gap_columns = 4
 
-// Cards are drawn only if they leave this much for the rest of the screen.
+// Cards are drawn only if they leave this much for the rest of the screen. The rows for their calls
+// may come out of it.
 const other_rows = 14
 
 // A page of studios is followed by a hint and a separator.
@@ -34,6 +37,19 @@ data Card {
   rule: Text = "",
   // The limit that the status is about, if it isn't the clock's.
   next_break: Limit? = none,
+}
+
+// What the board says about a running call.
+data CallNote { title: Text, ending: Text, style: Style }
+
+fn call_note(app: App, studio: Str, now: Second) -> CallNote? {
+  Slot { title, end, .. } = try app.day.board.running.get(studio)
+  time = app.time_of_day(end.seconds())
+  if now < end.seconds() {
+    return CallNote { title, ending: "Ends at {time}", style: Style {} }
+  }
+
+  CallNote { title, ending: "Past its {time} end", style: Style { color: :yellow, bold: true } }
 }
 
 fn card_for(app: App, studio: Str, now: Second) -> Card {
@@ -122,22 +138,36 @@ fn time_to_resume(board: Board, studio: Str, break_end: Second) -> Second {
 pub fn show(app: App, now: Second, screen_columns: Size, screen_rows: Size, max_rows: Int) {
   studios = app.day.board.company.studios
   tiers = studios.size.ceil_div(max(screen_columns / min_card_columns, 1))
-  per_page = max(min(screen_rows / 2, max_rows - rows_below_page), 1)
+  page_rows = max(min(screen_rows / 2, max_rows - rows_below_page), 1)
   rows_for_cards = min(screen_rows - other_rows, max_rows)
-  if tiers * card_rows > rows_for_cards { return show_rows(app, now, screen_columns, per_page) }
+  if tiers * card_rows > rows_for_cards { return show_rows(app, now, screen_columns, page_rows) }
 
   per_tier = studios.size.ceil_div(tiers)
   cards = studios.map(studio => card_for(app, studio, now))
+  notes = studios.map(studio => call_note(app, studio, now))
   heights = cards.chunks(per_tier).map(tier_rows)
-  if heights.sum() > rows_for_cards { return show_rows(app, now, screen_columns, per_page) }
+  call_heights = notes.chunks(per_tier).map(tier_call_rows)
+  if heights.sum() > min(rows_for_cards, max_rows - call_heights.sum()) {
+    return show_rows(app, now, screen_columns, page_rows)
+  }
 
   for tier, height in heights {
     ui.row(
       () => for index in tier * per_tier..min((tier + 1) * per_tier, studios.size) {
-        card_panel("{index + 1} {studios[index]}", cards[index], index == app.studio_index, height)
+        card_panel(
+          "{index + 1} {studios[index]}",
+          cards[index],
+          notes[index],
+          index == app.studio_index,
+          height + call_heights[tier],
+        )
       }
     )
   }
+}
+
+fn tier_call_rows(notes: [CallNote?]) -> Size {
+  if notes.all(note => note is none) { 0 } else { call_rows }
 }
 
 fn tier_rows(cards: [Card]) -> Size {
@@ -145,8 +175,11 @@ fn tier_rows(cards: [Card]) -> Size {
 }
 
 // Shows the page of studios that has the selected one.
-fn show_rows(app: App, now: Second, screen_columns: Size, per_page: Size) {
+fn show_rows(app: App, now: Second, screen_columns: Size, page_rows: Size) {
   studios = app.day.board.company.studios
+
+  // A studio with a call takes two rows, and any page may have all of those.
+  per_page = max(page_rows - app.day.board.running.size, max(page_rows / 2, 1))
   first = app.studio_index / per_page * per_page
   for index in first..min(first + per_page, studios.size) {
     card_row(
@@ -155,6 +188,8 @@ fn show_rows(app: App, now: Second, screen_columns: Size, per_page: Size) {
       index == app.studio_index,
       screen_columns,
     )
+
+    if call_note(app, studios[index], now) is some(note) { call_row(note) }
   }
 
   if studios.size > per_page {
@@ -164,7 +199,7 @@ fn show_rows(app: App, now: Second, screen_columns: Size, per_page: Size) {
   ui.separator()
 }
 
-fn card_panel(title: Str, card: Card, is_selected: Bool, height: Size) {
+fn card_panel(title: Str, card: Card, call: CallNote?, is_selected: Bool, height: Size) {
   style = Style { color: card.tone.color, bold: card.tone is not :idle, dim: card.tone is :idle }
   border_style = Style { bold: is_selected, dim: not is_selected }
   ui.panel(
@@ -188,6 +223,12 @@ fn card_panel(title: Str, card: Card, is_selected: Bool, height: Size) {
         ui.label(card.status, style: status_style, align: :center)
         name_lines(card.dancer, card.rule)
       }
+
+      if call is some(note) {
+        ui.spacer()
+        heading(note.title, Style { bold: true })
+        ui.label(note.ending, style: note.style, align: :center)
+      }
     },
   )
 }
@@ -200,7 +241,7 @@ fn name_lines(dancer: Str, rule: Str) {
 // Draws a line across the card, with the title in its middle.
 fn heading(title: Str, style: Style) {
   ui.with_size(height: :fixed(1), (columns, _) => {
-    line = "─".repeat(max(columns - title.size - 2, 0) / 2)
+    line = "─".repeat(max(columns - tui.display_width(title) - 2, 0) / 2)
     ui.label("{line} {title} {line}".trim(), style: style, align: :center)
   })
 }
@@ -222,4 +263,9 @@ fn card_row(title: Str, card: Card, is_selected: Bool, screen_columns: Size) {
       ui.label(card.rule, width: :fill)
     }
   })
+}
+
+// The title comes last, so that a long one can't push the end off the screen.
+fn call_row(note: CallNote) {
+  ui.label("    {note.ending}: {note.title}", style: note.style)
 }

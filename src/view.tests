@@ -1,4 +1,5 @@
 import unicode
+import ./call_sheet { Slot }
 import ./company { Company }
 import ./day { Day }
 import ./desk { Desk }
@@ -123,6 +124,74 @@ test "from 80 by 20 up, nothing crowds out the selections, a stop or a failed sa
   desk.app.warn("A notice can take two lines. ".repeat(4))
   desk.render()
   for shown in ["▸ 4 Room 4", "\nDev Room 4", "STOP North", "NOT SAVED", "q quit"] {
+    expect desk.text().contains(shown)
+  }
+}
+
+// Returns the lines inside the first studio's card, below its large clock.
+fn first_card(desk: Desk) -> List<Text> {
+  lines = desk.text().lines().filter(line => line.starts_with("│")).map(line => copy line)
+  lines[3..].map(line => copy line.split_text("│").list()[1].replace("─", "").trim())
+}
+
+test "a card shows its call through a break, and says when the end has passed" {
+  var desk = Desk.example([])
+  desk.start_at(1000, "Class")
+  expect first_card(desk)
+    == ["Break at 10:55", "Ana Reyes", "Hourly five", "Class", "Ends at 10:45"]
+  desk.press_at(1044, "b")
+  desk.wait(59s)
+  expect first_card(desk)[3..] == ["Class", "Ends at 10:45"]
+  desk.wait(1s)
+  expect first_card(desk)[3..] == ["Class", "Past its 10:45 end"]
+  desk.press("e")
+  expect first_card(desk) == ["Empty", "", ""]
+}
+
+test "a card has room at 80 by 24 for a daily limit, the next break and a call" {
+  var desk = Desk.example([(800, "i"), (840, "o"), (1650, "Bi"), (1655, "Ai"), (1720, "")])
+  desk.app.start_call(desk.app.call_sheet.calls[0].slot, ["Ana Reyes", "Ben Okafor"], desk.now)
+  desk.render()
+  expect first_card(desk) == [
+    "Ana Reyes", "Nine-hour span", "Break in 25:00", "Ben Okafor", "Hourly five", "Class",
+    "Past its 10:45 end",
+  ]
+}
+
+test "a studio that has only a line gets a second for its call" {
+  var desk = Desk.example([], (80, 16))
+  desk.start_at(1000, "Class")
+  expect desk.text().contains("Hourly five\nEnds at 10:45: Class\n2 Garden Studio")
+}
+
+test "calls crowd out neither the selections, a stop nor a failed save" {
+  var desk = desk_with_studios(each(4, 8, 13), (80, each(20..=26)))
+  for studio in desk.app.day.board.company.studios.last_items(each(1, 5, 13)).map(name => name) {
+    slot = Slot {
+      title: "A long title ".repeat(9),
+      studio,
+      start: Moment.epoch(),
+      end: Moment.epoch(),
+    }
+
+    desk.app.start_call(slot, [], desk.now)
+  }
+
+  desk.press("i2Bi3Ci4Di")
+  desk.now += 15 * 3600
+  desk.app.save_failure = "the disk is full"
+  desk.press("t1100\r1\x1b[D")
+  desk.app.warn("A notice can take two lines. ".repeat(4))
+  desk.render()
+  selected = "▸ {desk.app.studio_index + 1} {desk.app.studio()}"
+  for shown in [
+    selected,
+    "Past its 00:00 end",
+    "\nDev Room 4",
+    "STOP North",
+    "NOT SAVED",
+    "q quit",
+  ] {
     expect desk.text().contains(shown)
   }
 }
