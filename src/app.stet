@@ -31,7 +31,10 @@ pub data App {
   hours_saved_for: List<Entry>? = none,
 }
 
-pub type Dialog = preview(Previewing) | backdate(typed: Text) | quit
+pub type Dialog = call(Calling) | preview(Previewing) | backdate(typed: Text) | quit
+
+// The positions are among the selected studio's calls, and in that call's cast.
+pub data Calling { call_index: Size, dancer_index: Size = 0, unticked: Set<Text> = Set() }
 
 pub data Previewing { selected: Choice, extra_minutes: PositiveMinutes = 10 }
 
@@ -111,7 +114,16 @@ pub fn App.resume(edit self, now: Second) {
   @bring_in(dancers, now)
 }
 
+pub fn App.open_calls(edit self, now: Second) {
+  listed = @call_sheet.calls_in(@studio())
+  if listed.is_empty() { return @warn("There are no calls in {@studio()}.") }
+  running = @day.board.running.get(@studio())
+  call_index = call_sheet.next_to_start(listed, running, Moment.from_seconds(now))
+  @dialog = :call(Calling { call_index })
+}
+
 pub fn App.start_call(edit self, slot: Slot, cast: [Text], now: Second) {
+  @dialog = none
   owed = rest.most_owed(@day.board, cast, slot.studio, now)
   moves = calls.moves_for_cast(@day.board, slot.studio, cast)
   if not @record(moves, now, :started(slot)) { return }

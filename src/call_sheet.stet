@@ -21,6 +21,23 @@ WrittenSheet is Json
 // One slot can start in the second that another ends.
 pub fn Slot.overlaps(self, other: Slot) -> Bool { @start < other.end and other.start < @end }
 
+// Whether this is the call that's running, which may have had other times on an earlier sheet.
+pub fn Slot.is_running(self, running: Slot?) -> Bool {
+  running is some(slot) and slot.title == @title and slot.overlaps(self)
+}
+
+pub fn CallSheet.calls_in(self, studio: Str) -> List<Call> {
+  @calls.filter(call => call.slot.studio == studio)
+}
+
+// Returns the position of the first call that's neither running nor past its end, or else the last.
+pub fn next_to_start(calls: [Call], running: Slot?, now: Moment) -> Size {
+  require calls.size > 0
+
+  calls.find_where(call => not call.slot.is_running(running) and now < call.slot.end)
+    else calls.size - 1
+}
+
 pub fn CallSheet.parse(
   contents: [u8],
   company: Company,

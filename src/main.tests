@@ -353,3 +353,23 @@ test "a call sheet that can't be read isn't taken for a day with no calls" with 
     expect ended.exit_code == 1 and ended.stderr.contains("can't read the call sheet")
   })
 }
+
+test "a call keeps running through a break and a restart, even without its sheet" with scenarios {
+  on_machine(() => {
+    write_file("company.json", example_company_json.replace("Harbour", "Test"))
+    write_file(calls_path(), example_calls_json)
+    scenarios.move_clock(Clock.now().round_down(24h) + 10h + 50m - Clock.now())
+    board = open_board()
+    press(board, "t1000\rc\rt1040\rb", "8 dancers left Main Studio for a break")
+    scenarios.power_loss()
+    scenarios.remove_file(calls_path())
+
+    reopened = open_board()
+    expect screen(reopened).contains("Class") and screen(reopened).contains("Past its 10:45 end")
+    press(reopened, "c", "There are no calls in Main Studio.")
+    press(reopened, "e", "Class ended in Main Studio, 8 signed out.")
+    press(reopened, "r", "Nobody is on a break from Main Studio.")
+    press(reopened, "s", "Saved the day's hours")
+    expect read_file(hours_path()) is some(saved) and saved.replace(`"`, "").count(",40,0,0,") == 8
+  })
+}

@@ -5,6 +5,7 @@ import extra/term_ui as ui
 import extra/tui { Style }
 import ./alerts
 import ./app { App }
+import ./call_dialog
 import ./preview_dialog
 import ./rest { LongerRest }
 import ./rooms
@@ -40,6 +41,7 @@ pub fn show(edit app: App, now: Second, save_hours: fn(Str) -> Text fails io.Err
         ("r", "resume"),
       ])
       key_line([
+        ("c", "call"),
         ("e", "end call"),
         ("p", "preview"),
         ("t", "earlier time"),
@@ -53,6 +55,7 @@ pub fn show(edit app: App, now: Second, save_hours: fn(Str) -> Text fails io.Err
   handle_keys(edit app, now, save_hours)
   dialog = app.dialog else return
   match dialog {
+    :call(state) => call_dialog.show(edit app, state, app.backdated_to else now)
     :preview(state) => preview_dialog.show(edit app, state, now)
     :backdate(typed) => backdate_dialog(edit app, typed, now)
     :quit => quit_dialog(edit app, now, save_hours)
@@ -146,6 +149,7 @@ fn handle_keys(edit app: App, now: Second, save_hours: fn(Str) -> Text fails io.
   if ui.is_pressed(:char('o')) { app.sign_out(at) }
   if ui.is_pressed(:char('b')) { app.call_break(at) }
   if ui.is_pressed(:char('r')) { app.resume(at) }
+  if ui.is_pressed(:char('c')) { app.open_calls(at) }
   if ui.is_pressed(:char('e')) { app.end_call(at) }
 
   if ui.is_pressed(:char('t')) { app.dialog = :backdate("") }
