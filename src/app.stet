@@ -45,6 +45,11 @@ pub fn App.dancer(self) -> Text { @day.board.company.dancers[@dancer_index].name
 
 pub fn App.time_of_day(self, at: Second) -> Text { @zone.format("%H:%M", Moment.from_seconds(at)) }
 
+// Like `time_of_day`, but with the seconds if there are any.
+pub fn App.exact_time(self, at: Second) -> Text {
+  @zone.format(if at.floor_mod(60) == 0 { "%H:%M" } else { "%H:%M:%S" }, Moment.from_seconds(at))
+}
+
 // An entry can be made long after the board's day, so its time says if it's on another.
 pub fn App.time_of_entry(self, at: Second) -> Text {
   @time_of_day(at) + wording.day_suffix(@day.date, @zone, at)

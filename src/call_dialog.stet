@@ -2,12 +2,19 @@
 import extra/term_ui as ui
 import extra/tui { Style }
 import ./app { App, Calling }
-import ./call_sheet { Call }
+import ./board { Board, Move }
+import ./call_sheet { Call, Slot }
+import ./calls
+import ./details
+import ./rest
 import ./timeline { Second }
+import ./wording
 
 const dialog_columns = 80
 const cast_columns = 26
 const max_call_rows = 4
+
+const warning = Style { color: :yellow }
 
 // `at` is when the call would start, which is earlier than now if late sign-ins are being entered.
 pub fn show(edit app: App, take state: Calling, at: Second) {
@@ -20,13 +27,20 @@ pub fn show(edit app: App, take state: Calling, at: Second) {
   listed = app.call_sheet.calls_in(app.studio())
   call = listed[state.call_index]
   ticked = call.cast.filter(dancer => not state.unticked.has(dancer))
+  clashes = app.call_sheet.clashes(call.slot, app.day.board.company)
   title = "Start a call in {app.studio()} at {app.time_of_entry(at)}"
   ui.dialog("call", title, width: :fixed(dialog_columns), height: :fill, () => {
     call_list(app, listed, state.call_index)
     ui.separator()
-    ui.row(height: :fill, gap: 1, () => { cast_list(call.cast, edit state) })
+    ui.row(height: :fill, gap: 1, () => {
+      cast_list(call.cast, clashes, edit state)
+      details.pane("call {state.call_index}", :fill, () => outcome(app, call, ticked, clashes, at))
+    })
 
-    ui.label("←→ call  ↑↓ dancer  Space tick  Enter start  Esc close", style: Style { dim: true })
+    ui.label(
+      "←→ call  ↑↓ dancer  Space tick  PgUp PgDn scroll  Enter start  Esc close",
+      style: Style { dim: true },
+    )
 
     // Ticks aren't carried to another call, where they could be out of sight.
     for (key, step) in [(tui.Key.left, -1), (tui.Key.right, 1)] {
@@ -46,9 +60,8 @@ fn call_list(app: App, listed: [Call], selected: Size) {
   first = selected / max_call_rows * max_call_rows
   for index in first..min(first + max_call_rows, listed.size) {
     slot = listed[index].slot
-    (start, end) = (app.time_of_entry(slot.start.seconds()), app.time_of_entry(slot.end.seconds()))
     ui.row(gap: 2, style: Style { bold: index == selected }, () => {
-      ui.label("{if index == selected { "▸" } else { " " }} {start}-{end}")
+      ui.label("{if index == selected { "▸" } else { " " }} {times(app, slot)}")
       ui.label(slot.title, width: :fill)
       if slot.is_running(app.day.board.running.get(slot.studio)) { ui.label("running") }
       if index == selected { ui.label("{selected + 1} of {listed.size}") }
@@ -56,11 +69,17 @@ fn call_list(app: App, listed: [Call], selected: Size) {
   }
 }
 
-fn cast_list(cast: [Text], edit state: Calling) {
+fn times(app: App, slot: Slot) -> Text {
+  "{app.time_of_entry(slot.start.seconds())}-{app.time_of_entry(slot.end.seconds())}"
+}
+
+fn cast_list(cast: [Text], clashes: [Call], edit state: Calling) {
   ui.column(width: :fixed(cast_columns), () => {
     ui.label("{cast.size - state.unticked.size} of {cast.size} ticked", style: Style { bold: true })
     state.dancer_index = ui.list("cast", cast.size, state.dancer_index, index => {
-      ui.text("[{if state.unticked.has(cast[index]) { " " } else { "x" }}] {cast[index]}")
+      tick = if state.unticked.has(cast[index]) { "[ ]" } else { "[x]" }
+      mark = if clashes.any(other => other.cast.has(cast[index])) { " !" } else { "" }
+      ui.text("{tick} {cast[index]}{mark}")
     })
   })
 
@@ -68,4 +87,57 @@ fn cast_list(cast: [Text], edit state: Calling) {
     dancer = cast[state.dancer_index]
     if not state.unticked.swap_remove(dancer) { state.unticked.add(dancer) }
   }
+}
+
+// Shows what would come of starting the call with those who are ticked.
+fn outcome(app: App, call: Call, ticked: [Text], clashes: [Call], at: Second) {
+  board = app.day.board
+  moves = calls.moves_for_cast(board, call.slot.studio, ticked)
+  _ = board.after(moves, at) catch refusal {
+    return ui.text("This can't start then. {wording.refusal(refusal)}", style: warning)
+  }
+
+  for note, names in by_note(moves, move => departure(board, move)) { name_line(note, names) }
+  for note, names in by_note(moves, move => short_break(board, move, at)) {
+    name_line(note, names, warning)
+  }
+
+  for other in clashes {
+    names = call.cast.filter(dancer => other.cast.has(dancer))
+    if not names.is_empty() { name_line(clash(app, call.slot, other.slot), names, warning) }
+  }
+
+  details.show_plan(app, call.slot, moves, at)
+}
+
+// Dancers with the same note share a line.
+fn by_note(moves: [Move], note_for: fn(Move) -> Text?) -> Map<Text, List<Text>> {
+  var names = Map<Text, List<Text>>()
+  for move in moves {
+    if note_for(move) is some(note) { names.get_or_insert(note, []).push(move.dancer) }
+  }
+
+  names
+}
+
+fn name_line(note: Str, names: [Text], style: Style = Style {}) {
+  ui.text("{note}: {names.join(", ")}", style: style)
+}
+
+fn departure(board: Board, move: Move) -> Text? {
+  :studio(to) = move.to else return "Signed out"
+  if board.timeline(move.dancer).studio() is some(from) { return "Taken from {from}" }
+  expected_in = try board.on_break_from.get(move.dancer)
+  if expected_in == to { none } else { "Taken from a break in {expected_in}" }
+}
+
+fn short_break(board: Board, move: Move, at: Second) -> Text? {
+  :studio(studio) = move.to else return none
+  owed = try rest.owed_to_dancer(board, move.dancer, studio, at)
+  "{wording.countdown(owed.until - at)} short of a full break ({owed.rule.title()})"
+}
+
+fn clash(app: App, slot: Slot, other: Slot) -> Text {
+  problem = if other.overlaps(slot) { "which overlaps" } else { "with too little time to walk" }
+  "! Also in {other.title} ({other.studio}, {times(app, other)}), {problem}"
 }

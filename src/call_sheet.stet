@@ -30,6 +30,15 @@ pub fn CallSheet.calls_in(self, studio: Str) -> List<Call> {
   @calls.filter(call => call.slot.studio == studio)
 }
 
+// Returns the other calls that nobody could be in as well as this one, since they overlap it or
+// leave too little time to walk.
+pub fn CallSheet.clashes(self, slot: Slot, company: Company) -> List<Call> {
+  @calls.filter(other => {
+    walk = 1m * company.minutes_between(slot.studio, other.slot.studio)
+    other.slot != slot and other.slot.start - slot.end < walk and slot.start - other.slot.end < walk
+  })
+}
+
 // Returns the position of the first call that's neither running nor past its end, or else the last.
 pub fn next_to_start(calls: [Call], running: Slot?, now: Moment) -> Size {
   require calls.size > 0

@@ -70,3 +70,10 @@ pub fn Desk.start_at(edit self, time: Int, title: Str) {
   @app.start_call(call.slot, call.cast, @now)
   @render()
 }
+
+// Returns the words in these columns of the screen as one line, however they were wrapped.
+pub fn Desk.prose(self, from: Size, to: Size) -> Text {
+  rows = @screen.lines()
+    .map(line => line.pad_end(to).char_list()[from..to].map(cell => "{cell}").join(""))
+  rows.join(" ").words().list().join(" ")
+}

@@ -1,0 +1,66 @@
+// What both dialogs show of a call: its plan, and lists of names that may not fit on the screen.
+import extra/term_ui as ui
+import extra/tui { Style }
+import ./alerts { Tone }
+import ./app { App }
+import ./board { Move }
+import ./call_sheet { Slot }
+import ./plan { Plan }
+import ./timeline { Second }
+import ./wording
+
+// This is less than a pane's height, so that no row is skipped.
+const scroll_rows = 3
+
+// Page Up and Page Down scroll this, while the arrows stay with the dialog's list.
+pub fn pane(name: Str, height: ui.Length, children: fn()) {
+  ui.intercept_keys(event => {
+    match event {
+      :key(:page_up, :plain) => ui.scroll_by(name, -scroll_rows)
+      :key(:page_down, :plain) => ui.scroll_by(name, scroll_rows)
+      else => return false
+    }
+
+    true
+  })
+
+  ui.scroll(name, takes_focus: false, height: height, children)
+}
+
+// Shows the plan for a call that makes the `opening` moves now.
+pub fn show_plan(app: App, slot: Slot, opening: [Move], now: Second) {
+  end = slot.end.seconds()
+  if end <= now {
+    return ui.text("{slot.title} is past its {app.time_of_entry(end)} end.")
+  }
+
+  plan = Plan.of(app.day.board, opening, slot.studio, now, end) catch refusal {
+    return ui.text("There's no plan. {wording.refusal(refusal)}")
+  }
+
+  ui.text("The plan for {slot.title}, until {app.time_of_entry(end)}", style: Style { bold: true })
+  ui.column(padding: (2, 0), () => {
+    breaks = plan.breaks.size
+    ui.text(
+      "{wording.countdown(plan.rehearsal_seconds)} of rehearsal, with "
+        + if breaks == 0 { "no break" } else { breaks.with_noun("break", "breaks") }
+    )
+
+    for pause in plan.breaks {
+      times = "{app.exact_time(pause.start)}-{app.exact_time(pause.end)}"
+      ui.text("{times} {pause.dancer} ({pause.rule.title()})")
+      if pause.length_rule is some(rule) { ui.text("  {rule.title()} sets its length") }
+    }
+
+    show_overtime(plan.added_minutes)
+  })
+}
+
+pub fn show_overtime(added_minutes: [(Text, Int)]) {
+  if added_minutes.is_empty() { return ui.text("That adds no overtime") }
+  total = wording.length(added_minutes.sum(((_, added)) => added))
+  shares = added_minutes.map(((dancer, added)) => "{dancer} {wording.length(added)}")
+  ui.text("That adds {total} of overtime: {shares.join(", ")}", style: Style {
+    color: Tone.overtime.color,
+  })
+}
