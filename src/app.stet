@@ -31,7 +31,7 @@ pub data App {
   hours_saved_for: List<Entry>? = none,
 }
 
-pub type Dialog = call(Calling) | preview(Previewing) | backdate(typed: Text) | quit
+pub type Dialog = call(Calling) | preview(Previewing) | resting_plan | backdate(typed: Text) | quit
 
 // The positions are among the selected studio's calls, and in that call's cast.
 pub data Calling { call_index: Size, dancer_index: Size = 0, unticked: Set<Text> = Set() }
@@ -146,10 +146,16 @@ pub fn App.end_call(edit self, now: Second) {
 }
 
 pub fn App.open_preview(edit self, now: Second) {
-  [dancer, ..] = preview.limiting_dancers(@day.board, @studio(), now)
-    else return @warn("Nobody is in {@studio()}.")
+  if preview.limiting_dancers(@day.board, @studio(), now) is [dancer, ..] {
+    @dialog = :preview(Previewing { selected: Choice { dancer } })
+  } else if @day.board.running.has(@studio())
+      and not @day.board.dancers_on_break(@studio()).is_empty() {
+    @dialog = :resting_plan
+  } else {
+    return @warn("Nobody is in {@studio()}.")
+  }
+
   @backdated_to = none  // A preview is about now.
-  @dialog = :preview(Previewing { selected: Choice { dancer } })
 }
 
 pub fn App.choose(edit self, recast: Recast, now: Second) {

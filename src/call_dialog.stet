@@ -34,7 +34,12 @@ pub fn show(edit app: App, take state: Calling, at: Second) {
     ui.separator()
     ui.row(height: :fill, gap: 1, () => {
       cast_list(call.cast, clashes, edit state)
-      details.pane("call {state.call_index}", :fill, () => outcome(app, call, ticked, clashes, at))
+      details.pane(
+        "call {state.call_index}",
+        :fill,
+        1,
+        _ => outcome(app, call, ticked, clashes, at),
+      )
     })
 
     ui.label(

@@ -13,7 +13,7 @@ import ./wording
 const scroll_rows = 3
 
 // Page Up and Page Down scroll this, while the arrows stay with the dialog's list.
-pub fn pane(name: Str, height: ui.Length, children: fn()) {
+pub fn pane(name: Str, height: ui.Length, section_count: Size, section: fn(Size)) {
   ui.intercept_keys(event => {
     match event {
       :key(:page_up, :plain) => ui.scroll_by(name, -scroll_rows)
@@ -24,7 +24,7 @@ pub fn pane(name: Str, height: ui.Length, children: fn()) {
     true
   })
 
-  ui.scroll(name, takes_focus: false, height: height, children)
+  ui.scroll_list(name, section_count, takes_focus: false, height: height, index => section(index))
 }
 
 // Shows the plan for a call that makes the `opening` moves now.

@@ -196,7 +196,22 @@ pub fn run_over(board: Board, studio: Str, minutes: PositiveMinutes, now: Second
     )
   }
 
-  until = max(board.countdown(studio)?.at else now, now) + minutes * 60
+  run_until(board, studio, max(board.countdown(studio)?.at else now, now) + minutes * 60, now)
+}
+
+// Like `run_over`, but the room carries on with no break until the second that's given.
+pub fn run_until(board: Board, studio: Str, until: Second, now: Second) -> RunOver {
+  require now <= until
+
+  claim result.until == until
+  claim every (dancer, added) in result.added_minutes {
+    board.dancers_in(studio).has(dancer) and added > 0
+  }
+
+  claim every dancer in board.dancers_in(studio) {
+    result.shows(dancer, overtime_gained(board.company.rules, board.timeline(dancer), now, until))
+  }
+
   added_minutes = board.dancers_in(studio).filter_map(dancer => {
     added = added_overtime(board, dancer, now, until)
     if added > 0 { (dancer, added) } else { none }

@@ -1,14 +1,21 @@
 // Sets out the ways to keep the selected room going, and lets the stage manager choose one.
 import extra/term_ui as ui
 import extra/tui { Style }
-import ./alerts { Tone, tone_of }
+import ./alerts { tone_of }
 import ./app { App, Previewing }
+import ./details
 import ./preview { Recast }
 import ./rest
 import ./rules { PositiveMinutes }
 import ./timeline { Second }
 import ./wording
 import ./board { Limit }
+
+const dialog_columns = 74
+const key_style = Style { dim: true }
+
+// The parts of the pane below the choices.
+type Section = call | run_over
 
 pub fn show(edit app: App, take state: Previewing, now: Second) {
   // Nothing changes unless Enter is pressed.
@@ -28,7 +35,14 @@ pub fn show(edit app: App, take state: Previewing, now: Second) {
     return app.warn(wording.refusal(refusal))
   }
 
-  ui.dialog("preview", "Keep {app.studio()} going", width: :fixed(74), gap: 1, () => {
+  // A call's plan gets all the room there is. Otherwise the alerts are left in view.
+  (height, pane_height): (ui.Length, ui.Length) = if app.day.board.running.has(app.studio()) {
+    (:fill, :fill)
+  } else {
+    (:fit, :at_most(4))
+  }
+
+  ui.dialog("preview", "Keep {app.studio()} going", :fixed(dialog_columns), height, gap: 1, () => {
     ui.column(() => {
       countdown = app.day.board.countdown(app.studio())
       countdown_line(app, "As it is, the room", countdown, now)
@@ -45,21 +59,36 @@ pub fn show(edit app: App, take state: Previewing, now: Second) {
     ]
 
     state.selected = chosen.choice
-    run_over(app, state.extra_minutes, now)
-    ui.label("↑↓ choose  Enter make the change  ←→ minutes over  Esc close", style: Style {
-      dim: true,
+    details.pane("outcomes", pane_height, Section.all.size, index => {
+      match Section.all[index] {
+        :call => running_call(app, now)
+        :run_over => run_over(app, state.extra_minutes, now)
+      }
     })
 
-    if ui.is_pressed(:left) and PositiveMinutes.of(state.extra_minutes - 1) is some(fewer) {
-      state.extra_minutes = fewer
-    }
+    ui.label("↑↓ choose  Enter do it  ←→ minutes over  PgUp PgDn scroll  Esc close", key_style)
 
-    if ui.is_pressed(:right) and PositiveMinutes.of(state.extra_minutes + 1) is some(more) {
-      state.extra_minutes = more
+    for (key, step) in [(tui.Key.left, -1), (tui.Key.right, 1)] {
+      if ui.is_pressed(key) and PositiveMinutes.of(state.extra_minutes + step) is some(minutes) {
+        state.extra_minutes = minutes
+        ui.scroll_to("outcomes", Int(Section.run_over))
+      }
     }
 
     app.dialog = :preview(state)
     if ui.is_pressed(:enter) { app.choose(chosen, now) }
+    if ui.is_pressed(:escape) { app.dialog = none }
+  })
+}
+
+// A room that's on a break has nobody to release, but its call still has a plan.
+pub fn show_resting(edit app: App, now: Second) {
+  claim identical(app.day, old app.day)
+
+  ui.dialog("plan", "{app.studio()} is on a break", :fixed(dialog_columns), :fill, gap: 1, () => {
+    ui.text("This has the room resume as soon as its break is over.")
+    details.pane("plan", :fill, 1, _ => running_call(app, now))
+    ui.label("PgUp PgDn scroll  Esc close", key_style)
     if ui.is_pressed(:escape) { app.dialog = none }
   })
 }
@@ -117,14 +146,19 @@ fn break_line(app: App, countdown: Limit?, next_break: Limit?, now: Second) {
 
 fn run_over(app: App, minutes: PositiveMinutes, now: Second) {
   outcome = preview.run_over(app.day.board, app.studio(), minutes, now)
-  total = wording.length(outcome.added_minutes.sum(((_, added)) => added))
-  shares = outcome.added_minutes.map(((dancer, added)) => "{dancer} {wording.length(added)}")
-  ui.column(() => {
-    ui.label("Or run over by {wording.length(minutes)}, until {app.time_of_day(outcome.until)}")
-    ui.column(height: :at_most(3), padding: (2, 0), () => {
-      ui.text("That adds {total} of overtime: {shares.join(", ")}", style: Style {
-        color: Tone.overtime.color,
-      })
-    })
-  })
+  ui.label("Or run over by {wording.length(minutes)}, until {app.time_of_day(outcome.until)}")
+  ui.column(padding: (2, 0), () => details.show_overtime(outcome.added_minutes))
+}
+
+fn running_call(app: App, now: Second) {
+  board = app.day.board
+  slot = board.running.get(app.studio()) else return
+  details.show_plan(app, slot, [], now)
+
+  end = slot.end.seconds()
+  if now < end and board.countdown(app.studio()) is some(limit) and limit.at < end {
+    outcome = preview.run_until(board, app.studio(), end, now)
+    ui.label("Or run on to the end at {app.time_of_day(end)}, with no break")
+    ui.column(padding: (2, 0), () => details.show_overtime(outcome.added_minutes))
+  }
 }

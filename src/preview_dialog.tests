@@ -208,3 +208,40 @@ test "the preview closes, and says why, if the clock is set back to before a sig
   desk.render()
   expect desk.app.dialog is none and desk.text().contains("Ana has already signed in or out later")
 }
+
+// Returns what's inside the dialog, on a screen of 80 columns.
+fn Desk.preview(self) -> Text { @prose(4, 75) }
+
+// Class has run since 10:00. Elodie and Freya came in at 9:40, Gabriel at 9:45 and Hana at 9:50.
+fn desk_in_class() -> Desk {
+  Desk.example([(940, "EiFi"), (945, "Gi"), (950, "Hi"), (1000, "c\r"), (1030, "")])
+}
+
+test "the preview has a running call's plan, and the cost of running on to its end" {
+  var desk = desk_in_class()
+  desk.press("p")
+  for shown in [
+    "As it is, the room has 5:00, until 10:35",
+    "10:00 of rehearsal, with 1 break 10:35-10:40 Elodie Laurent (Hourly five) That adds no",
+    "Or run on to the end at 10:45, with no break That adds 25m of overtime: "
+      + "Elodie Laurent 10m, Freya Lind 10m, Gabriel Silva 5m Or run over",
+  ] {
+    expect desk.preview().contains(shown)
+  }
+}
+
+test "running on is shown only while the countdown comes before an end that's ahead" {
+  (first_in, now, is_shown) = each((949, 1030, true), (950, 1030, false), (949, 1045, false))
+  desk = Desk.example([(first_in, "i"), (1000, "c\r"), (now, "p")])
+  expect desk.preview().contains("Or run on to the end") == is_shown
+  expect desk.preview()
+    .contains(if now < 1045 { "The plan" } else { "Class is past its 10:45 end." })
+}
+
+test "a call's plan can be seen while its room is on a break" {
+  var desk = Desk.example([(1050, "3c\r"), (1145, "b"), (1147, "p")])
+  expect desk.preview().contains("with 2 breaks 11:47-11:50 Ana Reyes (Hourly five) 12:45-12:50")
+  before = copy desk.app.day
+  desk.press("\rr\x1b")
+  expect desk.app.dialog is none and desk.app.day == before
+}

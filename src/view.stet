@@ -57,6 +57,7 @@ pub fn show(edit app: App, now: Second, save_hours: fn(Str) -> Text fails io.Err
   match dialog {
     :call(state) => call_dialog.show(edit app, state, app.backdated_to else now)
     :preview(state) => preview_dialog.show(edit app, state, now)
+    :resting_plan => preview_dialog.show_resting(edit app, now)
     :backdate(typed) => backdate_dialog(edit app, typed, now)
     :quit => quit_dialog(edit app, now, save_hours)
   }
