@@ -147,7 +147,7 @@ pub fn App.end_call(edit self, now: Second) {
 
 pub fn App.open_preview(edit self, now: Second) {
   if preview.limiting_dancers(@day.board, @studio(), now) is [dancer, ..] {
-    @dialog = :preview(Previewing { selected: Choice { dancer } })
+    @dialog = :preview(Previewing { selected: Choice { dancers: [dancer] } })
   } else if @day.board.running.has(@studio())
       and not @day.board.dancers_on_break(@studio()).is_empty() {
     @dialog = :resting_plan

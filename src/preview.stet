@@ -5,7 +5,7 @@ import ./rules { PositiveMinutes, Rule }
 import ./timeline { Second, Timeline }
 
 // Who leaves the room, and who takes their place, if anyone does.
-pub data Choice { dancer: Text, understudy: Text? = none }
+pub data Choice { dancers: List<Text>, understudy: Text? = none }
 
 // A change of cast, with the countdown and the next break that the room would then have.
 pub data Recast { choice: Choice, moves: List<Move>, countdown: Limit?, next_break: Limit? }
@@ -27,9 +27,9 @@ pub data RunOver { until: Second, added_minutes: List<(Text, Int)> }
 spec fn Recast.is_true_of(self, changed: Board, studio: Str) -> Bool {
   changed.countdown(studio) == @countdown
     and changed.next_break(studio) == @next_break
-    and changed.shows(Move { dancer: @choice.dancer, to: :out })
+    and (every dancer in @choice.dancers { changed.shows(Move { dancer, to: :out }) })
     and every move in @moves {
-      move.dancer == @choice.dancer or move.dancer == @choice.understudy
+      @choice.dancers.has(move.dancer) or move.dancer == @choice.understudy
     }
     and if @choice.understudy is some(understudy) {
       changed.shows(Move { dancer: understudy, to: :studio(studio) })
@@ -41,13 +41,13 @@ spec fn offers_every_understudy(offers: [Recast], board: Board, studio: Str, dan
   every listed in board.company.dancers {
     listed.name != dancer or every understudy in listed.understudies {
       board.shows(Move { dancer: understudy, to: :studio(studio) })
-        or any offer in offers { offer.choice == Choice { dancer, understudy } }
+        or any offer in offers { offer.choice == Choice { dancers: [dancer], understudy } }
     }
   }
 }
 
 spec fn offers_to_replace(offers: [Recast], board: Board, studio: Str, dancer: Str) -> Bool {
-  (any offer in offers { offer.choice == Choice { dancer } })
+  (any offer in offers { offer.choice == Choice { dancers: [dancer] } })
     and offers_every_understudy(offers, board, studio, dancer)
 }
 
@@ -81,7 +81,29 @@ pub fn recasts(board: Board, studio: Str, now: Second) -> List<Recast> {
     found += recasts_of(board, studio, dancer, now)
   }
 
+  for dancers in sharing_limits(board, studio, now) {
+    found.push(release(board, studio, dancers, now))
+  }
+
   found
+}
+
+// Returns those who share the room's limit, and those with a limit before its call's end. Either is
+// left out if it's one dancer, everybody or the same as the other.
+fn sharing_limits(board: Board, studio: Str, now: Second) -> List<List<Text>> {
+  limit = board.countdown(studio) else return []
+  var groups: List<List<Text>> = [due_before(board, studio, limit.at + 1)]
+  if board.running.get(studio) is some(slot) and now < slot.end.seconds() {
+    groups.push_unique(due_before(board, studio, slot.end.seconds()))
+  }
+
+  groups.filter(dancers => 1 < dancers.size < board.dancers_in(studio).size)
+}
+
+// Returns the dancers in the room who reach a limit before the second `end`.
+fn due_before(board: Board, studio: Str, end: Int) -> List<Text> {
+  due = board.limits(studio).filter(limit => limit.at < end)
+  Set.of(due.map(limit => limit.dancer)).keys()
 }
 
 fn recasts_of(board: Board, studio: Str, dancer: Str, now: Second) -> List<Recast> {
@@ -96,20 +118,20 @@ fn recasts_of(board: Board, studio: Str, dancer: Str, now: Second) -> List<Recas
   // A release is offered first, and then every understudy who isn't in the room.
   claim if succeeds {
     result is [first, ..]
-      and first.choice == Choice { dancer }
+      and first.choice == Choice { dancers: [dancer] }
       and offers_every_understudy(result, board, studio, dancer)
   }
 
-  [release(board, studio, dancer, now)] + understudies(board, studio, dancer, now)
+  [release(board, studio, [dancer], now)] + understudies(board, studio, dancer, now)
 }
 
-fn release(board: Board, studio: Str, dancer: Str, now: Second) -> Recast {
+fn release(board: Board, studio: Str, dancers: [Text], now: Second) -> Recast {
   claim if succeeds {
     board.after(result.moves, now) returns changed and result.is_true_of(changed, studio)
   }
 
-  moves: List<Move> = [Move { dancer, to: :out }]
-  Recast.of(board.after(moves, now), studio, Choice { dancer }, moves)
+  moves = dancers.map(dancer => Move { dancer, to: :out })
+  Recast.of(board.after(moves, now), studio, Choice { dancers }, moves)
 }
 
 fn cover(board: Board, studio: Str, dancer: Str, understudy: Str, now: Second) -> Recast {
@@ -123,7 +145,7 @@ fn cover(board: Board, studio: Str, dancer: Str, understudy: Str, now: Second) -
     Move { dancer, to: :out },
     Move { dancer: understudy, to: :studio(studio), is_sent_for: true },
   ]
-  Recast.of(board.after(moves, now), studio, Choice { dancer, understudy }, moves)
+  Recast.of(board.after(moves, now), studio, Choice { dancers: [dancer], understudy }, moves)
 }
 
 // Returns a recast for each of the dancer's understudies who isn't in the room already. Those who
@@ -143,8 +165,9 @@ fn understudies(board: Board, studio: Str, dancer: Str, now: Second) -> List<Rec
   names = board.company.understudies_of(dancer)
   for index, understudy in names {
     invariant every name in names[..index] {
-      board.shows(Move { dancer: name, to: :studio(studio) })
-        or any offer in found { offer.choice == Choice { dancer, understudy: name } }
+      board.shows(Move { dancer: name, to: :studio(studio) }) or any offer in found {
+        offer.choice == Choice { dancers: [dancer], understudy: name }
+      }
     }
 
     if board.timeline(understudy).is_in(studio) { continue }

@@ -4,7 +4,7 @@ import extra/tui { Style }
 import ./alerts { tone_of }
 import ./app { App, Previewing }
 import ./details
-import ./preview { Recast }
+import ./preview { Choice, Recast }
 import ./rest
 import ./rules { PositiveMinutes }
 import ./timeline { Second }
@@ -12,10 +12,11 @@ import ./wording
 import ./board { Limit }
 
 const dialog_columns = 74
+const max_names_in_choice = 3
 const key_style = Style { dim: true }
 
 // The parts of the pane below the choices.
-type Section = call | run_over
+type Section = released | call | run_over
 
 pub fn show(edit app: App, take state: Previewing, now: Second) {
   // Nothing changes unless Enter is pressed.
@@ -35,8 +36,17 @@ pub fn show(edit app: App, take state: Previewing, now: Second) {
     return app.warn(wording.refusal(refusal))
   }
 
-  // A call's plan gets all the room there is. Otherwise the alerts are left in view.
-  (height, pane_height): (ui.Length, ui.Length) = if app.day.board.running.has(app.studio()) {
+  // The order can change as understudies rest, so the selection goes by name. If it's no longer
+  // offered, an Enter that was meant for it mustn't choose something else.
+  selected = recasts.find_where(recast => recast.choice == state.selected) else {
+    app.dialog = none
+    return app.warn("The call's end has passed, so that release is no longer offered.")
+  }
+
+  // A plan or a long list of names gets all the room there is. Otherwise the alerts stay in view.
+  is_long =
+    app.day.board.running.has(app.studio()) or recasts.any(recast => has_many_names(recast.choice))
+  (height, pane_height): (ui.Length, ui.Length) = if is_long {
     (:fill, :fill)
   } else {
     (:fit, :at_most(4))
@@ -49,18 +59,17 @@ pub fn show(edit app: App, take state: Previewing, now: Second) {
       break_line(app, countdown, app.day.board.next_break(app.studio()), now)
     })
 
-    // The order can change as understudies rest, so the selection goes by name.
-    selected = recasts.find_where(recast => recast.choice == state.selected)
-      else panic("nobody moves while the dialog is open")
     chosen = recasts[
       ui.list("recasts", recasts.size, selected, height: :at_most(10), index => {
         recast_item(app, recasts[index], now)
       })
     ]
 
+    if chosen.choice != state.selected { ui.scroll_to("outcomes", Int(Section.released)) }
     state.selected = chosen.choice
     details.pane("outcomes", pane_height, Section.all.size, index => {
       match Section.all[index] {
+        :released => released_names(chosen.choice)
         :call => running_call(app, now)
         :run_over => run_over(app, state.extra_minutes, now)
       }
@@ -94,10 +103,13 @@ pub fn show_resting(edit app: App, now: Second) {
 }
 
 fn recast_item(app: App, recast: Recast, now: Second) {
+  names = recast.choice.dancers.join(", ")
   if recast.choice.understudy is some(understudy) {
-    ui.text("Use understudy {understudy} for {recast.choice.dancer}")
+    ui.text("Use understudy {understudy} for {names}")
+  } else if has_many_names(recast.choice) {
+    ui.label("Release {recast.choice.dancers.size} dancers: {names}")
   } else {
-    ui.label("Release {recast.choice.dancer}")
+    ui.text("Release {names}")
   }
 
   ui.column(padding: (2, 0), () => {
@@ -109,6 +121,15 @@ fn recast_item(app: App, recast: Recast, now: Second) {
     countdown_line(app, "The room", recast.countdown, now)
     break_line(app, recast.countdown, recast.next_break, now)
   })
+}
+
+// The list of choices can't scroll within one, so a long release is spelled out in the pane.
+fn has_many_names(choice: Choice) -> Bool { choice.dancers.size > max_names_in_choice }
+
+fn released_names(choice: Choice) {
+  if has_many_names(choice) {
+    ui.text("The {choice.dancers.size} to release: {choice.dancers.join(", ")}")
+  }
 }
 
 fn drawback(app: App, understudy: Str, now: Second) -> Text? {

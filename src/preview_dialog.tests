@@ -245,3 +245,35 @@ test "a call's plan can be seen while its room is on a break" {
   desk.press("\rr\x1b")
   expect desk.app.dialog is none and desk.app.day == before
 }
+
+test "several dancers can be released as one change, with the countdown that was shown" {
+  (keys, room, countdown) = each(
+    (down, "Ana Ben Gabriel Hana Imani Jun", "10:40 │"),
+    (down + down, "Ana Ben Hana Imani Jun", "10:45 │"),
+  )
+
+  var desk = desk_in_class()
+  before = copy desk.app.day.board
+  desk.press("p")
+  expect desk.preview().contains(
+    "Release Elodie Laurent, Freya Lind "
+      + "The room has 10:00, until 10:40: Gabriel Silva (Hourly five) "
+      + "Release Elodie Laurent, Freya Lind, Gabriel Silva "
+      + "The room has 15:00, until 10:45: Hana Sato (Hourly five) The plan"
+  )
+
+  desk.press("{keys}\r")
+  expect desk.room() == room and desk.text().contains("Break at {countdown}")
+  expect desk.running() == "Class"
+  desk.press("u")
+  expect desk.app.day.board == before
+}
+
+test "if the call's end takes the selected release away, Enter doesn't choose another" {
+  var desk = desk_in_class()
+  desk.press("p{down}{down}")
+  before = copy desk.app.day
+  desk.press_at(1045, "\r")
+  expect desk.app.day == before and desk.app.dialog is none
+  expect desk.text().contains("The call's end has passed, so that release is no longer offered.")
+}
