@@ -84,7 +84,10 @@ fn cast_list(cast: [Text], clashes: [Call], edit state: Calling) {
     state.dancer_index = ui.list("cast", cast.size, state.dancer_index, index => {
       tick = if state.unticked.has(cast[index]) { "[ ]" } else { "[x]" }
       mark = if clashes.any(other => other.cast.has(cast[index])) { " !" } else { "" }
-      ui.text("{tick} {cast[index]}{mark}")
+      ui.row(gap: 1, () => {
+        ui.label(tick)
+        ui.text("{cast[index]}{mark}", width: :fill)
+      })
     })
   })
 
