@@ -1,4 +1,10 @@
+import ./board { Place }
+import ./call_sheet { Slot }
 import ./desk { Desk }
+import ./fixtures { north, south, stage }
+import ./hours { Hours }
+import ./plan { Plan }
+import ./rest
 
 test "starting a call is one change" {
   var desk = Desk.example([])
@@ -61,4 +67,104 @@ test "e obeys t, and changes nothing if one dancer is refused" {
   expect desk.app.day == before
   desk.press("t1045\re")
   expect desk.text().contains("10:45: Class ended in Main Studio, 9 signed out.")
+}
+
+const names: List<Text> = ["Ana", "Ben", "Cleo", "Dev"]
+const places = [north, south, stage, Place.out]
+const longest_waits = [10, 400, 4000, 20_000]
+
+// Each step has a wait in seconds, a dancer, and a place or a break for their room. The place's
+// number also says if they're sent for, and the dancer's how long the wait can be.
+type History = List<(u16, u8, u8)> where it.size <= 24
+
+// The test company's board after these steps, with Stage selected, since its walks differ.
+fn desk_after(history: History) -> Desk {
+  var desk = Desk.new((0, 0))
+  for (wait, dancer, place) in history {
+    move = Move { dancer: names[dancer % 4], to: places[place % 4], is_sent_for: place % 8 >= 4 }
+    if place % 5 == 4 {
+      desk.press("{dancer % 3 + 1}b")
+    } else {
+      desk.app.day.record([move], desk.now)
+    }
+
+    desk.now += wait % longest_waits[dancer / 4 % 4]
+  }
+
+  desk.press("3")
+  desk
+}
+
+fn stage_call(desk: Desk, seconds: Int) -> Slot {
+  start = Moment.from_seconds(desk.now)
+  Slot { title: "Act I", studio: "Stage", start, end: start + 1s * seconds }
+}
+
+test "starting or ending a call does just what single sign-ins and sign-outs would" (
+  history: History,
+  ticks: [Bool; 4],
+  is_ending: Bool,
+) {
+  var at_once = desk_after(history), singly = desk_after(history)
+  cast = names.filter(name => not is_ending and ticks[names.find(name) else 0])
+  if is_ending {
+    at_once.press("e")
+  } else {
+    at_once.app.start_call(stage_call(at_once, 60), cast, at_once.now)
+  }
+
+  for name in names {
+    board = singly.app.day.board
+    is_expected = board.timeline(name).is_in("Stage") or board.on_break_from.get(name) == "Stage"
+    singly.press(name[..1] + if cast.has(name) { "i" } else if is_expected { "o" } else { "" })
+  }
+
+  expect at_once.app.day.board.timelines == singly.app.day.board.timelines
+  expect at_once.app.day.board.on_break_from == singly.app.day.board.on_break_from
+}
+
+fn Desk.overtime(self) -> List<Int> {
+  names.map(name => Hours.of(@app.day.board, name, @now).overtime_minutes)
+}
+
+// Without a cast, this is the preview's plan for the room as it stands.
+test "a room that follows its plan is never told to stop, and gains just the overtime shown" (
+  history: History,
+  ticks: [Bool; 4]?,
+  length: u16,
+) {
+  var desk = desk_after(history)
+  slot = stage_call(desk, Int(length) / 2 + 1)
+  cast = names.filter(name => ticks is some(ticked) and ticked[names.find(name) else 0])
+  opening: List<Move> = if ticks is none {
+    []
+  } else {
+    moves_for_cast(desk.app.day.board, "Stage", cast)
+  }
+
+  (end, before) = (slot.end.seconds(), desk.overtime())
+  plan = Plan.of(desk.app.day.board, opening, "Stage", desk.now, end)
+
+  if ticks is not none { desk.app.start_call(slot, cast, desk.now) }
+  if desk.room() == "" and plan.breaks.first()?.start != desk.now { desk.press("r") }
+  for pause in plan.breaks {
+    due = desk.app.day.board.next_break("Stage")?.at else desk.now
+    expect pause.start == max(due, desk.now) and pause.start < end
+    desk.now = pause.start
+    desk.press("b")
+    expect rest.owed_to_room(desk.app.day.board, "Stage", pause.end - 1) is not none
+    if pause.end >= end { break }
+    desk.now = pause.end
+    desk.press("r")
+    expect desk.app.notice?.is_warning == false
+  }
+
+  expect (desk.app.day.board.next_break("Stage")?.at else end) >= end
+  desk.now = end
+  desk.press("e")
+  for index, name in names {
+    shown = plan.added_minutes.first_where(((dancer, _)) => dancer == name)?.1 else 0
+    is_elsewhere = desk.app.day.board.timeline(name).is_signed_in
+    expect shown == if is_elsewhere { 0 } else { desk.overtime()[index] - before[index] }
+  }
 }

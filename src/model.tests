@@ -1,9 +1,12 @@
 // Compares the board with a plain model, which writes down what each dancer did in each minute. The
 // model has its own copy of the test company's numbers.
 import ./board { Move }
+import ./call_sheet { Call, CallSheet, Slot }
+import ./calls
 import ./desk { Desk }
 import ./fixtures { board_after }
 import ./hours { Hours }
+import ./plan { Plan }
 import ./timesheet
 
 table Who | title: Str {
@@ -130,56 +133,87 @@ test "countdowns and hours agree with a minute-by-minute model" (steps: List<Ste
   }
 }
 
-type Action = sign_in | sign_out | call_break | resume
+type Action = sign_in | sign_out | call_break | resume | start_call | start_solo | end_call
 type Correction = kept | undone | redone
 type Turn { wait: u8, who: Who, room: Room, action: Action, correction: Correction }
 type Turns = List<Turn> where it.size <= 16
 
-type Cast { sheets: [Sheet; 2] = [Sheet {}, Sheet {}], expected_in: [Room?; 2] = [none, none] }
+type Cast {
+  sheets: [Sheet; 2] = [Sheet {}, Sheet {}],
+  expected_in: [Room?; 2] = [none, none],
+  has_call: [Bool; 3] = [false; 3],
+}
 
-// Returns whether anyone was moved.
+// Each room has one call, for both dancers. A solo is that call with the other one unticked.
+fn calls_until(end: Moment) -> CallSheet {
+  CallSheet {
+    calls: Room.all.map(room => Call {
+      slot: Slot { title: "Class", studio: room.title, start: Moment.epoch(), end },
+      cast: ["Ana", "Ben"],
+    }),
+  }
+}
+
+// Returns whether anything changed.
 fn Cast.act(edit self, turn: Turn) -> Bool {
-  var has_moved = false
+  is_starting = turn.action is :start_call | :start_solo
+  var has_changed = is_starting or (turn.action is :end_call and @has_call[Int(turn.room)])
+  if is_starting or turn.action is :end_call { @has_call[Int(turn.room)] = is_starting }
   for who in Who.all {
     (room, expected) = (@sheets[Int(who)].room, @expected_in[Int(who)])
+    is_ticked = turn.action is :start_call or (turn.action is :start_solo and who == turn.who)
     is_moved = match turn.action {
       :sign_in => who == turn.who and room != turn.room
       :sign_out => who == turn.who and (room else expected) is not none
       :call_break => room == turn.room
       :resume => expected == turn.room
+      _ if is_ticked => room != turn.room
+      else => (room else expected) == turn.room
     }
 
     if not is_moved { continue }
-    has_moved = true
-    @sheets[Int(who)].go(if turn.action is :sign_in | :resume { turn.room } else { none })
+    has_changed = true
+    is_arriving = is_ticked or turn.action is :sign_in | :resume
+    @sheets[Int(who)].go(if is_arriving { turn.room } else { none })
     @expected_in[Int(who)] = if turn.action is :call_break { turn.room } else { none }
   }
 
-  has_moved
+  has_changed
 }
 
-table key_for(action: Action) -> Str {
-  :sign_in    => "i"
-  :sign_out   => "o"
-  :call_break => "b"
-  :resume     => "r"
+fn Cast.pass_minutes(edit self, minutes: Int) {
+  for edit sheet in @sheets {
+    for _ in 0..minutes { sheet.pass_minute() }
+  }
 }
+
+table key_for(action: Action, who: Who) -> Str {
+  :sign_in    | _    => "i"
+  :sign_out   | _    => "o"
+  :call_break | _    => "b"
+  :resume     | _    => "r"
+  :start_call | _    => "c\r"
+  :start_solo | :ana => "c\x1b[B \r"
+  :start_solo | :ben => "c \r"
+  :end_call   | _    => "e"
+}
+
+fn Turn.keys(self) -> Text { "{Int(@room) + 1}{@who.title[..1]}{key_for(@action, @who)}" }
 
 test "the keys lead to the model's stops on the screen, and its hours in the spreadsheet" (
   turns: Turns,
 ) {
   var desk = Desk.new((80, 16)), cast = Cast {}
+  desk.app.call_sheet = calls_until(Moment.epoch() + 20h)
   desk.press("iBi")
   for edit sheet in cast.sheets { sheet.go(:north) }
 
   for turn in turns {
     wait = waits[turn.wait % waits.size]
     desk.now += wait * 60
-    for edit sheet in cast.sheets {
-      for _ in 0..wait { sheet.pass_minute() }
-    }
+    cast.pass_minutes(wait)
 
-    var keys = "{Int(turn.room) + 1}{turn.who.title[..1]}{key_for(turn.action)}"
+    var keys = turn.keys()
     before = copy cast
     if cast.act(turn) and turn.correction is not :kept {
       keys += if turn.correction is :undone { "u" } else { "uy" }
@@ -190,6 +224,7 @@ test "the keys lead to the model's stops on the screen, and its hours in the spr
     for room in Room.all {
       expect desk.screen.contains("STOP {room.title}:")
         == cast.sheets.any(sheet => sheet.room == room and sheet.is_due_a_rest())
+      expect desk.app.day.board.running.has(room.title) == cast.has_call[Int(room)]
     }
   }
 
@@ -204,5 +239,79 @@ test "the keys lead to the model's stops on the screen, and its hours in the spr
     expect cells[4].to_int() == worked.count(is_working => is_working)
     expect cells[5].to_int() == cast.sheets[Int(who)].minutes_walked
     expect cells[6].to_int() == overtime_by_minute(worked).count(is_over => is_over)
+  }
+}
+
+// A break is over once it has lasted five minutes, unless working again would break a rest rule.
+fn Sheet.is_rested(self) -> Bool {
+  @minutes_to_walk == 0 and not @worked.last_items(5).has(true) and not @is_due_a_rest()
+}
+
+fn Cast.do_in_north(edit self, action: Action) {
+  _ = @act(Turn { wait: 0, who: :ana, room: :north, action, correction: :kept })
+}
+
+// Runs North for this long, with a break whenever one is due, and then ends its call. Returns
+// whether it rehearsed in each minute.
+fn Cast.rehearse(edit self, minutes: Int) -> List<Bool> {
+  var is_rehearsing = List<Bool>()
+  for _ in 0..minutes {
+    if @sheets.any(sheet => sheet.room == :north and sheet.is_due_a_rest()) {
+      @do_in_north(:call_break)
+    }
+
+    is_resting = @sheets.all(sheet => sheet.room != :north)
+    if is_resting and [0, 1].all(who => @expected_in[who] != :north or @sheets[who].is_rested()) {
+      @do_in_north(:resume)
+    }
+
+    is_rehearsing.push(@sheets.any(sheet => sheet.room == :north))
+    @pass_minutes(1)
+  }
+
+  @do_in_north(:end_call)
+  is_rehearsing
+}
+
+fn Sheet.overtime(self) -> Int {
+  var finished = copy self
+  finished.finish_walk()
+  overtime_by_minute(finished.worked).count(is_over => is_over)
+}
+
+test "a call's plan has the model's breaks and overtime" (turns: Turns, who: Who?, length: u8) {
+  var desk = Desk.new((0, 0)), cast = Cast {}
+  desk.app.call_sheet = calls_until(Moment.epoch())
+  desk.press("iBi")
+  for edit sheet in cast.sheets { sheet.go(:north) }
+  for turn in turns {
+    _ = cast.act(turn)
+    desk.press(turn.keys())
+    wait = waits[turn.wait % waits.size]
+    desk.now += wait * 60
+    cast.pass_minutes(wait)
+  }
+
+  minutes = Int(length) + 1
+  ticked = Who.all.filter(other => (who else other) == other).map(other => copy other.title)
+  opening = calls.moves_for_cast(desk.app.day.board, "North", ticked)
+  plan = Plan.of(desk.app.day.board, opening, "North", desk.now, desk.now + minutes * 60)
+
+  before = cast.sheets.map(sheet => sheet.overtime())
+  stays_away = cast.sheets.map(sheet => sheet.room is some(:south | :stage))
+  action: Action = if who is none { :start_call } else { :start_solo }
+  _ = cast.act(Turn { wait: 0, who: who else :ana, room: :north, action, correction: :kept })
+  is_rehearsing = cast.rehearse(minutes)
+
+  expect plan.rehearsal_seconds == is_rehearsing.count(is_on => is_on) * 60
+  for minute, is_on in is_rehearsing {
+    expect is_on != plan.breaks.any(pause => pause.start <= desk.now + minute * 60 < pause.end)
+  }
+
+  for other in Who.all {
+    shown = plan.added_minutes.first_where(((name, _)) => name == other.title)?.1 else 0
+    is_involved = ticked.has(other.title) or not stays_away[Int(other)]
+    expect shown
+      == if is_involved { cast.sheets[Int(other)].overtime() - before[Int(other)] } else { 0 }
   }
 }
