@@ -128,6 +128,20 @@ pub fn App.open_calls(edit self, now: Second) {
 }
 
 pub fn App.start_call(edit self, slot: Slot, cast: [Text], now: Second) {
+  // It's one entry with just those moves, or else nothing changes.
+  spec before = old @day.board
+  claim if calls.moves_for_cast(before, slot.studio, cast) returns moves {
+    if before.company.studios.has(slot.studio)
+        and every move in moves { before.allows(move, now) } {
+      @day.entries
+          == old @day.entries
+            + [Entry { at: Moment.from_seconds(now), moves, call: :started(slot) }]
+        and @day.board.running.get(slot.studio) == slot
+    } else {
+      identical(@day, old @day)
+    }
+  }
+
   @dialog = none
   owed = rest.most_owed(@day.board, cast, slot.studio, now)
   moves = calls.moves_for_cast(@day.board, slot.studio, cast)
@@ -136,6 +150,22 @@ pub fn App.start_call(edit self, slot: Slot, cast: [Text], now: Second) {
 }
 
 pub fn App.end_call(edit self, now: Second) {
+  // The same goes for ending one, and then no call is running.
+  spec before = old @day.board
+  spec room = (old self).studio()
+  claim if calls.moves_for_cast(before, room, []) returns moves {
+    if (before.running.has(room) or moves.size > 0)
+        and every move in moves { before.allows(move, now) } {
+      @day.entries is [.., entry]
+        and @day.entries == old @day.entries + [entry]
+        and entry.moves == moves
+        and entry.at == Moment.from_seconds(now)
+        and not @day.board.running.has(room)
+    } else {
+      identical(@day, old @day)
+    }
+  }
+
   moves = calls.moves_for_cast(@day.board, @studio(), [])
   ending = @day.board.running.get(@studio()).map(slot => CallChange.ended(slot))
   if moves.is_empty() and ending is none {

@@ -19,6 +19,7 @@ pub type Board {
       @company.studios.has(studio) and not @on_break_from.has(dancer)
     }
   }
+  claim every studio, slot in @running { slot.studio == studio and @company.studios.has(studio) }
 
 pub type Place = studio(Text) | break_from(Text) | out
 
@@ -119,6 +120,16 @@ pub spec fn Board.leaves_out_walk(self, earlier: Board, move: Move, at: Second) 
   }
 }
 
+pub spec fn Board.dates_new_stint(self, move: Move, at: Second) -> Bool {
+  if move.to is :studio(_) {
+    @timelines.get(move.dancer) is some(after)
+      and after.stints is [.., entered]
+      and entered.arrival == at
+      and entered.end == at
+      and if after.stints.size == 1 { entered.start == at and entered.walk_seconds == 0 }
+  }
+}
+
 // A dancer who signs in to one studio is signed out of any other.
 pub fn Board.apply(edit self, move: Move, at: Second) {
   claim if fails { identical(self, old self) }
@@ -139,13 +150,7 @@ pub fn Board.apply(edit self, move: Move, at: Second) {
   claim if succeeds { @leaves_out_walk(old self, move, at) }
 
   // A new stint is dated as it was given, and no walk comes before the day's first.
-  claim if succeeds and move.to is :studio(_) {
-    @timelines.get(move.dancer) is some(after)
-      and after.stints is [.., entered]
-      and entered.arrival == at
-      and entered.end == at
-      and if after.stints.size == 1 { entered.start == at and entered.walk_seconds == 0 }
-  }
+  claim if succeeds { @dates_new_stint(move, at) }
 
   edit timeline = @timelines.get(move.dancer) else fail Refusal.unknown_dancer(move.dancer)
   if move.to is :studio(studio) | :break_from(studio) and not @company.studios.has(studio) {
@@ -173,7 +178,9 @@ pub fn Board.apply_all(edit self, moves: [Move], at: Second) {
   claim if succeeds { @follows(old self, moves) }
   claim if succeeds and are_for_different_dancers(moves) {
     every move in moves {
-      @keeps_stints(old self, move, at) and @leaves_out_walk(old self, move, at)
+      @keeps_stints(old self, move, at)
+        and @leaves_out_walk(old self, move, at)
+        and @dates_new_stint(move, at)
     }
   }
 
@@ -182,7 +189,9 @@ pub fn Board.apply_all(edit self, moves: [Move], at: Second) {
     invariant every other in moves { @allows(other, at) == (old self).allows(other, at) }
     invariant if are_for_different_dancers(moves) {
       every made in moves[..index] {
-        @keeps_stints(old self, made, at) and @leaves_out_walk(old self, made, at)
+        @keeps_stints(old self, made, at)
+          and @leaves_out_walk(old self, made, at)
+          and @dates_new_stint(made, at)
       }
     }
 

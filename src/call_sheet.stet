@@ -47,15 +47,40 @@ pub fn next_to_start(calls: [Call], running: Slot?, now: Moment) -> Size {
     else calls.size - 1
 }
 
+spec fn Call.is_sound(self, company: Company) -> Bool {
+  company.studios.has(@slot.studio)
+    and @slot.start < @slot.end
+    and @cast.size > 0
+    and every name in @cast { company.has_dancer(name) }
+}
+
+spec fn are_apart(calls: [Call]) -> Bool {
+  every later in 0..calls.size {
+    every earlier in 0..later {
+      (one, other) = (calls[earlier].slot, calls[later].slot)
+      one.studio != other.studio or one.end <= other.start or other.end <= one.start
+    }
+  }
+}
+
 pub fn CallSheet.parse(
   contents: [u8],
   company: Company,
   date: Date,
   local_zone: Zone,
 ) -> CallSheet {
+  claim if succeeds {
+    every call in result.calls { call.is_sound(company) }
+  }
+
+  // No studio has two calls at once.
+  claim if succeeds { are_apart(result.calls) }
+
   sheet = json.decode_strict<WrittenSheet>(contents) catch e { fail Mistake { message: "{e}" } }
   var calls = List<Call>()
   for written in sheet.calls {
+    invariant every call in calls { call.is_sound(company) }
+
     call = written.read(company, date, local_zone)
     clash = calls.find_where(other => {
       other.slot.studio == call.slot.studio and other.slot.overlaps(call.slot)
@@ -79,6 +104,8 @@ fn WrittenCall.mistake(self, problem: Str) -> Mistake {
 }
 
 fn WrittenCall.read(self, company: Company, date: Date, local_zone: Zone) -> Call {
+  claim if succeeds { result.is_sound(company) }
+
   if not company.studios.has(@studio) { fail @mistake("is in {@studio}, which isn't a studio") }
   (start, end) = (@read_time(@start, date, local_zone), @read_time(@end, date, local_zone))
   if end <= start { fail @mistake("ends at {@end}, which isn't after its start") }
@@ -93,8 +120,9 @@ fn WrittenCall.read_cast(self, company: Company) -> List<Text> {
     listed.extend(dancers)
   }
 
-  if listed.is_empty() { fail @mistake("has an empty cast") }
-  company.dancers.map(dancer => dancer.name).filter(name => listed.has(name))
+  cast = company.dancers.map(dancer => dancer.name).filter(name => listed.has(name))
+  if cast.is_empty() { fail @mistake("has an empty cast") }
+  cast
 }
 
 fn WrittenCall.read_time(self, text: Str, date: Date, local_zone: Zone) -> Moment {

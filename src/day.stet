@@ -75,6 +75,16 @@ pub fn Day.record(edit self, take moves: List<Move>, at: Second, take call: Call
       and identical(@board.on_break_from, moved.on_break_from)
   }
 
+  claim if succeeds and call is some(change) {
+    @board.running.get(change.slot().studio) == if change is :started(slot) { slot } else { none }
+  }
+
+  // A call runs on through any other entry.
+  claim every studio: Text {
+    (call is some(change) and change.slot().studio == studio)
+      or @board.running.get(studio) == (old @board).running.get(studio)
+  }
+
   claim if succeeds {
     @entries == old @entries + [Entry { at: Moment.from_seconds(at), moves, call }]
       and @undone.is_empty()

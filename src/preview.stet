@@ -1,7 +1,7 @@
 // What would come of each way to keep a room going. Nothing here changes the board.
 import ./board { Board, Limit, Move, are_for_different_dancers }
 import ./hours { Hours, seconds_over }
-import ./rules { PositiveMinutes, Rule }
+import ./rules { PositiveMinutes, Rule, is_past }
 import ./timeline { Second, Timeline }
 
 // Who leaves the room, and who takes their place, if anyone does.
@@ -76,11 +76,40 @@ pub fn recasts(board: Board, studio: Str, now: Second) -> List<Recast> {
     offers_to_replace(result, board, studio, limit.dancer)
   }
 
+  single_recasts(board, studio, now) + group_releases(board, studio, now)
+}
+
+fn single_recasts(board: Board, studio: Str, now: Second) -> List<Recast> {
+  claim if succeeds {
+    every recast in result {
+      board.after(recast.moves, now) returns changed and recast.is_true_of(changed, studio)
+    }
+  }
+
+  claim if succeeds and board.countdown(studio) is some(limit) {
+    offers_to_replace(result, board, studio, limit.dancer)
+  }
+
+  claim if succeeds and board.next_break(studio) is some(limit) {
+    offers_to_replace(result, board, studio, limit.dancer)
+  }
+
   var found = List<Recast>()
   for dancer in limiting_dancers(board, studio, now) {
     found += recasts_of(board, studio, dancer, now)
   }
 
+  found
+}
+
+fn group_releases(board: Board, studio: Str, now: Second) -> List<Recast> {
+  claim if succeeds {
+    every recast in result {
+      board.after(recast.moves, now) returns changed and recast.is_true_of(changed, studio)
+    }
+  }
+
+  var found = List<Recast>()
   for dancers in sharing_limits(board, studio, now) {
     found.push(release(board, studio, dancers, now))
   }
@@ -102,8 +131,18 @@ fn sharing_limits(board: Board, studio: Str, now: Second) -> List<List<Text>> {
 
 // Returns the dancers in the room who reach a limit before the second `end`.
 fn due_before(board: Board, studio: Str, end: Int) -> List<Text> {
-  due = board.limits(studio).filter(limit => limit.at < end)
-  Set.of(due.map(limit => limit.dancer)).keys()
+  board.dancers_in(studio).filter(dancer => {
+    is_due_before(board.company.rules, board.timeline(dancer), end)
+  })
+}
+
+fn is_due_before(rules: [Rule], timeline: Timeline, end: Int) -> Bool {
+  require timeline.is_signed_in
+
+  spec last = timeline.stints.size - 1
+  claim result == any rule in rules { is_past(rule, timeline.stints, last, end - 1) }
+
+  rules.any(rule => rule.due(timeline.stints, timeline.stints.size - 1) < end)
 }
 
 fn recasts_of(board: Board, studio: Str, dancer: Str, now: Second) -> List<Recast> {
@@ -239,6 +278,13 @@ pub fn run_until(board: Board, studio: Str, until: Second, now: Second) -> RunOv
     added = added_overtime(board, dancer, now, until)
     if added > 0 { (dancer, added) } else { none }
   })
+
+  prove every dancer in board.dancers_in(studio) {
+    RunOver { until, added_minutes }.shows(
+      dancer,
+      overtime_gained(board.company.rules, board.timeline(dancer), now, until),
+    )
+  }
 
   RunOver { until, added_minutes: added_minutes.sorted_by(((_, added)) => -added) }
 }
