@@ -274,16 +274,10 @@ pub fn run_until(board: Board, studio: Str, until: Second, now: Second) -> RunOv
     result.shows(dancer, overtime_gained(board.company.rules, board.timeline(dancer), now, until))
   }
 
-  added_minutes = board.dancers_in(studio).filter_map(dancer => {
+  var added_minutes = List<(Text, Int)>()
+  for dancer in board.dancers_in(studio) {
     added = added_overtime(board, dancer, now, until)
-    if added > 0 { (dancer, added) } else { none }
-  })
-
-  prove every dancer in board.dancers_in(studio) {
-    RunOver { until, added_minutes }.shows(
-      dancer,
-      overtime_gained(board.company.rules, board.timeline(dancer), now, until),
-    )
+    if added > 0 { added_minutes.push((dancer, added)) }
   }
 
   RunOver { until, added_minutes: added_minutes.sorted_by(((_, added)) => -added) }
