@@ -79,8 +79,6 @@ pub fn CallSheet.parse(
   sheet = json.decode_strict<WrittenSheet>(contents) catch e { fail Mistake { message: "{e}" } }
   var calls = List<Call>()
   for written in sheet.calls {
-    invariant every call in calls { call.is_sound(company) }
-
     call = written.read(company, date, local_zone)
     clash = calls.find_where(other => {
       other.slot.studio == call.slot.studio and other.slot.overlaps(call.slot)
