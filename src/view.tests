@@ -471,10 +471,13 @@ test "an initial does nothing while a dialog is open" {
 test "any keys can be pressed, at any time, on a screen of any size" (
   columns: u8,
   rows: u8,
+  has_calls: Bool,
   steps: List<(u8, u8)>,
 ) {
-  var desk = Desk.new((columns % 128, rows % 48))
+  size: (Int, Int) = (columns % 128, rows % 48)
+  var desk = if has_calls { Desk.example([(1000, "")], size) } else { Desk.new(size) }
   desk.press("iBi2Ci1")
+  if has_calls { desk.press_at(1001, "c\r") }
   for (choice, minutes) in steps {
     // The session can't list the keys that `on_event` takes.
     var events = desk.session.active_events()

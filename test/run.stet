@@ -51,7 +51,8 @@ fn check_hours(dancer_count: Int) {
   }
 }
 
-// Writes a day on which 300 dancers move between 13 studios 40 times each.
+// Writes a day on which 300 dancers move between 13 studios 40 times each, and then all have
+// one long call.
 fn write_busy_day() {
   var studios = List<Text>(), dancers = List<Text>(), entries = List<Text>()
   for number in 0..13 { studios.push("\"Studio {number}\", ") }
@@ -63,7 +64,7 @@ fn write_busy_day() {
     "company.json",
     company.utf8_lossy()
       .replace(`"studios": [`, `"studios": [` + studios.join(""))
-      .replace(`"dancers": [`, `"dancers": [` + dancers.join("")),
+      .replace(`{ "name": "Ana Reyes"`, dancers.join("") + `{ "name": "Ana Reyes"`),
   )
 
   start = Clock.now() - 11h
@@ -73,12 +74,14 @@ fn write_busy_day() {
     entries.push("\{\"at\": \"{start + 3s * number}\", \"moves\": [{move}]}")
   }
 
+  cast = List.filled_by(300, number => "\"Dancer {number}\"").join(", ")
+  call = `"title": "Finale", "studio": "Studio 0", "start": "0:00", "end": "36:00"`
+
   // The board goes by the local date, which may be on either side of UTC's.
   for days in -1..=1 {
-    io.save(
-      "days/{time.date(Clock.now() + 24h * days)}-sign-ins.json",
-      "\{\"entries\": [{entries.join(", ")}]}",
-    )
+    date = time.date(Clock.now() + 24h * days)
+    io.save("days/{date}-sign-ins.json", "\{\"entries\": [{entries.join(", ")}]}")
+    io.save("days/{date}-calls.json", "\{\"calls\": [\{{call}, \"cast\": [{cast}]}]}")
   }
 }
 
@@ -91,5 +94,6 @@ fn main() {
   io.make_folders("days")
   write_busy_day()
   run_board("bup\r", "signed out")
+  run_board("c\rp\re", "Finale ended in Studio 0, 299 signed out")
   check_hours(300)
 }
