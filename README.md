@@ -27,7 +27,8 @@ midnight, add its date, as in `--date 2027-01-07`.
 | `↑` `↓`, or a capital initial | Selects a dancer. An initial's accent can be left off |
 | `i`, `o` | Signs the dancer in to that studio, or out |
 | `b`, `r` | Sends the whole room on a break, or brings it back |
-| `p` | Previews releasing the dancer who limits the room, using an understudy, or running over |
+| `c`, `e` | Starts one of that studio's calls, or ends its call and signs the whole room out |
+| `p` | Previews releasing whoever limits the room, using an understudy, or running over, and shows a call's plan |
 | `t` | Sets an earlier time, for sign-ins that you're entering late. `Esc` goes back to now |
 | `u`, `y` | Undoes or redoes a change |
 | `s` | Saves the day's hours |
@@ -35,6 +36,28 @@ midnight, add its date, as in `--date 2027-01-07`.
 
 To see a warning without waiting, press `t`, type the time 50 minutes ago and `Enter`, and press `i`.
 Then try `p`.
+
+## The call sheet
+
+A day can have a sheet of calls in `days/DATE-calls.json`, which you write and the board reads as it
+opens. To try [the example](example/calls.json):
+
+    mkdir -p days && cp example/calls.json days/$(date +%F)-calls.json
+
+Each call has a `title`, a `studio`, a `start`, an `end` and a `cast` of dancers and groups. Times are
+like `14:30`, or `24:30` after midnight. If the sheet has a mistake, the board names it and won't open.
+
+`c` lists the selected studio's calls. `←` `→` choose one, `↑` `↓` and `Space` untick anyone who's
+absent, and `Enter` starts it. Before that, it shows who'd be taken from another studio or signed out,
+who'd be short of a break, who has another call too close (marked `!`), and the plan. `Page Up` and
+`Page Down` scroll all that, here and in the preview.
+
+The plan has each break that the room will need, the rehearsal time that's left, and the overtime that
+it adds. It's only advice: nobody moves until you press a key, even when a call's end has passed. A
+call stays on its card until `e`, or that studio's next call.
+
+The preview can also release, as one change, everyone who shares the room's limit, or everyone who has
+a limit before the call's end.
 
 ## Walks and breaks
 
@@ -63,6 +86,7 @@ Copy [example/company.json](example/company.json), whose rules are made up, and 
 - `walk_minutes` is the walk between two studios, unless `walks` lists that pair.
 - `warning_minutes` is how long before a limit the board warns. It's 10 if you leave it out.
 - Each of the `dancers` may list their `understudies`.
+- `groups` is optional. Each has a `name` for casts to use, and its `dancers`.
 
 ## What's proved, and what's tested
 
@@ -106,14 +130,30 @@ These are proved for any rules and any sign-ins. Each ends with where its proof 
   worked out for that second, and moves nobody else. A dancer who stays until the time given for
   running over, and then leaves, gains just the overtime that was worked out for them. The order of
   the choices is only tested, as is that the dialog opens, shuts out the other keys and takes the
-  selected choice.
+  selected choice. Choosing a release of several dancers is proved to do what was shown, too. Whom it
+  has, and when it's offered, is only tested.
+- **Calls.** A sheet that's read has only the company's studios and dancers, no empty cast, no end that
+  isn't after its start, and no two calls at once in a studio. Starting or ending a call is one entry,
+  or changes nothing if a dancer is refused. It leaves just the chosen dancers in the room and nobody
+  on a break from it, touches nobody else, and gives each dancer the day that their own sign-in or
+  sign-out alone would. No other entry changes which call is running. The dialog leaves the day alone
+  unless `Enter` is pressed. These are only tested: that a good sheet is accepted, its times and
+  groups, which call is selected, that the ticks are the cast that's used, the notes on dancers, and
+  that the sheet and the clock move nobody.
+- **Plans.** Each break starts in the first second that someone is past a rest limit, or at once for a
+  room that's resting, and nobody in the room is past one between breaks or from the last to the end.
+  A break's end is worked out as the first second when no rest is owed. The overtime is what each
+  dancer gains on a copy of the board that takes those breaks and is ended on time. That `b` and `r`
+  then do the same to the real board is only tested, as are the rehearsal time, the dancers and rules
+  that are named, and when the cost of running on to the end is shown.
 - **Saving.** A saved day reads back with the same entries and the same board, given the same
   company. When the board saves its changes, either they're written or a failure is noted. That it
   does so after every change and on closing, shows the failure, and gets through power cuts, disk
   faults and signals is only tested.
 
-All the words, times and layout on the screen are only tested. The countdowns, and the path from keys
-to stops on the screen and minutes in the spreadsheet, are also compared with a minute-by-minute model.
+All the words, times and layout on the screen are only tested. The countdowns, the plans, and the path
+from keys to stops on the screen and minutes in the spreadsheet, are also compared with a
+minute-by-minute model.
 
-The proofs are about calls that finish, so they don't rule out a panic or a hang. Overflows, indexes,
+The proofs are about code that finishes, so they don't rule out a panic or a hang. Overflows, indexes,
 that a dancer who's looked up exists, and that one who's previewed is in the room are checked at run time.
