@@ -1,5 +1,5 @@
 // The breaks that a call will need, and what it will cost. A plan is worked out by taking each of
-// its breaks on a copy of the board, so it can't differ from what the keys would do.
+// its breaks on a copy of the board, with the moves that the keys would make.
 import ./board { Board, Limit, Move, Place }
 import ./calls
 import ./hours { Hours }
