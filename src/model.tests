@@ -20,8 +20,7 @@ table Room | title: Str {
   stage    | "Stage"
 }
 
-// These waits fall on either side of the breaks, the walks and the limits. A stint of no length has
-// no minute to be written in, so board.tests covers that.
+// These waits fall on either side of the breaks, the walks and the limits.
 const waits = [1, 2, 4, 5, 6, 7, 10, 11, 30, 54, 59, 60, 62, 125]
 const day_minutes = 720
 
@@ -29,6 +28,8 @@ type Step { wait: u8, who: Who, to: Room?, is_sent_for: Bool }
 
 type Sheet {
   worked: List<Bool> = [],
+  // The minutes that began with a sign-in. Even one of no length interrupts a rest.
+  sign_ins: List<Size> = [],
   room: Room? = none,
   last_exit: (Room, Size)? = none,
   minutes_to_walk: Int = 0,
@@ -51,6 +52,7 @@ fn Sheet.go(edit self, to: Room?, is_sent_for: Bool = false) {
     }
   }
 
+  if to is not none { @sign_ins.push(now) }
   @room = to
 }
 
@@ -70,12 +72,17 @@ fn Sheet.walk_for_a_minute(edit self) {
 }
 
 // Says for each minute whether it was worked past a limit.
-fn overtime_by_minute(worked: [Bool], has_daily_limits: Bool = true) -> List<Bool> {
+fn overtime_by_minute(
+  worked: [Bool],
+  sign_ins: [Size],
+  has_daily_limits: Bool = true,
+) -> List<Bool> {
   var is_overtime = List<Bool>(), rested = 0, total = 0, span = 0, since_five = 0, since_meal = 0
-  for is_working in worked {
+  for minute, is_working in worked {
+    if sign_ins.has(minute) { rested = 0 }
     rested = if is_working { 0 } else { rested + 1 }
     if is_working { total += 1 }
-    if total > 0 {
+    if sign_ins.first() is some(first) and minute >= first {
       span += 1
       since_five = if rested >= 5 { 0 } else { since_five + 1 }
       since_meal = if rested >= 60 { 0 } else { since_meal + 1 }
@@ -89,12 +96,12 @@ fn overtime_by_minute(worked: [Bool], has_daily_limits: Bool = true) -> List<Boo
 }
 
 fn Sheet.minutes_left(self) -> Int {
-  carried_on = overtime_by_minute(@worked + List.filled(56, true))
+  carried_on = overtime_by_minute(@worked + List.filled(56, true), @sign_ins)
   carried_on[@worked.size..].find(true) else panic("nobody may work for 56 minutes")
 }
 
 fn Sheet.is_due_a_rest(self) -> Bool {
-  overtime_by_minute(@worked + [true], has_daily_limits: false)[@worked.size]
+  overtime_by_minute(@worked + [true], @sign_ins, has_daily_limits: false)[@worked.size]
 }
 
 test "countdowns and hours agree with a minute-by-minute model" (steps: List<Step>) {
@@ -129,7 +136,7 @@ test "countdowns and hours agree with a minute-by-minute model" (steps: List<Ste
     worked = sheets[Int(who)].worked
     expect hours.worked_minutes == worked.count(is_working => is_working)
     expect hours.walking_minutes == sheets[Int(who)].minutes_walked
-    expect hours.overtime_minutes == overtime_by_minute(worked).count(is_over => is_over)
+    expect hours.overtime_minutes == sheets[Int(who)].overtime()
   }
 }
 
@@ -238,13 +245,16 @@ test "the keys lead to the model's stops on the screen, and its hours in the spr
     expect cells[1] == who.title
     expect cells[4].to_int() == worked.count(is_working => is_working)
     expect cells[5].to_int() == cast.sheets[Int(who)].minutes_walked
-    expect cells[6].to_int() == overtime_by_minute(worked).count(is_over => is_over)
+    expect cells[6].to_int() == cast.sheets[Int(who)].overtime()
   }
 }
 
 // A break is over once it has lasted five minutes, unless working again would break a rest rule.
 fn Sheet.is_rested(self) -> Bool {
-  @minutes_to_walk == 0 and not @worked.last_items(5).has(true) and not @is_due_a_rest()
+  @minutes_to_walk == 0
+    and not @worked.last_items(5).has(true)
+    and @sign_ins.all(minute => minute <= @worked.size - 5)
+    and not @is_due_a_rest()
 }
 
 fn Cast.do_in_north(edit self, action: Action) {
@@ -276,7 +286,7 @@ fn Cast.rehearse(edit self, minutes: Int) -> List<Bool> {
 fn Sheet.overtime(self) -> Int {
   var finished = copy self
   finished.finish_walk()
-  overtime_by_minute(finished.worked).count(is_over => is_over)
+  overtime_by_minute(finished.worked, @sign_ins).count(is_over => is_over)
 }
 
 test "a call's plan has the model's breaks and overtime" (turns: Turns, who: Who?, length: u8) {

@@ -74,3 +74,8 @@ test "there's no plan if a break would come before someone's latest sign-in" {
   board = board_after([(0, "Ana", north), (70, "Ben", north)])
   expect plan_for(board, 10, 90) fails :too_early("Ben")
 }
+
+test "a sign-in of no length starts the clock that a plan goes by" {
+  board = board_after([(0, "Ben", north), (0, "Ben", :out), (1, "Ben", north)])
+  expect plan_for(board, 1, 90).lines() == ["55-60 Ben, Five"]
+}
