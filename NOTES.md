@@ -1,20 +1,21 @@
 # Notes
 
 ## Open questions for the owner
-- **Should a call that's started by `t` be refused if someone in its cast came into the room after that time?** Here it isn't. They're already there, so they keep their later sign-in, as with `i`. The alternative is to refuse it and name them.
-- **Should `p` show a call's plan while its room is on a break?** Here it does, and the plan resumes the room as soon as it can. The alternative is to say that nobody is in, as it does with no call.
+- **Should each call's overtime be rounded up by itself, even if the items then add up to more than `overtime_minutes`?** Here it isn't, since that would record a minute twice, against rule 4. The running total is rounded up, item by item, so 20 seconds in Class and then 20 in Pas de deux are `Class: 1; Pas de deux: 0`. The alternative charges a minute to each, for a dancer who has one in all.
+- **If `t` dates a `c` before the start of the call that's running, should that call still count from its own start?** Here it doesn't. The new call replaces it on the card, so it's taken as a correction, and the old one gets no overtime unless it's started again. The alternative goes by the times alone, and charges a call that the card no longer shows.
 
 ## Rules that must always hold
 1. A room's countdown is the earliest limit of anyone in it, wherever they worked before, and names that dancer and rule.
 2. No part of a walk between studios counts as rest, including an understudy's.
 3. Two short pauses never make one full break.
-4. Each overtime minute is recorded once per dancer, however many rules it breaks.
+4. Each overtime minute is recorded once per dancer, however many rules it breaks or calls it falls in. So a dancer's minutes by call add up to their `overtime_minutes`.
 5. A preview changes nothing, and choosing it does just what it showed, also after a restart.
 6. A sign-in isn't lost when the board is closed, and if it can't be saved, the board says so.
 7. Every second of a walk is worked once, and is overtime once if it's past a limit.
 8. Starting or ending a call gives each dancer just the clocks and hours that single sign-ins and sign-outs in that second would. If one dancer is refused, nothing changes.
 9. A room that follows its plan, and is ended on time, gains just the overtime that was shown.
 10. The call sheet and the clock alone never move anyone or change their hours.
+11. Overtime by call goes by what was recorded. Restarting, or changing or removing the call sheet, never changes it.
 
 ## Other rules that a user would notice
 The owner has settled these:
@@ -38,6 +39,11 @@ The owner has settled these:
 - A call runs until `e` or that studio's next call, through breaks and restarts, and keeps its title and end if the sheet changes. `e` signs out everyone in the room or on a break from it, call or no call. Each `c` or `e` is one change, and obeys `t`.
 - A plan runs from now to the call's end, if that's ahead. The room breaks at each rest limit before the end, or at once if one has passed, and resumes the second that the break is over. A limit exactly at the end needs no break.
 - The preview has a running call's plan, and the overtime for running on to its end if the countdown comes before that. It offers to release all who share the room's limit to the second, and all with a limit before the call's end if that's ahead. Either is left out if it's one dancer, everybody, or the same as the other.
+- A call that's started by `t` lets someone keep a later sign-in to its room.
+- `p` shows a call's plan while its room is on a break, and the plan resumes the room as soon as it can.
+- Overtime belongs to the call that was running in the dancer's studio, whether or not they're in its cast, or else to `(no call)`. A call counts from its `c` until its `e` or that studio's next call, at the times that `t` gave them.
+- All of a walk belongs to the call that it signed the dancer in to, or to `(no call)` if there was none.
+- In `overtime_by_call`, calls with the same title share an item, as does all time with no call. Items are in the order of their first overtime.
 
 These are the program's own choices:
 
@@ -59,7 +65,9 @@ These are the program's own choices:
 - A call is past its end from that very second. After the sheet has changed, the running call is the one there with its title whose times overlap its own.
 - A dancer who's unticked is signed out if they're in the room or on a break from it, and is otherwise left alone. Ticks start afresh for each call that's selected, and a call can be started with nobody ticked.
 - Clashes between calls go by the sheet's times, and are shown for the whole cast, ticked or not.
-- Of a studio's `c`s and `e`s, the one that was entered last says what's running, whatever times `t` gave them.
+- Of a studio's `c`s and `e`s, the one that was entered last says what's running, whatever times `t` gave them. A call that's ended or replaced at a time before its own start gets no overtime.
+- If a call is entered late, around one that has already ended in its studio, the one that started later has the time that they share. The other has the rest of its own.
+- A walk's call is the one that was running at the time of its sign-in, even if that call was entered afterward or later in the same second. For a dancer who leaves again in that second, it's the one that they left.
 - A plan's overtime includes the walks to the call, and the rest of any walk of someone whom it signs out. Its last break is shown whole, even if that's past the end. Anyone who's still on a break from a working room comes back with it after the next break, as `r` would have it.
 - With `t`, there's no plan if one of its breaks, or its end, would come before the latest sign-in of someone in the room.
 - A running call adds two rows to its card, or a second line if each studio has only one.
