@@ -17,6 +17,11 @@ fn Run.covers(self, studio: Str, at: Instant) -> Bool {
   @start < at and not (@end is some(end) and end < at) and @studio == studio
 }
 
+fn Run.next_change(self, studio: Str, second: Second) -> Second? {
+  next = if second < @start.second { @start } else { try @end }
+  if second < next.second and @studio == studio { next.second } else { none }
+}
+
 // `at` is the end of the sign-in's second, or the entry that moved the dancer on before that.
 data SignIn { studio: Text, at: Instant }
 
@@ -65,6 +70,11 @@ fn CallLog.title_at(self, studio: Str, at: Instant) -> Text? {
 // Returns the title of the call that was running during this second.
 pub fn CallLog.running(self, studio: Str, second: Second) -> Text? {
   @title_at(studio, end_of(second))
+}
+
+// Returns the first time after `second` that a call starts or ends in the studio.
+pub fn CallLog.next_change(self, studio: Str, second: Second) -> Second? {
+  @runs.filter_map(run => run.next_change(studio, second)).min()
 }
 
 // Returns the title of the call for each of the dancer's sign-ins, and so for each of their stints.

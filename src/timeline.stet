@@ -17,8 +17,10 @@ pub fn Stint.walk_left(self) -> Size {
   @walk_seconds - @seconds_walked()
 }
 
+pub fn Stint.walk_end(self) -> Second { @start + @walk_seconds }
+
 // A walk that has begun is finished, so work goes on until then, whenever the dancer signs out.
-pub fn Stint.work_end(self) -> Second { max(@end, @start + @walk_seconds) }
+pub fn Stint.work_end(self) -> Second { max(@end, @walk_end()) }
 
 pub spec fn Stint.finished(self) -> Stint { Stint { ..self, end: @work_end() } }
 
