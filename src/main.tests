@@ -373,3 +373,26 @@ test "a call keeps running through a break and a restart, even without its sheet
     expect read_file(hours_path()) is some(saved) and saved.replace(`"`, "").count(",40,0,0,") == 8
   })
 }
+
+test "overtime by call is the same on a later day, whatever has become of the sheet"
+    with scenarios {
+  is_removed = each(true, false)
+  on_machine(() => {
+    write_file("company.json", example_company_json.replace("Harbour", "Test"))
+    write_file(calls_path(), example_calls_json)
+    scenarios.move_clock(Clock.now().round_down(24h) + 12h - Clock.now())
+    board = open_board()
+    board.type_text("t1000\rc\rt1105\rc\rt1120\reqs")
+    expect board.wait_for_exit(3s) == 0
+    (date, hours) = (time.date(Clock.now()), hours_path())
+    saved = read_file(hours) else panic("the hours weren't saved")
+    expect saved.contains("Class: 10; Pas de deux: 15") and saved.count("Class: 10") == 8
+
+    write_file(calls_path(), example_calls_json.replace("Class", "Barre").replace("10:45", "10:15"))
+    if is_removed { scenarios.remove_file(calls_path()) }
+    write_file(hours, "an older spreadsheet")
+    scenarios.move_clock(24h)
+    press(open_board("{command} --date {date}"), "s", "Saved the day's hours")
+    expect read_file(hours) == saved
+  })
+}

@@ -1,6 +1,8 @@
 // The day's hours as a spreadsheet, with a row for each dancer who has signed in.
 import csv
 import zone { Zone }
+import ./call_log { CallLog }
+import ./charges
 import ./day { Day }
 import ./hours { Hours }
 import ./timeline { Second }
@@ -10,9 +12,10 @@ pub fn to_csv(day: Day, local_zone: Zone, now: Second) -> Text {
   var writer = csv.Writer.for_people(',')
   writer.write_row([
     "date", "dancer", "first_in", "last_out", "worked_minutes", "walking_minutes",
-    "overtime_minutes", "overtime_periods",
+    "overtime_minutes", "overtime_periods", "overtime_by_call",
   ])
 
+  log = CallLog.of(day.entries)
   for dancer, timeline in day.board.timelines {
     if timeline.stints.is_empty() { continue }
     hours = Hours.of(day.board, dancer, now)
@@ -27,6 +30,9 @@ pub fn to_csv(day: Day, local_zone: Zone, now: Second) -> Text {
       "{start}-{end} {period.rule.title()}"
     })
 
+    by_call = charges.by_call(log, dancer, timeline.stints_until(now), hours.overtime)
+      .map(charge => "{charge.title else "(no call)"}: {charge.minutes}")
+
     writer.write_row([
       "{day.date}",
       dancer,
@@ -36,6 +42,7 @@ pub fn to_csv(day: Day, local_zone: Zone, now: Second) -> Text {
       "{hours.walking_minutes}",
       "{hours.overtime_minutes}",
       periods.join("; "),
+      by_call.join("; "),
     ])
   }
 

@@ -1,6 +1,7 @@
 import ./board { Move }
 import ./company { Company }
-import ./fixtures { company_json, first_day, north, south, test_company }
+import ./desk { Desk }
+import ./fixtures { company_json, example_calls_with, first_day, north, south, test_company }
 
 test "each dancer who has signed in has one row, in local time" {
   var day = Day.new(test_company(), first_day)
@@ -13,9 +14,9 @@ test "each dancer who has signed in has one row, in local time" {
   timesheet = to_csv(day, tokyo, 70 * 60)
   expect timesheet.starts_with("\u{feff}")
   expect timesheet.replace(`"`, "").lines() == [
-    "date,dancer,first_in,last_out,worked_minutes,walking_minutes,overtime_minutes,overtime_periods",
-    "1970-01-01,Ana,09:00:00,10:05:00,62,2,7,09:55:00-09:58:00 Five; 10:01:00-10:05:00 Five",
-    "1970-01-01,Dev,09:58:00,still in at 10:10:00,12,0,0,",
+    "date,dancer,first_in,last_out,worked_minutes,walking_minutes,overtime_minutes,overtime_periods,overtime_by_call",
+    "1970-01-01,Ana,09:00:00,10:05:00,62,2,7,09:55:00-09:58:00 Five; 10:01:00-10:05:00 Five,(no call): 7",
+    "1970-01-01,Dev,09:58:00,still in at 10:10:00,12,0,0,,",
   ]
 }
 
@@ -24,8 +25,8 @@ test "a time that isn't on the board's day says so" {
   day.record([Move { dancer: "Ana", to: north }, Move { dancer: "Ben", to: north }], 10 * 3600)
   day.record([Move { dancer: "Ana", to: :out }], 35 * 3600)
   expect to_csv(day, Zone.new_utc(), 59 * 3600).replace(`"`, "").lines()[1..] == [
-    "1970-01-01,Ana,10:00:00,11:00:00 (+1 day),1500,0,1445,10:55:00-11:00:00 (+1 day) Five",
-    "1970-01-01,Ben,10:00:00,still in at 11:00:00 (+2 days),2940,0,2885,10:55:00-11:00:00 (+2 days) Five",
+    "1970-01-01,Ana,10:00:00,11:00:00 (+1 day),1500,0,1445,10:55:00-11:00:00 (+1 day) Five,(no call): 1445",
+    "1970-01-01,Ben,10:00:00,still in at 11:00:00 (+2 days),2940,0,2885,10:55:00-11:00:00 (+2 days) Five,(no call): 2885",
   ]
 }
 
@@ -33,4 +34,64 @@ test "a name can't split a row or become a formula" {
   var day = Day.new(Company.parse(company_json.replace("Ben", "=Ben, Jr")), first_day)
   day.record([Move { dancer: "=Ben, Jr", to: north }], 0)
   expect to_csv(day, Zone.new_utc(), 60).contains(`"'=Ben, Jr"`)
+}
+
+// Returns a cell of the row for the dancer with this first name.
+fn Desk.cell(self, name: Str, column: Str = "overtime_by_call") -> Text {
+  rows = csv.rows(to_csv(@app.day, @app.zone, @now), ',')
+  row = rows.first_where(cells => cells[1].starts_with(name)) else panic("they've signed in")
+  row[rows[0].find(column) else panic("that's a column")]
+}
+
+const rest_of_class = ["Ana", "Elodie", "Freya", "Gabriel", "Hana", "Imani", "Jun"]
+
+test "a call has the overtime on both sides of its break" {
+  desk =
+    Desk.example([(800, "i"), (840, "o"), (1630, "3c\r"), (1723, "b"), (1728, "r"), (1730, "e")])
+  expect desk.cell("Ana") == "Notes: 25" and desk.cell("Ben") == ""
+}
+
+test "a call's start divides the overtime, but not its period" {
+  desk = Desk.example([(900, "Ei"), (1000, "c\r"), (1045, "e")])
+  expect desk.cell("Elodie") == "(no call): 5; Class: 45"
+  expect desk.cell("Elodie", "overtime_periods") == "09:55:00-10:45:00 Hourly five"
+}
+
+test "a call that runs late has the overtime until the next, even if that's started by t" {
+  next_call = each((1105, "c\r"), (1112, "t1105\rc\r\x1b"))
+  desk = Desk.example([(1000, "c\r"), next_call, (1120, "e")])
+  expect desk.cell("Ben") == "Class: 10; Pas de deux: 15" and desk.cell("Cleo") == ""
+  for name in rest_of_class { expect desk.cell(name) == "Class: 10" }
+}
+
+test "a call has the overtime of the walk to it" {
+  desk = Desk.example([(700, "i"), (740, "o"), (1630, "3c\r"), (1700, "e")])
+  expect desk.cell("Ana") == "Notes: 32"
+}
+
+test "a call has the overtime of anyone in its studio, and of nobody in another" {
+  desk = Desk.example([(900, "2Di"), (1000, "1c\r"), (1010, "i"), (1045, "e")])
+  expect desk.cell("Dmitri") == "(no call): 15; Class: 35"
+}
+
+test "calls with the same title share an item, as does all time with no call" {
+  var desk = Desk.example([(1000, "c\r"), (1100, "c\r"), (1112, "c\x1b[D\r"), (1115, "e")])
+  expect desk.cell("Ben") == "Class: 8; Pas de deux: 12" and desk.cell("Ana") == "Class: 5"
+
+  desk = Desk.example([(900, "Ei"), (1000, "c\r"), (1045, "ei"), (1050, "o")])
+  expect desk.cell("Elodie") == "(no call): 10; Class: 45"
+}
+
+test "a call that's undone has no overtime, and those still in are counted until now" {
+  desk = Desk.example([(1000, "c\r"), (1105, "c\ru"), (1110, "")])
+  expect desk.cell("Ben") == "Class: 15"
+  for name in rest_of_class { expect desk.cell(name) == "Class: 15" }
+}
+
+test "a title can't split a row or become a formula" {
+  var desk = Desk.example([])
+  desk.app.call_sheet = example_calls_with("Class", `=Class, \"A\"`)
+  desk.press_at(1000, "c\r")
+  desk.press_at(1100, "e")
+  expect desk.cell("Ana") == `'=Class, "A": 5`
 }
