@@ -23,6 +23,7 @@ table Room | title: Str {
 // These waits fall on either side of the breaks, the walks and the limits.
 const waits = [1, 2, 4, 5, 6, 7, 10, 11, 30, 54, 59, 60, 62, 125]
 const day_minutes = 720
+const no_call = "(no call)"
 
 type Step { wait: u8, who: Who, to: Room?, is_sent_for: Bool }
 
@@ -32,23 +33,26 @@ type Sheet {
   sign_ins: List<Size> = [],
   room: Room? = none,
   last_exit: (Room, Size)? = none,
-  minutes_to_walk: Int = 0,
+  // The call for each minute that's still to be walked.
+  to_walk: List<Text> = [],
   minutes_walked: Int = 0,
+  // The call that each minute belongs to, if it was worked.
+  calls: List<Text> = [],
 }
 
 fn walk_minutes(from: Room, to: Room) -> Int {
   if from == to { 0 } else if from is :north or to is :north { 2 } else { 6 }
 }
 
-fn Sheet.go(edit self, to: Room?, is_sent_for: Bool = false) {
+fn Sheet.go(edit self, to: Room?, is_sent_for: Bool = false, call: Str = no_call) {
   now = @worked.size
   if @room is some(room) { @last_exit = (room, now) }
   if to is some(room) and @last_exit is some((left, left_at)) {
-    @minutes_to_walk += walk_minutes(left, room)
+    for _ in 0..walk_minutes(left, room) { @to_walk.push(call) }
     for minute in reverse left_at..now {
-      if is_sent_for or @minutes_to_walk == 0 or @worked[minute] { break }
+      if is_sent_for or @to_walk.is_empty() or @worked[minute] { break }
       @worked[minute] = true
-      @walk_for_a_minute()
+      @walk_during(minute)
     }
   }
 
@@ -56,18 +60,19 @@ fn Sheet.go(edit self, to: Room?, is_sent_for: Bool = false) {
   @room = to
 }
 
-fn Sheet.pass_minute(edit self) {
-  @worked.push(@room is not none or @minutes_to_walk > 0)
-  if @minutes_to_walk > 0 { @walk_for_a_minute() }
+fn Sheet.pass_minute(edit self, call: Str = no_call) {
+  @calls.push(call)
+  @worked.push(@room is not none or @to_walk.size > 0)
+  if @to_walk.size > 0 { @walk_during(@worked.size - 1) }
 }
 
 // The hours of a dancer who's signed out have all of their last walk.
 fn Sheet.finish_walk(edit self) {
-  while @room is none and @minutes_to_walk > 0 { @pass_minute() }
+  while @room is none and @to_walk.size > 0 { @pass_minute() }
 }
 
-fn Sheet.walk_for_a_minute(edit self) {
-  @minutes_to_walk -= 1
+fn Sheet.walk_during(edit self, minute: Size) {
+  @calls[minute] = @to_walk.remove(0)
   @minutes_walked += 1
 }
 
@@ -148,24 +153,30 @@ type Turns = List<Turn> where it.size <= 16
 type Cast {
   sheets: [Sheet; 2] = [Sheet {}, Sheet {}],
   expected_in: [Room?; 2] = [none, none],
-  has_call: [Bool; 3] = [false; 3],
+  running: [Text; 3] = [no_call, no_call, no_call],
 }
 
 // Each room has one call, for both dancers. A solo is that call with the other one unticked.
-fn calls_until(end: Moment) -> CallSheet {
+fn calls_until(end: Moment, title: Str = "Class") -> CallSheet {
   CallSheet {
     calls: Room.all.map(room => Call {
-      slot: Slot { title: "Class", studio: room.title, start: Moment.epoch(), end },
+      slot: Slot { title, studio: room.title, start: Moment.epoch(), end },
       cast: ["Ana", "Ben"],
     }),
   }
 }
 
+fn Turn.title(self) -> Text {
+  if @action is :start_solo { "Solo for {@who.title}" } else { "Class" }
+}
+
 // Returns whether anything changed.
 fn Cast.act(edit self, turn: Turn) -> Bool {
   is_starting = turn.action is :start_call | :start_solo
-  var has_changed = is_starting or (turn.action is :end_call and @has_call[Int(turn.room)])
-  if is_starting or turn.action is :end_call { @has_call[Int(turn.room)] = is_starting }
+  var has_changed =
+    is_starting or (turn.action is :end_call and @running[Int(turn.room)] != no_call)
+  if is_starting { @running[Int(turn.room)] = turn.title() }
+  if turn.action is :end_call { @running[Int(turn.room)] = no_call }
   for who in Who.all {
     (room, expected) = (@sheets[Int(who)].room, @expected_in[Int(who)])
     is_ticked = turn.action is :start_call or (turn.action is :start_solo and who == turn.who)
@@ -181,7 +192,7 @@ fn Cast.act(edit self, turn: Turn) -> Bool {
     if not is_moved { continue }
     has_changed = true
     is_arriving = is_ticked or turn.action is :sign_in | :resume
-    @sheets[Int(who)].go(if is_arriving { turn.room } else { none })
+    @sheets[Int(who)].go(if is_arriving { turn.room } else { none }, call: @running[Int(turn.room)])
     @expected_in[Int(who)] = if turn.action is :call_break { turn.room } else { none }
   }
 
@@ -190,7 +201,8 @@ fn Cast.act(edit self, turn: Turn) -> Bool {
 
 fn Cast.pass_minutes(edit self, minutes: Int) {
   for edit sheet in @sheets {
-    for _ in 0..minutes { sheet.pass_minute() }
+    call = if sheet.room is some(room) { @running[Int(room)] } else { no_call }
+    for _ in 0..minutes { sheet.pass_minute(call) }
   }
 }
 
@@ -207,11 +219,19 @@ table key_for(action: Action, who: Who) -> Str {
 
 fn Turn.keys(self) -> Text { "{Int(@room) + 1}{@who.title[..1]}{key_for(@action, @who)}" }
 
+fn Sheet.overtime_by_call(self) -> Text {
+  var minutes = Map<Text, Int>()
+  for minute, is_over in overtime_by_minute(@worked, @sign_ins) {
+    if is_over { minutes.increment(@calls[minute]) }
+  }
+
+  minutes.map((call, count) => "{call}: {count}").join("; ")
+}
+
 test "the keys lead to the model's stops on the screen, and its hours in the spreadsheet" (
   turns: Turns,
 ) {
   var desk = Desk.new((80, 16)), cast = Cast {}
-  desk.app.call_sheet = calls_until(Moment.epoch() + 20h)
   desk.press("iBi")
   for edit sheet in cast.sheets { sheet.go(:north) }
 
@@ -220,6 +240,7 @@ test "the keys lead to the model's stops on the screen, and its hours in the spr
     desk.now += wait * 60
     cast.pass_minutes(wait)
 
+    desk.app.call_sheet = calls_until(Moment.epoch() + 20h, turn.title())
     var keys = turn.keys()
     before = copy cast
     if cast.act(turn) and turn.correction is not :kept {
@@ -231,7 +252,8 @@ test "the keys lead to the model's stops on the screen, and its hours in the spr
     for room in Room.all {
       expect desk.screen.contains("STOP {room.title}:")
         == cast.sheets.any(sheet => sheet.room == room and sheet.is_due_a_rest())
-      expect desk.app.day.board.running.has(room.title) == cast.has_call[Int(room)]
+      expect (desk.app.day.board.running.get(room.title)?.title else no_call)
+        == cast.running[Int(room)]
     }
   }
 
@@ -246,12 +268,13 @@ test "the keys lead to the model's stops on the screen, and its hours in the spr
     expect cells[4].to_int() == worked.count(is_working => is_working)
     expect cells[5].to_int() == cast.sheets[Int(who)].minutes_walked
     expect cells[6].to_int() == cast.sheets[Int(who)].overtime()
+    expect cells[8] == cast.sheets[Int(who)].overtime_by_call()
   }
 }
 
 // A break is over once it has lasted five minutes, unless working again would break a rest rule.
 fn Sheet.is_rested(self) -> Bool {
-  @minutes_to_walk == 0
+  @to_walk.is_empty()
     and not @worked.last_items(5).has(true)
     and @sign_ins.all(minute => minute <= @worked.size - 5)
     and not @is_due_a_rest()

@@ -95,3 +95,40 @@ test "a title can't split a row or become a formula" {
   desk.press_at(1100, "e")
   expect desk.cell("Ana") == `'=Class, "A": 5`
 }
+
+const moving_keys = [
+  "c\r", "c\x1b[D\r", "c \r", "e", "Ai", "Ci", "o", "b", "r", "p\x1b[B\r", "u", "y",
+]
+
+// Time also stands still, and goes back as it does for a late entry.
+const waits = [0s, 0s, 1s, 20s, 59s, 90s, 7m, 56m, -1s, -90s, -30m]
+
+// Each has a wait, a studio and some keys.
+type Presses = List<(u8, u8, u8)> where it.size <= 24
+
+test "whenever keys are pressed, the items add up, and a restart leaves them alone" (
+  presses: Presses,
+) {
+  // All that Ana and Cleo do from 16:00 is overtime.
+  var desk = Desk.example([(700, "iCi"), (740, "e"), (1600, "")], (0, 0))
+  for (wait, studio, keys) in presses {
+    desk.now += waits[wait % waits.size].seconds()
+    desk.press("{studio % 3 + 1}{moving_keys[keys % moving_keys.size]}")
+  }
+
+  saved = to_csv(desk.app.day, desk.app.zone, desk.now)
+  for cells in csv.rows(saved, ',')[1..] {
+    minutes = cells[8].words().filter_map(word => word.trim_suffix(";").to_int())
+    expect cells[6].to_int() == minutes.sum()
+  }
+
+  reopened = Day.parse(desk.app.day.board.company, first_day, desk.app.day.to_json())
+  expect to_csv(reopened, desk.app.zone, desk.now) == saved
+
+  // After the last entry, it's the call on the card that's charged.
+  log = CallLog.of(reopened.entries)
+  for studio in reopened.board.company.studios {
+    expect log.running(studio, desk.now + 24h.seconds())
+      == reopened.board.running.get(studio)?.title
+  }
+}
