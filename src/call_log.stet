@@ -14,7 +14,7 @@ fn end_of(second: Second) -> Instant { Instant { second, entry_index: Int.max_va
 data Run { title: Text, studio: Text, start: Instant, end: Instant? }
 
 fn Run.covers(self, studio: Str, at: Instant) -> Bool {
-  @start < at and not (@end is some(end) and end < at) and @studio == studio
+  @start <= at and not (@end is some(end) and end <= at) and @studio == studio
 }
 
 fn Run.next_change(self, studio: Str, second: Second) -> Second? {
@@ -22,7 +22,7 @@ fn Run.next_change(self, studio: Str, second: Second) -> Second? {
   if second < next.second and @studio == studio { next.second } else { none }
 }
 
-// `at` is the end of the sign-in's second, or the entry that moved the dancer on before that.
+// `at` is the last instant of the sign-in's second that the dancer was still in the studio.
 data SignIn { studio: Text, at: Instant }
 
 pub type CallLog { runs: List<Run>, sign_ins: Map<Text, List<SignIn>> }
@@ -54,7 +54,7 @@ fn sign_ins_by_dancer(entries: [Entry]) -> Map<Text, List<SignIn>> {
     at = end_of(entry.at.seconds())
     for move in entry.moves {
       edit sign_ins = by_dancer.get_or_insert(move.dancer, [])
-      if sign_ins.last()?.at == at { sign_ins[sign_ins.size - 1].at.entry_index = entry_index }
+      if sign_ins.last()?.at == at { sign_ins[sign_ins.size - 1].at.entry_index = entry_index - 1 }
       if move.to is :studio(studio) { sign_ins.push(SignIn { studio, at }) }
     }
   }
@@ -74,6 +74,13 @@ pub fn CallLog.running(self, studio: Str, second: Second) -> Text? {
 
 // Returns the first time after `second` that a call starts or ends in the studio.
 pub fn CallLog.next_change(self, studio: Str, second: Second) -> Second? {
+  claim if result is some(next) { next > second }
+  claim every later: Second {
+    if second <= later and not (result is some(next) and next <= later) {
+      @running(studio, later) == @running(studio, second)
+    }
+  }
+
   @runs.filter_map(run => run.next_change(studio, second)).min()
 }
 
