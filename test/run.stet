@@ -1,6 +1,7 @@
 // Types into the built program, PROGRAM, on a terminal of its own, and checks what it draws.
 //
 // It runs the example company, and then a day that's much busier than any real company's.
+import csv
 import exec
 import io
 import net
@@ -45,14 +46,25 @@ fn run_board(keys: Str, expected: Str) {
 
 fn check_hours(dancer_count: Int) {
   names = io.list_names("days").filter(name => name.ends_with("-hours.csv"))
-  rows = io.read_text("days/{names[0]}").lines().size - 1
-  if rows != dancer_count {
-    panic("it saved hours for {rows} dancers, not {dancer_count}")
+  rows = csv.rows(io.read_text("days/{names[0]}"), ',')[1..]
+  if rows.size != dancer_count {
+    panic("it saved hours for {rows.size} dancers, not {dancer_count}")
+  }
+
+  for cells in rows {
+    minutes = cells[8].words().filter_map(word => word.trim_suffix(";").to_int())
+    if cells[6].to_int() != minutes.sum() { panic("{cells[8]} doesn't add up to {cells[6]}") }
   }
 }
 
-// Writes a day on which 300 dancers move between 13 studios 40 times each, and then all have
-// one long call.
+fn call_entry(title: Str, studio: Str, at: Moment) -> Text {
+  times = "\"start\": \"{at}\", \"end\": \"{at + 10m}\""
+  slot = "\{\"title\": \"{title}\", \"studio\": \"{studio}\", {times}}"
+  "\{\"at\": \"{at}\", \"moves\": [], \"call\": \{\"started\": {slot}}}"
+}
+
+// Writes a day on which 300 dancers move between 13 studios 40 times each, through 600 short calls,
+// and then all have one long call.
 fn write_busy_day() {
   var studios = List<Text>(), dancers = List<Text>(), entries = List<Text>()
   for number in 0..13 { studios.push("\"Studio {number}\", ") }
@@ -71,7 +83,11 @@ fn write_busy_day() {
   for number in 0..12_000 {
     move =
       "\{\"dancer\": \"Dancer {number % 300}\", \"to\": \{\"studio\": \"Studio {number % 13}\"}}"
-    entries.push("\{\"at\": \"{start + 3s * number}\", \"moves\": [{move}]}")
+    at = start + 3s * number
+    entries.push("\{\"at\": \"{at}\", \"moves\": [{move}]}")
+    if number % 20 == 0 {
+      entries.push(call_entry("Scene-{number}", "Studio {number % 13}", at))
+    }
   }
 
   cast = List.filled_by(300, number => "\"Dancer {number}\"").join(", ")
