@@ -59,6 +59,24 @@ call stays on its card until `e`, or that studio's next call.
 The preview can also release, as one change, everyone who shares the room's limit, or everyone who has
 a limit before the call's end.
 
+## Overtime by call
+
+The spreadsheet's last column, `overtime_by_call`, lists each call in which the dancer worked
+overtime, with its minutes, as in `(no call): 5; Class: 10; Pas de deux: 15`. It's empty if they had none.
+
+- Overtime goes to the call that was running in the dancer's studio, whether or not they're in its
+  cast, or else to `(no call)`.
+- A call counts from its `c` until its `e` or that studio's next call, at any time that you set by `t`.
+- All of a walk goes to the call that it signed the dancer in to, even if that ends before they arrive.
+- Calls with the same title share an item, as does all time with no call. Items are in the order of
+  their first overtime.
+- The items add up to `overtime_minutes`, since it's their running total that's rounded up. So 90
+  seconds in each of two calls are 2 minutes and 1, and a call with under a minute can have 0.
+- A dancer who's still signed in is counted up to the moment of saving.
+
+The column goes by what was recorded, so restarting, or changing or removing the sheet, leaves it
+alone. To give an earlier day the column, open it with `--date` and press `s`.
+
 ## Walks and breaks
 
 The board can't know when someone really set off for another studio, so it goes by the key:
@@ -124,6 +142,11 @@ These are proved for any rules and any sign-ins. Each ends with where its proof 
   of overtime, and no other second is. A period is named after a rule that it breaks, whose limit was
   passed first. Once a dancer is signed out, their minutes walked are all of their walks added up,
   even one that they're still on. Writing the spreadsheet is only tested.
+- **Overtime by call.** The minutes that are shared out add up to the dancer's periods of overtime,
+  rounded up once. Given the calls that were found, each title with any overtime has one item, no other
+  has any, and an item is less than a minute from its exact time. A walk counts for the call of its
+  sign-in, and other work for the one in the studio. Finding when each call ran and which one a sign-in
+  was to is only tested, as are the items' order, which of them get the odd minutes, and writing the cell.
 - **Previews.** A preview offers a release, and every understudy who isn't in the room, both for the
   dancer on the countdown and for the one whose rest is next. The dialog leaves the day alone unless
   `Enter` is pressed. The choice then gives the cast, the countdown and the next break that were
