@@ -108,75 +108,79 @@ Copy [example/company.json](example/company.json), whose rules are made up, and 
 
 ## What's proved, and what's tested
 
-These are proved for any rules and any sign-ins. Each ends with where its proof stops.
+These are proved for any rules and any sign-ins, apart from what's listed as only tested.
 
-- **Countdowns.** A room's countdown is the limit of someone in it, and nobody in it is past any rule
-  before then. Of limits that tie, it has the longest break. Which dancer a tie names is only tested.
+- **Countdowns.** A room's countdown is the earliest limit of anyone in it. Of limits that tie, it's
+  the one with the longest break.
 - **Warnings.** A room gets an alert to stop, and its card the color for one, exactly when someone in
   it is past a rest limit. It gets an alert of overtime exactly when someone is past a daily limit,
-  and a warning when either is within the company's warning time. Stops are listed first. A check of
-  the bell rings it exactly when a room must stop that didn't at the last check. That it's checked
-  every second is only tested.
-- **A longer rest.** One is found for a resting room exactly when a limit that its break hasn't met
-  is within the warning time of resuming. It's the earliest, and both of its times are exact. Which
-  one a tie names is only tested, as is that its notice rings no bell, and that stops stay first once
-  notices are put among the alerts.
+  and a warning when either is within the company's warning time. Each time the bell is checked, it
+  rings exactly when a room must stop that didn't at the last check.
+  - Only tested: that the bell is checked every second, and that stops come first on the screen,
+    which shows three alerts and just counts the rest.
+- **A longer rest.** A resting room's rest is found to be nearly due exactly when this break is too
+  short to count as it, and it would fall due within the warning time of resuming. It's the earliest
+  such rest. The time that it's due and the time to stay out until are both exact.
+  - Only tested: that its notice is shown, and rings no bell.
 - **Walks and pauses.** The company's time for a walk is never rest. It comes out of the rest before
   an arrival, and an understudy's starts when they're chosen, or after any walk that they're still
   on. No rest begins partway through a walk. Pauses that are each shorter than a rule's break never
-  put that break off, however many there are. Reading the company's file is only tested.
-- **The end of a break.** The time worked out for it is the first second when everyone has had the
-  company's shortest break, and any other that's due by then, with walks left out. A room that
-  resumes while no rest is owed has those breaks on record, and `i` and `r` warn of a short break
-  exactly when someone doesn't, and name such a dancer. No rest is owed at the rounded time for the
-  card either, but a longer break can still fall due if the room stays out past it. An understudy is
-  found to be short of a break exactly when sending for them would record a short one. The preview's
-  note of that, the rule that's named and the dancer on a resting room's card are only tested.
-- **Sign-ins.** A sign-in, sign-out or break is refused only for an unknown name, or a time before
-  that dancer's latest, and then nothing changes. Otherwise it puts the dancer where it says, keeps
-  their earlier work, and changes nobody else. The board is always just what the day's entries make
-  of an empty one. An undo takes off the latest entry, and a redo puts it back. Which entry a key
-  makes, if any, is only tested.
-- **Hours.** The minutes worked, walked and over are each the number of seconds on record for that,
-  rounded up once. Each second that a dancer works past any limit is in exactly one of their periods
-  of overtime, and no other second is. A period is named after a rule that it breaks, whose limit was
-  passed first. Once a dancer is signed out, their minutes walked are all of their walks added up,
-  even one that they're still on. Writing the spreadsheet is only tested.
-- **Overtime by call.** The minutes that are shared out add up to the dancer's periods of overtime,
-  rounded up once. Given the calls that were found, each title with any overtime has one item, no other
-  has any, and an item is less than a minute from its exact time. A walk counts for the call of its
-  sign-in, and other work for the one in the studio. Finding when each call ran and which one a sign-in
-  was to is only tested, as are the items' order, which of them get the odd minutes, and writing the cell.
+  put that break off, however many there are.
+- **The end of a break.** A break is over in the first second when everyone has had the company's
+  shortest break, and any other that's due by then, not counting walks. A room that resumes then has
+  those breaks on record. No rest is owed at the card's rounded time either, but a longer break can
+  still fall due if the room stays out past it. `i` and `r` warn exactly when they cut a dancer's
+  break short, and name such a dancer. An understudy is found to be short of a break exactly when
+  sending for them would cut one short.
+  - Only tested: the preview's note about that understudy, the rule that's named, and the dancer on
+    a resting room's card.
+- **Sign-ins.** A sign-in, sign-out or break is refused exactly when it has an unknown name, or is
+  dated before that dancer last entered or left a studio, and then nothing changes. Otherwise it puts
+  the dancer where it says, keeps their earlier work, and changes nobody else. The board depends only
+  on the company and the day's entries, which are the changes that you've recorded. An undo takes off
+  the latest entry, and a redo puts it back.
+  - Not covered: a sign-out during a break. A late sign-in that's dated before one should be refused
+    too, but is accepted, and leaves the dancer signed in. See [REVIEWS.md](REVIEWS.md).
+- **Hours.** The minutes worked, walked and over are each the seconds on record, added up and rounded
+  up once. Each second that a dancer works past any limit is in exactly one of their periods of
+  overtime, and no other second is. A period is named after the rule whose limit was passed first.
+  Once a dancer is signed out, all of their walks are counted in full, even one that they're still on.
+- **Overtime by call.** A dancer's items add up to their overtime. A walk counts for the call that it
+  signed them in to, and other work for the call in their studio. Each title with any overtime has
+  one item, which is less than a minute from its exact time, and no other title is listed.
+  - Only tested: finding when each call ran and which one a sign-in was to, so it isn't proved that
+    the right ballet is charged. Nor is the items' order, or which of them are rounded up.
 - **Previews.** A preview offers a release, and every understudy who isn't in the room, both for the
-  dancer on the countdown and for the one whose rest is next. The dialog leaves the day alone unless
-  `Enter` is pressed. The choice then gives the cast, the countdown and the next break that were
-  worked out for that second, and moves nobody else. A dancer who stays until the time given for
-  running over, and then leaves, gains just the overtime that was worked out for them. The order of
-  the choices is only tested, as is that the dialog opens, shuts out the other keys and takes the
-  selected choice. Choosing a release of several dancers is proved to do what was shown, too. Whom it
-  has, and when it's offered, is only tested.
-- **Calls.** A sheet that's read has only the company's studios and dancers, no empty cast, no end that
-  isn't after its start, and no two calls at once in a studio. Starting or ending a call is one entry,
-  or changes nothing if a dancer is refused. It leaves just the chosen dancers in the room and nobody
-  on a break from it, touches nobody else, and gives each dancer the day that their own sign-in or
-  sign-out alone would. No other entry changes which call is running. The dialog leaves the day alone
-  unless `Enter` is pressed. These are only tested: that a good sheet is accepted, its times and
-  groups, which call is selected, that the ticks are the cast that's used, the notes on dancers, and
-  that the sheet and the clock move nobody.
-- **Plans.** Each break starts in the first second that someone is past a rest limit, or at once for a
-  room that's resting, and nobody in the room is past one between breaks or from the last to the end.
-  A break's end is worked out as the first second when no rest is owed. The overtime is what each
-  dancer gains on a copy of the board that takes those breaks and is ended on time. That `b` and `r`
-  then do the same to the real board is only tested, as are the rehearsal time, the dancers and rules
-  that are named, and when the cost of running on to the end is shown.
+  dancer on the countdown and for the one whose rest is next. Nothing changes unless you press
+  `Enter`. Any choice, even a release of several dancers, then gives the cast, the countdown and the
+  next break that were previewed in that second, and moves nobody else. A dancer who stays until the
+  time given for running over, and then leaves, gains just the overtime that was previewed.
+  - Only tested: that the preview opens, shuts out the other keys and takes the selected choice, the
+    order of the choices, and when a release of several dancers is offered and who's in it.
+- **Calls.** A sheet that's accepted has only the company's studios and dancers, no empty cast, no end
+  that isn't after its start, and no two calls at once in a studio. In the list of calls, nothing
+  changes unless you press `Enter`. Starting or ending a call is one entry, or changes nothing if a
+  dancer is refused. It leaves just the chosen dancers in the room and nobody on a break from it,
+  touches nobody else, and gives each dancer the day that their own sign-in or sign-out alone would.
+  No other entry changes which call is running.
+  - Only tested: that a good sheet is accepted, reading its times and groups, which call is selected,
+    that those who are ticked are the ones chosen, the notes on dancers, and that the sheet and the
+    clock move nobody.
+- **Plans.** Each break in a plan starts in the first second that someone is past a rest limit, or at
+  once for a room that's resting. The room never works while anyone in it is past one. The plan's
+  overtime is what each dancer gains on a copy of the board that takes those breaks and ends on time.
+  - Only tested: that a call gets a plan at all, that its breaks last no longer than they need to,
+    and that `b` and `r` do to the real board what was done to the copy. So are the rehearsal time,
+    the dancers and rules that are named, and when the cost of running on to the end is shown.
 - **Saving.** A saved day reads back with the same entries and the same board, given the same
-  company. When the board saves its changes, either they're written or a failure is noted. That it
-  does so after every change and on closing, shows the failure, and gets through power cuts, disk
-  faults and signals is only tested.
+  company. When the board saves its changes, either they're written or a failure is noted.
+  - Only tested: that it saves after every change and on closing, shows the failure, and gets through
+    power cuts, disk faults and signals.
 
-All the words, times and layout on the screen are only tested. The countdowns, the plans, and the path
-from keys to stops on the screen and minutes in the spreadsheet, are also compared with a
-minute-by-minute model.
+All of those rely on parts that are only tested: reading the company's file, which entry a key makes
+and the time that `t` gives it, writing the spreadsheet, and the words, times and layout on the
+screen, including whom it names in a tie. The tests also compare the countdowns, the plans, the stops
+on the screen and the minutes in the spreadsheet with a minute-by-minute model.
 
-The proofs are about code that finishes, so they don't rule out a panic or a hang. Overflows, indexes,
-that a dancer who's looked up exists, and that one who's previewed is in the room are checked at run time.
+The proofs don't rule out a crash or a hang. Overflows, indexes, that a dancer who's looked up exists,
+and that one who's previewed is in the room are checked as the program runs.
