@@ -1,9 +1,11 @@
 // Runs a board with no terminal, for the tests of each screen.
+import csv
 import zone { Zone }
 import extra/term_ui as ui
 import ./app { App }
 import ./day { Day }
 import ./fixtures { example_calls, example_company, first_day, test_company }
+import ./timesheet
 import ./view
 
 pub data Desk { app: App, session: ui.Session, now: Int, screen: Text = "" }
@@ -76,4 +78,16 @@ pub fn Desk.prose(self, from: Size, to: Size) -> Text {
   rows = @screen.lines()
     .map(line => line.pad_end(to).char_list()[from..to].map(cell => "{cell}").join(""))
   rows.join(" ").words().list().join(" ")
+}
+
+// Returns a cell of the spreadsheet's row for the dancer with this first name.
+pub fn Desk.cell(self, name: Str, column: Str = "overtime_by_call") -> Text {
+  rows = csv.rows(timesheet.to_csv(@app.day, @app.zone, @now), ',')
+  row = rows.first_where(cells => cells[1].starts_with(name)) else panic("they've signed in")
+  row[rows[0].find(column) else panic("that's a column")]
+}
+
+// Returns the minutes that the spreadsheet has for that dancer: those worked, and those over.
+pub fn Desk.minutes(self, name: Str) -> (Int?, Int?) {
+  (@cell(name, "worked_minutes").to_int(), @cell(name, "overtime_minutes").to_int())
 }

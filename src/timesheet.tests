@@ -36,13 +36,6 @@ test "a name can't split a row or become a formula" {
   expect to_csv(day, Zone.new_utc(), 60).contains(`"'=Ben, Jr"`)
 }
 
-// Returns a cell of the row for the dancer with this first name.
-fn Desk.cell(self, name: Str, column: Str = "overtime_by_call") -> Text {
-  rows = csv.rows(to_csv(@app.day, @app.zone, @now), ',')
-  row = rows.first_where(cells => cells[1].starts_with(name)) else panic("they've signed in")
-  row[rows[0].find(column) else panic("that's a column")]
-}
-
 const rest_of_class = ["Ana", "Elodie", "Freya", "Gabriel", "Hana", "Imani", "Jun"]
 
 test "a call has the overtime on both sides of its break" {
