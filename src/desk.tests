@@ -27,6 +27,20 @@ pub fn Desk.example(steps: [(Int, Str)], size: (Int, Int) = (80, 24)) -> Desk {
   desk
 }
 
+// Like `example`, but it's 19:00, and the keys are entered late, each at the time that `t` sets.
+pub fn Desk.evening(steps: [(Int, Str)]) -> Desk {
+  var desk = Desk.example([(1900, "")])
+  for (time, keys) in steps { desk.enter_late(time, keys) }
+  desk
+}
+
+pub fn Desk.enter_late(edit self, time: Int, keys: Str) { @press("t{time.zero_pad(4)}\r{keys}") }
+
+// Reads the day back from what would be saved, as a board that's opened again does.
+pub fn Desk.restart(edit self) {
+  @app.day = Day.parse(@app.day.board.company, @app.day.date, @app.day.to_json())
+}
+
 pub fn Desk.render(edit self) {
   frame = @session.render((edit provider) => with ui.View = edit provider {
     view.show(edit @app, @now, _ => "hours.csv")
