@@ -1,5 +1,10 @@
 // Studio 1 is Main Studio, 2 is Garden Studio and 3 is Stage. Ana is selected at first.
+import zone { Zone }
+import ./app { App }
+import ./call_sheet { Slot }
+import ./day { Day, Entry }
 import ./desk { Desk }
+import ./fixtures { first_day, test_company }
 
 // Enters the keys at this time, both on this board and after a restart, and returns the warning.
 // Neither board may change.
@@ -34,4 +39,86 @@ test "nor can the sign-ins of a late call, and its list says so" {
 test "an understudy isn't offered if the clock is set back to before their sign-out from a break" {
   desk = Desk.example([(1000, "i2Ci"), (1010, "b"), (1030, "o"), (1020, "1p")])
   expect desk.app.dialog is none and desk.text().contains("Cleo Marsh has already signed in or out")
+}
+
+// The rest of these tests have the test company's first two dancers, in its first two studios.
+type Key =
+  | sign_in(dancer_index: Size)
+  | sign_out(dancer_index: Size)
+  | call_break
+  | resume
+  | end_call
+  | start_call(cast: List<Text>)
+
+const every_key: List<Key> = [
+  :call_break,
+  :resume,
+  :sign_in(0),
+  :sign_in(1),
+  :sign_out(0),
+  :sign_out(1),
+  :end_call,
+  :start_call([]),
+  :start_call(["Ana"]),
+  :start_call(["Ben"]),
+  :start_call(["Ana", "Ben"]),
+]
+
+fn App.after(self, key: Key, at: Int) -> App {
+  var app = copy self
+  if key is :sign_in(index) | :sign_out(index) { app.dancer_index = index }
+  match key {
+    :sign_in(_) => app.sign_in(at)
+    :sign_out(_) => app.sign_out(at)
+    :call_break => app.call_break(at)
+    :resume => app.resume(at)
+    :end_call => app.end_call(at)
+    :start_call(cast) => {
+      (title, start) = ("Call {app.day.entries.size}", Moment.from_seconds(at))
+      app.start_call(Slot { title, studio: app.studio(), start, end: start + 1h }, cast, at)
+    }
+  }
+
+  app
+}
+
+// Returns a board with these entries, made in this order, and with North selected.
+fn app_with(entries: [Entry]) -> App {
+  var day = Day.new(test_company(), first_day)
+  for entry in entries { day.record(entry.moves, entry.at.seconds(), entry.call) }
+  App { day, zone: Zone.new_utc() }
+}
+
+// Time mostly goes on, but it also stands still, and goes back as it does for a late entry.
+const waits = [10m, 1s, 0s, 30m, -15m]
+
+type Press { key: u8, wait: u8, studio: u8 }
+type Presses = List<Press> where it.size <= 12
+
+// Makes a day of these presses, with both dancers in North at first. Then it tries every key there,
+// in the second of each entry and the one before, and passes on the boards from before and after.
+fn try_late_keys(presses: Presses, check: fn(App, Key, Int, App)) {
+  var clock = 10 * 3600
+  var app = app_with([]).after(:sign_in(0), clock).after(:sign_in(1), clock)
+  for press in presses {
+    clock += waits[press.wait % waits.size].seconds()
+    app.studio_index = Int(press.studio % 4 == 3)
+    app = app.after(every_key[press.key % every_key.size], clock)
+  }
+
+  app.studio_index = 0
+  seconds = app.day.entries.flat_map(entry => [entry.at.seconds() - 1, entry.at.seconds()])
+  for at in Set.of(seconds) {
+    for key in every_key { check(app, key, at, app.after(key, at)) }
+  }
+}
+
+test "whatever is entered late, everyone has the day that those entries give in order of time" (
+  presses: Presses,
+) {
+  try_late_keys(presses, (_, _, _, after) => {
+    in_order = app_with(after.day.entries.sorted_by(entry => entry.at)).day.board
+    expect after.day.board.timelines == in_order.timelines
+    expect after.day.board.on_break_from == in_order.on_break_from
+  })
 }
