@@ -16,6 +16,8 @@
 9. A room that follows its plan, and is ended on time, gains just the overtime that was shown.
 10. The call sheet and the clock alone never move anyone or change their hours.
 11. Overtime by call goes by what was recorded. Restarting, or changing or removing the call sheet, never changes it.
+12. A refused entry changes nothing, and what's refused is the same after a restart.
+13. A day that's already saved still opens, with the same minutes, even if it holds entries that would now be refused.
 
 ## Other rules that a user would notice
 The owner has settled these:
@@ -44,6 +46,7 @@ The owner has settled these:
 - Overtime belongs to the call that was running in the dancer's studio, whether or not they're in its cast, or else to `(no call)`. A call counts from its `c` until its `e` or that studio's next call, at the times that `t` gave them.
 - All of a walk belongs to the call that it signed the dancer in to, or to `(no call)` if there was none.
 - In `overtime_by_call`, calls with the same title share an item, as does all time with no call. Items are in the order of their first overtime.
+- A sign-out from a break, by `o`, `e` or `c`, is that dancer's latest sign-out for dating any late entry. It adds no work, and doesn't change the spreadsheet's `last_out`.
 
 These are the program's own choices:
 

@@ -135,12 +135,10 @@ These are proved for any rules and any sign-ins, apart from what's listed as onl
   - Only tested: the preview's note about that understudy, the rule that's named, and the dancer on
     a resting room's card.
 - **Sign-ins.** A sign-in, sign-out or break is refused exactly when it has an unknown name, or is
-  dated before that dancer last entered or left a studio, and then nothing changes. Otherwise it puts
-  the dancer where it says, keeps their earlier work, and changes nobody else. The board depends only
-  on the company and the day's entries, which are the changes that you've recorded. An undo takes off
-  the latest entry, and a redo puts it back.
-  - Not covered: a sign-out during a break. A late sign-in that's dated before one should be refused
-    too, but is accepted, and leaves the dancer signed in. See [REVIEWS.md](REVIEWS.md).
+  dated before that dancer's latest, even a sign-out from a break, and then nothing changes. Otherwise
+  it puts the dancer where it says, keeps their earlier work, and changes nobody else. The board
+  depends only on the company and the day's entries, which are the changes that you've recorded. An
+  undo takes off the latest entry, and a redo puts it back.
 - **Hours.** The minutes worked, walked and over are each the seconds on record, added up and rounded
   up once. Each second that a dancer works past any limit is in exactly one of their periods of
   overtime, and no other second is. A period is named after the rule whose limit was passed first.

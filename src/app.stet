@@ -8,6 +8,7 @@ import ./board { CallChange, Move, Place }
 import ./call_sheet { CallSheet, Slot }
 import ./calls
 import ./day { Day, Entry }
+import ./late_entries
 import ./preview { Choice, Recast }
 import ./rest { OwedRest }
 import ./rules { PositiveMinutes }
@@ -104,7 +105,7 @@ pub fn App.resume(edit self, now: Second) {
   // Everyone who's expected comes back, unless the board refuses one of them.
   spec expected = before.dancers_on_break((old self).studio())
   spec to = Place.studio((old self).studio())
-  claim if every dancer in expected { before.allows(Move { dancer, to }, now) } {
+  claim if every dancer in expected { (old @day).allows(Move { dancer, to }, now) } {
     every dancer in expected { @day.board.shows(Move { dancer, to }) }
   }
 
@@ -132,7 +133,7 @@ pub fn App.start_call(edit self, slot: Slot, cast: [Text], now: Second) {
   spec before = old @day.board
   claim if calls.moves_for_cast(before, slot.studio, cast) returns moves {
     if before.company.studios.has(slot.studio)
-        and every move in moves { before.allows(move, now) } {
+        and every move in moves { (old @day).allows(move, now) } {
       @day.entries
           == old @day.entries
             + [Entry { at: Moment.from_seconds(now), moves, call: :started(slot) }]
@@ -155,7 +156,7 @@ pub fn App.end_call(edit self, now: Second) {
   spec room = (old self).studio()
   claim if calls.moves_for_cast(before, room, []) returns moves {
     if (before.running.has(room) or moves.size > 0)
-        and every move in moves { before.allows(move, now) } {
+        and every move in moves { (old @day).allows(move, now) } {
       @day.entries is [.., entry]
         and @day.entries == old @day.entries + [entry]
         and entry.moves == moves
@@ -189,6 +190,10 @@ pub fn App.open_preview(edit self, now: Second) {
 }
 
 pub fn App.choose(edit self, recast: Recast, now: Second) {
+  proved require every move in recast.moves {
+    not late_entries.is_moved_since(@day.entries, move.dancer, now)
+  }
+
   claim if (old @day.board).after(recast.moves, now) returns previewed {
     identical(@day.board, previewed)
   }
@@ -255,7 +260,7 @@ fn App.bring_in(edit self, dancers: [Text], now: Second) {
   }
 
   spec to = Place.studio((old self).studio())
-  claim if every dancer in dancers { (old @day.board).allows(Move { dancer, to }, now) } {
+  claim if every dancer in dancers { (old @day).allows(Move { dancer, to }, now) } {
     every dancer in dancers { @day.board.shows(Move { dancer, to }) }
   }
 
@@ -303,7 +308,7 @@ fn App.warn_of_short_break(edit self, cut: OwedRest, now: Second) {
 }
 
 fn App.send(edit self, dancers: [Text], to: Place, now: Second) -> Bool {
-  claim if every dancer in dancers { (old @day.board).allows(Move { dancer, to }, now) } {
+  claim if every dancer in dancers { (old @day).allows(Move { dancer, to }, now) } {
     result and every dancer in dancers { @day.board.shows(Move { dancer, to }) }
   }
 

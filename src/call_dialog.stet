@@ -6,6 +6,7 @@ import ./board { Board, Move }
 import ./call_sheet { Call, Slot }
 import ./calls
 import ./details
+import ./late_entries
 import ./rest
 import ./timeline { Second }
 import ./wording
@@ -101,7 +102,7 @@ fn cast_list(cast: [Text], clashes: [Call], edit state: Calling) {
 fn outcome(app: App, call: Call, ticked: [Text], clashes: [Call], at: Second) {
   board = app.day.board
   moves = calls.moves_for_cast(board, call.slot.studio, ticked)
-  _ = board.after(moves, at) catch refusal {
+  late_entries.check_order(app.day.entries, moves, at) catch refusal {
     return ui.text("This can't start then. {wording.refusal(refusal)}", style: warning)
   }
 

@@ -3,6 +3,7 @@ import json { Json }
 import time { Date }
 import ./board { Board, CallChange, Move }
 import ./company { Company }
+import ./late_entries
 import ./timeline { Second }
 
 // The moves that one key made, such as all of a room going on a break, and any call that it started
@@ -58,15 +59,20 @@ pub fn Day.to_json(self) -> Text {
   json.pretty(json.encode(SavedDay { entries: @entries })) + "\n"
 }
 
+// The board can make the move, and no entry with a later time has moved that dancer.
+pub spec fn Day.allows(self, move: Move, at: Second) -> Bool {
+  @board.allows(move, at) and not late_entries.is_moved_since(@entries, move.dancer, at)
+}
+
 // Makes all of the moves and any change of call, or none of them.
 pub fn Day.record(edit self, take moves: List<Move>, at: Second, take call: CallChange? = none) {
   claim if fails { identical(self, old self) }
   claim succeeds
-    == ((every move in moves { (old @board).allows(move, at) })
+    == ((every move in moves { (old self).allows(move, at) })
       and if call is some(change) { (old @board).company.studios.has(change.slot().studio) })
 
   claim if call is none and (old @board).after(moves, at) returns moved {
-    succeeds and identical(@board, moved)
+    if every move in moves { (old self).allows(move, at) } { succeeds and identical(@board, moved) }
   }
 
   // A change of call adds nothing to what the moves do.
@@ -90,6 +96,8 @@ pub fn Day.record(edit self, take moves: List<Move>, at: Second, take call: Call
       and @undone.is_empty()
   }
 
+  // Only a new entry is checked for this, so a saved day that has such an entry still opens.
+  late_entries.check_order(@entries, moves, at)
   entry = Entry { at: Moment.from_seconds(at), moves, call }
   var changed = copy @board
   entry.apply_to(edit changed)

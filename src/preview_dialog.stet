@@ -4,6 +4,7 @@ import extra/tui { Style }
 import ./alerts { tone_of }
 import ./app { App, Previewing }
 import ./details
+import ./late_entries
 import ./preview { Choice, Recast }
 import ./rest
 import ./rules { PositiveMinutes }
@@ -31,7 +32,11 @@ pub fn show(edit app: App, take state: Previewing, now: Second) {
   }
 
   // A move that's made now can be refused only if the computer's clock has been set back.
-  recasts = preview.recasts(app.day.board, app.studio(), now) catch refusal {
+  recasts = {
+    offered = preview.recasts(app.day.board, app.studio(), now)
+    for recast in offered { late_entries.check_order(app.day.entries, recast.moves, now) }
+    offered
+  } catch refusal {
     app.dialog = none
     return app.warn(wording.refusal(refusal))
   }
