@@ -41,6 +41,52 @@ test "an understudy isn't offered if the clock is set back to before their sign-
   expect desk.app.dialog is none and desk.text().contains("Cleo Marsh has already signed in or out")
 }
 
+test "a forgotten break is refused if someone has since left, until that's undone" {
+  var desk = Desk.evening([(1000, "c\r"), (1120, "o")])
+  expect desk.refusal(1055, "b") == ana_has_moved
+  expect desk.room() == "Ben Elodie Freya Gabriel Hana Imani Jun"
+  desk.press("u")
+  for (time, key) in [(1055, "b"), (1100, "r"), (1120, "o"), (1130, "e")] {
+    desk.enter_late(time, key)
+  }
+
+  expect desk.minutes("Ana") == (75, 0) and desk.minutes("Ben") == (85, 0)
+}
+
+test "a late resume is refused if someone has left the break since, but not in that second" {
+  var desk = Desk.evening([(1000, "c\r"), (1055, "b"), (1140, "2i1")])
+  expect desk.refusal(1100, "r") == ana_has_moved
+  expect desk.app.day.board.dancers_on_break("Main Studio").size == 7
+  desk.enter_late(1140, "r")
+  expect desk.room() == "Ben Elodie Freya Gabriel Hana Imani Jun"
+}
+
+test "a call isn't ended or replaced at a time before some of its dancers went to another" {
+  var desk = Desk.evening([(1000, "c\r"), (1200, "3c\r"), (1230, "e1")])
+  expect desk.refusal(1045, each("e", "c\r")) == ana_has_moved and desk.running() == "Class"
+  desk.enter_late(1045, "c")
+  expect desk.text().contains("This can't start then. Ana Reyes has already")
+  desk.press("\x1b")
+  desk.enter_late(1200, "e")
+  expect desk.text().contains("12:00: Class ended in Main Studio, 1 signed out.")
+  expect desk.minutes("Ben") == (120, 65) and desk.cell("Ben") == "Class: 65"
+  expect desk.minutes("Ana") == (150, 95) and desk.cell("Ana") == "Class: 65; Act II: 30"
+}
+
+test "a late key names who was there, even if the room has emptied or someone has joined" {
+  (keys, then) = each(("i", "b"), ("i", "e"), ("ib", "r"), ("ib", "e"))
+  desk = Desk.evening([(1000, "B{keys}"), (1120, each("o", "oAi", "oAib"))])
+  expect desk.refusal(1055, then) == "Ben Okafor has already signed in or out later than that."
+}
+
+test "a late call lets a dancer keep a later sign-in to its room only if they're ticked" {
+  var desk = Desk.evening([(950, "i"), (955, each("b", "o")), (1005, "i")])
+  expect desk.refusal(1000, "c \r") == ana_has_moved
+  before = copy desk.app.day.board.timeline("Ana Reyes")
+  desk.enter_late(1000, "c\r")
+  expect desk.running() == "Class" and desk.app.day.board.timeline("Ana Reyes") == before
+}
+
 // The rest of these tests have the test company's first two dancers, in its first two studios.
 type Key =
   | sign_in(dancer_index: Size)
