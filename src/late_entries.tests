@@ -1,6 +1,7 @@
 // Studio 1 is Main Studio, 2 is Garden Studio and 3 is Stage. Ana is selected at first.
 import zone { Zone }
 import ./app { App }
+import ./board { Move }
 import ./call_sheet { Slot }
 import ./day { Day, Entry }
 import ./desk { Desk }
@@ -166,5 +167,43 @@ test "whatever is entered late, everyone has the day that those entries give in 
     in_order = app_with(after.day.entries.sorted_by(entry => entry.at)).day.board
     expect after.day.board.timelines == in_order.timelines
     expect after.day.board.on_break_from == in_order.on_break_from
+  })
+}
+
+fn App.moves_made_by(self, key: Key, at: Int) -> List<Move> {
+  @after(key, at).day.entries[@day.entries.size..].flat_map(entry => entry.moves)
+}
+
+fn App.has_entry_after(self, at: Int, dancer: Str) -> Bool {
+  @day.entries.any(
+    entry => entry.at.seconds() > at and entry.moves.any(move => move.dancer == dancer)
+  )
+}
+
+// What's right is what the key does on a board that has only the entries up to that time.
+test "a late key for a room moves just whom it would have then, or else names who's in the way" (
+  presses: Presses,
+) {
+  try_late_keys(presses, (before, key, at, after) => {
+    if key is :sign_in(_) | :sign_out(_) { return }
+    earlier = app_with(before.day.entries.filter(entry => entry.at.seconds() <= at))
+    in_room = before.day.board.dancers_in("North")
+    then = earlier.moves_made_by(key, at).filter(move => {
+      not (key is :start_call(cast) and cast.has(move.dancer) and in_room.has(move.dancer))
+    })
+
+    were_there = earlier.day.board.dancers_in("North") + earlier.day.board.dancers_on_break("North")
+    skipped =
+      then.filter(move => were_there.has(move.dancer) and before.has_entry_after(at, move.dancer))
+    too_early =
+      before.moves_made_by(key, 24 * 3600).filter(move => before.has_entry_after(at, move.dancer))
+    in_the_way = if skipped.is_empty() { too_early } else { skipped }
+    if in_the_way.is_empty() {
+      expect before.moves_made_by(key, at) == then
+    } else {
+      expect after.day == before.day
+      warning = after.notice?.message else ""
+      expect in_the_way.any(move => warning.contains("{move.dancer} has already signed in or out"))
+    }
   })
 }
