@@ -18,6 +18,7 @@
 11. Overtime by call goes by what was recorded. Restarting, or changing or removing the call sheet, never changes it.
 12. A refused entry changes nothing, and what's refused is the same after a restart.
 13. A day that's already saved still opens, with the same minutes, even if it holds entries that would now be refused.
+14. A late break, resume or end that's accepted leaves out nobody whom it would have moved at that time.
 
 ## Other rules that a user would notice
 The owner has settled these:
@@ -41,7 +42,8 @@ The owner has settled these:
 - A call runs until `e` or that studio's next call, through breaks and restarts, and keeps its title and end if the sheet changes. `e` signs out everyone in the room or on a break from it, call or no call. Each `c` or `e` is one change, and obeys `t`.
 - A plan runs from now to the call's end, if that's ahead. The room breaks at each rest limit before the end, or at once if one has passed, and resumes the second that the break is over. A limit exactly at the end needs no break.
 - The preview has a running call's plan, and the overtime for running on to its end if the countdown comes before that. It offers to release all who share the room's limit to the second, and all with a limit before the call's end if that's ahead. Either is left out if it's one dancer, everybody, or the same as the other.
-- A call that's started by `t` lets someone keep a later sign-in to its room.
+- A late `b`, `r`, `e` or `c` is refused, and names such a dancer, if it would have moved someone who was in that room or on a break from it at that time, and who has been moved since. Entries for that very second come first, so they don't count as since.
+- A call that's started by `t` lets a ticked dancer who's in its room keep a later sign-in, even from a break.
 - `p` shows a call's plan while its room is on a break, and the plan resumes the room as soon as it can.
 - Overtime belongs to the call that was running in the dancer's studio, whether or not they're in its cast, or else to `(no call)`. A call counts from its `c` until its `e` or that studio's next call, at the times that `t` gave them.
 - All of a walk belongs to the call that it signed the dancer in to, or to `(no call)` if there was none.

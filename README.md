@@ -37,6 +37,22 @@ midnight, add its date, as in `--date 2027-01-07`.
 To see a warning without waiting, press `t`, type the time 50 minutes ago and `Enter`, and press `i`.
 Then try `p`.
 
+## Late entries
+
+A key that you enter by `t` is refused, and changes nothing, if a later entry is in its way:
+
+- **Nobody can be moved at a time before their latest sign-in or sign-out,** even one from a break.
+- **`b`, `r`, `e` and `c` can't skip anyone.** They're refused, and name the dancer, if they would have
+  moved someone who was in that room or on a break from it at that time, and who has been moved since.
+  Entries for that very second come first, so they aren't in the way. A ticked dancer who's in the
+  room keeps a later sign-in when a call is started late.
+
+**To get a forgotten break on record,** press `u` until the later entries for that room's dancers are
+undone. Note each one as it goes, since `y` can't bring them back after a new entry. Then enter `b`
+and `r` by `t`, and enter again all that you undid, each at its own time. Say that Ana left Class at
+11:20, and its break from 10:55 to 11:00 is missing. Undo her sign-out, and then enter `b` at 10:55,
+`r` at 11:00 and her `o` at 11:20.
+
 ## The call sheet
 
 A day can have a sheet of calls in `days/DATE-calls.json`, which you write and the board reads as it

@@ -8,7 +8,7 @@ import ./board { CallChange, Move, Place }
 import ./call_sheet { CallSheet, Slot }
 import ./calls
 import ./day { Day, Entry }
-import ./late_entries
+import ./late_entries { RoomKey }
 import ./preview { Choice, Recast }
 import ./rest { OwedRest }
 import ./rules { PositiveMinutes }
@@ -93,7 +93,13 @@ pub fn App.sign_out(edit self, now: Second) {
   _ = @send([@dancer()], :out, now)
 }
 
+// Returns why it's too late to press this key for the studio at that time, or none if it isn't.
+pub fn App.objection(self, key: RoomKey, studio: Str, at: Second) -> Text? {
+  wording.refusal(:too_early(try late_entries.first_skipped(@day, key, studio, at)))
+}
+
 pub fn App.call_break(edit self, now: Second) {
+  if @objection(:call_break, @studio(), now) is some(reason) { return @warn(reason) }
   dancers = @day.board.dancers_in(@studio())
   if dancers.is_empty() { return @warn("Nobody is in {@studio()}.") }
   _ = @send(dancers, :break_from(@studio()), now)
@@ -105,7 +111,8 @@ pub fn App.resume(edit self, now: Second) {
   // Everyone who's expected comes back, unless the board refuses one of them.
   spec expected = before.dancers_on_break((old self).studio())
   spec to = Place.studio((old self).studio())
-  claim if every dancer in expected { (old @day).allows(Move { dancer, to }, now) } {
+  claim if not late_entries.skips_anyone(old @day, :resume, (old self).studio(), now)
+      and every dancer in expected { (old @day).allows(Move { dancer, to }, now) } {
     every dancer in expected { @day.board.shows(Move { dancer, to }) }
   }
 
@@ -115,6 +122,7 @@ pub fn App.resume(edit self, now: Second) {
     every dancer in expected { rest.came_back_rested(before, @day.board, dancer, now) }
   }
 
+  if @objection(:resume, @studio(), now) is some(reason) { return @warn(reason) }
   dancers = @day.board.dancers_on_break(@studio())
   if dancers.is_empty() { return @warn("Nobody is on a break from {@studio()}.") }
   @bring_in(dancers, now)
@@ -133,6 +141,7 @@ pub fn App.start_call(edit self, slot: Slot, cast: [Text], now: Second) {
   spec before = old @day.board
   claim if calls.moves_for_cast(before, slot.studio, cast) returns moves {
     if before.company.studios.has(slot.studio)
+        and not late_entries.skips_anyone(old @day, :change_call(cast), slot.studio, now)
         and every move in moves { (old @day).allows(move, now) } {
       @day.entries
           == old @day.entries
@@ -144,6 +153,7 @@ pub fn App.start_call(edit self, slot: Slot, cast: [Text], now: Second) {
   }
 
   @dialog = none
+  if @objection(:change_call(cast), slot.studio, now) is some(reason) { return @warn(reason) }
   owed = rest.most_owed(@day.board, cast, slot.studio, now)
   moves = calls.moves_for_cast(@day.board, slot.studio, cast)
   if not @record(moves, now, :started(slot)) { return }
@@ -156,6 +166,7 @@ pub fn App.end_call(edit self, now: Second) {
   spec room = (old self).studio()
   claim if calls.moves_for_cast(before, room, []) returns moves {
     if (before.running.has(room) or moves.size > 0)
+        and not late_entries.skips_anyone(old @day, :change_call([]), room, now)
         and every move in moves { (old @day).allows(move, now) } {
       @day.entries is [.., entry]
         and @day.entries == old @day.entries + [entry]
@@ -167,6 +178,7 @@ pub fn App.end_call(edit self, now: Second) {
     }
   }
 
+  if @objection(:change_call([]), @studio(), now) is some(reason) { return @warn(reason) }
   moves = calls.moves_for_cast(@day.board, @studio(), [])
   ending = @day.board.running.get(@studio()).map(slot => CallChange.ended(slot))
   if moves.is_empty() and ending is none {

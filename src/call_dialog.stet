@@ -102,8 +102,12 @@ fn cast_list(cast: [Text], clashes: [Call], edit state: Calling) {
 fn outcome(app: App, call: Call, ticked: [Text], clashes: [Call], at: Second) {
   board = app.day.board
   moves = calls.moves_for_cast(board, call.slot.studio, ticked)
+  if app.objection(:change_call(ticked), call.slot.studio, at) is some(reason) {
+    return refusal_line(reason)
+  }
+
   late_entries.check_order(app.day.entries, moves, at) catch refusal {
-    return ui.text("This can't start then. {wording.refusal(refusal)}", style: warning)
+    return refusal_line(wording.refusal(refusal))
   }
 
   for note, names in by_note(moves, move => departure(board, move)) { name_line(note, names) }
@@ -118,6 +122,8 @@ fn outcome(app: App, call: Call, ticked: [Text], clashes: [Call], at: Second) {
 
   details.show_plan(app, call.slot, moves, at)
 }
+
+fn refusal_line(reason: Str) { ui.text("This can't start then. {reason}", style: warning) }
 
 // Dancers with the same note share a line.
 fn by_note(moves: [Move], note_for: fn(Move) -> Text?) -> Map<Text, List<Text>> {
