@@ -88,6 +88,38 @@ test "a late call lets a dancer keep a later sign-in to its room only if they're
   expect desk.running() == "Class" and desk.app.day.board.timeline("Ana Reyes") == before
 }
 
+const notes_started = "Notes was started in Stage later than that, at 16:30."
+
+test "a forgotten morning call is refused until the evening's is ended, which keeps its overtime" {
+  var desk = Desk.evening([(700, "i"), (740, "o"), (1630, "3c\r"), (1730, "oBo")])
+  expect desk.refusal(1050, "c \r") == notes_started and desk.refusal(1130, "e") == notes_started
+  desk.enter_late(1050, "c ")
+  expect desk.text().contains("This can't start then. Notes was started")
+  desk.press("\x1b")
+  for (time, keys, running) in [(1730, "e", ""), (1050, "c \r", "Act II"), (1130, "e", "")] {
+    expect desk.cell("Ana") == "Notes: 62"
+    desk.enter_late(time, keys)
+    expect (desk.running() else "") == running
+  }
+
+  expect desk.cell("Ana") == "Notes: 62" and desk.minutes("Jun") == (40, 0)
+}
+
+test "a call can be ended in the second that it started, and a refusal gives that second" {
+  var desk = Desk.example([(1630, "3")])
+  desk.wait(20s)
+  desk.press("c\r")
+  expect desk.refusal(1630, "e") == "Notes was started in Stage later than that, at 16:30:20."
+  desk.press("e")
+  expect desk.running() is none
+}
+
+test "a key that's too early for both a call and a dancer names both" {
+  desk = Desk.evening([(1000, "c\r"), (1105, "c\r"), (1120, "BoCo")])
+  expect desk.refusal(1045, "e")
+    == "Pas de deux was started in Main Studio later than that, at 11:05. {ana_has_moved}"
+}
+
 // The rest of these tests have the test company's first two dancers, in its first two studios.
 type Key =
   | sign_in(dancer_index: Size)
