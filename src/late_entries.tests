@@ -2,6 +2,7 @@
 import zone { Zone }
 import ./app { App }
 import ./board { Move }
+import ./call_log { CallLog }
 import ./call_sheet { Slot }
 import ./day { Day, Entry }
 import ./desk { Desk }
@@ -236,6 +237,24 @@ test "a late key for a room moves just whom it would have then, or else names wh
       expect after.day == before.day
       warning = after.notice?.message else ""
       expect in_the_way.any(move => warning.contains("{move.dancer} has already signed in or out"))
+    }
+  })
+}
+
+test "no key takes any time from a call that was started after the key's own time" (
+  presses: Presses,
+) {
+  try_late_keys(presses, (before, _, at, after) => {
+    entries = before.day.entries
+    (was, is_now) = (CallLog.of(entries), CallLog.of(after.day.entries))
+    later_calls = entries.filter_map(entry => {
+      if entry.call is some(:started(slot)) and entry.at.seconds() > at { slot.title } else { none }
+    })
+
+    for entry in entries {
+      if was.running("North", entry.at.seconds()) is some(title) and later_calls.has(title) {
+        expect is_now.running("North", entry.at.seconds()) == title
+      }
     }
   })
 }
