@@ -1,8 +1,7 @@
 # Notes
 
 ## Open questions for the owner
-- **Should each call's overtime be rounded up by itself, even if the items then add up to more than `overtime_minutes`?** Here it isn't, since that would record a minute twice, against rule 4. The running total is rounded up, item by item, so 20 seconds in Class and then 20 in Pas de deux are `Class: 1; Pas de deux: 0`. The alternative charges a minute to each, for a dancer who has one in all.
-- **If `t` dates a `c` before the start of the call that's running, should that call still count from its own start?** Here it doesn't. The new call replaces it on the card, so it's taken as a correction, and the old one gets no overtime unless it's started again. The alternative goes by the times alone, and charges a call that the card no longer shows.
+None.
 
 ## Rules that must always hold
 1. A room's countdown is the earliest limit of anyone in it, wherever they worked before, and names that dancer and rule.
@@ -48,6 +47,8 @@ The owner has settled these:
 - Overtime belongs to the call that was running in the dancer's studio, whether or not they're in its cast, or else to `(no call)`. A call counts from its `c` until its `e` or that studio's next call, at the times that `t` gave them.
 - All of a walk belongs to the call that it signed the dancer in to, or to `(no call)` if there was none.
 - In `overtime_by_call`, calls with the same title share an item, as does all time with no call. Items are in the order of their first overtime.
+- It's the running total of those items that's rounded up, so 20 seconds in Class and then 20 in Pas de deux are `Class: 1; Pas de deux: 0`.
+- A `c` or `e` that's dated before the call on that studio's card was started is refused, and names that call and time.
 - A sign-out from a break, by `o`, `e` or `c`, is that dancer's latest sign-out for dating any late entry. It adds no work, and doesn't change the spreadsheet's `last_out`.
 
 These are the program's own choices:
@@ -70,7 +71,8 @@ These are the program's own choices:
 - A call is past its end from that very second. After the sheet has changed, the running call is the one there with its title whose times overlap its own.
 - A dancer who's unticked is signed out if they're in the room or on a break from it, and is otherwise left alone. Ticks start afresh for each call that's selected, and a call can be started with nobody ticked.
 - Clashes between calls go by the sheet's times, and are shown for the whole cast, ticked or not.
-- Of a studio's `c`s and `e`s, the one that was entered last says what's running, whatever times `t` gave them. A call that's ended or replaced at a time before its own start gets no overtime.
+- Of a studio's `c`s and `e`s, the one that was entered last says what's running, whatever times `t` gave them. If a saved day has a call that was ended or replaced at a time before its own start, it gets no overtime.
+- A key that's too early for both the call on the card and a dancer whom it would skip names both. The call's time has its seconds, if there are any.
 - If a call is entered late, around one that has already ended in its studio, the one that started later has the time that they share. The other has the rest of its own.
 - A walk's call is the one that was running at the time of its sign-in, even if that call was entered afterward or later in the same second. For a dancer who leaves again in that second, it's the one that they left.
 - A plan's overtime includes the walks to the call, and the rest of any walk of someone whom it signs out. Its last break is shown whole, even if that's past the end. Anyone who's still on a break from a working room comes back with it after the next break, as `r` would have it.

@@ -46,6 +46,9 @@ A key that you enter by `t` is refused, and changes nothing, if a later entry is
   moved someone who was in that room or on a break from it at that time, and who has been moved since.
   Entries for that very second come first, so they aren't in the way. A ticked dancer who's in the
   room keeps a later sign-in when a call is started late.
+- **`c` and `e` can't be dated before the call on that studio's card was started.** The refusal names
+  that call and time. The board can't tell a forgotten call from a correction, so enter a forgotten
+  one once the later call has been ended. To correct a call's start, undo it.
 
 **To get a forgotten break on record,** press `u` until the later entries for that room's dancers are
 undone. Note each one as it goes, since `y` can't bring them back after a new entry. Then enter `b`

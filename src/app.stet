@@ -95,7 +95,20 @@ pub fn App.sign_out(edit self, now: Second) {
 
 // Returns why it's too late to press this key for the studio at that time, or none if it isn't.
 pub fn App.objection(self, key: RoomKey, studio: Str, at: Second) -> Text? {
-  wording.refusal(:too_early(try late_entries.first_skipped(@day, key, studio, at)))
+  var reasons = List<Text>()
+
+  // The board can't tell a forgotten call from a correction of the one that's running.
+  if key is :change_call(_)
+      and late_entries.later_call(@day.entries, studio, at) is some((title, started)) {
+    time = @exact_time(started) + wording.day_suffix(@day.date, @zone, started)
+    reasons.push("{title} was started in {studio} later than that, at {time}.")
+  }
+
+  if late_entries.first_skipped(@day, key, studio, at) is some(dancer) {
+    reasons.push(wording.refusal(:too_early(dancer)))
+  }
+
+  if reasons.is_empty() { none } else { reasons.join(" ") }
 }
 
 pub fn App.call_break(edit self, now: Second) {
@@ -141,6 +154,7 @@ pub fn App.start_call(edit self, slot: Slot, cast: [Text], now: Second) {
   spec before = old @day.board
   claim if calls.moves_for_cast(before, slot.studio, cast) returns moves {
     if before.company.studios.has(slot.studio)
+        and late_entries.later_call(old @day.entries, slot.studio, now) is none
         and not late_entries.skips_anyone(old @day, :change_call(cast), slot.studio, now)
         and every move in moves { (old @day).allows(move, now) } {
       @day.entries
@@ -166,6 +180,7 @@ pub fn App.end_call(edit self, now: Second) {
   spec room = (old self).studio()
   claim if calls.moves_for_cast(before, room, []) returns moves {
     if (before.running.has(room) or moves.size > 0)
+        and late_entries.later_call(old @day.entries, room, now) is none
         and not late_entries.skips_anyone(old @day, :change_call([]), room, now)
         and every move in moves { (old @day).allows(move, now) } {
       @day.entries is [.., entry]

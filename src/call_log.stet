@@ -10,7 +10,8 @@ Instant is Ordered
 
 fn end_of(second: Second) -> Instant { Instant { second, entry_index: Int.max_value() } }
 
-// A late entry can put a run's end before its start, and then it covers no time.
+// A day that an earlier version saved can have a run that ends before it starts, and covers no
+// time.
 data Run { title: Text, studio: Text, start: Instant, end: Instant? }
 
 fn Run.covers(self, studio: Str, at: Instant) -> Bool {

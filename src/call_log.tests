@@ -1,4 +1,5 @@
 import ./desk { Desk }
+import ./fixtures { example_calls }
 
 // Returns what was running in Main Studio at each of these times, such as 1030 for 10:30.
 fn Desk.calls_at(self, times: [Int]) -> Text {
@@ -12,7 +13,7 @@ fn Desk.calls_of(self, dancer: Str) -> Text {
   CallLog.of(@app.day.entries).signed_in_to(dancer).map(title => title else "-").join(", ")
 }
 
-// With nobody ticked, a call can be entered at any time.
+// With nobody ticked, no dancer is in the way of a late call.
 fn Desk.start_empty(edit self, time: Int, call_index: Size) {
   @press_at(time, "")
   @app.start_call(@app.call_sheet.calls[call_index].slot, [], @now)
@@ -47,13 +48,16 @@ test "an earlier call that's entered late takes no time from a later one" {
   }
 }
 
+// The keys refuse these, but a saved day can have them.
 test "a call that's ended or replaced at a time before its start never ran" {
   var desk = Desk.example([])
+  slots = example_calls().calls.map(call => call.slot)
+  ten_fifty = (10h + 50m).seconds()
   desk.start_empty(1100, pas_de_deux)
-  desk.press("t1050\re")
+  desk.app.day.record([], ten_fifty, :ended(slots[pas_de_deux]))
   expect desk.calls_at([1050, 1100, 1500]) == "-, -, -"
   desk.press("u")
-  desk.start_empty(1050, class)
+  desk.app.day.record([], ten_fifty, :started(slots[class]))
   expect desk.calls_at([1050, 1100, 1500]) == "Class, Class, Class" and desk.running() == "Class"
 }
 

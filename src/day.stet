@@ -10,6 +10,10 @@ import ./timeline { Second }
 // or ended.
 pub data Entry { at: Moment, moves: List<Move>, call: CallChange? = none }
 
+pub fn Entry.changes_call_in(self, studio: Str) -> Bool {
+  @call is some(change) and change.slot().studio == studio
+}
+
 pub type Day {
   pub readonly date: Date,
   pub readonly board: Board,

@@ -99,3 +99,10 @@ pub fn first_skipped(day: Day, key: RoomKey, studio: Str, at: Second) -> Text? {
     moved.has(dancer) and key.is_for(day.board, studio, dancer, places.get(dancer) else :out)
   })
 }
+
+// Returns the title of the call on the studio's card and when it was started, if that's after `at`.
+pub fn later_call(entries: [Entry], studio: Str, at: Second) -> (Text, Second)? {
+  latest = try entries.last_where(entry => entry.changes_call_in(studio))
+  some(:started(slot)) = latest.call else return none
+  if latest.at.seconds() > at { (slot.title, latest.at.seconds()) } else { none }
+}

@@ -214,7 +214,7 @@ fn App.has_entry_after(self, at: Int, dancer: Str) -> Bool {
 }
 
 // What's right is what the key does on a board that has only the entries up to that time.
-test "a late key for a room moves just whom it would have then, or else names who's in the way" (
+test "a late key for a room moves just whom it would have then, or else names what's in the way" (
   presses: Presses,
 ) {
   try_late_keys(presses, (before, key, at, after) => {
@@ -231,8 +231,17 @@ test "a late key for a room moves just whom it would have then, or else names wh
     too_early =
       before.moves_made_by(key, 24 * 3600).filter(move => before.has_entry_after(at, move.dancer))
     in_the_way = if skipped.is_empty() { too_early } else { skipped }
-    if in_the_way.is_empty() {
+    if key is :end_call | :start_call(_)
+        and before.day.board.running.get("North") is some(slot)
+        and at < slot.start.seconds() {
+      expect after.day == before.day
+      expect after.notice is some(notice)
+        and notice.message.contains("{slot.title} was started")
+        and notice.message.contains(before.exact_time(slot.start.seconds()))
+        and (skipped.is_empty() or skipped.any(move => notice.message.contains(move.dancer)))
+    } else if in_the_way.is_empty() {
       expect before.moves_made_by(key, at) == then
+      expect (after.day == before.day) == (before.after(key, 24 * 3600).day == before.day)
     } else {
       expect after.day == before.day
       warning = after.notice?.message else ""
