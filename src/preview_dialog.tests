@@ -130,6 +130,30 @@ test "a choice is made now, even if late sign-ins were being entered" {
   expect desk.text().contains("North 55:00 Break at 11:45 Dev Five")
 }
 
+const banner = "being recorded at 10:45"
+
+test "looking at the preview keeps an earlier time, but a choice is made now and ends it" {
+  var desk = Desk.evening([(1000, "i"), (1045, "p")])
+  expect desk.text().contains("is 8:05:00 over") and not desk.text().contains(banner)
+  var chosen = copy desk
+  desk.press("\x1b")
+  expect desk.text().contains(banner)
+  desk.press("o")
+  expect desk.minutes("Ana") == (45, 0)
+
+  chosen.press("\r")
+  expect chosen.cell("Ana", "last_out") == "19:00:00" and not chosen.text().contains("recorded at")
+}
+
+test "looking at a resting room's plan keeps an earlier time" {
+  var desk = Desk.evening([(1000, "c\r"), (1040, "b"), (1045, "p")])
+  expect desk.app.dialog == :resting_plan and not desk.text().contains(banner)
+  desk.press("\x1b")
+  expect desk.text().contains(banner)
+  desk.press("r")
+  expect desk.text().contains("10:45: 8 dancers signed in")
+}
+
 test "an understudy who's taken from another room's break doesn't go back with it" {
   var desk = busy_desk()
   desk.press("2b1")
@@ -276,4 +300,11 @@ test "if the call's end takes the selected release away, Enter doesn't choose an
   desk.press_at(1045, "\r")
   expect desk.app.day == before and desk.app.dialog is none
   expect desk.text().contains("The call's end has passed, so that release is no longer offered.")
+}
+
+test "an earlier time also comes back when the preview closes by itself" {
+  var desk = desk_in_class()
+  desk.press("t1020\rp{down}{down}")
+  desk.press_at(1045, "")
+  expect desk.app.dialog is none and desk.text().contains("being recorded at 10:20")
 }
