@@ -382,6 +382,19 @@ test "late sign-ins are recorded at the time that's typed, until Esc" {
     .contains("Ana North 15:00 Five 40m\nBen North 15:00 Five 40m\nCleo North 55:00 Five")
 }
 
+test "an earlier time outlasts any key but Esc, and any dialog that's closed with no choice" {
+  var start = Desk.evening([(1000, "c\r"), (1045, each("", "b", "e"))])
+  keys = "abcdefghijklmnopqrstuvwxyz123B ".chars.map(key => "{key}") + ["\r", "\x1b[B", "\x1b[C"]
+  for key in keys {
+    var desk = copy start
+    desk.press(key)
+    if desk.app.dialog is not none { desk.press("\x1b[B\x1b[C\x1b[6~ 9pto\x1b") }
+    expect desk.text().contains("being recorded at 10:45")
+    desk.press("2Di")
+    expect desk.cell("Dmitri", "first_in") == "10:45:00"
+  }
+}
+
 test "after midnight, the banner tells 0030 from 2430" {
   (typed, shown) = each(("0030", "00:30"), ("2430", "00:30 (+1 day)"))
   var desk = Desk.new()
