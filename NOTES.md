@@ -43,6 +43,7 @@ The owner has settled these:
 - The preview has a running call's plan, and the overtime for running on to its end if the countdown comes before that. It offers to release all who share the room's limit to the second, and all with a limit before the call's end if that's ahead. Either is left out if it's one dancer, everybody, or the same as the other.
 - A late `b`, `r`, `e` or `c` is refused, and names such a dancer, if it would have moved someone who was in that room or on a break from it at that time, and who has been moved since. Entries for that very second come first, so they don't count as since.
 - A call that's started by `t` lets a ticked dancer who's in its room keep a later sign-in, even from a break.
+- A preview is about now. When it closes without a choice, or a resting room's plan closes, an earlier time and its banner come back. A choice is recorded now, and ends the earlier time.
 - `p` shows a call's plan while its room is on a break, and the plan resumes the room as soon as it can.
 - Overtime belongs to the call that was running in the dancer's studio, whether or not they're in its cast, or else to `(no call)`. A call counts from its `c` until its `e` or that studio's next call, at the times that `t` gave them.
 - All of a walk belongs to the call that it signed the dancer in to, or to `(no call)` if there was none.
@@ -64,7 +65,7 @@ These are the program's own choices:
 - If limits tie, the one with the longest break is named, and then the dancer who's first in the company's file.
 - A break is over when everyone has had the company's shortest break, or a longer one if its limit has come by then. The card rounds that time up to a minute, or shows its seconds if a longer break would be due by that minute.
 - A notice of a longer rest shares the three places for alerts, after stops and warnings and before rooms in overtime. Its time to stay out until is rounded up to a minute.
-- A preview offers to replace the dancer on the room's countdown, and also the one whose rest is next, if that's someone else. The second comes first once their rest is due. Opening it goes back to now from an earlier time.
+- A preview offers to replace the dancer on the room's countdown, and also the one whose rest is next, if that's someone else. The second comes first once their rest is due.
 - An understudy who's in the room already isn't offered. The rest are listed once each, by the time that they'd give the room, and then by its next break.
 - The releases of several dancers come after the other choices. "The room's limit" is its countdown, even if that's a daily limit that has passed. If the call's end takes away the selected release, the preview closes and says so.
 - A group lists dancers, and not other groups. A time on the call sheet that the clocks skip is a mistake, and one that they show twice is the first.

@@ -56,6 +56,9 @@ and `r` by `t`, and enter again all that you undid, each at its own time. Say th
 11:20, and its break from 10:55 to 11:00 is missing. Undo her sign-out, and then enter `b` at 10:55,
 `r` at 11:00 and her `o` at 11:20.
 
+The preview is always about now. If you close it without a choice, your earlier time comes back. A
+choice is recorded now, and ends the earlier time.
+
 ## The call sheet
 
 A day can have a sheet of calls in `days/DATE-calls.json`, which you write and the board reads as it

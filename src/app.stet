@@ -210,10 +210,8 @@ pub fn App.open_preview(edit self, now: Second) {
       and not @day.board.dancers_on_break(@studio()).is_empty() {
     @dialog = :resting_plan
   } else {
-    return @warn("Nobody is in {@studio()}.")
+    @warn("Nobody is in {@studio()}.")
   }
-
-  @backdated_to = none  // A preview is about now.
 }
 
 pub fn App.choose(edit self, recast: Recast, now: Second) {
@@ -226,6 +224,7 @@ pub fn App.choose(edit self, recast: Recast, now: Second) {
   }
 
   @dialog = none
+  @backdated_to = none
   _ = @record(recast.moves, now)
 }
 

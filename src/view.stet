@@ -77,7 +77,8 @@ fn banners(app: App, now: Second) {
     banner("This is the board for {app.day.date}, which isn't today.")
   }
 
-  if app.backdated_to is some(at) {
+  // A preview is about now, so an earlier time waits until it closes.
+  if app.backdated_to is some(at) and app.dialog is not some(:preview(_) | :resting_plan) {
     banner("Sign-ins and breaks are being recorded at {app.time_of_entry(at)}. Esc returns to now.")
   }
 }
