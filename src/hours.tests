@@ -1,5 +1,7 @@
 import ./board { Move }
-import ./fixtures { board_after, north, south }
+import ./day { Day }
+import ./desk { Desk }
+import ./fixtures { board_after, example_company, first_day, north, south }
 
 fn periods(hours: Hours) -> List<Text> {
   hours.overtime.map(period => "{period.start / 60}-{period.end / 60} {period.rule.title()}")
@@ -55,4 +57,19 @@ test "overtime is named after the limit that was passed first, however long ago 
     board = board_after([(0, "Ana", north), (left_at, "Ana", :out), (600, "Ana", north)])
     expect periods(Hours.of(board, "Ana", 610 * 60)) == ["55-{left_at} Five", "600-610 {rule}"]
   }
+}
+
+test "of limits that tie, overtime is named after the longest break, whatever the rules' order" {
+  var desk = Desk.example([])
+  var company = example_company()
+  if each(false, true) { company.rules.swap(0, 1) }
+  desk.app.day = Day.new(company, first_day)
+  for (time, key) in [(1000, "i"), (1055, "b"), (1100, "r"), (1155, "b"), (1205, "r"), (1310, "")] {
+    desk.press_at(time, key)
+  }
+
+  expect desk.text().contains("is due a rest (Meal break)")
+  desk.press("o")
+  expect desk.minutes("Ana") == (175, 10)
+  expect desk.cell("Ana", "overtime_periods") == "13:00:00-13:10:00 Meal break"
 }
