@@ -86,12 +86,25 @@ spec fn is_rightly_named(period: Overtime, rules: [Rule], stints: [Stint], index
     and period.end == stints[index].end
     and is_past(period.rule, stints, index, period.start)
     and is_passed_first(period.rule, rules, stints, index)
+    and hides_no_longer_break(period.rule, rules, stints, index)
 }
 
 spec fn is_passed_first(rule: Rule, rules: [Rule], stints: [Stint], index: Int) -> Bool {
   rules.has(rule) and every other in rules {
     every second: Int {
       if was_passed_by(other, stints, index, second) { was_passed_by(rule, stints, index, second) }
+    }
+  }
+}
+
+// No rule with a longer break was passed in the same second as this one, or sooner.
+spec fn hides_no_longer_break(rule: Rule, rules: [Rule], stints: [Stint], index: Int) -> Bool {
+  every other in rules {
+    every second: Int {
+      if other.break_minutes() > rule.break_minutes()
+          and was_passed_by(other, stints, index, second) {
+        was_passed_by(rule, stints, index, second - 1)
+      }
     }
   }
 }
@@ -115,6 +128,7 @@ fn overtime(rules: Rules, stints: [Stint]) -> List<Overtime> {
   }
 
   // Each period is named after a rule that it breaks, and no other's limit was passed before that.
+  // A tie never hides a longer break.
   claim every period in result {
     any index in 0..stints.size { is_rightly_named(period, rules, stints, index) }
   }
@@ -145,6 +159,7 @@ fn first_limit(rules: Rules, stints: [Stint], index: Size) -> (Int, Rule) {
   }
 
   claim is_passed_first(result.1, rules, stints, index)
+  claim hides_no_longer_break(result.1, rules, stints, index)
 
   rules.map(rule => (rule.passed_at(stints, index), rule)).min_by(((passed, _)) => passed)
     else panic("there's at least one rule")
