@@ -50,6 +50,7 @@ The owner has settled these:
 - In `overtime_by_call`, calls with the same title share an item, as does all time with no call. Items are in the order of their first overtime.
 - It's the running total of those items that's rounded up, so 20 seconds in Class and then 20 in Pas de deux are `Class: 1; Pas de deux: 0`.
 - A `c` or `e` that's dated before the call on that studio's card was started is refused, and names that call and time.
+- The spreadsheet breaks a tie between limits as the card does, and names the one with the longest break.
 - A sign-out from a break, by `o`, `e` or `c`, is that dancer's latest sign-out for dating any late entry. It adds no work, and doesn't change the spreadsheet's `last_out`.
 
 These are the program's own choices:

@@ -163,8 +163,9 @@ These are proved for any rules and any sign-ins, apart from what's listed as onl
   undo takes off the latest entry, and a redo puts it back.
 - **Hours.** The minutes worked, walked and over are each the seconds on record, added up and rounded
   up once. Each second that a dancer works past any limit is in exactly one of their periods of
-  overtime, and no other second is. A period is named after the rule whose limit was passed first.
-  Once a dancer is signed out, all of their walks are counted in full, even one that they're still on.
+  overtime, and no other second is. A period is named after the rule whose limit was passed first,
+  and of those that tie, the one with the longest break. Once a dancer is signed out, all of their
+  walks are counted in full, even one that they're still on.
 - **Overtime by call.** A dancer's items add up to their overtime. A walk counts for the call that it
   signed them in to, and other work for the call in their studio. Each title with any overtime has
   one item, which is less than a minute from its exact time, and no other title is listed.

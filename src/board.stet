@@ -33,8 +33,7 @@ pub type Refusal = unknown_dancer(Text) | unknown_studio(Text) | too_early(dance
 // The dancer reaches the rule's limit at the second `at`, if they keep working.
 pub data Limit { at: Int, dancer: Text, rule: Rule }
 
-// Sorts the earliest first, and then the one that needs the longest break.
-pub fn Limit.order(self) -> (Int, Int) { (@at, -@rule.break_minutes()) }
+pub fn Limit.order(self) -> (Int, Int) { @rule.order(@at) }
 
 pub fn Board.new(take company: Company) -> Board {
   claim result.company == old company

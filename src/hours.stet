@@ -161,6 +161,8 @@ fn first_limit(rules: Rules, stints: [Stint], index: Size) -> (Int, Rule) {
   claim is_passed_first(result.1, rules, stints, index)
   claim hides_no_longer_break(result.1, rules, stints, index)
 
-  rules.map(rule => (rule.passed_at(stints, index), rule)).min_by(((passed, _)) => passed)
+  rules
+      .map(rule => (rule.passed_at(stints, index), rule))
+      .min_by(((passed, rule)) => rule.order(passed))
     else panic("there's at least one rule")
 }

@@ -27,6 +27,9 @@ pub fn Rule.break_minutes(self) -> Minutes {
   if self is :rest(rest) { rest.break_minutes } else { 0 }
 }
 
+// Sorts limits with the earliest first, and then the one that needs the longest break.
+pub fn Rule.order(self, limit_at: Int) -> (Int, Int) { (limit_at, -@break_minutes()) }
+
 // Says what each rule means: whether a dancer who's still in the stint at `index` during `second`
 // is working past its limit.
 pub spec fn is_past(rule: Rule, stints: [Stint], index: Int, second: Int) -> Bool {
