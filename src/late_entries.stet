@@ -51,9 +51,21 @@ fn places_at(entries: [Entry], at: Second) -> Map<Text, Place> {
   }
 
   var places = Map<Text, Place>()
-  for entry in entries {
+  for index, entry in entries {
+    invariant every dancer: Text {
+      (places.get(dancer) else :out) == place_at(entries[..index], dancer, at)
+    }
+
     if entry.at.seconds() > at { continue }
-    for move in entry.moves { places[move.dancer] = move.to }
+    for made, move in entry.moves {
+      invariant every dancer: Text {
+        (places.get(dancer) else :out)
+          == (entry.moves[..made].last_where(other => other.dancer == dancer)?.to
+            else place_at(entries[..index], dancer, at))
+      }
+
+      places[move.dancer] = move.to
+    }
   }
 
   places

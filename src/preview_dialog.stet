@@ -34,7 +34,7 @@ pub fn show(edit app: App, take state: Previewing, now: Second) {
   // A move that's made now can be refused only if the computer's clock has been set back.
   recasts = {
     offered = preview.recasts(app.day.board, app.studio(), now)
-    for recast in offered { late_entries.check_order(app.day.entries, recast.moves, now) }
+    late_entries.check_order(app.day.entries, offered.flat_map(recast => recast.moves), now)
     offered
   } catch refusal {
     app.dialog = none
