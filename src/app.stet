@@ -111,7 +111,19 @@ pub fn App.objection(self, key: RoomKey, studio: Str, at: Second) -> Text? {
   if reasons.is_empty() { none } else { reasons.join(" ") }
 }
 
+// If a key was recorded, it left out nobody who was at the place `from` at its time.
+spec fn moved_everyone(before: Day, after: Day, from: Place, to: Place, at: Second) -> Bool {
+  after.entries == before.entries or every dancer, _ in before.board.timelines {
+    late_entries.place_at(before.entries, dancer, at) != from
+      or after.board.shows(Move { dancer, to })
+  }
+}
+
 pub fn App.call_break(edit self, now: Second) {
+  spec room = (old self).studio()
+  claim moved_everyone(old @day, @day, :studio(room), :break_from(room), now)
+
+  proof day.unmoved_dancers_stay(@day, now)
   if @objection(:call_break, @studio(), now) is some(reason) { return @warn(reason) }
   dancers = @day.board.dancers_in(@studio())
   if dancers.is_empty() { return @warn("Nobody is in {@studio()}.") }
@@ -135,9 +147,18 @@ pub fn App.resume(edit self, now: Second) {
     every dancer in expected { rest.came_back_rested(before, @day.board, dancer, now) }
   }
 
+  // That's everyone who was on the break then, if it's entered late.
+  claim moved_everyone(old @day, @day, :break_from((old self).studio()), to, now)
+
+  proof day.unmoved_dancers_stay(@day, now)
   if @objection(:resume, @studio(), now) is some(reason) { return @warn(reason) }
   dancers = @day.board.dancers_on_break(@studio())
   if dancers.is_empty() { return @warn("Nobody is on a break from {@studio()}.") }
+  prove every dancer, _ in before.timelines {
+    late_entries.place_at(@day.entries, dancer, now) != :break_from(@studio())
+      or dancers.has(dancer)
+  }
+
   @bring_in(dancers, now)
 }
 
@@ -193,6 +214,11 @@ pub fn App.end_call(edit self, now: Second) {
     }
   }
 
+  // If it's entered late, it signs out everyone who was there then.
+  claim moved_everyone(old @day, @day, :studio(room), :out, now)
+  claim moved_everyone(old @day, @day, :break_from(room), :out, now)
+
+  proof day.unmoved_dancers_stay(@day, now)
   if @objection(:change_call([]), @studio(), now) is some(reason) { return @warn(reason) }
   moves = calls.moves_for_cast(@day.board, @studio(), [])
   ending = @day.board.running.get(@studio()).map(slot => CallChange.ended(slot))
@@ -287,6 +313,10 @@ fn App.bring_in(edit self, dancers: [Text], now: Second) {
 
   spec to = Place.studio((old self).studio())
   claim if every dancer in dancers { (old @day).allows(Move { dancer, to }, now) } {
+    every dancer in dancers { @day.board.shows(Move { dancer, to }) }
+  }
+
+  claim if @day.entries != old @day.entries {
     every dancer in dancers { @day.board.shows(Move { dancer, to }) }
   }
 

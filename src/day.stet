@@ -189,3 +189,24 @@ pub proof fn entries_decide_the_board(one: Day, other: Day) {
 
   claim identical(one.board, other.board)
 }
+
+// Anyone who hasn't been moved since a time is still where they were then.
+pub proof fn unmoved_dancers_stay(day: Day, at: Second) {
+  claim every dancer, _ in day.board.timelines {
+    late_entries.is_moved_since(day.entries, dancer, at)
+      or day.board.shows(Move { dancer, to: late_entries.place_at(day.entries, dancer, at) })
+  } by {
+    unmoved_dancer_stays(day.board.company, day.entries, dancer, at)
+  }
+}
+
+proof fn unmoved_dancer_stays(company: Company, entries: [Entry], dancer: Text, at: Second) {
+  claim if board_from(company, entries) is some(board) and board.timelines.has(dancer) {
+    late_entries.is_moved_since(entries, dancer, at)
+      or board.shows(Move { dancer, to: late_entries.place_at(entries, dancer, at) })
+  }
+
+  if entries.size > 0 {
+    unmoved_dancer_stays(company, entries[..entries.size - 1], dancer, at)
+  }
+}
