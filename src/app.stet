@@ -230,6 +230,8 @@ pub fn App.end_call(edit self, now: Second) {
 }
 
 pub fn App.open_preview(edit self, now: Second) {
+  claim identical(@day, old @day) and @backdated_to == old @backdated_to
+
   if preview.limiting_dancers(@day.board, @studio(), now) is [dancer, ..] {
     @dialog = :preview(Previewing { selected: Choice { dancers: [dancer] } })
   } else if @day.board.running.has(@studio())

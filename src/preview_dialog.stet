@@ -21,7 +21,10 @@ type Section = released | call | run_over
 
 pub fn show(edit app: App, take state: Previewing, now: Second) {
   // Nothing changes unless Enter is pressed.
-  claim if App.choose never called { identical(app.day, old app.day) }
+  claim if App.choose never called {
+    identical(app.day, old app.day) and app.backdated_to == old app.backdated_to
+  }
+
   claim before App.choose(chooser, recast, at) {
     last ui.is_pressed(:enter) returned true
       and at == now
@@ -97,7 +100,7 @@ pub fn show(edit app: App, take state: Previewing, now: Second) {
 
 // A room that's on a break has nobody to release, but its call still has a plan.
 pub fn show_resting(edit app: App, now: Second) {
-  claim identical(app.day, old app.day)
+  claim identical(app.day, old app.day) and app.backdated_to == old app.backdated_to
 
   ui.dialog("plan", "{app.studio()} is on a break", :fixed(dialog_columns), :fill, gap: 1, () => {
     ui.text("This has the room resume as soon as its break is over.")
