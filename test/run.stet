@@ -90,6 +90,9 @@ fn write_busy_day() {
     }
   }
 
+  // Whatever the time of day, this is later than any key.
+  entries.push(call_entry("Encore", "Studio 1", Clock.now() + 1h))
+
   cast = List.filled_by(300, number => "\"Dancer {number}\"").join(", ")
   call = `"title": "Finale", "studio": "Studio 0", "start": "0:00", "end": "36:00"`
 
@@ -111,5 +114,6 @@ fn main() {
   write_busy_day()
   run_board("bup\r", "signed out")
   run_board("c\rp\re", "Finale ended in Studio 0, 299 signed out")
+  run_board("t0000\rbrec\r2e", "Encore was started in Studio 1 later than that")
   check_hours(300)
 }
