@@ -156,11 +156,16 @@ These are proved for any rules and any sign-ins, apart from what's listed as onl
   sending for them would cut one short.
   - Only tested: the preview's note about that understudy, the rule that's named, and the dancer on
     a resting room's card.
-- **Sign-ins.** A sign-in, sign-out or break is refused exactly when it has an unknown name, or is
-  dated before that dancer's latest, even a sign-out from a break, and then nothing changes. Otherwise
+- **Sign-ins.** One dancer's sign-in, sign-out or break is refused exactly when it has an unknown name,
+  or is dated before their latest, even a sign-out from a break, and then nothing changes. Otherwise
   it puts the dancer where it says, keeps their earlier work, and changes nobody else. The board
   depends only on the company and the day's entries, which are the changes that you've recorded. An
   undo takes off the latest entry, and a redo puts it back.
+- **Late entries.** A late `b`, `r` or `e` that's accepted moves everyone whom it would have moved at
+  that time.
+  - Only tested: the same for `c`, that a `c` or `e` is refused before the start of the call on the
+    card, that nothing else is refused, whom and what a refusal names, that a refused `b` or `r`
+    changes nothing, and that days with such entries from an earlier version still open.
 - **Hours.** The minutes worked, walked and over are each the seconds on record, added up and rounded
   up once. Each second that a dancer works past any limit is in exactly one of their periods of
   overtime, and no other second is. A period is named after the rule whose limit was passed first,
@@ -177,11 +182,12 @@ These are proved for any rules and any sign-ins, apart from what's listed as onl
   next break that were previewed in that second, and moves nobody else. A dancer who stays until the
   time given for running over, and then leaves, gains just the overtime that was previewed.
   - Only tested: that the preview opens, shuts out the other keys and takes the selected choice, the
-    order of the choices, and when a release of several dancers is offered and who's in it.
+    order of the choices, and when a release of several dancers is offered and who's in it. So is that
+    an earlier time and its banner come back, unless you make a choice.
 - **Calls.** A sheet that's accepted has only the company's studios and dancers, no empty cast, no end
   that isn't after its start, and no two calls at once in a studio. In the list of calls, nothing
-  changes unless you press `Enter`. Starting or ending a call is one entry, or changes nothing if a
-  dancer is refused. It leaves just the chosen dancers in the room and nobody on a break from it,
+  changes unless you press `Enter`. Starting or ending a call is one entry, or changes nothing if
+  it's refused. It leaves just the chosen dancers in the room and nobody on a break from it,
   touches nobody else, and gives each dancer the day that their own sign-in or sign-out alone would.
   No other entry changes which call is running.
   - Only tested: that a good sheet is accepted, reading its times and groups, which call is selected,

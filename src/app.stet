@@ -133,7 +133,7 @@ pub fn App.call_break(edit self, now: Second) {
 pub fn App.resume(edit self, now: Second) {
   spec before = old @day.board
 
-  // Everyone who's expected comes back, unless the board refuses one of them.
+  // Everyone who's expected comes back, unless one of them is refused, or someone would be skipped.
   spec expected = before.dancers_on_break((old self).studio())
   spec to = Place.studio((old self).studio())
   claim if not late_entries.skips_anyone(old @day, :resume, (old self).studio(), now)

@@ -97,8 +97,7 @@ pub spec fn skips_anyone(day: Day, key: RoomKey, studio: Str, at: Second) -> Boo
   any dancer, _ in day.board.timelines { is_skipped(day, key, studio, dancer, at) }
 }
 
-// Returns the first dancer whom the key would have moved at that time, but who has been moved
-// since.
+// Returns the first dancer whom the key would have moved then, but who has been moved since.
 pub fn first_skipped(day: Day, key: RoomKey, studio: Str, at: Second) -> Text? {
   claim (result is not none) == skips_anyone(day, key, studio, at)
   claim if result is some(dancer) { is_skipped(day, key, studio, dancer, at) }
