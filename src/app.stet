@@ -154,11 +154,6 @@ pub fn App.resume(edit self, now: Second) {
   if @objection(:resume, @studio(), now) is some(reason) { return @warn(reason) }
   dancers = @day.board.dancers_on_break(@studio())
   if dancers.is_empty() { return @warn("Nobody is on a break from {@studio()}.") }
-  prove every dancer, _ in before.timelines {
-    late_entries.place_at(@day.entries, dancer, now) != :break_from(@studio())
-      or dancers.has(dancer)
-  }
-
   @bring_in(dancers, now)
 }
 
