@@ -81,10 +81,25 @@ call stays on its card until `e`, or that studio's next call.
 The preview can also release, as one change, everyone who shares the room's limit, or everyone who has
 a limit before the call's end.
 
-## Overtime by call
+## The spreadsheet
 
-The spreadsheet's last column, `overtime_by_call`, lists each call in which the dancer worked
-overtime, with its minutes, as in `(no call): 5; Class: 10; Pas de deux: 15`. It's empty if they had none.
+`s` replaces the day's spreadsheet, which has a row for each dancer who has signed in.
+
+| Column | What it means |
+|-|-|
+| `date`, `dancer` | The board's day, and the dancer's name. |
+| `first_in` | The time of their first sign-in. |
+| `last_out` | The time that they last left a studio, even if they had a walk to finish. Signing out from a break adds no work and doesn't change it. A dancer who's still signed in is counted up to the moment of saving, and marked `still in at` that time. |
+| `worked_minutes` | All of their time in studios and on walks, including overtime. |
+| `walking_minutes` | The part of that time that they spent walking between studios. |
+| `overtime_minutes` | The part that they worked past any limit, whether on rest or on the day. |
+| `overtime_periods` | When that was. Each period is named after the first limit that was passed. |
+| `overtime_by_call` | Each call in which they worked overtime, with its minutes, as in `(no call): 5; Class: 10`. |
+
+Each total is the day's seconds, added up and rounded up once. A recorded time that isn't on the
+board's date is marked, here and on the screen, as in `00:30:00 (+1 day)`.
+
+This is how overtime is shared among calls:
 
 - Overtime goes to the call that was running in the dancer's studio, whether or not they're in its
   cast, or else to `(no call)`.
@@ -94,7 +109,6 @@ overtime, with its minutes, as in `(no call): 5; Class: 10; Pas de deux: 15`. It
   their first overtime.
 - The items add up to `overtime_minutes`, since it's their running total that's rounded up. So 90
   seconds in each of two calls are 2 minutes and 1, and a call with under a minute can have 0.
-- A dancer who's still signed in is counted up to the moment of saving.
 
 The column goes by what was recorded, so restarting, or changing or removing the sheet, leaves it
 alone. To give an earlier day the column, open it with `--date` and press `s`.
