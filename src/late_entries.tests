@@ -121,6 +121,30 @@ test "a key that's too early for both a call and a dancer names both" {
     == "Pas de deux was started in Main Studio later than that, at 11:05. {ana_has_moved}"
 }
 
+test "a late call has no plan if a break would come before a sign-in, but it still starts" {
+  var desk = Desk.evening([(900, "i"), (1030, "Bi"), (1000, "c")])
+  expect desk.prose(29, 77)
+    .contains("There's no plan. Ben Okafor has already signed in or out later than that.")
+  desk.press("\r")
+  expect desk.text().contains("10:00: Class started in Main Studio, 6 signed in.")
+}
+
+test "a late resume is on a whole minute, so it can cut short a break that was entered live" {
+  (resumed, notice, minutes) = each(
+    (1055, "Ana Reyes is signed in 0:20 short of a full break (Hourly five).", (101, 50)),
+    (1056, "10:56: Ana Reyes signed in to Main Studio.", (100, 0)),
+  )
+
+  var desk = Desk.example([(1000, "i"), (1050, "")])
+  desk.wait(20s)
+  desk.press("b")
+  desk.press_at(1900, "")
+  desk.enter_late(resumed, "r")
+  expect desk.text().contains(notice)
+  desk.enter_late(1145, "o")
+  expect desk.minutes("Ana") == minutes
+}
+
 // The rest of these tests have the test company's first two dancers, in its first two studios.
 type Key =
   | sign_in(dancer_index: Size)

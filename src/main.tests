@@ -396,3 +396,63 @@ test "overtime by call is the same on a later day, whatever has become of the sh
     expect read_file(hours) == saved
   })
 }
+
+// Gives the machine the example company, and sets its clock to 19:00.
+fn in_the_evening(scene: fn()) {
+  on_machine(() => {
+    write_file("company.json", example_company_json.replace("Harbour", "Test"))
+    scenarios.move_clock(Clock.now().round_down(24h) + 19h - Clock.now())
+    scene()
+  })
+}
+
+test "yesterday's call can run past midnight" with scenarios {
+  in_the_evening(() => {
+    yesterday = time.date(Clock.now() - 24h)
+    calls = example_calls_json.replace("16:30", "23:30").replace("17:30", "24:45")
+    write_file("days/{yesterday}-calls.json", calls)
+    board = open_board("{command} --date {yesterday}")
+    press(board, "t2410\r3c", "23:30-00:45 (+1 day)")
+    press(board, "\r", "00:10 (+1 day): Notes started in Stage, 2 signed in.")
+    expect screen(board).contains("Past its 00:45 end")
+    press(board, "t2405\re", "Notes was started in Stage later than that, at 00:10 (+1 day).")
+    press(board, "t2440\res", "Saved the day's hours")
+    expect read_file("days/{yesterday}-hours.csv") is some(saved)
+      and saved.replace(`"`, "").contains("Ana Reyes,00:10:00 (+1 day),00:40:00 (+1 day),30,")
+  })
+}
+
+test "an earlier day's hours go by today's rules, but only once they're saved again"
+    with scenarios {
+  in_the_evening(() => {
+    (date, hours) = (time.date(Clock.now()), hours_path())
+    board = open_board()
+    board.type_text("t1000\rit1105\roqs")
+    expect board.wait_for_exit(3s) == 0
+    saved = read_file(hours) else panic("the hours weren't saved")
+    expect saved.replace(`"`, "").contains(",65,0,10,")
+
+    write_file("company.json", example_company_json.replace("Harbour", "Test").replace("55", "50"))
+    scenarios.move_clock(24h)
+    reopened = open_board("{command} --date {date}")
+    expect read_file(hours) == saved
+    press(reopened, "s", "Saved the day's hours")
+    expect read_file(hours) is some(again)
+      and again.replace(`"`, "").contains(",65,0,15,10:50:00-11:05:00 Hourly five,")
+  })
+}
+
+test "quitting ends the chance to redo, but not to undo" with scenarios {
+  in_the_evening(() => {
+    write_file(calls_path(), example_calls_json)
+    board = open_board()
+    board.type_text("t1000\rc\rt1045\reuqq")
+    expect board.wait_for_exit(3s) == 0
+
+    reopened = open_board()
+    press(reopened, "y", "There's nothing to redo.")
+    expect screen(reopened).contains("─ Class ─")
+    press(reopened, "q", "8 dancers are still signed in.")
+    press(reopened, "\x1bu", "Undid 10:00: Class started in Main Studio, 8 signed in.")
+  })
+}

@@ -89,6 +89,14 @@ test "a title can't split a row or become a formula" {
   expect desk.cell("Ana") == `'=Class, "A": 5`
 }
 
+test "a title is written as it is, even if it reads as two items" {
+  var desk = Desk.example([(1900, "")])
+  desk.app.call_sheet = example_calls_with("Class", "Act I; II")
+  desk.enter_late(1000, "c\r")
+  desk.enter_late(1105, "e")
+  expect desk.cell("Ana") == "Act I; II: 10"
+}
+
 const moving_keys = [
   "c\r", "c\x1b[D\r", "c \r", "e", "Ai", "Ci", "o", "b", "r", "p\x1b[B\r", "u", "y",
 ]

@@ -303,6 +303,27 @@ test "of several rooms' notices, the soonest comes first" {
   expect notices.map(line => copy line.cut(':').0) == ["Stage", "Main Studio"]
 }
 
+test "a notice of a longer rest comes after stops and warnings, and before rooms in overtime" {
+  stop = "STOP Main Studio: Ana Reyes is due a rest (Hourly five)"
+  warning = "Garden Studio must stop in 5:00 for Ben Okafor (Hourly five)"
+  notice =
+    "Stage: Cleo Marsh's Meal break is due at 17:05. Staying out until 17:58 would\ncount as it."
+  overtime = "Main Studio is in overtime for Ana Reyes (Nine-hour span)"
+  var desk = Desk.example([
+    (700, "i"),
+    (740, "o"),
+    (1405, "3Ci"),
+    (1600, "1Ai"),
+    (1610, "2Bi"),
+    (1658, "3b"),
+    (1700, ""),
+  ])
+
+  expect desk.text().contains("{stop}\n{warning}\n{notice}\nand 1 more\n")
+  desk.press("2b")
+  expect desk.text().contains("{stop}\n{notice}\n{overtime}\n17:00: Ben Okafor left")
+}
+
 test "notices of longer rests crowd out neither a stop, the selections nor a failed save" {
   stop_count = each(1..=3)
   var desk = desk_with_studios(each(4, 5, 12), (80, each(20..=25)))
