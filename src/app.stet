@@ -7,7 +7,8 @@ import ./backdating
 import ./board { CallChange, Move, Place }
 import ./call_sheet { CallSheet, Slot }
 import ./calls
-import ./day { Day, Entry }
+import ./day { Day }
+import ./entry { Entry }
 import ./late_entries { RoomKey }
 import ./preview { Choice, Recast }
 import ./rest { OwedRest }
@@ -104,7 +105,7 @@ pub fn App.objection(self, key: RoomKey, studio: Str, at: Second) -> Text? {
     reasons.push("{title} was started in {studio} later than that, at {time}.")
   }
 
-  if late_entries.first_skipped(@day, key, studio, at) is some(dancer) {
+  if late_entries.first_skipped(@day.board, @day.entries, key, studio, at) is some(dancer) {
     reasons.push(wording.refusal(:too_early(dancer)))
   }
 
@@ -136,8 +137,13 @@ pub fn App.resume(edit self, now: Second) {
   // Everyone who's expected comes back, unless one of them is refused, or someone would be skipped.
   spec expected = before.dancers_on_break((old self).studio())
   spec to = Place.studio((old self).studio())
-  claim if not late_entries.skips_anyone(old @day, :resume, (old self).studio(), now)
-      and every dancer in expected { (old @day).allows(Move { dancer, to }, now) } {
+  claim if not late_entries.skips_anyone(
+    before,
+    old @day.entries,
+    :resume,
+    (old self).studio(),
+    now,
+  ) and every dancer in expected { (old @day).allows(Move { dancer, to }, now) } {
     every dancer in expected { @day.board.shows(Move { dancer, to }) }
   }
 
@@ -171,7 +177,13 @@ pub fn App.start_call(edit self, slot: Slot, cast: [Text], now: Second) {
   claim if calls.moves_for_cast(before, slot.studio, cast) returns moves {
     if before.company.studios.has(slot.studio)
         and late_entries.later_call(old @day.entries, slot.studio, now) is none
-        and not late_entries.skips_anyone(old @day, :change_call(cast), slot.studio, now)
+        and not late_entries.skips_anyone(
+          before,
+          old @day.entries,
+          :change_call(cast),
+          slot.studio,
+          now,
+        )
         and every move in moves { (old @day).allows(move, now) } {
       @day.entries
           == old @day.entries
@@ -197,7 +209,7 @@ pub fn App.end_call(edit self, now: Second) {
   claim if calls.moves_for_cast(before, room, []) returns moves {
     if (before.running.has(room) or moves.size > 0)
         and late_entries.later_call(old @day.entries, room, now) is none
-        and not late_entries.skips_anyone(old @day, :change_call([]), room, now)
+        and not late_entries.skips_anyone(before, old @day.entries, :change_call([]), room, now)
         and every move in moves { (old @day).allows(move, now) } {
       @day.entries is [.., entry]
         and @day.entries == old @day.entries + [entry]

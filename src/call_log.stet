@@ -1,6 +1,6 @@
 // When each call really ran, and which call each sign-in was to. It's worked out from the day's
 // entries alone, so the call sheet has no say in it.
-import ./day { Entry }
+import ./entry { Entry }
 import ./timeline { Second }
 
 // Entries in the same second take effect in the order that they were made.

@@ -3,16 +3,9 @@ import json { Json }
 import time { Date }
 import ./board { Board, CallChange, Move }
 import ./company { Company }
+import ./entry { Entry }
 import ./late_entries
 import ./timeline { Second }
-
-// The moves that one key made, such as all of a room going on a break, and any call that it started
-// or ended.
-pub data Entry { at: Moment, moves: List<Move>, call: CallChange? = none }
-
-pub fn Entry.changes_call_in(self, studio: Str) -> Bool {
-  @call is some(change) and change.slot().studio == studio
-}
 
 pub type Day {
   pub readonly date: Date,
@@ -42,11 +35,6 @@ fn with_entry(board: Board, entry: Entry) -> Board? {
   var changed = copy board
   entry.apply_to(edit changed) catch _ { return none }
   changed
-}
-
-fn Entry.apply_to(self, edit board: Board) {
-  board.apply_all(@moves, @at.seconds())
-  if @call is some(change) { board.change_call(change) }
 }
 
 data SavedDay { entries: List<Entry> }

@@ -1,7 +1,7 @@
 // What stands in the way of an entry that's dated before others. It goes by the day's entries,
 // since a dancer's stints leave out a sign-out from a break.
 import ./board { Board, Move, Place, Refusal }
-import ./day { Day, Entry }
+import ./entry { Entry }
 import ./timeline { Second }
 
 // An entry for that very second comes before a new one, so it doesn't count.
@@ -87,27 +87,46 @@ fn RoomKey.is_for(self, board: Board, studio: Str, dancer: Str, place: Place) ->
   }
 }
 
-spec fn is_skipped(day: Day, key: RoomKey, studio: Str, dancer: Str, at: Second) -> Bool {
-  day.board.timelines.has(dancer)
-    and is_moved_since(day.entries, dancer, at)
-    and key.is_for(day.board, studio, dancer, place_at(day.entries, dancer, at))
+spec fn is_skipped(
+  board: Board,
+  entries: [Entry],
+  key: RoomKey,
+  studio: Str,
+  dancer: Str,
+  at: Second,
+) -> Bool {
+  board.timelines.has(dancer)
+    and is_moved_since(entries, dancer, at)
+    and key.is_for(board, studio, dancer, place_at(entries, dancer, at))
 }
 
-pub spec fn skips_anyone(day: Day, key: RoomKey, studio: Str, at: Second) -> Bool {
-  any dancer, _ in day.board.timelines { is_skipped(day, key, studio, dancer, at) }
+pub spec fn skips_anyone(
+  board: Board,
+  entries: [Entry],
+  key: RoomKey,
+  studio: Str,
+  at: Second,
+) -> Bool {
+  any dancer, _ in board.timelines { is_skipped(board, entries, key, studio, dancer, at) }
 }
 
 // Returns the first dancer whom the key would have moved then, but who has been moved since.
-pub fn first_skipped(day: Day, key: RoomKey, studio: Str, at: Second) -> Text? {
-  claim (result is not none) == skips_anyone(day, key, studio, at)
-  claim if result is some(dancer) { is_skipped(day, key, studio, dancer, at) }
+pub fn first_skipped(
+  board: Board,
+  entries: [Entry],
+  key: RoomKey,
+  studio: Str,
+  at: Second,
+) -> Text? {
+  claim (result is not none) == skips_anyone(board, entries, key, studio, at)
+  claim if result is some(dancer) { is_skipped(board, entries, key, studio, dancer, at) }
 
-  moved = moved_since(day.entries, at)
+  moved = moved_since(entries, at)
   if moved.is_empty() { return none }  // Most keys aren't late, and needn't go through every move.
 
-  places = places_at(day.entries, at)
-  day.board.timelines.keys().first_where(dancer => {
-    moved.has(dancer) and key.is_for(day.board, studio, dancer, places.get(dancer) else :out)
+  places = places_at(entries, at)
+  board.timelines.keys().first_where(dancer => {
+    moved.has(dancer) and key.is_for(board, studio, dancer, places.get(dancer) else :out)
   })
 }
 

@@ -4,8 +4,9 @@ import ./app { App }
 import ./board { Move }
 import ./call_log { CallLog }
 import ./call_sheet { Slot }
-import ./day { Day, Entry }
+import ./day { Day }
 import ./desk { Desk }
+import ./entry { Entry }
 import ./fixtures { first_day, test_company }
 
 // Enters the keys at this time, both on this board and after a restart, and returns the warning.

@@ -17,8 +17,9 @@ import ./app { App }
 import ./board
 import ./call_sheet { CallSheet }
 import ./company { Company }
-import ./day { Day, Entry }
+import ./day { Day }
 import ./day_files { DayFiles }
+import ./entry { Entry }
 import ./timeline { Second }
 import ./view
 import ./wording
