@@ -1,5 +1,6 @@
 // The state of the interface, and what the stage manager can do to it. There are no ports here, so
-// the caller says what time it is.
+// the caller says what time it is. `now` is always the clock's time, while `at` is the time that an
+// entry is recorded at, which is earlier if `t` has set one.
 import io
 import text_search
 import zone { Zone }
@@ -77,21 +78,21 @@ pub fn App.jump_to(edit self, initial: Char) {
   }
 }
 
-pub fn App.sign_in(edit self, now: Second) {
+pub fn App.sign_in(edit self, at: Second) {
   if @day.board.timeline(@dancer()).is_in(@studio()) {
     return @warn("{@dancer()} is already in {@studio()}.")
   }
 
-  @bring_in([@dancer()], now)
+  @bring_in([@dancer()], at)
 }
 
-pub fn App.sign_out(edit self, now: Second) {
+pub fn App.sign_out(edit self, at: Second) {
   if not @day.board.timeline(@dancer()).is_signed_in
       and not @day.board.on_break_from.has(@dancer()) {
     return @warn("{@dancer()} isn't signed in.")
   }
 
-  _ = @send([@dancer()], :out, now)
+  _ = @send([@dancer()], :out, at)
 }
 
 // Returns why it's too late to press this key for the studio at that time, or none if it isn't.
@@ -120,74 +121,68 @@ spec fn moved_everyone(before: Day, after: Day, from: Place, to: Place, at: Seco
   }
 }
 
-pub fn App.call_break(edit self, now: Second) {
+pub fn App.call_break(edit self, at: Second) {
   spec room = (old self).studio()
-  claim moved_everyone(old @day, @day, :studio(room), :break_from(room), now)
+  claim moved_everyone(old @day, @day, :studio(room), :break_from(room), at)
 
-  proof day.unmoved_dancers_stay(@day, now)
-  if @objection(:call_break, @studio(), now) is some(reason) { return @warn(reason) }
+  proof day.unmoved_dancers_stay(@day, at)
+  if @objection(:call_break, @studio(), at) is some(reason) { return @warn(reason) }
   dancers = @day.board.dancers_in(@studio())
   if dancers.is_empty() { return @warn("Nobody is in {@studio()}.") }
-  _ = @send(dancers, :break_from(@studio()), now)
+  _ = @send(dancers, :break_from(@studio()), at)
 }
 
-pub fn App.resume(edit self, now: Second) {
+pub fn App.resume(edit self, at: Second) {
   spec before = old @day.board
 
   // Everyone who's expected comes back, unless one of them is refused, or someone would be skipped.
   spec expected = before.dancers_on_break((old self).studio())
   spec to = Place.studio((old self).studio())
-  claim if not late_entries.skips_anyone(
-    before,
-    old @day.entries,
-    :resume,
-    (old self).studio(),
-    now,
-  ) and every dancer in expected { (old @day).allows(Move { dancer, to }, now) } {
+  claim if not late_entries.skips_anyone(before, old @day.entries, :resume, (old self).studio(), at)
+      and every dancer in expected { (old @day).can_record(Move { dancer, to }, at) } {
     every dancer in expected { @day.board.shows(Move { dancer, to }) }
   }
 
   // A room that comes back when the board says that its break is over has had a full break.
   claim if @day.entries != old @day.entries
-      and rest.are_ready(before, expected, (old self).studio(), now) {
-    every dancer in expected { rest.came_back_rested(before, @day.board, dancer, now) }
+      and rest.are_ready(before, expected, (old self).studio(), at) {
+    every dancer in expected { rest.came_back_rested(before, @day.board, dancer, at) }
   }
 
   // That's everyone who was on the break then, if it's entered late.
-  claim moved_everyone(old @day, @day, :break_from((old self).studio()), to, now)
+  claim moved_everyone(old @day, @day, :break_from((old self).studio()), to, at)
 
-  proof day.unmoved_dancers_stay(@day, now)
-  if @objection(:resume, @studio(), now) is some(reason) { return @warn(reason) }
+  proof day.unmoved_dancers_stay(@day, at)
+  if @objection(:resume, @studio(), at) is some(reason) { return @warn(reason) }
   dancers = @day.board.dancers_on_break(@studio())
   if dancers.is_empty() { return @warn("Nobody is on a break from {@studio()}.") }
-  @bring_in(dancers, now)
+  @bring_in(dancers, at)
 }
 
-pub fn App.open_calls(edit self, now: Second) {
+pub fn App.open_calls(edit self, at: Second) {
   listed = @call_sheet.calls_in(@studio())
   if listed.is_empty() { return @warn("There are no calls in {@studio()}.") }
   running = @day.board.running.get(@studio())
-  call_index = call_sheet.next_to_start(listed, running, Moment.from_seconds(now))
+  call_index = call_sheet.next_to_start(listed, running, Moment.from_seconds(at))
   @dialog = :call(Calling { call_index })
 }
 
-pub fn App.start_call(edit self, slot: Slot, cast: [Text], now: Second) {
+pub fn App.start_call(edit self, slot: Slot, cast: [Text], at: Second) {
   // It's one entry with just those moves, or else nothing changes.
   spec before = old @day.board
   claim if calls.moves_for_cast(before, slot.studio, cast) returns moves {
     if before.company.studios.has(slot.studio)
-        and late_entries.later_call(old @day.entries, slot.studio, now) is none
+        and late_entries.later_call(old @day.entries, slot.studio, at) is none
         and not late_entries.skips_anyone(
           before,
           old @day.entries,
           :change_call(cast),
           slot.studio,
-          now,
+          at,
         )
-        and every move in moves { (old @day).allows(move, now) } {
+        and every move in moves { (old @day).can_record(move, at) } {
       @day.entries
-          == old @day.entries
-            + [Entry { at: Moment.from_seconds(now), moves, call: :started(slot) }]
+          == old @day.entries + [Entry { at: Moment.from_seconds(at), moves, call: :started(slot) }]
         and @day.board.running.get(slot.studio) == slot
     } else {
       identical(@day, old @day)
@@ -195,26 +190,26 @@ pub fn App.start_call(edit self, slot: Slot, cast: [Text], now: Second) {
   }
 
   @dialog = none
-  if @objection(:change_call(cast), slot.studio, now) is some(reason) { return @warn(reason) }
-  owed = rest.most_owed(@day.board, cast, slot.studio, now)
+  if @objection(:change_call(cast), slot.studio, at) is some(reason) { return @warn(reason) }
+  owed = rest.most_owed(@day.board, cast, slot.studio, at)
   moves = calls.moves_for_cast(@day.board, slot.studio, cast)
-  if not @record(moves, now, :started(slot)) { return }
-  if owed is some(cut) { @warn_of_short_break(cut, now) }
+  if not @record(moves, at, :started(slot)) { return }
+  if owed is some(cut) { @warn_of_short_break(cut, at) }
 }
 
-pub fn App.end_call(edit self, now: Second) {
+pub fn App.end_call(edit self, at: Second) {
   // The same goes for ending one, and then no call is running.
   spec before = old @day.board
   spec room = (old self).studio()
   claim if calls.moves_for_cast(before, room, []) returns moves {
     if (before.running.has(room) or moves.size > 0)
-        and late_entries.later_call(old @day.entries, room, now) is none
-        and not late_entries.skips_anyone(before, old @day.entries, :change_call([]), room, now)
-        and every move in moves { (old @day).allows(move, now) } {
+        and late_entries.later_call(old @day.entries, room, at) is none
+        and not late_entries.skips_anyone(before, old @day.entries, :change_call([]), room, at)
+        and every move in moves { (old @day).can_record(move, at) } {
       @day.entries is [.., entry]
         and @day.entries == old @day.entries + [entry]
         and entry.moves == moves
-        and entry.at == Moment.from_seconds(now)
+        and entry.at == Moment.from_seconds(at)
         and not @day.board.running.has(room)
     } else {
       identical(@day, old @day)
@@ -222,18 +217,18 @@ pub fn App.end_call(edit self, now: Second) {
   }
 
   // If it's entered late, it signs out everyone who was there then.
-  claim moved_everyone(old @day, @day, :studio(room), :out, now)
-  claim moved_everyone(old @day, @day, :break_from(room), :out, now)
+  claim moved_everyone(old @day, @day, :studio(room), :out, at)
+  claim moved_everyone(old @day, @day, :break_from(room), :out, at)
 
-  proof day.unmoved_dancers_stay(@day, now)
-  if @objection(:change_call([]), @studio(), now) is some(reason) { return @warn(reason) }
+  proof day.unmoved_dancers_stay(@day, at)
+  if @objection(:change_call([]), @studio(), at) is some(reason) { return @warn(reason) }
   moves = calls.moves_for_cast(@day.board, @studio(), [])
   ending = @day.board.running.get(@studio()).map(slot => CallChange.ended(slot))
   if moves.is_empty() and ending is none {
     return @warn("Nobody is in {@studio()}, and no call is running there.")
   }
 
-  _ = @record(moves, now, ending)
+  _ = @record(moves, at, ending)
 }
 
 pub fn App.open_preview(edit self, now: Second) {
@@ -315,13 +310,13 @@ pub fn App.still_signed_in(self) -> Text? {
 
 // The board records what happens, so a sign-in that cuts a rest short gets a warning, not a
 // refusal.
-fn App.bring_in(edit self, dancers: [Text], now: Second) {
+fn App.bring_in(edit self, dancers: [Text], at: Second) {
   proved require every later in 0..dancers.size {
     every earlier in 0..later { dancers[earlier] != dancers[later] }
   }
 
   spec to = Place.studio((old self).studio())
-  claim if every dancer in dancers { (old @day).allows(Move { dancer, to }, now) } {
+  claim if every dancer in dancers { (old @day).can_record(Move { dancer, to }, at) } {
     every dancer in dancers { @day.board.shows(Move { dancer, to }) }
   }
 
@@ -332,8 +327,8 @@ fn App.bring_in(edit self, dancers: [Text], now: Second) {
   // Those who were ready, and only they, have a full break on record.
   claim if @day.entries != old @day.entries {
     every dancer in dancers {
-      rest.came_back_rested(old @day.board, @day.board, dancer, now)
-        == rest.is_ready(old @day.board, dancer, (old self).studio(), now)
+      rest.came_back_rested(old @day.board, @day.board, dancer, at)
+        == rest.is_ready(old @day.board, dancer, (old self).studio(), at)
     }
   }
 
@@ -341,39 +336,39 @@ fn App.bring_in(edit self, dancers: [Text], now: Second) {
   claim if @day.entries != old @day.entries {
     @notice is some(notice)
       and notice.is_warning == not every dancer in dancers {
-        rest.came_back_rested(old @day.board, @day.board, dancer, now)
+        rest.came_back_rested(old @day.board, @day.board, dancer, at)
       }
   }
 
   // The warning names such a dancer.
   claim before App.warn_of_short_break(warned, cut, _) {
     dancers.has(cut.dancer)
-      and not rest.came_back_rested(old @day.board, warned.day.board, cut.dancer, now)
+      and not rest.came_back_rested(old @day.board, warned.day.board, cut.dancer, at)
   }
 
-  owed = rest.most_owed(@day.board, dancers, @studio(), now)
-  if not @send(dancers, :studio(@studio()), now) { return }
+  owed = rest.most_owed(@day.board, dancers, @studio(), at)
+  if not @send(dancers, :studio(@studio()), at) { return }
   prove every dancer in dancers {
-    @day.board.leaves_out_walk(old @day.board, Move { dancer, to }, now)
+    @day.board.leaves_out_walk(old @day.board, Move { dancer, to }, at)
   }
 
   prove every dancer in dancers {
-    rest.came_back_rested(old @day.board, @day.board, dancer, now)
-      == rest.is_ready(old @day.board, dancer, (old self).studio(), now)
+    rest.came_back_rested(old @day.board, @day.board, dancer, at)
+      == rest.is_ready(old @day.board, dancer, (old self).studio(), at)
   } by {
-    rest.ready_means_rested(old @day.board, @day.board, Move { dancer, to }, now)
+    rest.ready_means_rested(old @day.board, @day.board, Move { dancer, to }, at)
   }
 
-  if owed is some(cut) { @warn_of_short_break(cut, now) }
+  if owed is some(cut) { @warn_of_short_break(cut, at) }
 }
 
-fn App.warn_of_short_break(edit self, cut: OwedRest, now: Second) {
-  missing = wording.countdown(cut.until - now)
+fn App.warn_of_short_break(edit self, cut: OwedRest, at: Second) {
+  missing = wording.countdown(cut.until - at)
   @warn("{cut.dancer} is signed in {missing} short of a full break ({cut.rule.title()}).")
 }
 
-fn App.send(edit self, dancers: [Text], to: Place, now: Second) -> Bool {
-  claim if every dancer in dancers { (old @day).allows(Move { dancer, to }, now) } {
+fn App.send(edit self, dancers: [Text], to: Place, at: Second) -> Bool {
+  claim if every dancer in dancers { (old @day).can_record(Move { dancer, to }, at) } {
     result and every dancer in dancers { @day.board.shows(Move { dancer, to }) }
   }
 
@@ -385,7 +380,7 @@ fn App.send(edit self, dancers: [Text], to: Place, now: Second) -> Bool {
     moves.last_where(move => move.dancer == dancer) == Move { dancer, to }
   }
 
-  @record(moves, now)
+  @record(moves, at)
 }
 
 // Returns whether the moves were accepted, and tells the stage manager either way.

@@ -77,10 +77,10 @@ pub spec fn Board.shows(self, move: Move) -> Bool {
   }
 }
 
-// The move names what the company has, and isn't dated before the dancer's latest.
-pub spec fn Board.allows(self, move: Move, at: Second) -> Bool {
+// The move names what the company has, and doesn't cut into the dancer's stints.
+pub spec fn Board.can_apply(self, move: Move, at: Second) -> Bool {
   @timelines.get(move.dancer) is some(timeline)
-    and not timeline.has_moved_since(at)
+    and not timeline.has_stint_past(at)
     and if move.to is :studio(studio) | :break_from(studio) { @company.studios.has(studio) }
 }
 
@@ -134,7 +134,7 @@ pub fn Board.apply(edit self, move: Move, at: Second) {
   claim if fails { identical(self, old self) }
 
   // A move that's in order is never refused, and puts the dancer where it says.
-  claim succeeds == (old self).allows(move, at)
+  claim succeeds == (old self).can_apply(move, at)
   claim if succeeds { @shows(move) }
 
   // It changes nothing about anyone else.
@@ -156,7 +156,7 @@ pub fn Board.apply(edit self, move: Move, at: Second) {
     fail Refusal.unknown_studio(studio)
   }
 
-  if timeline.has_moved_since(at) { fail Refusal.too_early(move.dancer) }
+  if timeline.has_stint_past(at) { fail Refusal.too_early(move.dancer) }
 
   if timeline.is_signed_in { timeline.sign_out(at) }
   _ = @on_break_from.swap_remove(move.dancer)
@@ -173,7 +173,7 @@ pub fn Board.apply(edit self, move: Move, at: Second) {
 // If one move is refused, those before it stay made.
 pub fn Board.apply_all(edit self, moves: [Move], at: Second) {
   claim @company == old @company
-  claim succeeds == every move in moves { (old self).allows(move, at) }
+  claim succeeds == every move in moves { (old self).can_apply(move, at) }
   claim if succeeds { @follows(old self, moves) }
   claim if succeeds and are_for_different_dancers(moves) {
     every move in moves {
@@ -185,7 +185,7 @@ pub fn Board.apply_all(edit self, moves: [Move], at: Second) {
 
   for index, move in moves {
     invariant @company == old @company and @follows(old self, moves[..index])
-    invariant every other in moves { @allows(other, at) == (old self).allows(other, at) }
+    invariant every other in moves { @can_apply(other, at) == (old self).can_apply(other, at) }
     invariant if are_for_different_dancers(moves) {
       every made in moves[..index] {
         @keeps_stints(old self, made, at)

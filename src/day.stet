@@ -52,19 +52,21 @@ pub fn Day.to_json(self) -> Text {
 }
 
 // The board can make the move, and no entry with a later time has moved that dancer.
-pub spec fn Day.allows(self, move: Move, at: Second) -> Bool {
-  @board.allows(move, at) and not late_entries.is_moved_since(@entries, move.dancer, at)
+pub spec fn Day.can_record(self, move: Move, at: Second) -> Bool {
+  @board.can_apply(move, at) and not late_entries.is_moved_since(@entries, move.dancer, at)
 }
 
 // Makes all of the moves and any change of call, or none of them.
 pub fn Day.record(edit self, take moves: List<Move>, at: Second, take call: CallChange? = none) {
   claim if fails { identical(self, old self) }
   claim succeeds
-    == ((every move in moves { (old self).allows(move, at) })
+    == ((every move in moves { (old self).can_record(move, at) })
       and if call is some(change) { (old @board).company.studios.has(change.slot().studio) })
 
   claim if call is none and (old @board).after(moves, at) returns moved {
-    if every move in moves { (old self).allows(move, at) } { succeeds and identical(@board, moved) }
+    if every move in moves { (old self).can_record(move, at) } {
+      succeeds and identical(@board, moved)
+    }
   }
 
   // A change of call adds nothing to what the moves do.

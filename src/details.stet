@@ -27,14 +27,14 @@ pub fn pane(name: Str, height: ui.Length, section_count: Size, section: fn(Size)
   ui.scroll_list(name, section_count, takes_focus: false, height: height, index => section(index))
 }
 
-// Shows the plan for a call that makes the `opening` moves now.
-pub fn show_plan(app: App, slot: Slot, opening: [Move], now: Second) {
+// Shows the plan for a call that makes the `opening` moves at that time.
+pub fn show_plan(app: App, slot: Slot, opening: [Move], at: Second) {
   end = slot.end.seconds()
-  if end <= now {
+  if end <= at {
     return ui.text("{slot.title} is past its {app.time_of_entry(end)} end.")
   }
 
-  plan = Plan.of(app.day.board, opening, slot.studio, now, end) catch refusal {
+  plan = Plan.of(app.day.board, opening, slot.studio, at, end) catch refusal {
     return ui.text("There's no plan. {wording.refusal(refusal)}")
   }
 

@@ -60,7 +60,8 @@ pub fn Timeline.is_in(self, studio: Str) -> Bool {
   @is_signed_in and @stints[@stints.size - 1].studio == studio
 }
 
-pub fn Timeline.has_moved_since(self, at: Second) -> Bool {
+// A sign-out from a break ends no stint, so this can't see one.
+pub fn Timeline.has_stint_past(self, at: Second) -> Bool {
   @stints.last() is some(last) and last.end > at
 }
 
@@ -79,7 +80,7 @@ pub fn Timeline.sign_in(
   walk_seconds: Size,
   is_sent_for: Bool = false,
 ) {
-  require not @is_signed_in, not @has_moved_since(at)
+  require not @is_signed_in, not @has_stint_past(at)
 
   spec earlier = old @stints
   claim @is_in(studio) and @stints.size == earlier.size + 1
@@ -116,7 +117,7 @@ pub fn Timeline.sign_in(
 }
 
 pub fn Timeline.sign_out(edit self, at: Second) {
-  require @is_signed_in, not @has_moved_since(at)
+  require @is_signed_in, not @has_stint_past(at)
 
   spec earlier = old @stints
   spec last = earlier.size - 1
