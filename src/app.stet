@@ -16,6 +16,7 @@ import ./rest { OwedRest }
 import ./rules { PositiveMinutes }
 import ./timeline { Second }
 import ./timesheet
+import ./wall_clock { WallClock }
 import ./wording
 
 pub data App {
@@ -45,18 +46,7 @@ pub data Notice { message: Text, is_warning: Bool = false }
 
 pub fn App.studio(self) -> Text { @day.board.company.studios[@studio_index] }
 pub fn App.dancer(self) -> Text { @day.board.company.dancers[@dancer_index].name }
-
-pub fn App.time_of_day(self, at: Second) -> Text { @zone.format("%H:%M", Moment.from_seconds(at)) }
-
-// Like `time_of_day`, but with the seconds if there are any.
-pub fn App.exact_time(self, at: Second) -> Text {
-  @zone.format(if at.floor_mod(60) == 0 { "%H:%M" } else { "%H:%M:%S" }, Moment.from_seconds(at))
-}
-
-// An entry can be made long after the board's day, so its time says if it's on another.
-pub fn App.time_of_entry(self, at: Second) -> Text {
-  @time_of_day(at) + wording.day_suffix(@day.date, @zone, at)
-}
+pub fn App.clock(self) -> WallClock { WallClock { date: @day.date, zone: @zone } }
 
 pub fn App.inform(edit self, take message: Text) { @notice = Notice { message } }
 pub fn App.warn(edit self, take message: Text) { @notice = Notice { message, is_warning: true } }
@@ -102,7 +92,7 @@ pub fn App.objection(self, key: RoomKey, studio: Str, at: Second) -> Text? {
   // The board can't tell a forgotten call from a correction of the one that's running.
   if key is :change_call(_)
       and late_entries.later_call(@day.entries, studio, at) is some((title, started)) {
-    time = @exact_time(started) + wording.day_suffix(@day.date, @zone, started)
+    time = @clock().dated_time(started, :exact)
     reasons.push("{title} was started in {studio} later than that, at {time}.")
   }
 
@@ -269,7 +259,7 @@ pub fn App.redo(edit self) {
 }
 
 pub fn App.backdate(edit self, digits: Str, now: Second) {
-  @backdated_to = backdating.read_time(digits, @day.date, @zone, now) catch problem {
+  @backdated_to = backdating.read_time(digits, @clock(), now) catch problem {
     return @warn(problem.message)
   }
 
@@ -401,5 +391,5 @@ fn App.describe(self, entry: Entry) -> Text {
     wording.moves(entry.moves)
   }
 
-  "{@time_of_entry(entry.at.seconds())}: {what}."
+  "{@clock().dated_time(entry.at.seconds())}: {what}."
 }

@@ -1,9 +1,13 @@
+import time { Date }
+import zone
+
 // Reads a time in London, and returns it in UTC.
 fn in_london(digits: Str, date: Str, now: Str) -> Text {
   london = zone.parse_posix("GMT0BST,M3.5.0/1,M10.5.0") else panic("that's a zone")
   day = Date.parse(date) else panic("that's a date")
   moment = time.parse(now) else panic("that's a time")
-  zone.format("%d %H:%M", Moment.from_seconds(read_time(digits, day, london, moment.seconds())))
+  at = read_time(digits, WallClock { date: day, zone: london }, moment.seconds())
+  zone.format("%d %H:%M", Moment.from_seconds(at))
 }
 
 test "a time is on the board's day, which can run past midnight" {

@@ -29,7 +29,7 @@ pub fn show(edit app: App, take state: Calling, at: Second) {
   call = listed[state.call_index]
   ticked = call.cast.filter(dancer => not state.unticked.has(dancer))
   clashes = app.call_sheet.clashes(call.slot, app.day.board.company)
-  title = "Start a call in {app.studio()} at {app.time_of_entry(at)}"
+  title = "Start a call in {app.studio()} at {app.clock().dated_time(at)}"
   ui.dialog("call", title, width: :fixed(dialog_columns), height: :fill, () => {
     call_list(app, listed, state.call_index)
     ui.separator()
@@ -76,7 +76,7 @@ fn call_list(app: App, listed: [Call], selected: Size) {
 }
 
 fn times(app: App, slot: Slot) -> Text {
-  "{app.time_of_entry(slot.start.seconds())}-{app.time_of_entry(slot.end.seconds())}"
+  "{app.clock().dated_time(slot.start.seconds())}-{app.clock().dated_time(slot.end.seconds())}"
 }
 
 fn cast_list(cast: [Text], clashes: [Call], edit state: Calling) {

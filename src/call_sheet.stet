@@ -1,8 +1,8 @@
 // The day's calls, as the stage manager wrote them down.
 import json { Json }
-import time { Date, TimeOfDay }
-import zone { LocalTime, Zone }
+import zone { LocalResult }
 import ./company { Company, Mistake }
+import ./wall_clock { WallClock }
 
 // What's rehearsed, where and when.
 pub data Slot { title: Text, studio: Text, start: Moment, end: Moment }
@@ -63,12 +63,7 @@ spec fn are_apart(calls: [Call]) -> Bool {
   }
 }
 
-pub fn CallSheet.parse(
-  contents: [u8],
-  company: Company,
-  date: Date,
-  local_zone: Zone,
-) -> CallSheet {
+pub fn CallSheet.parse(contents: [u8], company: Company, clock: WallClock) -> CallSheet {
   claim if succeeds {
     every call in result.calls { call.is_sound(company) }
   }
@@ -79,7 +74,7 @@ pub fn CallSheet.parse(
   sheet = json.decode_strict<WrittenSheet>(contents) catch e { fail Mistake { message: "{e}" } }
   var calls = List<Call>()
   for written in sheet.calls {
-    call = written.read(company, date, local_zone)
+    call = written.read(company, clock)
     clash = calls.find_where(other => {
       other.slot.studio == call.slot.studio and other.slot.overlaps(call.slot)
     })
@@ -101,11 +96,11 @@ fn WrittenCall.mistake(self, problem: Str) -> Mistake {
   Mistake { message: "the call {@label()} {problem}" }
 }
 
-fn WrittenCall.read(self, company: Company, date: Date, local_zone: Zone) -> Call {
+fn WrittenCall.read(self, company: Company, clock: WallClock) -> Call {
   claim if succeeds { result.is_sound(company) }
 
   if not company.studios.has(@studio) { fail @mistake("is in {@studio}, which isn't a studio") }
-  (start, end) = (@read_time(@start, date, local_zone), @read_time(@end, date, local_zone))
+  (start, end) = (@read_time(@start, clock), @read_time(@end, clock))
   if end <= start { fail @mistake("ends at {@end}, which isn't after its start") }
   Call { slot: Slot { title: @title, studio: @studio, start, end }, cast: @read_cast(company) }
 }
@@ -123,18 +118,17 @@ fn WrittenCall.read_cast(self, company: Company) -> List<Text> {
   cast
 }
 
-fn WrittenCall.read_time(self, text: Str, date: Date, local_zone: Zone) -> Moment {
-  wall = local_time(text, date) else fail @mistake("has {text}, which isn't a time like 14:30")
-  match local_zone.to_moment(wall) {
+// A time that the clocks show twice is the first.
+fn WrittenCall.read_time(self, text: Str, clock: WallClock) -> Moment {
+  shown = when_showing(text, clock) else fail @mistake("has {text}, which isn't a time like 14:30")
+  match shown {
     :unique(first) | :ambiguous(first, _) => first
     :skipped(_, _) => fail @mistake("has {text}, which the clocks skip")
   }
 }
 
-// A day that runs past midnight carries on counting its hours, so 24:30 is half past midnight.
-fn local_time(text: Str, date: Date) -> LocalTime? {
+fn when_showing(text: Str, clock: WallClock) -> LocalResult? {
   (before, some(after)) = text.cut(':') else return none
   if before.size > 2 or after.size != 2 { return none }
-  (hours, minutes) = (Int(try before.parse_digits(10)), Int(try after.parse_digits(10)))
-  LocalTime { date: try date.plus_days(hours / 24), time: try TimeOfDay.of(hours % 24, minutes, 0) }
+  clock.when_showing(Int(try before.parse_digits(10)), Int(try after.parse_digits(10)))
 }

@@ -1,4 +1,5 @@
-import ./fixtures { example_calls, example_calls_with, example_company, first_day }
+import time { Date }
+import ./fixtures { example_calls, example_calls_with, example_company, utc_clock }
 
 fn mistake_with(part: Str, replacement: Str) -> Text {
   _ = example_calls_with(part, replacement) catch e { return e.message }
@@ -43,7 +44,7 @@ test "a cast can't be empty, even by way of an empty group" {
   var company = example_company()
   company.groups[0].dancers = []
   written = WrittenCall { title: "A", studio: "Stage", start: "9:00", end: "9:30", cast: ["Corps"] }
-  expect written.read(company, first_day, Zone.new_utc()) fails Mistake {
+  expect written.read(company, utc_clock()) fails Mistake {
     message: "the call A at 9:00 has an empty cast",
   }
 }
@@ -63,9 +64,10 @@ test "a misspelled or missing field of a call is refused" {
 test "times are local, and one that the clocks show twice is the first" {
   london = zone.parse_posix("GMT0BST,M3.5.0/1,M10.5.0") else panic("that's a zone")
   written = WrittenCall { title: "A", studio: "Stage", start: "23:00", end: "25:30", cast: [] }
-  expect written.read_time("25:30", Date { year: 2027, month: 10, day: 30 }, london)
-    == time.parse("2027-10-31T00:30:00Z")
-  expect written.read_time("25:30", Date { year: 2027, month: 3, day: 27 }, london) fails Mistake {
+  autumn = WallClock { date: Date { year: 2027, month: 10, day: 30 }, zone: london }
+  spring = WallClock { date: Date { year: 2027, month: 3, day: 27 }, zone: london }
+  expect written.read_time("25:30", autumn) == time.parse("2027-10-31T00:30:00Z")
+  expect written.read_time("25:30", spring) fails Mistake {
     message: "the call A at 23:00 has 25:30, which the clocks skip",
   }
 }

@@ -31,14 +31,17 @@ pub fn pane(name: Str, height: ui.Length, section_count: Size, section: fn(Size)
 pub fn show_plan(app: App, slot: Slot, opening: [Move], at: Second) {
   end = slot.end.seconds()
   if end <= at {
-    return ui.text("{slot.title} is past its {app.time_of_entry(end)} end.")
+    return ui.text("{slot.title} is past its {app.clock().dated_time(end)} end.")
   }
 
   plan = Plan.of(app.day.board, opening, slot.studio, at, end) catch refusal {
     return ui.text("There's no plan. {wording.refusal(refusal)}")
   }
 
-  ui.text("The plan for {slot.title}, until {app.time_of_entry(end)}", style: Style { bold: true })
+  ui.text("The plan for {slot.title}, until {app.clock().dated_time(end)}", style: Style {
+    bold: true,
+  })
+
   ui.column(padding: (2, 0), () => {
     breaks = plan.breaks.size
     ui.text(
@@ -47,7 +50,7 @@ pub fn show_plan(app: App, slot: Slot, opening: [Move], at: Second) {
     )
 
     for pause in plan.breaks {
-      times = "{app.exact_time(pause.start)}-{app.exact_time(pause.end)}"
+      times = "{app.clock().time(pause.start, :exact)}-{app.clock().time(pause.end, :exact)}"
       ui.text("{times} {pause.dancer} ({pause.rule.title()})")
       if pause.length_rule is some(rule) { ui.text("  {rule.title()} sets its length") }
     }

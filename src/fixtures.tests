@@ -1,10 +1,11 @@
 // The small company that most tests use.
 import time { Date }
 import zone { Zone }
-import ./call_sheet { CallSheet }
 import ./board { Board, Limit, Move, Place }
+import ./call_sheet { CallSheet }
 import ./company { Company }
 import ./timeline { Stint }
+import ./wall_clock { WallClock }
 
 pub const company_json = """
   \{
@@ -30,6 +31,10 @@ pub const company_json = """
 // The tests' minutes count from the start of this day.
 pub const first_day = Date { year: 1970, month: 1, day: 1 }
 
+const utc = Zone.new_utc()
+
+pub fn utc_clock() -> WallClock { WallClock { date: first_day, zone: utc } }
+
 pub fn test_company() -> Company { Company.parse(company_json) }
 
 pub const example_company_json: [u8] = embed "../example/company.json"
@@ -40,11 +45,11 @@ pub fn example_company() -> Company { Company.parse(example_company_json) }
 // Returns the example's calls, once `part` of their file has been replaced.
 pub fn example_calls_with(part: Str, replacement: Str) -> CallSheet {
   contents = example_calls_json.replace(part, replacement)
-  CallSheet.parse(contents, example_company(), first_day, Zone.new_utc())
+  CallSheet.parse(contents, example_company(), utc_clock())
 }
 
 pub fn example_calls() -> CallSheet {
-  CallSheet.parse(example_calls_json, example_company(), first_day, Zone.new_utc())
+  CallSheet.parse(example_calls_json, example_company(), utc_clock())
 }
 
 // Returns stints that start and end at these minutes.

@@ -262,7 +262,7 @@ test "a late key for a room moves just whom it would have then, or else names wh
       expect after.day == before.day
       expect after.notice is some(notice)
         and notice.message.contains("{slot.title} was started")
-        and notice.message.contains(before.exact_time(slot.start.seconds()))
+        and notice.message.contains(before.clock().time(slot.start.seconds(), :exact))
         and (skipped.is_empty() or skipped.any(move => notice.message.contains(move.dancer)))
     } else if in_the_way.is_empty() {
       expect before.moves_made_by(key, at) == then

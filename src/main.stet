@@ -22,6 +22,7 @@ import ./day_files { DayFiles }
 import ./entry { Entry }
 import ./timeline { Second }
 import ./view
+import ./wall_clock { WallClock }
 import ./wording
 
 // Follows dancers across studios, and warns when a room must stop for someone's rest.
@@ -61,7 +62,7 @@ fn load_calls(company: Company, files: DayFiles, local_zone: zone.Zone) -> CallS
   }
 
   contents = written else return CallSheet {}
-  CallSheet.parse(contents, company, files.date, local_zone) catch e {
+  CallSheet.parse(contents, company, WallClock { date: files.date, zone: local_zone }) catch e {
     fail Failure { message: "{files.calls().display()}: {e.message}" }
   }
 }

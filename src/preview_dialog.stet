@@ -159,7 +159,7 @@ fn countdown_line(app: App, subject: Str, countdown: Limit?, now: Second) {
   standing = if limit.at < now {
     "is {wording.countdown(now - limit.at)} over"
   } else {
-    "has {wording.countdown(limit.at - now)}, until {app.time_of_day(limit.at)}"
+    "has {wording.countdown(limit.at - now)}, until {app.clock().time(limit.at)}"
   }
 
   style = Style { color: tone_of(app.day.board, limit, now).color }
@@ -175,7 +175,7 @@ fn break_line(app: App, countdown: Limit?, next_break: Limit?, now: Second) {
 
 fn run_over(app: App, minutes: PositiveMinutes, now: Second) {
   outcome = preview.run_over(app.day.board, app.studio(), minutes, now)
-  ui.label("Or run over by {wording.length(minutes)}, until {app.time_of_day(outcome.until)}")
+  ui.label("Or run over by {wording.length(minutes)}, until {app.clock().time(outcome.until)}")
   ui.column(padding: (2, 0), () => details.show_overtime(outcome.added_minutes))
 }
 
@@ -187,7 +187,7 @@ fn running_call(app: App, now: Second) {
   end = slot.end.seconds()
   if now < end and board.countdown(app.studio()) is some(limit) and limit.at < end {
     outcome = preview.run_until(board, app.studio(), end, now)
-    ui.label("Or run on to the end at {app.time_of_day(end)}, with no break")
+    ui.label("Or run on to the end at {app.clock().time(end)}, with no break")
     ui.column(padding: (2, 0), () => details.show_overtime(outcome.added_minutes))
   }
 }

@@ -44,7 +44,7 @@ data CallNote { title: Text, ending: Text, style: Style }
 
 fn call_note(app: App, studio: Str, now: Second) -> CallNote? {
   Slot { title, end, .. } = try app.day.board.running.get(studio)
-  time = app.time_of_day(end.seconds())
+  time = app.clock().time(end.seconds())
   if now < end.seconds() {
     return CallNote { title, ending: "Ends at {time}", style: Style {} }
   }
@@ -84,8 +84,8 @@ fn working_status(app: App, limit: Limit, next_break: Limit?, now: Second) -> (T
   match tone {
     :stop => (tone, "STOP for a break")
     :overtime => overtime_status(next_break, now)
-    _ if limit.rule is :rest(_) => (tone, "Break at {app.time_of_day(limit.at)}")
-    else => (tone, "Overtime at {app.time_of_day(limit.at)}")
+    _ if limit.rule is :rest(_) => (tone, "Break at {app.clock().time(limit.at)}")
+    else => (tone, "Overtime at {app.clock().time(limit.at)}")
   }
 }
 
@@ -108,15 +108,13 @@ fn empty_room_card(app: App, studio: Str, now: Second) -> Card {
     else return Card { tone: :clear, clock: "-:--", status: "Ready to resume" }
 
   back_at = time_to_resume(app.day.board, studio, owed.until)
-  status = match back_at.floor_mod(60) {
-    0 => "Rest until {app.time_of_day(back_at)}"
-    seconds => "Rest to {app.time_of_day(back_at)}:{seconds.zero_pad(2)}"
-  }
 
+  // "Until" leaves no room on a narrow card for the seconds.
+  until = if back_at.floor_mod(60) == 0 { "until" } else { "to" }
   Card {
     tone: :resting,
     clock: wording.countdown(owed.until - now),
-    status,
+    status: "Rest {until} {app.clock().time(back_at, :exact)}",
     dancer: owed.dancer,
     rule: owed.rule.title(),
   }

@@ -6,7 +6,7 @@ import ./charges
 import ./day { Day }
 import ./hours { Hours }
 import ./timeline { Second }
-import ./wording
+import ./wall_clock { WallClock }
 
 pub fn to_csv(day: Day, local_zone: Zone, now: Second) -> Text {
   var writer = csv.Writer.for_people(',')
@@ -15,18 +15,20 @@ pub fn to_csv(day: Day, local_zone: Zone, now: Second) -> Text {
     "overtime_minutes", "overtime_periods", "overtime_by_call",
   ])
 
+  clock = WallClock { date: day.date, zone: local_zone }
   log = CallLog.of(day.entries)
   for dancer, timeline in day.board.timelines {
     if timeline.stints.is_empty() { continue }
     hours = Hours.of(day.board, dancer, now)
     last_out = if timeline.is_signed_in {
-      "still in at {clock(day, local_zone, now)}"
+      "still in at {clock.dated_time(now, :seconds)}"
     } else {
-      clock(day, local_zone, timeline.stints[timeline.stints.size - 1].end)
+      clock.dated_time(timeline.stints[timeline.stints.size - 1].end, :seconds)
     }
 
     periods = hours.overtime.map(period => {
-      (start, end) = (clock(day, local_zone, period.start), clock(day, local_zone, period.end))
+      start = clock.dated_time(period.start, :seconds)
+      end = clock.dated_time(period.end, :seconds)
       "{start}-{end} {period.rule.title()}"
     })
 
@@ -36,7 +38,7 @@ pub fn to_csv(day: Day, local_zone: Zone, now: Second) -> Text {
     writer.write_row([
       "{day.date}",
       dancer,
-      clock(day, local_zone, timeline.stints[0].arrival),
+      clock.dated_time(timeline.stints[0].arrival, :seconds),
       last_out,
       "{hours.worked_minutes}",
       "{hours.walking_minutes}",
@@ -48,9 +50,4 @@ pub fn to_csv(day: Day, local_zone: Zone, now: Second) -> Text {
 
   // Without a byte-order mark, Excel garbles names that have accents.
   "\u{feff}{writer.take_text()}"
-}
-
-fn clock(day: Day, local_zone: Zone, at: Second) -> Text {
-  local_zone.format("%H:%M:%S", Moment.from_seconds(at))
-    + wording.day_suffix(day.date, local_zone, at)
 }

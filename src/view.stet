@@ -67,19 +67,21 @@ fn header(app: App, now: Second) {
   ui.row(gap: 2, padding: (1, 0), style: Style { bold: true }, () => {
     ui.label(app.day.board.company.name, width: :fill)
     ui.label("{app.day.date}")
-    ui.label(app.zone.format("%H:%M:%S", Moment.from_seconds(now)))
+    ui.label(app.clock().time(now, :seconds))
   })
 }
 
 fn banners(app: App, now: Second) {
   if app.save_failure is some(reason) { banner("Sign-ins NOT SAVED: {reason}") }
-  if app.zone.to_local(Moment.from_seconds(now)).date != app.day.date {
+  if app.clock().days_after_date(now) != 0 {
     banner("This is the board for {app.day.date}, which isn't today.")
   }
 
   // A preview is about now, so an earlier time waits until it closes.
   if app.backdated_to is some(at) and app.dialog is not some(:preview(_) | :resting_plan) {
-    banner("Sign-ins and breaks are being recorded at {app.time_of_entry(at)}. Esc returns to now.")
+    banner(
+      "Sign-ins and breaks are being recorded at {app.clock().dated_time(at)}. Esc returns to now."
+    )
   }
 }
 
@@ -108,8 +110,8 @@ fn alert_lines(app: App, now: Second) {
 
 fn longer_rest_notice(app: App, studio: Str, longer: LongerRest) -> Text {
   LongerRest { limit, until } = longer
-  "{studio}: {limit.dancer}'s {limit.rule.title()} is due at {app.time_of_day(limit.at)}. "
-    + "Staying out until {app.time_of_day(until.round_up(60))} would count as it."
+  "{studio}: {limit.dancer}'s {limit.rule.title()} is due at {app.clock().time(limit.at)}. "
+    + "Staying out until {app.clock().time(until.round_up(60))} would count as it."
 }
 
 fn notice_line(edit app: App) {

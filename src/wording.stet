@@ -1,8 +1,5 @@
-// How times and sign-ins are put into words.
-import time { Date }
-import zone { Zone }
+// How lengths of time, entries and refusals are put into words. wall_clock writes times of day.
 import ./board { CallChange, Move, Place, Refusal }
-import ./timeline { Second }
 
 // Writes the time left as 4:05 or 1:04:05, and the time past a limit as +4:05.
 pub fn countdown(seconds_left: Int) -> Text {
@@ -20,13 +17,6 @@ pub fn length(minutes: Int) -> Text {
 }
 
 expect [0, 59, 60, 365].map(length) == ["0m", "59m", "1h 00m", "6h 05m"]
-
-// Returns what to write after a time of day, which is nothing if it's on the board's date.
-pub fn day_suffix(board_date: Date, local_zone: Zone, at: Second) -> Text {
-  days = local_zone.to_local(Moment.from_seconds(at)).date.day_number() - board_date.day_number()
-  if days == 0 { return "" }
-  " ({if days > 0 { "+" } else { "-" }}{days.abs().with_noun("day", "days")})"
-}
 
 pub fn moves(all: [Move]) -> Text {
   if all.size > 1 and all.all(move => move.to == all[0].to) {
