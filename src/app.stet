@@ -5,12 +5,12 @@ import io
 import text_search
 import zone { Zone }
 import ./backdating
-import ./board { CallChange, Move, Place }
+import ./board { CallChange, Move, Place, Refusal }
 import ./call_sheet { CallSheet, Slot }
 import ./calls
 import ./day { Day }
 import ./entry { Entry }
-import ./late_entries { RoomKey }
+import ./late_entries
 import ./preview { Choice, Recast }
 import ./rest { OwedRest }
 import ./rules { PositiveMinutes }
@@ -50,6 +50,7 @@ pub fn App.clock(self) -> WallClock { WallClock { date: @day.date, zone: @zone }
 
 pub fn App.inform(edit self, take message: Text) { @notice = Notice { message } }
 pub fn App.warn(edit self, take message: Text) { @notice = Notice { message, is_warning: true } }
+pub fn App.refuse(edit self, refusal: Refusal) { @warn(wording.refusal(refusal, @clock())) }
 
 pub fn App.step_studio(edit self, step: Int) {
   @studio_index = (@studio_index + step).floor_mod(@day.board.company.studios.size)
@@ -85,24 +86,6 @@ pub fn App.sign_out(edit self, at: Second) {
   _ = @send([@dancer()], :out, at)
 }
 
-// Returns why it's too late to press this key for the studio at that time, or none if it isn't.
-pub fn App.objection(self, key: RoomKey, studio: Str, at: Second) -> Text? {
-  var reasons = List<Text>()
-
-  // The board can't tell a forgotten call from a correction of the one that's running.
-  if key is :change_call(_)
-      and late_entries.later_call(@day.entries, studio, at) is some((title, started)) {
-    time = @clock().dated_time(started, :exact)
-    reasons.push("{title} was started in {studio} later than that, at {time}.")
-  }
-
-  if late_entries.first_skipped(@day.board, @day.entries, key, studio, at) is some(dancer) {
-    reasons.push(wording.refusal(:too_early(dancer)))
-  }
-
-  if reasons.is_empty() { none } else { reasons.join(" ") }
-}
-
 // If a key was recorded, it left out nobody who was at the place `from` at its time.
 spec fn moved_everyone(before: Day, after: Day, from: Place, to: Place, at: Second) -> Bool {
   after.entries == before.entries or every dancer, _ in before.board.timelines {
@@ -116,7 +99,7 @@ pub fn App.call_break(edit self, at: Second) {
   claim moved_everyone(old @day, @day, :studio(room), :break_from(room), at)
 
   proof day.unmoved_dancers_stay(@day, at)
-  if @objection(:call_break, @studio(), at) is some(reason) { return @warn(reason) }
+  @day.check_key(:call_break, @studio(), at) catch refusal { return @refuse(refusal) }
   dancers = @day.board.dancers_in(@studio())
   if dancers.is_empty() { return @warn("Nobody is in {@studio()}.") }
   _ = @send(dancers, :break_from(@studio()), at)
@@ -143,7 +126,7 @@ pub fn App.resume(edit self, at: Second) {
   claim moved_everyone(old @day, @day, :break_from((old self).studio()), to, at)
 
   proof day.unmoved_dancers_stay(@day, at)
-  if @objection(:resume, @studio(), at) is some(reason) { return @warn(reason) }
+  @day.check_key(:resume, @studio(), at) catch refusal { return @refuse(refusal) }
   dancers = @day.board.dancers_on_break(@studio())
   if dancers.is_empty() { return @warn("Nobody is on a break from {@studio()}.") }
   @bring_in(dancers, at)
@@ -180,7 +163,7 @@ pub fn App.start_call(edit self, slot: Slot, cast: [Text], at: Second) {
   }
 
   @dialog = none
-  if @objection(:change_call(cast), slot.studio, at) is some(reason) { return @warn(reason) }
+  @day.check_key(:change_call(cast), slot.studio, at) catch refusal { return @refuse(refusal) }
   owed = rest.most_owed(@day.board, cast, slot.studio, at)
   moves = calls.moves_for_cast(@day.board, slot.studio, cast)
   if not @record(moves, at, :started(slot)) { return }
@@ -211,7 +194,7 @@ pub fn App.end_call(edit self, at: Second) {
   claim moved_everyone(old @day, @day, :break_from(room), :out, at)
 
   proof day.unmoved_dancers_stay(@day, at)
-  if @objection(:change_call([]), @studio(), at) is some(reason) { return @warn(reason) }
+  @day.check_key(:change_call([]), @studio(), at) catch refusal { return @refuse(refusal) }
   moves = calls.moves_for_cast(@day.board, @studio(), [])
   ending = @day.board.running.get(@studio()).map(slot => CallChange.ended(slot))
   if moves.is_empty() and ending is none {
@@ -232,6 +215,14 @@ pub fn App.open_preview(edit self, now: Second) {
   } else {
     @warn("Nobody is in {@studio()}.")
   }
+}
+
+// Returns the changes of cast that can be chosen for the selected studio. They're made now, so this
+// fails only if the computer's clock has been set back.
+pub fn App.recasts(self, now: Second) -> List<Recast> {
+  offered = preview.recasts(@day.board, @studio(), now)
+  late_entries.check_moves(@day.entries, offered.flat_map(recast => recast.moves), now)
+  offered
 }
 
 pub fn App.choose(edit self, recast: Recast, now: Second) {
@@ -376,7 +367,7 @@ fn App.send(edit self, dancers: [Text], to: Place, at: Second) -> Bool {
 // Returns whether the moves were accepted, and tells the stage manager either way.
 fn App.record(edit self, moves: [Move], at: Second, call: CallChange? = none) -> Bool {
   @day.record(moves, at, call) catch refusal {
-    @warn(wording.refusal(refusal))
+    @refuse(refusal)
     return false
   }
 

@@ -28,7 +28,15 @@ pub data Move { dancer: Text, to: Place, is_sent_for: Bool = false }
 
 pub type CallChange = started(Slot) | ended(Slot)
 
-pub type Refusal = unknown_dancer(Text) | unknown_studio(Text) | too_early(dancer: Text)
+// When a call was really started, whatever its slot says.
+pub data CallStart { slot: Slot, at: Second }
+
+// late_entries.stet says which entries are refused for their time.
+pub type Refusal =
+  | unknown_dancer(Text)
+  | unknown_studio(Text)
+  | too_early(dancer: Text)
+  | before_call(call: CallStart, skipped: Text?)  // with any dancer who's in the way too
 
 // The dancer reaches the rule's limit at the second `at`, if they keep working.
 pub data Limit { at: Int, dancer: Text, rule: Rule }

@@ -6,7 +6,6 @@ import ./board { Board, Move }
 import ./call_sheet { Call, Slot }
 import ./calls
 import ./details
-import ./late_entries
 import ./rest
 import ./timeline { Second }
 import ./wording
@@ -100,16 +99,12 @@ fn cast_list(cast: [Text], clashes: [Call], edit state: Calling) {
 
 // Shows what would come of starting the call with those who are ticked.
 fn outcome(app: App, call: Call, ticked: [Text], clashes: [Call], at: Second) {
+  app.day.check_key(:change_call(ticked), call.slot.studio, at) catch refusal {
+    return ui.text("This can't start then. {wording.refusal(refusal, app.clock())}", style: warning)
+  }
+
   board = app.day.board
   moves = calls.moves_for_cast(board, call.slot.studio, ticked)
-  if app.objection(:change_call(ticked), call.slot.studio, at) is some(reason) {
-    return refusal_line(reason)
-  }
-
-  late_entries.check_order(app.day.entries, moves, at) catch refusal {
-    return refusal_line(wording.refusal(refusal))
-  }
-
   for note, names in by_note(moves, move => departure(board, move)) { name_line(note, names) }
   for note, names in by_note(moves, move => short_break(board, move, at)) {
     name_line(note, names, warning)
@@ -122,8 +117,6 @@ fn outcome(app: App, call: Call, ticked: [Text], clashes: [Call], at: Second) {
 
   details.show_plan(app, call.slot, moves, at)
 }
-
-fn refusal_line(reason: Str) { ui.text("This can't start then. {reason}", style: warning) }
 
 // Dancers with the same note share a line.
 fn by_note(moves: [Move], note_for: fn(Move) -> Text?) -> Map<Text, List<Text>> {

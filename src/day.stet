@@ -4,7 +4,7 @@ import time { Date }
 import ./board { Board, CallChange, Move }
 import ./company { Company }
 import ./entry { Entry }
-import ./late_entries
+import ./late_entries { RoomKey }
 import ./timeline { Second }
 
 pub type Day {
@@ -56,6 +56,10 @@ pub spec fn Day.can_record(self, move: Move, at: Second) -> Bool {
   @board.can_apply(move, at) and not late_entries.is_moved_since(@entries, move.dancer, at)
 }
 
+pub fn Day.check_key(self, key: RoomKey, studio: Str, at: Second) {
+  late_entries.check_key(@board, @entries, key, studio, at)
+}
+
 // Makes all of the moves and any change of call, or none of them.
 pub fn Day.record(edit self, take moves: List<Move>, at: Second, take call: CallChange? = none) {
   claim if fails { identical(self, old self) }
@@ -90,8 +94,7 @@ pub fn Day.record(edit self, take moves: List<Move>, at: Second, take call: Call
       and @undone.is_empty()
   }
 
-  // Only a new entry is checked for this, so a saved day that has such an entry still opens.
-  late_entries.check_order(@entries, moves, at)
+  late_entries.check_moves(@entries, moves, at)
   entry = Entry { at: Moment.from_seconds(at), moves, call }
   var changed = copy @board
   entry.apply_to(edit changed)

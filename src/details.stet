@@ -35,7 +35,7 @@ pub fn show_plan(app: App, slot: Slot, opening: [Move], at: Second) {
   }
 
   plan = Plan.of(app.day.board, opening, slot.studio, at, end) catch refusal {
-    return ui.text("There's no plan. {wording.refusal(refusal)}")
+    return ui.text("There's no plan. {wording.refusal(refusal, app.clock())}")
   }
 
   ui.text("The plan for {slot.title}, until {app.clock().dated_time(end)}", style: Style {

@@ -1,8 +1,55 @@
-// What stands in the way of an entry that's dated before others. It goes by the day's entries,
-// since a dancer's stints leave out a sign-out from a break.
-import ./board { Board, Move, Place, Refusal }
+// Why a new entry is refused for its time, and why a saved one isn't.
+//
+// A new entry is refused if a later one is in its way. `check_moves` has the rule for every entry,
+// and `check_key` adds those for a key that moves a whole room. They go by the day's entries, since
+// a dancer's stints leave out a sign-out from a break.
+//
+// A saved entry gets neither check, and nor does one that's redone. Earlier versions took entries
+// that are refused here, and their days have to open with the same hours. So those only have to fit
+// the board, as a plan's moves do: `Board.apply` refuses just an unknown name, or a move that would
+// cut into a dancer's stints.
+import ./board { Board, CallStart, Move, Place, Refusal }
+import ./calls
 import ./entry { Entry }
 import ./timeline { Second }
+
+// A key that moves a whole room. To end a call is to change to an empty cast.
+pub type RoomKey = call_break | resume | change_call(cast: List<Text>)
+
+// Nobody can be moved at a time before their latest sign-in or sign-out.
+pub fn check_moves(entries: [Entry], moves: [Move], at: Second) {
+  claim fails == any move in moves { is_moved_since(entries, move.dancer, at) }
+
+  moved = moved_since(entries, at)
+  if moves.first_where(move => moved.has(move.dancer)) is some(move) {
+    fail Refusal.too_early(move.dancer)
+  }
+}
+
+// Fails with the reason if this key can't be recorded for the studio at that time.
+pub fn check_key(board: Board, entries: [Entry], key: RoomKey, studio: Str, at: Second) {
+  claim fails
+    == ((key is :change_call(_) and later_call(entries, studio, at) is not none)
+      or skips_anyone(board, entries, key, studio, at)
+      or any dancer in key.dancers(board, studio) { is_moved_since(entries, dancer, at) })
+
+  moved = moved_since(entries, at)
+  skipped = first_skipped(board, entries, moved, key, studio, at)
+
+  // The board can't tell a forgotten call from a correction of the one that's running.
+  if key is :change_call(_) and later_call(entries, studio, at) is some(call) {
+    fail Refusal.before_call(call, skipped)
+  }
+
+  // The key can't leave out anyone who was there then.
+  if skipped is some(dancer) { fail Refusal.too_early(dancer) }
+
+  // Nor can it move anyone at a time before their latest, as `check_moves` would find.
+  if not moved.is_empty()
+      and key.dancers(board, studio).first_where(name => moved.has(name)) is some(dancer) {
+    fail Refusal.too_early(dancer)
+  }
+}
 
 // An entry for that very second comes before a new one, so it doesn't count.
 pub spec fn is_moved_since(entries: [Entry], dancer: Str, at: Second) -> Bool {
@@ -21,16 +68,6 @@ fn moved_since(entries: [Entry], at: Second) -> Set<Text> {
   }
 
   dancers
-}
-
-// Refuses a move that's dated before that dancer's latest.
-pub fn check_order(entries: [Entry], moves: [Move], at: Second) {
-  claim fails == any move in moves { is_moved_since(entries, move.dancer, at) }
-
-  moved = moved_since(entries, at)
-  if moves.first_where(move => moved.has(move.dancer)) is some(move) {
-    fail Refusal.too_early(move.dancer)
-  }
 }
 
 // Where the entries up to and including the second `at` have the dancer.
@@ -71,9 +108,6 @@ fn places_at(entries: [Entry], at: Second) -> Map<Text, Place> {
   places
 }
 
-// A key that moves a whole room. To end a call is to change to an empty cast.
-pub type RoomKey = call_break | resume | change_call(cast: List<Text>)
-
 // Whether the key is meant to move a dancer from this place in the studio, or on a break from it.
 // One of the cast who's in the room now keeps that sign-in, however late it was.
 fn RoomKey.is_for(self, board: Board, studio: Str, dancer: Str, place: Place) -> Bool {
@@ -111,17 +145,19 @@ pub spec fn skips_anyone(
 }
 
 // Returns the first dancer whom the key would have moved then, but who has been moved since.
-pub fn first_skipped(
+fn first_skipped(
   board: Board,
   entries: [Entry],
+  moved: Set<Text>,
   key: RoomKey,
   studio: Str,
   at: Second,
 ) -> Text? {
+  proved require every dancer: Text { moved.has(dancer) == is_moved_since(entries, dancer, at) }
+
   claim (result is not none) == skips_anyone(board, entries, key, studio, at)
   claim if result is some(dancer) { is_skipped(board, entries, key, studio, dancer, at) }
 
-  moved = moved_since(entries, at)
   if moved.is_empty() { return none }  // Most keys aren't late, and needn't go through every move.
 
   places = places_at(entries, at)
@@ -130,9 +166,18 @@ pub fn first_skipped(
   })
 }
 
-// Returns the title of the call on the studio's card and when it was started, if that's after `at`.
-pub fn later_call(entries: [Entry], studio: Str, at: Second) -> (Text, Second)? {
+// Whom the key moves on the board as it stands.
+fn RoomKey.dancers(self, board: Board, studio: Str) -> List<Text> {
+  match self {
+    :call_break => board.dancers_in(studio)
+    :resume => board.dancers_on_break(studio)
+    :change_call(cast) => calls.moves_for_cast(board, studio, cast).map(move => move.dancer)
+  }
+}
+
+// Returns the start of the call on the studio's card, if that's after `at`.
+pub fn later_call(entries: [Entry], studio: Str, at: Second) -> CallStart? {
   latest = try entries.last_where(entry => entry.changes_call_in(studio))
   some(:started(slot)) = latest.call else return none
-  if latest.at.seconds() > at { (slot.title, latest.at.seconds()) } else { none }
+  if latest.at.seconds() > at { CallStart { slot, at: latest.at.seconds() } } else { none }
 }

@@ -56,18 +56,18 @@ fn load_company(path: Path) -> Company {
   Company.parse(contents) catch e { fail Failure { message: "{path.display()}: {e.message}" } }
 }
 
-fn load_calls(company: Company, files: DayFiles, local_zone: zone.Zone) -> CallSheet {
+fn load_calls(company: Company, files: DayFiles, clock: WallClock) -> CallSheet {
   written = files.read_calls() catch e {
     fail Failure { message: "can't read the call sheet: {e.unquoted()}" }
   }
 
   contents = written else return CallSheet {}
-  CallSheet.parse(contents, company, WallClock { date: files.date, zone: local_zone }) catch e {
+  CallSheet.parse(contents, company, clock) catch e {
     fail Failure { message: "{files.calls().display()}: {e.message}" }
   }
 }
 
-fn load_day(take company: Company, files: DayFiles) -> Day {
+fn load_day(take company: Company, files: DayFiles, clock: WallClock) -> Day {
   saved = files.read_sheet() catch e {
     fail Failure { message: "can't read the sign-ins: {e.unquoted()}" }
   }
@@ -76,7 +76,7 @@ fn load_day(take company: Company, files: DayFiles) -> Day {
   Day.parse(company, files.date, contents) catch e {
     reason = match e {
       json.Error(problem) => "{problem}"
-      board.Refusal(refusal) => wording.refusal(refusal)
+      board.Refusal(refusal) => wording.refusal(refusal, clock)
     }
 
     fail Failure { message: "{files.sheet().display()}: {reason}" }
@@ -160,8 +160,9 @@ fn run(options: Options) -> ui.Ending {
     fail Failure { message: "can't use the folder: {e.unquoted()}" }
   }
 
-  call_sheet = load_calls(company, files, local_zone)
-  day = load_day(company, files)
+  clock = WallClock { date: files.date, zone: local_zone }
+  call_sheet = load_calls(company, files, clock)
+  day = load_day(company, files, clock)
   var state = State { saved: day.entries, app: App { day, zone: local_zone, call_sheet } }
   if not files.may_have_hours() { state.app.hours_saved_for = List<Entry>() }
   ending = run_on_screen(edit state, files)

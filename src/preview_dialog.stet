@@ -3,14 +3,13 @@ import extra/term_ui as ui
 import extra/tui { Style }
 import ./alerts { tone_of }
 import ./app { App, Previewing }
+import ./board { Limit }
 import ./details
-import ./late_entries
 import ./preview { Choice, Recast }
 import ./rest
 import ./rules { PositiveMinutes }
 import ./timeline { Second }
 import ./wording
-import ./board { Limit }
 
 const dialog_columns = 74
 const max_names_in_choice = 3
@@ -34,14 +33,9 @@ pub fn show(edit app: App, take state: Previewing, now: Second) {
       }
   }
 
-  // A move that's made now can be refused only if the computer's clock has been set back.
-  recasts = {
-    offered = preview.recasts(app.day.board, app.studio(), now)
-    late_entries.check_order(app.day.entries, offered.flat_map(recast => recast.moves), now)
-    offered
-  } catch refusal {
+  recasts = app.recasts(now) catch refusal {
     app.dialog = none
-    return app.warn(wording.refusal(refusal))
+    return app.refuse(refusal)
   }
 
   // The order can change as understudies rest, so the selection goes by name. If it's no longer

@@ -1,5 +1,6 @@
 // How lengths of time, entries and refusals are put into words. wall_clock writes times of day.
-import ./board { CallChange, Move, Place, Refusal }
+import ./board { CallChange, CallStart, Move, Place, Refusal }
+import ./wall_clock { WallClock }
 
 // Writes the time left as 4:05 or 1:04:05, and the time past a limit as +4:05.
 pub fn countdown(seconds_left: Int) -> Text {
@@ -51,10 +52,19 @@ fn destination(place: Place) -> Text {
   }
 }
 
-pub fn refusal(reason: Refusal) -> Text {
+pub fn refusal(reason: Refusal, clock: WallClock) -> Text {
   match reason {
     :unknown_dancer(name) => "The company has no dancer called {name}."
     :unknown_studio(name) => "The company has no studio called {name}."
-    :too_early(dancer) => "{dancer} has already signed in or out later than that."
+    :too_early(dancer) => too_early(dancer)
+    :before_call(call, none) => before_call(call, clock)
+    :before_call(call, some(dancer)) => "{before_call(call, clock)} {too_early(dancer)}"
   }
+}
+
+fn too_early(dancer: Str) -> Text { "{dancer} has already signed in or out later than that." }
+
+fn before_call(call: CallStart, clock: WallClock) -> Text {
+  time = clock.dated_time(call.at, :exact)
+  "{call.slot.title} was started in {call.slot.studio} later than that, at {time}."
 }
