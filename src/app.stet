@@ -11,7 +11,7 @@ import ./calls
 import ./day { Day }
 import ./entry { Entry }
 import ./late_entries
-import ./preview { Choice, Recast }
+import ./recasting { Choice, Recast }
 import ./rest { OwedRest }
 import ./rules { PositiveMinutes }
 import ./timeline { Second }
@@ -207,7 +207,7 @@ pub fn App.end_call(edit self, at: Second) {
 pub fn App.open_preview(edit self, now: Second) {
   claim identical(@day, old @day) and @backdated_to == old @backdated_to
 
-  if preview.limiting_dancers(@day.board, @studio(), now) is [dancer, ..] {
+  if recasting.limiting_dancers(@day.board, @studio(), now) is [dancer, ..] {
     @dialog = :preview(Previewing { selected: Choice { dancers: [dancer] } })
   } else if @day.board.running.has(@studio())
       and not @day.board.dancers_on_break(@studio()).is_empty() {
@@ -220,7 +220,7 @@ pub fn App.open_preview(edit self, now: Second) {
 // Returns the changes of cast that can be chosen for the selected studio. They're made now, so this
 // fails only if the computer's clock has been set back.
 pub fn App.recasts(self, now: Second) -> List<Recast> {
-  offered = preview.recasts(@day.board, @studio(), now)
+  offered = recasting.recasts(@day.board, @studio(), now)
   late_entries.check_moves(@day.entries, offered.flat_map(recast => recast.moves), now)
   offered
 }

@@ -5,9 +5,10 @@ import ./alerts { tone_of }
 import ./app { App, Previewing }
 import ./board { Limit }
 import ./details
-import ./preview { Choice, Recast }
+import ./recasting { Choice, Recast }
 import ./rest
 import ./rules { PositiveMinutes }
+import ./running_over
 import ./timeline { Second }
 import ./wording
 
@@ -28,7 +29,7 @@ pub fn show(edit app: App, take state: Previewing, now: Second) {
     last ui.is_pressed(:enter) returned true
       and at == now
       and identical(chooser.day, old app.day)
-      and any preview.recasts(board, _, asked_at) returned shown {
+      and any recasting.recasts(board, _, asked_at) returned shown {
         identical(board, chooser.day.board) and asked_at == now and shown.has(recast)
       }
   }
@@ -168,7 +169,7 @@ fn break_line(app: App, countdown: Limit?, next_break: Limit?, now: Second) {
 }
 
 fn run_over(app: App, minutes: PositiveMinutes, now: Second) {
-  outcome = preview.run_over(app.day.board, app.studio(), minutes, now)
+  outcome = running_over.run_over(app.day.board, app.studio(), minutes, now)
   ui.label("Or run over by {wording.length(minutes)}, until {app.clock().time(outcome.until)}")
   ui.column(padding: (2, 0), () => details.show_overtime(outcome.added_minutes))
 }
@@ -180,7 +181,7 @@ fn running_call(app: App, now: Second) {
 
   end = slot.end.seconds()
   if now < end and board.countdown(app.studio()) is some(limit) and limit.at < end {
-    outcome = preview.run_until(board, app.studio(), end, now)
+    outcome = running_over.run_until(board, app.studio(), end, now)
     ui.label("Or run on to the end at {app.clock().time(end)}, with no break")
     ui.column(padding: (2, 0), () => details.show_overtime(outcome.added_minutes))
   }

@@ -1,5 +1,5 @@
 import ./call_sheet { Slot }
-import ./fixtures { board_after, described, north, south, stage }
+import ./fixtures { board_after, described, north, south }
 
 const now = 50 * 60
 
@@ -33,26 +33,6 @@ test "an understudy who's already in the room isn't offered" {
   expect understudies(board, "North", "Ana", now).filter_map(recast => recast.choice.understudy)
     == ["Dev"]
   expect understudies(board, "North", "Ben", now).is_empty()
-}
-
-test "running over costs each dancer only the minutes past their own limit" {
-  board =
-    board_after([(0, "Ben", north), (4, "Ana", north), (10, "Cleo", north), (0, "Dev", south)])
-  expect run_over(board, "North", 10, now)
-    == RunOver { until: 65 * 60, added_minutes: [("Ben", 10), ("Ana", 6)] }
-}
-
-test "overtime that's been worked already isn't counted again" {
-  expect run_over(board_after([(0, "Ana", north)]), "North", 5, 60 * 60)
-    == RunOver { until: 65 * 60, added_minutes: [("Ana", 5)] }
-}
-
-test "running over counts all of a walk that would still have to be finished" {
-  var board = board_after([(0, "Ana", south), (54, "Ana", stage)])
-  expect run_over(board, "Stage", 1, 54 * 60)
-    == RunOver { until: 56 * 60, added_minutes: [("Ana", 5)] }
-  board.apply(Move { dancer: "Ana", to: :out }, 56 * 60)
-  expect Hours.of(board, "Ana", 56 * 60).overtime_minutes == 5
 }
 
 // Ana, Ben, Cleo and Dev come into North at these seconds, and its call may end at this minute.
