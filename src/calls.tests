@@ -163,7 +163,7 @@ test "a room that follows its plan is never told to stop, and gains just the ove
   desk.now = end
   desk.press("e")
   for index, name in names {
-    shown = plan.added_minutes.first_where(((dancer, _)) => dancer == name)?.1 else 0
+    shown = plan.gains.first_where(gain => gain.dancer == name)?.minutes else 0
     is_elsewhere = desk.app.day.board.timeline(name).is_signed_in
     expect shown == if is_elsewhere { 0 } else { desk.overtime()[index] - before[index] }
   }

@@ -1,6 +1,7 @@
 // What both dialogs show of a call: its plan, and lists of names that may not fit on the screen.
 import extra/term_ui as ui
 import extra/tui { Style }
+import ./added_overtime { Gain }
 import ./alerts { Tone }
 import ./app { App }
 import ./board { Move }
@@ -55,14 +56,14 @@ pub fn show_plan(app: App, slot: Slot, opening: [Move], at: Second) {
       if pause.length_rule is some(rule) { ui.text("  {rule.title()} sets its length") }
     }
 
-    show_overtime(plan.added_minutes)
+    show_overtime(plan.gains)
   })
 }
 
-pub fn show_overtime(added_minutes: [(Text, Int)]) {
-  if added_minutes.is_empty() { return ui.text("That adds no overtime") }
-  total = wording.length(added_minutes.sum(((_, added)) => added))
-  shares = added_minutes.map(((dancer, added)) => "{dancer} {wording.length(added)}")
+pub fn show_overtime(gains: [Gain]) {
+  if gains.is_empty() { return ui.text("That adds no overtime") }
+  total = wording.length(gains.sum(gain => gain.minutes))
+  shares = gains.map(gain => "{gain.dancer} {wording.length(gain.minutes)}")
   ui.text("That adds {total} of overtime: {shares.join(", ")}", style: Style {
     color: Tone.overtime.color,
   })

@@ -342,7 +342,7 @@ test "a call's plan has the model's breaks and overtime" (turns: Turns, who: Who
   }
 
   for other in Who.all {
-    shown = plan.added_minutes.first_where(((name, _)) => name == other.title)?.1 else 0
+    shown = plan.gains.first_where(gain => gain.dancer == other.title)?.minutes else 0
     is_involved = ticked.has(other.title) or not stays_away[Int(other)]
     expect shown
       == if is_involved { cast.sheets[Int(other)].overtime() - before[Int(other)] } else { 0 }

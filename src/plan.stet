@@ -1,8 +1,8 @@
 // The breaks that a call will need, and what it will cost. A plan is worked out by taking each of
 // its breaks on a copy of the board, with the moves that the keys would make.
+import ./added_overtime { Gain, minutes_over }
 import ./board { Board, Limit, Move, Place }
 import ./calls
-import ./hours { Hours }
 import ./rest
 import ./rules { Rule }
 import ./timeline { Second }
@@ -14,8 +14,7 @@ pub data Plan {
   // The last of these may end after the call does.
   breaks: List<Break>,
   rehearsal_seconds: Int,
-  // The overtime that each dancer gains, with the most first. Those who gain none are left out.
-  added_minutes: List<(Text, Int)>,
+  gains: List<Gain>,
 }
 
 // The board once the room has taken these breaks, or none if a move is refused.
@@ -91,7 +90,7 @@ pub fn Plan.of(board: Board, opening: [Move], studio: Str, now: Second, end: Sec
       and set_going(board, opening, studio, now) returns going
       and after_breaks(going, studio, result.breaks, end) is some(last)
       and last.after(calls.moves_for_cast(last, studio, []), end) returns ended {
-    result.added_minutes == overtime_added(board, ended, now)
+    result.gains == gains_between(board, ended, now)
   }
 
   var trial = set_going(board, opening, studio, now)
@@ -100,7 +99,7 @@ pub fn Plan.of(board: Board, opening: [Move], studio: Str, now: Second, end: Sec
   Plan {
     breaks,
     rehearsal_seconds: end - now - breaks.sum(pause => min(pause.end, end) - pause.start),
-    added_minutes: overtime_added(board, ended, now),
+    gains: gains_between(board, ended, now),
   }
 }
 
@@ -183,33 +182,35 @@ fn send(edit board: Board, dancers: [Text], to: Place, at: Second) {
 }
 
 spec fn overtime_gained(before: Board, after: Board, dancer: Str, now: Second) -> Int {
-  overtime_minutes(after, dancer, now) - overtime_minutes(before, dancer, now)
-}
-
-spec fn overtime_minutes(board: Board, dancer: Str, now: Second) -> Int {
-  timeline = board.timelines.get(dancer) else return 0
-  hours.seconds_over(board.company.rules, timeline.worked_until(now)).ceil_div(60)
+  minutes_over(after, dancer, now) - minutes_over(before, dancer, now)
 }
 
 // Whoever the call moved is signed out in `after`, so their hours there don't depend on the time.
-fn overtime_added(before: Board, after: Board, now: Second) -> List<(Text, Int)> {
+fn gains_between(before: Board, after: Board, now: Second) -> List<Gain> {
   require after.company == before.company
 
-  claim every (dancer, added) in result {
-    added > 0 and added == overtime_gained(before, after, dancer, now)
+  claim every gain in result {
+    gain.minutes > 0 and gain.minutes == overtime_gained(before, after, gain.dancer, now)
   }
 
   claim every dancer, _ in after.timelines {
-    overtime_gained(before, after, dancer, now) <= 0 or any (name, _) in result { name == dancer }
+    overtime_gained(before, after, dancer, now) <= 0 or any gain in result { gain.dancer == dancer }
   }
 
-  var added_minutes = List<(Text, Int)>()
+  var gains = List<Gain>()
   for dancer, timeline in after.timelines {
-    if timeline == before.timeline(dancer) { continue }
-    added =
-      Hours.of(after, dancer, now).overtime_minutes - Hours.of(before, dancer, now).overtime_minutes
-    if added > 0 { added_minutes.push((dancer, added)) }
+    invariant every gain in gains {
+      gain.minutes == overtime_gained(before, after, gain.dancer, now)
+    }
+
+    invariant every name, _ in after.timelines {
+      _rest.has(name)
+        or overtime_gained(before, after, name, now) == 0
+        or any gain in gains { gain.dancer == name }
+    }
+
+    if timeline != before.timeline(dancer) { gains.push(Gain.of(dancer, before, now, after, now)) }
   }
 
-  added_minutes.sorted_by(((_, added)) => -added)
+  added_overtime.ranked(gains)
 }

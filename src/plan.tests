@@ -15,7 +15,7 @@ fn Plan.lines(self) -> List<Text> {
 
 test "a limit exactly at the end needs no break, but one a second before it does" {
   board = board_after([(0, "Ana", north)])
-  expect plan_for(board, 0, 55) == Plan { breaks: [], rehearsal_seconds: 3300, added_minutes: [] }
+  expect plan_for(board, 0, 55) == Plan { breaks: [], rehearsal_seconds: 3300, gains: [] }
   plan = Plan.of(board, [], "North", 0, 3301)
   expect plan.lines() == ["55-60 Ana, Five"] and plan.rehearsal_seconds == 3300
 }
@@ -23,7 +23,7 @@ test "a limit exactly at the end needs no break, but one a second before it does
 test "a room that's past a limit breaks at once, and its overtime so far isn't added" {
   plan = plan_for(board_after([(0, "Ana", north)]), 58, 90)
   expect plan.lines() == ["58-63 Ana, Five"]
-  expect plan.rehearsal_seconds == 27 * 60 and plan.added_minutes.is_empty()
+  expect plan.rehearsal_seconds == 27 * 60 and plan.gains.is_empty()
 }
 
 test "a break is as long as any rest that falls due before it's over" {
@@ -51,8 +51,11 @@ test "a company with no rest rules has a plan with overtime, and no breaks" {
   rules = test_company().rules.filter(rule => rule is not :rest(_))
   var board = Board.new(Company { ..test_company(), rules })
   board.apply(Move { dancer: "Ana", to: north }, 0)
-  expect plan_for(board, 0, 400)
-    == Plan { breaks: [], rehearsal_seconds: 400 * 60, added_minutes: [("Ana", 40)] }
+  expect plan_for(board, 0, 400) == Plan {
+    breaks: [],
+    rehearsal_seconds: 400 * 60,
+    gains: [Gain { dancer: "Ana", minutes: 40 }],
+  }
 }
 
 test "a plan's overtime has the walks that starting the call would add" {
@@ -66,8 +69,8 @@ test "a plan's overtime has the walks that starting the call would add" {
   ])
 
   opening = calls.moves_for_cast(board, "Stage", ["Ana"])
-  expect Plan.of(board, opening, "Stage", 600 * 60, 610 * 60).added_minutes
-    == [("Ana", 16), ("Ben", 5)]
+  expect Plan.of(board, opening, "Stage", 600 * 60, 610 * 60).gains
+    == [Gain { dancer: "Ana", minutes: 16 }, Gain { dancer: "Ben", minutes: 5 }]
 }
 
 test "there's no plan if a break would come before someone's latest sign-in" {

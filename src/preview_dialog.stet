@@ -171,7 +171,7 @@ fn break_line(app: App, countdown: Limit?, next_break: Limit?, now: Second) {
 fn run_over(app: App, minutes: PositiveMinutes, now: Second) {
   outcome = running_over.run_over(app.day.board, app.studio(), minutes, now)
   ui.label("Or run over by {wording.length(minutes)}, until {app.clock().time(outcome.until)}")
-  ui.column(padding: (2, 0), () => details.show_overtime(outcome.added_minutes))
+  ui.column(padding: (2, 0), () => details.show_overtime(outcome.gains))
 }
 
 fn running_call(app: App, now: Second) {
@@ -183,6 +183,6 @@ fn running_call(app: App, now: Second) {
   if now < end and board.countdown(app.studio()) is some(limit) and limit.at < end {
     outcome = running_over.run_until(board, app.studio(), end, now)
     ui.label("Or run on to the end at {app.clock().time(end)}, with no break")
-    ui.column(padding: (2, 0), () => details.show_overtime(outcome.added_minutes))
+    ui.column(padding: (2, 0), () => details.show_overtime(outcome.gains))
   }
 }

@@ -1,49 +1,35 @@
 // What it would cost for a room to carry on past its limit. Nothing here changes the board.
+import ./added_overtime { Gain, minutes_over }
 import ./board { Board, Move, are_for_different_dancers }
-import ./hours { Hours, seconds_over }
-import ./rules { PositiveMinutes, Rule }
-import ./timeline { Second, Timeline }
+import ./hours { Hours }
+import ./rules { PositiveMinutes }
+import ./timeline { Second }
 
-// Carrying on until the second `until`, with the minutes of overtime that it adds for each dancer.
-pub data RunOver { until: Second, added_minutes: List<(Text, Int)> }
+// Carrying on until the second `until`, with the overtime that it adds.
+pub data RunOver { until: Second, gains: List<Gain> }
 
 // The dancer is listed with these minutes and no others, or is left out if there are none.
 spec fn RunOver.shows(self, dancer: Str, minutes: Int) -> Bool {
-  every (name, added) in @added_minutes { name != dancer or added == minutes }
-    and (minutes == 0 or any (name, _) in @added_minutes { name == dancer })
-}
-
-spec fn overtime_gained(rules: [Rule], timeline: Timeline, now: Second, until: Second) -> Int {
-  seconds_over(rules, timeline.worked_until(timeline.work_end(until))).ceil_div(60)
-    - seconds_over(rules, timeline.worked_until(now)).ceil_div(60)
+  every gain in @gains { gain.dancer != dancer or gain.minutes == minutes }
+    and (minutes == 0 or any gain in @gains { gain.dancer == dancer })
 }
 
 // A dancer who's still on their way at `until` has to finish the walk.
-fn added_overtime(board: Board, dancer: Str, now: Second, until: Second) -> Int {
-  proved require now <= until
-
-  claim result >= 0
-  claim result == overtime_gained(board.company.rules, board.timeline(dancer), now, until)
-
-  timeline = board.timeline(dancer)
-  work_end = timeline.work_end(until)
-  proof hours.overtime_only_grows(board.company.rules, timeline, now, work_end)
-  Hours.of(board, dancer, work_end).overtime_minutes - Hours.of(board, dancer, now).overtime_minutes
+spec fn overtime_gained(board: Board, dancer: Str, now: Second, until: Second) -> Int {
+  timeline = board.timelines.get(dancer) else return 0
+  minutes_over(board, dancer, timeline.work_end(until)) - minutes_over(board, dancer, now)
 }
 
 // The extra minutes begin at the room's limit, or now if that has passed. Dancers whom they cost
 // nothing are left out.
 pub fn run_over(board: Board, studio: Str, minutes: PositiveMinutes, now: Second) -> RunOver {
   claim result.until == max(board.countdown(studio)?.at else now, now) + minutes * 60
-  claim every (dancer, added) in result.added_minutes {
-    board.dancers_in(studio).has(dancer) and added > 0
+  claim every gain in result.gains {
+    board.dancers_in(studio).has(gain.dancer) and gain.minutes > 0
   }
 
   claim every dancer in board.dancers_in(studio) {
-    result.shows(
-      dancer,
-      overtime_gained(board.company.rules, board.timeline(dancer), now, result.until),
-    )
+    result.shows(dancer, overtime_gained(board, dancer, now, result.until))
   }
 
   run_until(board, studio, max(board.countdown(studio)?.at else now, now) + minutes * 60, now)
@@ -54,21 +40,32 @@ pub fn run_until(board: Board, studio: Str, until: Second, now: Second) -> RunOv
   require now <= until
 
   claim result.until == until
-  claim every (dancer, added) in result.added_minutes {
-    board.dancers_in(studio).has(dancer) and added > 0
+  claim every gain in result.gains {
+    board.dancers_in(studio).has(gain.dancer) and gain.minutes > 0
   }
 
   claim every dancer in board.dancers_in(studio) {
-    result.shows(dancer, overtime_gained(board.company.rules, board.timeline(dancer), now, until))
+    result.shows(dancer, overtime_gained(board, dancer, now, until))
   }
 
-  var added_minutes = List<(Text, Int)>()
-  for dancer in board.dancers_in(studio) {
-    added = added_overtime(board, dancer, now, until)
-    if added > 0 { added_minutes.push((dancer, added)) }
+  var gains = List<Gain>()
+  dancers = board.dancers_in(studio)
+  for index, dancer in dancers {
+    invariant every gain in gains {
+      dancers.has(gain.dancer)
+        and 0 <= gain.minutes == overtime_gained(board, gain.dancer, now, until)
+    }
+
+    invariant every name in dancers[..index] {
+      any gain in gains { gain.dancer == name }
+    }
+
+    work_end = board.timeline(dancer).work_end(until)
+    proof hours.overtime_only_grows(board.company.rules, board.timeline(dancer), now, work_end)
+    gains.push(Gain.of(dancer, board, now, board, work_end))
   }
 
-  RunOver { until, added_minutes: added_minutes.sorted_by(((_, added)) => -added) }
+  RunOver { until, gains: added_overtime.ranked(gains) }
 }
 
 // Suppose that a dancer stays while the room runs over, whatever anyone else does meanwhile, and
@@ -102,6 +99,6 @@ pub proof fn running_over_costs_what_was_shown(
     prove stopped.timeline(leaving.dancer).worked_until(saved_at)
       == timeline.worked_until(timeline.work_end(shown.until))
     prove saved.overtime_minutes - so_far.overtime_minutes
-      == overtime_gained(board.company.rules, timeline, now, shown.until)
+      == overtime_gained(board, leaving.dancer, now, shown.until)
   }
 }
