@@ -33,6 +33,13 @@ spec fn Recast.is_true_of(self, changed: Board, studio: Str) -> Bool {
     }
 }
 
+// The board takes the moves of each offer, and the offer is true of what comes of them.
+spec fn are_as_shown(offers: [Recast], board: Board, studio: Str, now: Second) -> Bool {
+  every offer in offers {
+    board.after(offer.moves, now) returns changed and offer.is_true_of(changed, studio)
+  }
+}
+
 spec fn offers_every_understudy(offers: [Recast], board: Board, studio: Str, dancer: Str) -> Bool {
   every listed in board.company.dancers {
     listed.name != dancer or every understudy in listed.understudies {
@@ -57,31 +64,9 @@ pub fn limiting_dancers(board: Board, studio: Str, now: Second) -> List<Text> {
 }
 
 pub fn recasts(board: Board, studio: Str, now: Second) -> List<Recast> {
-  claim if succeeds {
-    every recast in result {
-      board.after(recast.moves, now) returns changed and recast.is_true_of(changed, studio)
-    }
-  }
+  claim if succeeds { are_as_shown(result, board, studio, now) }
 
   // Whoever the room counts down for, or must next stop for, can be released or replaced.
-  claim if succeeds and board.countdown(studio) is some(limit) {
-    offers_to_replace(result, board, studio, limit.dancer)
-  }
-
-  claim if succeeds and board.next_break(studio) is some(limit) {
-    offers_to_replace(result, board, studio, limit.dancer)
-  }
-
-  single_recasts(board, studio, now) + group_releases(board, studio, now)
-}
-
-fn single_recasts(board: Board, studio: Str, now: Second) -> List<Recast> {
-  claim if succeeds {
-    every recast in result {
-      board.after(recast.moves, now) returns changed and recast.is_true_of(changed, studio)
-    }
-  }
-
   claim if succeeds and board.countdown(studio) is some(limit) {
     offers_to_replace(result, board, studio, limit.dancer)
   }
@@ -95,15 +80,11 @@ fn single_recasts(board: Board, studio: Str, now: Second) -> List<Recast> {
     found += recasts_of(board, studio, dancer, now)
   }
 
-  found
+  found + group_releases(board, studio, now)
 }
 
 fn group_releases(board: Board, studio: Str, now: Second) -> List<Recast> {
-  claim if succeeds {
-    every recast in result {
-      board.after(recast.moves, now) returns changed and recast.is_true_of(changed, studio)
-    }
-  }
+  claim if succeeds { are_as_shown(result, board, studio, now) }
 
   var found = List<Recast>()
   for dancers in sharing_limits(board, studio, now) {
@@ -144,11 +125,7 @@ fn is_due_before(rules: [Rule], timeline: Timeline, end: Int) -> Bool {
 fn recasts_of(board: Board, studio: Str, dancer: Str, now: Second) -> List<Recast> {
   require board.timeline(dancer).is_in(studio)
 
-  claim if succeeds {
-    every recast in result {
-      board.after(recast.moves, now) returns changed and recast.is_true_of(changed, studio)
-    }
-  }
+  claim if succeeds { are_as_shown(result, board, studio, now) }
 
   // A release is offered first, and then every understudy who isn't in the room.
   claim if succeeds {
@@ -161,9 +138,7 @@ fn recasts_of(board: Board, studio: Str, dancer: Str, now: Second) -> List<Recas
 }
 
 fn release(board: Board, studio: Str, dancers: [Text], now: Second) -> Recast {
-  claim if succeeds {
-    board.after(result.moves, now) returns changed and result.is_true_of(changed, studio)
-  }
+  claim if succeeds { are_as_shown([result], board, studio, now) }
 
   moves = dancers.map(dancer => Move { dancer, to: :out })
   Recast.of(board.after(moves, now), studio, Choice { dancers }, moves)
@@ -172,9 +147,7 @@ fn release(board: Board, studio: Str, dancers: [Text], now: Second) -> Recast {
 fn cover(board: Board, studio: Str, dancer: Str, understudy: Str, now: Second) -> Recast {
   proved require understudy != dancer
 
-  claim if succeeds {
-    board.after(result.moves, now) returns changed and result.is_true_of(changed, studio)
-  }
+  claim if succeeds { are_as_shown([result], board, studio, now) }
 
   moves: List<Move> = [
     Move { dancer, to: :out },
@@ -188,11 +161,7 @@ fn cover(board: Board, studio: Str, dancer: Str, understudy: Str, now: Second) -
 fn understudies(board: Board, studio: Str, dancer: Str, now: Second) -> List<Recast> {
   require board.timeline(dancer).is_in(studio)
 
-  claim if succeeds {
-    every recast in result {
-      board.after(recast.moves, now) returns changed and recast.is_true_of(changed, studio)
-    }
-  }
+  claim if succeeds { are_as_shown(result, board, studio, now) }
 
   claim if succeeds { offers_every_understudy(result, board, studio, dancer) }
 
