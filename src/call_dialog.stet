@@ -5,8 +5,9 @@ import ./app { App, Calling }
 import ./board { Board, Move }
 import ./call_sheet { Call, Slot }
 import ./calls
-import ./details
+import ./forecasts
 import ./rest
+import ./scroll_pane
 import ./timeline { Second }
 import ./wording
 
@@ -34,7 +35,7 @@ pub fn show(edit app: App, take state: Calling, at: Second) {
     ui.separator()
     ui.row(height: :fill, gap: 1, () => {
       cast_list(call.cast, clashes, edit state)
-      details.pane(
+      scroll_pane.show(
         "call {state.call_index}",
         :fill,
         1,
@@ -115,7 +116,7 @@ fn outcome(app: App, call: Call, ticked: [Text], clashes: [Call], at: Second) {
     if not names.is_empty() { name_line(clash(app, call.slot, other.slot), names, warning) }
   }
 
-  details.show_plan(app, call.slot, moves, at)
+  forecasts.show_plan(app, call.slot, moves, at)
 }
 
 // Dancers with the same note share a line.

@@ -4,11 +4,11 @@ import extra/tui { Style }
 import ./alerts { tone_of }
 import ./app { App, Previewing }
 import ./board { Limit }
-import ./details
+import ./forecasts
 import ./recasting { Choice, Recast }
 import ./rest
 import ./rules { PositiveMinutes }
-import ./running_over
+import ./scroll_pane
 import ./timeline { Second }
 import ./wording
 
@@ -70,11 +70,11 @@ pub fn show(edit app: App, take state: Previewing, now: Second) {
 
     if chosen.choice != state.selected { ui.scroll_to("outcomes", Int(Section.released)) }
     state.selected = chosen.choice
-    details.pane("outcomes", pane_height, Section.all.size, index => {
+    scroll_pane.show("outcomes", pane_height, Section.all.size, index => {
       match Section.all[index] {
         :released => released_names(chosen.choice)
-        :call => running_call(app, now)
-        :run_over => run_over(app, state.extra_minutes, now)
+        :call => forecasts.show_running_call(app, now)
+        :run_over => forecasts.show_run_over(app, state.extra_minutes, now)
       }
     })
 
@@ -99,7 +99,7 @@ pub fn show_resting(edit app: App, now: Second) {
 
   ui.dialog("plan", "{app.studio()} is on a break", :fixed(dialog_columns), :fill, gap: 1, () => {
     ui.text("This has the room resume as soon as its break is over.")
-    details.pane("plan", :fill, 1, _ => running_call(app, now))
+    scroll_pane.show("plan", :fill, 1, _ => forecasts.show_running_call(app, now))
     ui.label("PgUp PgDn scroll  Esc close", key_style)
     if ui.is_pressed(:escape) { app.dialog = none }
   })
@@ -165,24 +165,5 @@ fn countdown_line(app: App, subject: Str, countdown: Limit?, now: Second) {
 fn break_line(app: App, countdown: Limit?, next_break: Limit?, now: Second) {
   if next_break is not none and next_break != countdown {
     countdown_line(app, "Its break clock", next_break, now)
-  }
-}
-
-fn run_over(app: App, minutes: PositiveMinutes, now: Second) {
-  outcome = running_over.run_over(app.day.board, app.studio(), minutes, now)
-  ui.label("Or run over by {wording.length(minutes)}, until {app.clock().time(outcome.until)}")
-  ui.column(padding: (2, 0), () => details.show_overtime(outcome.gains))
-}
-
-fn running_call(app: App, now: Second) {
-  board = app.day.board
-  slot = board.running.get(app.studio()) else return
-  details.show_plan(app, slot, [], now)
-
-  end = slot.end.seconds()
-  if now < end and board.countdown(app.studio()) is some(limit) and limit.at < end {
-    outcome = running_over.run_until(board, app.studio(), end, now)
-    ui.label("Or run on to the end at {app.clock().time(end)}, with no break")
-    ui.column(padding: (2, 0), () => details.show_overtime(outcome.gains))
   }
 }

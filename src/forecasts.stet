@@ -1,4 +1,5 @@
-// What both dialogs show of a call: its plan, and lists of names that may not fit on the screen.
+// What would come of carrying on, as the dialogs show it: a call's plan, or the cost of running
+// over.
 import extra/term_ui as ui
 import extra/tui { Style }
 import ./added_overtime { Gain }
@@ -7,26 +8,10 @@ import ./app { App }
 import ./board { Move }
 import ./call_sheet { Slot }
 import ./plan { Plan }
+import ./rules { PositiveMinutes }
+import ./running_over
 import ./timeline { Second }
 import ./wording
-
-// This is less than a pane's height, so that no row is skipped.
-const scroll_rows = 3
-
-// Page Up and Page Down scroll this, while the arrows stay with the dialog's list.
-pub fn pane(name: Str, height: ui.Length, section_count: Size, section: fn(Size)) {
-  ui.intercept_keys(event => {
-    match event {
-      :key(:page_up, :plain) => ui.scroll_by(name, -scroll_rows)
-      :key(:page_down, :plain) => ui.scroll_by(name, scroll_rows)
-      else => return false
-    }
-
-    true
-  })
-
-  ui.scroll_list(name, section_count, takes_focus: false, height: height, index => section(index))
-}
 
 // Shows the plan for a call that makes the `opening` moves at that time.
 pub fn show_plan(app: App, slot: Slot, opening: [Move], at: Second) {
@@ -60,7 +45,27 @@ pub fn show_plan(app: App, slot: Slot, opening: [Move], at: Second) {
   })
 }
 
-pub fn show_overtime(gains: [Gain]) {
+// Shows the plan for the selected studio's call, if it has one, and the cost of ignoring it.
+pub fn show_running_call(app: App, now: Second) {
+  board = app.day.board
+  slot = board.running.get(app.studio()) else return
+  show_plan(app, slot, [], now)
+
+  end = slot.end.seconds()
+  if now < end and board.countdown(app.studio()) is some(limit) and limit.at < end {
+    outcome = running_over.run_until(board, app.studio(), end, now)
+    ui.label("Or run on to the end at {app.clock().time(end)}, with no break")
+    ui.column(padding: (2, 0), () => show_overtime(outcome.gains))
+  }
+}
+
+pub fn show_run_over(app: App, minutes: PositiveMinutes, now: Second) {
+  outcome = running_over.run_over(app.day.board, app.studio(), minutes, now)
+  ui.label("Or run over by {wording.length(minutes)}, until {app.clock().time(outcome.until)}")
+  ui.column(padding: (2, 0), () => show_overtime(outcome.gains))
+}
+
+fn show_overtime(gains: [Gain]) {
   if gains.is_empty() { return ui.text("That adds no overtime") }
   total = wording.length(gains.sum(gain => gain.minutes))
   shares = gains.map(gain => "{gain.dancer} {wording.length(gain.minutes)}")
