@@ -225,10 +225,14 @@ pub fn App.recasts(self, now: Second) -> List<Recast> {
   offered
 }
 
-pub fn App.choose(edit self, recast: Recast, now: Second) {
-  proved require every move in recast.moves {
+pub spec fn App.can_choose(self, recast: Recast, now: Second) -> Bool {
+  every move in recast.moves {
     not late_entries.is_moved_since(@day.entries, move.dancer, now)
   }
+}
+
+pub fn App.choose(edit self, recast: Recast, now: Second) {
+  proved require @can_choose(recast, now)
 
   claim if (old @day.board).after(recast.moves, now) returns previewed {
     identical(@day.board, previewed)

@@ -46,50 +46,15 @@ pub fn show(edit app: App, take state: Previewing, now: Second) {
     return app.warn("The call's end has passed, so that release is no longer offered.")
   }
 
-  // A plan or a long list of names gets all the room there is. Otherwise the alerts stay in view.
-  is_long =
-    app.day.board.running.has(app.studio()) or recasts.any(recast => has_many_names(recast.choice))
-  (height, pane_height): (ui.Length, ui.Length) = if is_long {
-    (:fill, :fill)
-  } else {
-    (:fit, :at_most(4))
-  }
-
+  (height, pane_height) = heights(app, recasts)
   ui.dialog("preview", "Keep {app.studio()} going", :fixed(dialog_columns), height, gap: 1, () => {
-    ui.column(() => {
-      countdown = app.day.board.countdown(app.studio())
-      countdown_line(app, "As it is, the room", countdown, now)
-      break_line(app, countdown, app.day.board.next_break(app.studio()), now)
-    })
-
-    chosen = recasts[
-      ui.list("recasts", recasts.size, selected, height: :at_most(10), index => {
-        recast_item(app, recasts[index], now)
-      })
-    ]
-
-    if chosen.choice != state.selected { ui.scroll_to("outcomes", Int(Section.released)) }
+    room_as_it_is(app, now)
+    chosen = recasts[choice_list(app, recasts, selected, now)]
+    if chosen.choice != state.selected { scroll_to(:released) }
     state.selected = chosen.choice
-    scroll_pane.show("outcomes", pane_height, Section.all.size, index => {
-      match Section.all[index] {
-        :released => released_names(chosen.choice)
-        :call => forecasts.show_running_call(app, now)
-        :run_over => forecasts.show_run_over(app, state.extra_minutes, now)
-      }
-    })
-
+    outcomes(app, state, pane_height, now)
     ui.label("↑↓ choose  Enter do it  ←→ minutes over  PgUp PgDn scroll  Esc close", key_style)
-
-    for (key, step) in [(tui.Key.left, -1), (tui.Key.right, 1)] {
-      if ui.is_pressed(key) and PositiveMinutes.of(state.extra_minutes + step) is some(minutes) {
-        state.extra_minutes = minutes
-        ui.scroll_to("outcomes", Int(Section.run_over))
-      }
-    }
-
-    app.dialog = :preview(state)
-    if ui.is_pressed(:enter) { app.choose(chosen, now) }
-    if ui.is_pressed(:escape) { app.dialog = none }
+    handle_keys(edit app, edit state, chosen, now)
   })
 }
 
@@ -104,6 +69,56 @@ pub fn show_resting(edit app: App, now: Second) {
     if ui.is_pressed(:escape) { app.dialog = none }
   })
 }
+
+// Returns the heights of the dialog and of its pane. A plan or a long list of names gets all the
+// room there is. Otherwise the alerts stay in view.
+fn heights(app: App, recasts: [Recast]) -> (ui.Length, ui.Length) {
+  is_long =
+    app.day.board.running.has(app.studio()) or recasts.any(recast => has_many_names(recast.choice))
+  if is_long { (:fill, :fill) } else { (:fit, :at_most(4)) }
+}
+
+fn handle_keys(edit app: App, edit state: Previewing, chosen: Recast, now: Second) {
+  proved require app.can_choose(chosen, now)
+
+  for (key, step) in [(tui.Key.left, -1), (tui.Key.right, 1)] {
+    if ui.is_pressed(key) and PositiveMinutes.of(state.extra_minutes + step) is some(minutes) {
+      state.extra_minutes = minutes
+      scroll_to(:run_over)
+    }
+  }
+
+  app.dialog = :preview(state)
+  if ui.is_pressed(:enter) { app.choose(chosen, now) }
+  if ui.is_pressed(:escape) { app.dialog = none }
+}
+
+fn room_as_it_is(app: App, now: Second) {
+  ui.column(() => {
+    countdown = app.day.board.countdown(app.studio())
+    countdown_line(app, "As it is, the room", countdown, now)
+    break_line(app, countdown, app.day.board.next_break(app.studio()), now)
+  })
+}
+
+// Returns the position that's selected once the arrows have been taken.
+fn choice_list(app: App, recasts: [Recast], selected: Size, now: Second) -> Size {
+  ui.list("recasts", recasts.size, selected, height: :at_most(10), index => {
+    recast_item(app, recasts[index], now)
+  })
+}
+
+fn outcomes(app: App, state: Previewing, height: ui.Length, now: Second) {
+  scroll_pane.show("outcomes", height, Section.all.size, index => {
+    match Section.all[index] {
+      :released => released_names(state.selected)
+      :call => forecasts.show_running_call(app, now)
+      :run_over => forecasts.show_run_over(app, state.extra_minutes, now)
+    }
+  })
+}
+
+fn scroll_to(section: Section) { ui.scroll_to("outcomes", Int(section)) }
 
 fn recast_item(app: App, recast: Recast, now: Second) {
   names = recast.choice.dancers.join(", ")
