@@ -27,7 +27,7 @@ const other_rows = 14
 // A page of studios is followed by a hint and a separator.
 const rows_below_page = 2
 
-// What the board says about one studio.
+// What the board says about one studio's countdown.
 data Card {
   tone: Tone,
   clock: Text,
@@ -41,6 +41,30 @@ data Card {
 
 // What the board says about a running call.
 data CallNote { title: Text, ending: Text, style: Style }
+
+// All that's drawn for one studio, whether as a card or as a row.
+data Room { title: Text, is_selected: Bool, card: Card, call: CallNote? }
+
+fn Room.of(app: App, index: Size, now: Second) -> Room {
+  studio = app.day.board.company.studios[index]
+  Room {
+    title: "{index + 1} {studio}",
+    is_selected: index == app.studio_index,
+    card: card_for(app, studio, now),
+    call: call_note(app, studio, now),
+  }
+}
+
+// Cards that are side by side, and so have the same height.
+data Tier { rooms: List<Room> }
+
+fn Tier.rows_without_calls(self) -> Size {
+  card_rows + if @rooms.all(room => room.card.next_break is none) { 0 } else { next_break_rows }
+}
+
+fn Tier.rows(self) -> Size {
+  @rows_without_calls() + if @rooms.all(room => room.call is none) { 0 } else { call_rows }
+}
 
 fn call_note(app: App, studio: Str, now: Second) -> CallNote? {
   Slot { title, end, .. } = try app.day.board.running.get(studio)
@@ -134,42 +158,37 @@ fn time_to_resume(board: Board, studio: Str, break_end: Second) -> Second {
 
 // Draws a card for each studio, or a row for each if the screen is too small for that.
 pub fn show(app: App, now: Second, screen_columns: Size, screen_rows: Size, max_rows: Int) {
-  studios = app.day.board.company.studios
-  tiers = studios.size.ceil_div(max(screen_columns / min_card_columns, 1))
-  page_rows = max(min(screen_rows / 2, max_rows - rows_below_page), 1)
-  rows_for_cards = min(screen_rows - other_rows, max_rows)
-  if tiers * card_rows > rows_for_cards { return show_rows(app, now, screen_columns, page_rows) }
-
-  per_tier = studios.size.ceil_div(tiers)
-  cards = studios.map(studio => card_for(app, studio, now))
-  notes = studios.map(studio => call_note(app, studio, now))
-  heights = cards.chunks(per_tier).map(tier_rows)
-  call_heights = notes.chunks(per_tier).map(tier_call_rows)
-  if heights.sum() > min(rows_for_cards, max_rows - call_heights.sum()) {
+  tiers = tiers_that_fit(app, now, screen_columns, screen_rows, max_rows) else {
+    page_rows = max(min(screen_rows / 2, max_rows - rows_below_page), 1)
     return show_rows(app, now, screen_columns, page_rows)
   }
 
-  for tier, height in heights {
-    ui.row(
-      () => for index in tier * per_tier..min((tier + 1) * per_tier, studios.size) {
-        card_panel(
-          "{index + 1} {studios[index]}",
-          cards[index],
-          notes[index],
-          index == app.studio_index,
-          height + call_heights[tier],
-        )
-      }
-    )
+  for tier in tiers {
+    ui.row(() => for room in tier.rooms { card_panel(room, tier.rows()) })
   }
 }
 
-fn tier_call_rows(notes: [CallNote?]) -> Size {
-  if notes.all(note => note is none) { 0 } else { call_rows }
-}
+// Shares the studios evenly among as few tiers as the width allows. Returns none if they're too
+// tall.
+fn tiers_that_fit(
+  app: App,
+  now: Second,
+  screen_columns: Size,
+  screen_rows: Size,
+  max_rows: Int,
+) -> List<Tier>? {
+  studio_count = app.day.board.company.studios.size
+  tier_count = studio_count.ceil_div(max(screen_columns / min_card_columns, 1))
+  rows_for_cards = min(screen_rows - other_rows, max_rows)
 
-fn tier_rows(cards: [Card]) -> Size {
-  if cards.all(card => card.next_break is none) { card_rows } else { card_rows + next_break_rows }
+  // This saves working out every card of a company that has too many to show.
+  if tier_count * card_rows > rows_for_cards { return none }
+
+  rooms = List.filled_by(studio_count, index => Room.of(app, index, now))
+  tiers = rooms.chunks(studio_count.ceil_div(tier_count)).map(chunk => Tier { rooms: chunk })
+  fits = tiers.sum(tier => tier.rows_without_calls()) <= rows_for_cards
+    and tiers.sum(tier => tier.rows()) <= max_rows
+  if fits { tiers } else { none }
 }
 
 // Shows the page of studios that has the selected one.
@@ -180,14 +199,9 @@ fn show_rows(app: App, now: Second, screen_columns: Size, page_rows: Size) {
   per_page = max(page_rows - app.day.board.running.size, max(page_rows / 2, 1))
   first = app.studio_index / per_page * per_page
   for index in first..min(first + per_page, studios.size) {
-    card_row(
-      "{index + 1} {studios[index]}",
-      card_for(app, studios[index], now),
-      index == app.studio_index,
-      screen_columns,
-    )
-
-    if call_note(app, studios[index], now) is some(note) { call_row(note) }
+    room = Room.of(app, index, now)
+    card_row(room, screen_columns)
+    if room.call is some(note) { call_row(note) }
   }
 
   if studios.size > per_page {
@@ -197,7 +211,8 @@ fn show_rows(app: App, now: Second, screen_columns: Size, page_rows: Size) {
   ui.separator()
 }
 
-fn card_panel(title: Str, card: Card, call: CallNote?, is_selected: Bool, height: Size) {
+fn card_panel(room: Room, height: Size) {
+  Room { title, is_selected, card, call } = room
   style = Style { color: card.tone.color, bold: card.tone is not :idle, dim: card.tone is :idle }
   border_style = Style { bold: is_selected, dim: not is_selected }
   ui.panel(
@@ -244,7 +259,9 @@ fn heading(title: Str, style: Style) {
   })
 }
 
-fn card_row(title: Str, card: Card, is_selected: Bool, screen_columns: Size) {
+fn card_row(room: Room, screen_columns: Size) {
+  Room { title, is_selected, card, .. } = room
+
   // This is fixed so that the clocks line up, whatever follows them.
   title_columns = max(screen_columns - clock_columns - status_columns - gap_columns, 0).ceil_div(3)
   style = Style { color: card.tone.color, bold: true }
