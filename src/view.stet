@@ -3,18 +3,16 @@ import io
 import unicode
 import extra/term_ui as ui
 import extra/tui { Style }
-import ./alerts
+import ./alert_lines
 import ./app { App }
 import ./call_dialog
 import ./preview_dialog
-import ./rest { LongerRest }
 import ./rooms
 import ./roster
 import ./timeline { Second }
 
 const tick = 250ms
 const notice_time = 8s
-const max_alerts = 3
 const min_roster_rows = 2  // its heading, and the selected dancer
 
 // This runs again after every key or timer, so it changes the state only inside a handler.
@@ -30,7 +28,7 @@ pub fn show(edit app: App, now: Second, save_hours: fn(Str) -> Text fails io.Err
 
     ui.column(padding: (1, 0), () => {
       // Down here, alerts don't move the roster as they come and go, and dialogs cover them less.
-      alert_lines(app, now)
+      alert_lines.show(app, now)
       notice_line(edit app)
       key_line([
         ("←→ 1-9", "studio"),
@@ -87,31 +85,6 @@ fn banners(app: App, now: Second) {
 
 fn banner(message: Str) {
   ui.label(" {message} ", style: Style { color: :yellow, bold: true, reverse: true })
-}
-
-fn alert_lines(app: App, now: Second) {
-  var all = alerts.current(app.day.board, now)
-    .map(alert => (alert.tone, alert.limit.at, alert.message(now)))
-  for studio in app.day.board.company.studios {
-    longer = rest.nearly_due(app.day.board, studio, now) else continue
-    all.push((:resting, longer.limit.at, longer_rest_notice(app, studio, longer)))
-  }
-
-  all.sort_by(((tone, due, _)) => (Int(tone), due))
-  for (tone, _, message) in all.first_items(max_alerts) {
-    style = Style { color: tone.color, bold: true, reverse: tone is :stop }
-
-    // No card repeats a notice of a longer rest, so it wraps where the others are cut short.
-    if tone is :resting { ui.text(message, style: style) } else { ui.label(message, style: style) }
-  }
-
-  if all.size > max_alerts { ui.label("and {all.size - max_alerts} more") }
-}
-
-fn longer_rest_notice(app: App, studio: Str, longer: LongerRest) -> Text {
-  LongerRest { limit, until } = longer
-  "{studio}: {limit.dancer}'s {limit.rule.title()} is due at {app.clock().time(limit.at)}. "
-    + "Staying out until {app.clock().time(until.round_up(60))} would count as it."
 }
 
 fn notice_line(edit app: App) {
