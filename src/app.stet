@@ -14,8 +14,8 @@ import ./late_entries
 import ./recasting { Choice, Recast }
 import ./rest { OwedRest }
 import ./rules { PositiveMinutes }
+import ./spreadsheet
 import ./timeline { Second }
-import ./timesheet
 import ./wall_clock { WallClock }
 import ./wording
 
@@ -262,9 +262,9 @@ pub fn App.backdate(edit self, digits: Str, now: Second) {
   @notice = none
 }
 
-// `save` stores a timesheet, and returns where. This returns whether that succeeded.
+// `save` stores a spreadsheet, and returns where. This returns whether that succeeded.
 pub fn App.save_hours(edit self, now: Second, save: fn(Str) -> Text fails io.Error) -> Bool {
-  place = save(timesheet.to_csv(@day, @zone, now)) catch e {
+  place = save(spreadsheet.to_csv(@day, @zone, now)) catch e {
     @hours_saved_for = none  // A save that fails may still have replaced the file.
     @warn("The hours were NOT SAVED: {e.unquoted()}")
     return false

@@ -1,4 +1,4 @@
-// The day's sign-in sheet. It's what is saved, and the board is worked out from it.
+// The day's entries. They're what is saved, and the board is worked out from them.
 import json { Json }
 import time { Date }
 import ./board { Board, CallChange, Move }

@@ -11,20 +11,20 @@ pub fn DayFiles.lock(self) -> io.Lock {
   io.lock("{@folder}/.{@date}.lock", 0s)
 }
 
-pub fn DayFiles.sheet(self) -> Path { "{@folder}/{@date}-sign-ins.json" }
+pub fn DayFiles.sign_ins(self) -> Path { "{@folder}/{@date}-sign-ins.json" }
 
-pub fn DayFiles.read_sheet(self) -> List<u8>? {
-  io.read(@sheet()) catch io.Error { reason: :missing, .. } { none }
+pub fn DayFiles.read_sign_ins(self) -> List<u8>? {
+  io.read(@sign_ins()) catch io.Error { reason: :missing, .. } { none }
 }
 
-pub fn DayFiles.save_sheet(self, day: Day) {
+pub fn DayFiles.save_sign_ins(self, day: Day) {
   claim if succeeds {
     any io.save(path, contents, durable) returned _ {
-      durable and path == @sheet() and contents == day.to_json().bytes
+      durable and path == @sign_ins() and contents == day.to_json().bytes
     }
   }
 
-  io.save(@sheet(), day.to_json())
+  io.save(@sign_ins(), day.to_json())
 }
 
 // The stage manager writes this file, and the board only reads it.
@@ -41,7 +41,7 @@ pub fn DayFiles.may_have_hours(self) -> Bool {
 }
 
 // Returns the file's name. It's replaced whole, so saving twice records nothing twice.
-pub fn DayFiles.save_hours(self, timesheet: Str) -> Text {
-  io.save(@hours(), timesheet)
+pub fn DayFiles.save_hours(self, spreadsheet: Str) -> Text {
+  io.save(@hours(), spreadsheet)
   "{@hours().display()}"
 }

@@ -5,7 +5,7 @@ import extra/term_ui as ui
 import ./app { App }
 import ./day { Day }
 import ./fixtures { example_calls, example_company, first_day, test_company }
-import ./timesheet
+import ./spreadsheet
 import ./view
 
 pub data Desk { app: App, session: ui.Session, now: Int, screen: Text = "" }
@@ -96,7 +96,7 @@ pub fn Desk.prose(self, from: Size, to: Size) -> Text {
 
 // Returns a cell of the spreadsheet's row for the dancer with this first name.
 pub fn Desk.cell(self, name: Str, column: Str = "overtime_by_call") -> Text {
-  rows = csv.rows(timesheet.to_csv(@app.day, @app.zone, @now), ',')
+  rows = csv.rows(spreadsheet.to_csv(@app.day, @app.zone, @now), ',')
   row = rows.first_where(cells => cells[1].starts_with(name)) else panic("they've signed in")
   row[rows[0].find(column) else panic("that's a column")]
 }

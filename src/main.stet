@@ -42,7 +42,7 @@ data Failure { message: Text }
 
 data State {
   app: App,
-  // What the sign-in sheet held after the last save that succeeded.
+  // What the file of sign-ins held after the last save that succeeded.
   saved: List<Entry>,
   // The rooms that had to stop, when the bell was last checked.
   stopped: List<Text> = [],
@@ -68,7 +68,7 @@ fn load_calls(company: Company, files: DayFiles, clock: WallClock) -> CallSheet 
 }
 
 fn load_day(take company: Company, files: DayFiles, clock: WallClock) -> Day {
-  saved = files.read_sheet() catch e {
+  saved = files.read_sign_ins() catch e {
     fail Failure { message: "can't read the sign-ins: {e.unquoted()}" }
   }
 
@@ -79,7 +79,7 @@ fn load_day(take company: Company, files: DayFiles, clock: WallClock) -> Day {
       board.Refusal(refusal) => wording.refusal(refusal, clock)
     }
 
-    fail Failure { message: "{files.sheet().display()}: {reason}" }
+    fail Failure { message: "{files.sign_ins().display()}: {reason}" }
   }
 }
 
@@ -91,11 +91,11 @@ fn State.save_changes(edit self, files: DayFiles) {
   claim if @app.save_failure is none {
     @saved == @app.day.entries
       and ((old @app.save_failure is none and @saved == old @saved)
-        or any DayFiles.save_sheet(_, written) returned _ { written.entries == @saved })
+        or any DayFiles.save_sign_ins(_, written) returned _ { written.entries == @saved })
   }
 
   if @app.day.entries == @saved and @app.save_failure is none { return }
-  files.save_sheet(@app.day) catch e {
+  files.save_sign_ins(@app.day) catch e {
     @app.save_failure = "{e.unquoted()}"
     return
   }
@@ -124,7 +124,7 @@ fn State.show(edit self, files: DayFiles) {
   if @app.save_failure is none or ui.every("retry", retry_interval) { @save_changes(files) }
   now = Clock.now().seconds()
   if ui.every("bell", 1s) { @ring_for_new_stops(now) }
-  view.show(edit @app, now, timesheet => files.save_hours(timesheet))
+  view.show(edit @app, now, contents => files.save_hours(contents))
 }
 
 // Takes over the terminal, runs the view until it ends, and then puts the terminal back.

@@ -6,11 +6,11 @@ import server/scenarios {
   HostProcess, becomes_true, read_file, run_command, start_command, write_file,
 }
 import ./fixtures { company_json, example_calls_json, example_company_json, test_company }
-import ./timesheet
+import ./spreadsheet
 
 const command = "company.json days"
 
-fn sheet_path() -> Text { "days/{time.date(Clock.now())}-sign-ins.json" }
+fn sign_ins_path() -> Text { "days/{time.date(Clock.now())}-sign-ins.json" }
 
 fn calls_path() -> Text { "days/{time.date(Clock.now())}-calls.json" }
 
@@ -120,7 +120,7 @@ test "a full disk is shown, and the save is tried again" with scenarios {
     press(board, "i", "NOT SAVED")
     scenarios.set_disk_fault(:ok)
     expect becomes_true(5s, () => not screen(board).contains("NOT SAVED"))
-    expect read_file(sheet_path()) is some(sheet) and sheet.contains("Ana")
+    expect read_file(sign_ins_path()) is some(saved) and saved.contains("Ana")
   })
 }
 
@@ -143,7 +143,7 @@ test "sign-ins that couldn't be saved aren't lost to a signal" with scenarios {
     if is_mended { scenarios.set_disk_fault(:ok) }
     board.signal(signal)
     expect board.wait_for_exit(6s) == if signal is :term { 143 } else { 129 }
-    kept = if is_mended { read_file(sheet_path()) else "" } else { board.terminal_output() }
+    kept = if is_mended { read_file(sign_ins_path()) else "" } else { board.terminal_output() }
     expect kept.contains(`"dancer": "Ana"`)
   })
 }
@@ -171,9 +171,9 @@ test "an understudy who was sent for is still on their way after a power cut" wi
   })
 }
 
-test "a sheet that can't be read isn't taken for a new day" with scenarios {
+test "sign-ins that can't be read aren't taken for a new day" with scenarios {
   on_machine(() => {
-    write_file("{sheet_path()}/in-a-folder", "")
+    write_file("{sign_ins_path()}/in-a-folder", "")
     ended = run_command(command)
     expect ended.exit_code == 1 and ended.stderr.contains("can't read the sign-ins")
   })
@@ -184,20 +184,20 @@ test "a day isn't opened if the company has lost a name that's in it" with scena
   on_machine(() => {
     press(open_board(), "Bi", "Ben signed in")
     scenarios.power_loss()
-    sheet = read_file(sheet_path())
+    sign_ins = read_file(sign_ins_path())
     write_file("company.json", company_json.replace(name, "Other"))
     ended = run_command(command)
     expect ended.exit_code == 1 and ended.stderr.contains("has no {kind} called {name}.")
-    expect read_file(sheet_path()) == sheet
+    expect read_file(sign_ins_path()) == sign_ins
   })
 }
 
-test "a damaged sheet is left alone" with scenarios {
+test "a damaged file of sign-ins is left alone" with scenarios {
   on_machine(() => {
-    write_file(sheet_path(), "pointe shoes")
+    write_file(sign_ins_path(), "pointe shoes")
     ended = run_command(command)
-    expect ended.exit_code == 1 and ended.stderr.contains(sheet_path())
-    expect read_file(sheet_path()) == "pointe shoes"
+    expect ended.exit_code == 1 and ended.stderr.contains(sign_ins_path())
+    expect read_file(sign_ins_path()) == "pointe shoes"
   })
 }
 
@@ -229,10 +229,10 @@ test "q asks about saved hours whose sign-ins were all undone after a restart" w
 
 // A day with no spreadsheet counts as one with no rows.
 fn saved_hours_match_sign_ins() -> Bool {
-  sheet = read_file(sheet_path()) else panic("the sign-ins weren't saved")
-  day = Day.parse(test_company(), time.date(Clock.now()), sheet)
+  sign_ins = read_file(sign_ins_path()) else panic("the sign-ins weren't saved")
+  day = Day.parse(test_company(), time.date(Clock.now()), sign_ins)
   saved = read_file(hours_path()) else return day.entries.is_empty()
-  saved == timesheet.to_csv(day, zone.Zone.new_utc(), Clock.now().seconds())
+  saved == spreadsheet.to_csv(day, zone.Zone.new_utc(), Clock.now().seconds())
 }
 
 test "whatever is changed around restarts, saying yes to q leaves the right hours" with scenarios {

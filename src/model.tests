@@ -7,7 +7,7 @@ import ./desk { Desk }
 import ./fixtures { board_after }
 import ./hours { Hours }
 import ./plan { Plan }
-import ./timesheet
+import ./spreadsheet
 
 table Who | title: Str {
   ana     | "Ana"
@@ -27,7 +27,8 @@ const no_call = "(no call)"
 
 type Step { wait: u8, who: Who, to: Room?, is_sent_for: Bool }
 
-type Sheet {
+// What one dancer did in each minute so far.
+type Diary {
   worked: List<Bool> = [],
   // The minutes that began with a sign-in. Even one of no length interrupts a rest.
   sign_ins: List<Size> = [],
@@ -44,7 +45,7 @@ fn walk_minutes(from: Room, to: Room) -> Int {
   if from == to { 0 } else if from is :north or to is :north { 2 } else { 6 }
 }
 
-fn Sheet.go(edit self, to: Room?, is_sent_for: Bool = false, call: Str = no_call) {
+fn Diary.go(edit self, to: Room?, is_sent_for: Bool = false, call: Str = no_call) {
   now = @worked.size
   if @room is some(room) { @last_exit = (room, now) }
   if to is some(room) and @last_exit is some((left, left_at)) {
@@ -60,18 +61,18 @@ fn Sheet.go(edit self, to: Room?, is_sent_for: Bool = false, call: Str = no_call
   @room = to
 }
 
-fn Sheet.pass_minute(edit self, call: Str = no_call) {
+fn Diary.pass_minute(edit self, call: Str = no_call) {
   @calls.push(call)
   @worked.push(@room is not none or @to_walk.size > 0)
   if @to_walk.size > 0 { @walk_during(@worked.size - 1) }
 }
 
 // The hours of a dancer who's signed out have all of their last walk.
-fn Sheet.finish_walk(edit self) {
+fn Diary.finish_walk(edit self) {
   while @room is none and @to_walk.size > 0 { @pass_minute() }
 }
 
-fn Sheet.walk_during(edit self, minute: Size) {
+fn Diary.walk_during(edit self, minute: Size) {
   @calls[minute] = @to_walk.remove(0)
   @minutes_walked += 1
 }
@@ -100,26 +101,26 @@ fn overtime_by_minute(
   is_overtime
 }
 
-fn Sheet.minutes_left(self) -> Int {
+fn Diary.minutes_left(self) -> Int {
   carried_on = overtime_by_minute(@worked + List.filled(56, true), @sign_ins)
   carried_on[@worked.size..].find(true) else panic("nobody may work for 56 minutes")
 }
 
-fn Sheet.is_due_a_rest(self) -> Bool {
+fn Diary.is_due_a_rest(self) -> Bool {
   overtime_by_minute(@worked + [true], @sign_ins, has_daily_limits: false)[@worked.size]
 }
 
 test "countdowns and hours agree with a minute-by-minute model" (steps: List<Step>) {
-  var board = board_after([]), sheets = [Sheet {}, Sheet {}], now = 0
+  var board = board_after([]), diaries = [Diary {}, Diary {}], now = 0
   for step in steps {
     wait = waits[step.wait % waits.size]
     if now + wait > day_minutes { break }
     now += wait
-    for edit sheet in sheets {
-      for _ in 0..wait { sheet.pass_minute() }
+    for edit diary in diaries {
+      for _ in 0..wait { diary.pass_minute() }
     }
 
-    sheets[Int(step.who)].go(step.to, step.is_sent_for)
+    diaries[Int(step.who)].go(step.to, step.is_sent_for)
     board.apply(
       Move {
         dancer: step.who.title,
@@ -131,17 +132,17 @@ test "countdowns and hours agree with a minute-by-minute model" (steps: List<Ste
 
     for room in Room.all {
       expect board.countdown(room.title).map(limit => max(limit.at / 60 - now, 0))
-        == sheets.filter(sheet => sheet.room == room).map(sheet => sheet.minutes_left()).min()
+        == diaries.filter(diary => diary.room == room).map(diary => diary.minutes_left()).min()
     }
   }
 
-  for edit sheet in sheets { sheet.finish_walk() }
+  for edit diary in diaries { diary.finish_walk() }
   for who in Who.all {
     hours = Hours.of(board, who.title, now * 60)
-    worked = sheets[Int(who)].worked
+    worked = diaries[Int(who)].worked
     expect hours.worked_minutes == worked.count(is_working => is_working)
-    expect hours.walking_minutes == sheets[Int(who)].minutes_walked
-    expect hours.overtime_minutes == sheets[Int(who)].overtime()
+    expect hours.walking_minutes == diaries[Int(who)].minutes_walked
+    expect hours.overtime_minutes == diaries[Int(who)].overtime()
   }
 }
 
@@ -151,7 +152,7 @@ type Turn { wait: u8, who: Who, room: Room, action: Action, correction: Correcti
 type Turns = List<Turn> where it.size <= 16
 
 type Cast {
-  sheets: [Sheet; 2] = [Sheet {}, Sheet {}],
+  diaries: [Diary; 2] = [Diary {}, Diary {}],
   expected_in: [Room?; 2] = [none, none],
   running: [Text; 3] = [no_call, no_call, no_call],
 }
@@ -178,7 +179,7 @@ fn Cast.act(edit self, turn: Turn) -> Bool {
   if is_starting { @running[Int(turn.room)] = turn.title() }
   if turn.action is :end_call { @running[Int(turn.room)] = no_call }
   for who in Who.all {
-    (room, expected) = (@sheets[Int(who)].room, @expected_in[Int(who)])
+    (room, expected) = (@diaries[Int(who)].room, @expected_in[Int(who)])
     is_ticked = turn.action is :start_call or (turn.action is :start_solo and who == turn.who)
     is_moved = match turn.action {
       :sign_in => who == turn.who and room != turn.room
@@ -192,7 +193,10 @@ fn Cast.act(edit self, turn: Turn) -> Bool {
     if not is_moved { continue }
     has_changed = true
     is_arriving = is_ticked or turn.action is :sign_in | :resume
-    @sheets[Int(who)].go(if is_arriving { turn.room } else { none }, call: @running[Int(turn.room)])
+    @diaries[Int(who)].go(
+      if is_arriving { turn.room } else { none },
+      call: @running[Int(turn.room)],
+    )
     @expected_in[Int(who)] = if turn.action is :call_break { turn.room } else { none }
   }
 
@@ -200,9 +204,9 @@ fn Cast.act(edit self, turn: Turn) -> Bool {
 }
 
 fn Cast.pass_minutes(edit self, minutes: Int) {
-  for edit sheet in @sheets {
-    call = if sheet.room is some(room) { @running[Int(room)] } else { no_call }
-    for _ in 0..minutes { sheet.pass_minute(call) }
+  for edit diary in @diaries {
+    call = if diary.room is some(room) { @running[Int(room)] } else { no_call }
+    for _ in 0..minutes { diary.pass_minute(call) }
   }
 }
 
@@ -219,7 +223,7 @@ table key_for(action: Action, who: Who) -> Str {
 
 fn Turn.keys(self) -> Text { "{Int(@room) + 1}{@who.title[..1]}{key_for(@action, @who)}" }
 
-fn Sheet.overtime_by_call(self) -> Text {
+fn Diary.overtime_by_call(self) -> Text {
   var minutes = Map<Text, Int>()
   for minute, is_over in overtime_by_minute(@worked, @sign_ins) {
     if is_over { minutes.increment(@calls[minute]) }
@@ -233,7 +237,7 @@ test "the keys lead to the model's stops on the screen, and its hours in the spr
 ) {
   var desk = Desk.new((80, 16)), cast = Cast {}
   desk.press("iBi")
-  for edit sheet in cast.sheets { sheet.go(:north) }
+  for edit diary in cast.diaries { diary.go(:north) }
 
   for turn in turns {
     wait = waits[turn.wait % waits.size]
@@ -251,29 +255,29 @@ test "the keys lead to the model's stops on the screen, and its hours in the spr
     desk.press(keys)
     for room in Room.all {
       expect desk.screen.contains("STOP {room.title}:")
-        == cast.sheets.any(sheet => sheet.room == room and sheet.is_due_a_rest())
+        == cast.diaries.any(diary => diary.room == room and diary.is_due_a_rest())
       expect (desk.app.day.board.running.get(room.title)?.title else no_call)
         == cast.running[Int(room)]
     }
   }
 
-  spreadsheet = timesheet.to_csv(desk.app.day, desk.app.zone, desk.now).replace(`"`, "")
-  rows = spreadsheet.lines()
+  saved = spreadsheet.to_csv(desk.app.day, desk.app.zone, desk.now).replace(`"`, "")
+  rows = saved.lines()
   expect rows.size == 3
-  for edit sheet in cast.sheets { sheet.finish_walk() }
+  for edit diary in cast.diaries { diary.finish_walk() }
   for who in Who.all {
-    worked = cast.sheets[Int(who)].worked
+    worked = cast.diaries[Int(who)].worked
     cells = rows[Int(who) + 1].split(',').list()
     expect cells[1] == who.title
     expect cells[4].to_int() == worked.count(is_working => is_working)
-    expect cells[5].to_int() == cast.sheets[Int(who)].minutes_walked
-    expect cells[6].to_int() == cast.sheets[Int(who)].overtime()
-    expect cells[8] == cast.sheets[Int(who)].overtime_by_call()
+    expect cells[5].to_int() == cast.diaries[Int(who)].minutes_walked
+    expect cells[6].to_int() == cast.diaries[Int(who)].overtime()
+    expect cells[8] == cast.diaries[Int(who)].overtime_by_call()
   }
 }
 
 // A break is over once it has lasted five minutes, unless working again would break a rest rule.
-fn Sheet.is_rested(self) -> Bool {
+fn Diary.is_rested(self) -> Bool {
   @to_walk.is_empty()
     and not @worked.last_items(5).has(true)
     and @sign_ins.all(minute => minute <= @worked.size - 5)
@@ -289,16 +293,16 @@ fn Cast.do_in_north(edit self, action: Action) {
 fn Cast.rehearse(edit self, minutes: Int) -> List<Bool> {
   var is_rehearsing = List<Bool>()
   for _ in 0..minutes {
-    if @sheets.any(sheet => sheet.room == :north and sheet.is_due_a_rest()) {
+    if @diaries.any(diary => diary.room == :north and diary.is_due_a_rest()) {
       @do_in_north(:call_break)
     }
 
-    is_resting = @sheets.all(sheet => sheet.room != :north)
-    if is_resting and [0, 1].all(who => @expected_in[who] != :north or @sheets[who].is_rested()) {
+    is_resting = @diaries.all(diary => diary.room != :north)
+    if is_resting and [0, 1].all(who => @expected_in[who] != :north or @diaries[who].is_rested()) {
       @do_in_north(:resume)
     }
 
-    is_rehearsing.push(@sheets.any(sheet => sheet.room == :north))
+    is_rehearsing.push(@diaries.any(diary => diary.room == :north))
     @pass_minutes(1)
   }
 
@@ -306,7 +310,7 @@ fn Cast.rehearse(edit self, minutes: Int) -> List<Bool> {
   is_rehearsing
 }
 
-fn Sheet.overtime(self) -> Int {
+fn Diary.overtime(self) -> Int {
   var finished = copy self
   finished.finish_walk()
   overtime_by_minute(finished.worked, @sign_ins).count(is_over => is_over)
@@ -316,7 +320,7 @@ test "a call's plan has the model's breaks and overtime" (turns: Turns, who: Who
   var desk = Desk.new((0, 0)), cast = Cast {}
   desk.app.call_sheet = calls_until(Moment.epoch())
   desk.press("iBi")
-  for edit sheet in cast.sheets { sheet.go(:north) }
+  for edit diary in cast.diaries { diary.go(:north) }
   for turn in turns {
     _ = cast.act(turn)
     desk.press(turn.keys())
@@ -330,8 +334,8 @@ test "a call's plan has the model's breaks and overtime" (turns: Turns, who: Who
   opening = calls.moves_for_cast(desk.app.day.board, "North", ticked)
   plan = Plan.of(desk.app.day.board, opening, "North", desk.now, desk.now + minutes * 60)
 
-  before = cast.sheets.map(sheet => sheet.overtime())
-  stays_away = cast.sheets.map(sheet => sheet.room is some(:south | :stage))
+  before = cast.diaries.map(diary => diary.overtime())
+  stays_away = cast.diaries.map(diary => diary.room is some(:south | :stage))
   action: Action = if who is none { :start_call } else { :start_solo }
   _ = cast.act(Turn { wait: 0, who: who else :ana, room: :north, action, correction: :kept })
   is_rehearsing = cast.rehearse(minutes)
@@ -345,6 +349,6 @@ test "a call's plan has the model's breaks and overtime" (turns: Turns, who: Who
     shown = plan.gains.first_where(gain => gain.dancer == other.title)?.minutes else 0
     is_involved = ticked.has(other.title) or not stays_away[Int(other)]
     expect shown
-      == if is_involved { cast.sheets[Int(other)].overtime() - before[Int(other)] } else { 0 }
+      == if is_involved { cast.diaries[Int(other)].overtime() - before[Int(other)] } else { 0 }
   }
 }

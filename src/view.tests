@@ -4,7 +4,7 @@ import ./company { Company }
 import ./day { Day }
 import ./desk { Desk }
 import ./fixtures { company_json, first_day, test_company }
-import ./timesheet
+import ./spreadsheet
 
 test "a dancer's clock follows them to the next studio" {
   var desk = Desk.new((80, 16))
@@ -439,7 +439,7 @@ fn readings_of(hour: Int) -> List<Text> {
   desk.press("i")
   desk.now = hour * 3600
   desk.press("o")
-  row = timesheet.to_csv(desk.app.day, desk.app.zone, desk.now).lines()[1].replace(`"`, "")
+  row = spreadsheet.to_csv(desk.app.day, desk.app.zone, desk.now).lines()[1].replace(`"`, "")
   cells = row.split(',').list()
   [desk.app.notice?.message else "", cells[3], cells[7]]
 }

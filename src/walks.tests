@@ -2,12 +2,12 @@
 // Main Studio, 2 is Garden Studio and 3 is Stage, which is six minutes from it.
 import ./day { Day }
 import ./desk { Desk }
-import ./timesheet
+import ./spreadsheet
 
 const down = "\x1b[B"
 
 fn Desk.first_row(self) -> Text {
-  timesheet.to_csv(@app.day, @app.zone, @now).lines()[1].replace(`"`, "")
+  spreadsheet.to_csv(@app.day, @app.zone, @now).lines()[1].replace(`"`, "")
 }
 
 test "a dancer who's signed out on their way finishes the walk, in overtime" {

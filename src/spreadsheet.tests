@@ -11,9 +11,9 @@ test "each dancer who has signed in has one row, in local time" {
   day.record([Move { dancer: "Ana", to: :out }], 65 * 60)
 
   tokyo = zone.parse_posix("JST-9") else panic("that's a zone")
-  timesheet = to_csv(day, tokyo, 70 * 60)
-  expect timesheet.starts_with("\u{feff}")
-  expect timesheet.replace(`"`, "").lines() == [
+  saved = to_csv(day, tokyo, 70 * 60)
+  expect saved.starts_with("\u{feff}")
+  expect saved.replace(`"`, "").lines() == [
     "date,dancer,first_in,last_out,worked_minutes,walking_minutes,overtime_minutes,overtime_periods,overtime_by_call",
     "1970-01-01,Ana,09:00:00,10:05:00,62,2,7,09:55:00-09:58:00 Five; 10:01:00-10:05:00 Five,(no call): 7",
     "1970-01-01,Dev,09:58:00,still in at 10:10:00,12,0,0,,",
