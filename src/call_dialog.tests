@@ -1,11 +1,7 @@
 import ./desk { Desk }
 import ./fixtures { example_calls_with }
 import ./hours { Hours }
-
-const up = "\x1b[A"
-const down = "\x1b[B"
-const right = "\x1b[C"
-const left = "\x1b[D"
+import ./keys { down, left, page_down, right, up }
 
 // Returns the title of the call that's selected on the screen.
 fn Desk.selected_call(self) -> Text {
@@ -67,7 +63,7 @@ test "any call can be chosen, and its ticks start afresh" {
 }
 
 test "the dialog changes nothing, whatever is pressed but Enter" (choices: List<u8>) {
-  keys = [up, down, right, left, "\x1b[6~", " ", "i", "o", "b", "e", "u", "2", "\t"]
+  keys = [up, down, right, left, page_down, " ", "i", "o", "b", "e", "u", "2", "\t"]
   var desk = Desk.example([(1000, "c\r"), (1045, "c")])
   before = copy desk.app.day
   for choice in choices.first_items(12) { desk.press(keys[choice % keys.size]) }

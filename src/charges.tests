@@ -1,6 +1,7 @@
 // Studio 1 is Main Studio, 2 is Garden Studio and 3 is Stage, which is six minutes from it.
 import ./desk { Desk }
 import ./hours { Hours }
+import ./keys { down }
 
 fn Desk.charged(self, dancer: Str) -> Text {
   stints = @app.day.board.timeline(dancer).stints_until(@now)
@@ -41,7 +42,7 @@ test "walks that follow one another each belong to their own call" {
 }
 
 test "an understudy's walk belongs to the call that sent for them, as far as they've got" {
-  var desk = late_in_the_day([(1630, "3c\r"), (1640, "p\x1b[B\x1b[B\r"), (1642, "")])
+  var desk = late_in_the_day([(1630, "3c\r"), (1640, "p{down}{down}\r"), (1642, "")])
   expect desk.room() == "Ben Cleo" and desk.charged("Cleo Marsh") == "Notes 2"
   desk.press("e")
   expect desk.charged("Cleo Marsh") == "Notes 6"

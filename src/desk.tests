@@ -3,6 +3,7 @@ import csv
 import zone { Zone }
 import extra/term_ui as ui
 import ./app { App }
+import ./company { Company }
 import ./day { Day }
 import ./fixtures { example_calls, example_company, first_day, test_company }
 import ./spreadsheet
@@ -11,17 +12,18 @@ import ./view
 pub data Desk { app: App, session: ui.Session, now: Int, screen: Text = "" }
 
 // The clock starts at 10:00.
-pub fn Desk.new(size: (Int, Int) = (80, 24)) -> Desk {
-  app = App { day: Day.new(test_company(), first_day), zone: Zone.new_utc() }
+pub fn Desk.of(take company: Company, size: (Int, Int) = (80, 24)) -> Desk {
+  app = App { day: Day.new(company, first_day), zone: Zone.new_utc() }
   var desk = Desk { app, session: ui.Session.new(size), now: 10 * 3600 }
   desk.render()
   desk
 }
 
+pub fn Desk.new(size: (Int, Int) = (80, 24)) -> Desk { Desk.of(test_company(), size) }
+
 // Returns the example company's board, after these keys at these times, such as 1030 for 10:30.
 pub fn Desk.example(steps: [(Int, Str)], size: (Int, Int) = (80, 24)) -> Desk {
-  var desk = Desk.new(size)
-  desk.app.day = Day.new(example_company(), first_day)
+  var desk = Desk.of(example_company(), size)
   desk.app.call_sheet = example_calls()
   for (time, keys) in steps { desk.press_at(time, keys) }
   desk

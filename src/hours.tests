@@ -1,7 +1,6 @@
 import ./board { Move }
-import ./day { Day }
 import ./desk { Desk }
-import ./fixtures { board_after, example_company, first_day, north, south }
+import ./fixtures { board_after, example_company, north, south }
 
 fn periods(hours: Hours) -> List<Text> {
   hours.overtime.map(period => "{period.start / 60}-{period.end / 60} {period.rule.title()}")
@@ -60,10 +59,9 @@ test "overtime is named after the limit that was passed first, however long ago 
 }
 
 test "of limits that tie, overtime is named after the longest break, whatever the rules' order" {
-  var desk = Desk.example([])
   var company = example_company()
   if each(false, true) { company.rules.swap(0, 1) }
-  desk.app.day = Day.new(company, first_day)
+  var desk = Desk.of(company)
   for (time, key) in [(1000, "i"), (1055, "b"), (1100, "r"), (1155, "b"), (1205, "r"), (1310, "")] {
     desk.press_at(time, key)
   }

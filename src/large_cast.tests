@@ -1,14 +1,9 @@
 // Everything about a call has to be within reach at 80 by 24, with a cast of 40.
 import ./call_sheet { Call, CallSheet, Slot }
 import ./company { Company, Dancer }
-import ./day { Day }
 import ./desk { Desk }
-import ./fixtures { first_day, test_company }
-
-const down = "\x1b[B"
-const right = "\x1b[C"
-const page_down = "\x1b[6~"
-const page_up = "\x1b[5~"
+import ./fixtures { test_company }
+import ./keys { down, page_down, page_up, right }
 
 const cast = List.filled_by(40, number => "Anastasia Konstantinova {number + 10}")
 
@@ -26,9 +21,7 @@ fn call_at(title: Str, studio: Str, from: Duration, to: Duration) -> Call {
 
 // The cast are in South. All but the last came in at 9:30, and it's now 10:00.
 fn large_desk() -> Desk {
-  var desk = Desk.new()
-  dancers = cast.map(name => Dancer { name })
-  desk.app.day = Day.new(Company { ..test_company(), dancers }, first_day)
+  var desk = Desk.of(Company { ..test_company(), dancers: cast.map(name => Dancer { name }) })
   desk.app.call_sheet = CallSheet {
     calls: [call_at("Swans", "North", 10h, 23h), call_at("Snow", "Stage", 11h, 12h)],
   }

@@ -6,6 +6,7 @@ import server/scenarios {
   HostProcess, becomes_true, read_file, run_command, start_command, write_file,
 }
 import ./fixtures { company_json, example_calls_json, example_company_json, test_company }
+import ./keys { down }
 import ./spreadsheet
 
 const command = "company.json days"
@@ -163,7 +164,7 @@ test "an understudy who was sent for is still on their way after a power cut" wi
     board = open_board()
     press(board, "3i2Cio", "Cleo signed out")
     scenarios.move_clock(20m)
-    press(board, "3p\x1b[B\r", "Cleo signed in to Stage")
+    press(board, "3p{down}\r", "Cleo signed in to Stage")
     scenarios.power_loss()
     reopened = open_board()
     scenarios.move_clock(30s)

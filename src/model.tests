@@ -6,6 +6,7 @@ import ./calls
 import ./desk { Desk }
 import ./fixtures { board_after }
 import ./hours { Hours }
+import ./keys { down }
 import ./plan { Plan }
 import ./spreadsheet
 
@@ -210,13 +211,13 @@ fn Cast.pass_minutes(edit self, minutes: Int) {
   }
 }
 
-table key_for(action: Action, who: Who) -> Str {
+table key_for(action: Action, who: Who) -> Text {
   :sign_in    | _    => "i"
   :sign_out   | _    => "o"
   :call_break | _    => "b"
   :resume     | _    => "r"
   :start_call | _    => "c\r"
-  :start_solo | :ana => "c\x1b[B \r"
+  :start_solo | :ana => "c{down} \r"
   :start_solo | :ben => "c \r"
   :end_call   | _    => "e"
 }

@@ -1,11 +1,7 @@
 import ./company { Company }
-import ./day { Day }
 import ./desk { Desk }
-import ./fixtures { company_json, first_day }
-
-const down = "\x1b[B"
-const right = "\x1b[C"
-const left = "\x1b[D"
+import ./fixtures { company_json }
+import ./keys { down, left, right, up }
 
 // At 10:50, Ana has been in North since 10:00 and Ben since 10:08, and Cleo in South since 10:03.
 fn busy_desk() -> Desk {
@@ -38,7 +34,7 @@ test "the preview sets out a release, each understudy and running over" {
 }
 
 test "a preview changes nothing, whatever is pressed but Enter" (choices: List<u8>) {
-  keys = [down, right, left, "\x1b[A", "i", "o", "b", "r", "u", "2", "\t", " "]
+  keys = [down, right, left, up, "i", "o", "b", "r", "u", "2", "\t", " "]
   var desk = busy_desk()
   desk.press("p")
   for choice in choices.first_items(20) { desk.press(keys[choice % keys.size]) }
@@ -114,8 +110,7 @@ test "every note in the preview follows the name of the dancer that it's true of
 
 test "an understudy who's listed twice doesn't keep the selection from the next one" {
   repeated = company_json.replace(`["Cleo", "Dev"]`, `["Cleo", "Cleo", "Dev"]`)
-  var desk = Desk.new()
-  desk.app.day = Day.new(Company.parse(repeated), first_day)
+  var desk = Desk.of(Company.parse(repeated))
   desk.press("ip")
   expect desk.text().count("Use understudy Cleo") == 1
   desk.press("{down}{down}\r")

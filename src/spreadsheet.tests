@@ -2,6 +2,7 @@ import ./board { Move }
 import ./company { Company }
 import ./desk { Desk }
 import ./fixtures { company_json, example_calls_with, first_day, north, south, test_company }
+import ./keys { down, left }
 
 test "each dancer who has signed in has one row, in local time" {
   var day = Day.new(test_company(), first_day)
@@ -68,7 +69,7 @@ test "a call has the overtime of anyone in its studio, and of nobody in another"
 }
 
 test "calls with the same title share an item, as does all time with no call" {
-  var desk = Desk.example([(1000, "c\r"), (1100, "c\r"), (1112, "c\x1b[D\r"), (1115, "e")])
+  var desk = Desk.example([(1000, "c\r"), (1100, "c\r"), (1112, "c{left}\r"), (1115, "e")])
   expect desk.cell("Ben") == "Class: 8; Pas de deux: 12" and desk.cell("Ana") == "Class: 5"
 
   desk = Desk.example([(900, "Ei"), (1000, "c\r"), (1045, "ei"), (1050, "o")])
@@ -98,7 +99,18 @@ test "a title is written as it is, even if it reads as two items" {
 }
 
 const moving_keys = [
-  "c\r", "c\x1b[D\r", "c \r", "e", "Ai", "Ci", "o", "b", "r", "p\x1b[B\r", "u", "y",
+  "c\r",
+  "c{left}\r",
+  "c \r",
+  "e",
+  "Ai",
+  "Ci",
+  "o",
+  "b",
+  "r",
+  "p{down}\r",
+  "u",
+  "y",
 ]
 
 // Time also stands still, and goes back as it does for a late entry.
@@ -123,13 +135,13 @@ test "whenever keys are pressed, the items add up, and a restart leaves them alo
     expect cells[6].to_int() == minutes.sum()
   }
 
-  reopened = Day.parse(desk.app.day.board.company, first_day, desk.app.day.to_json())
-  expect to_csv(reopened, desk.app.zone, desk.now) == saved
+  desk.restart()
+  expect to_csv(desk.app.day, desk.app.zone, desk.now) == saved
 
   // After the last entry, it's the call on the card that's charged.
-  log = CallLog.of(reopened.entries)
-  for studio in reopened.board.company.studios {
+  log = CallLog.of(desk.app.day.entries)
+  for studio in desk.app.day.board.company.studios {
     expect log.running(studio, desk.now + 24h.seconds())
-      == reopened.board.running.get(studio)?.title
+      == desk.app.day.board.running.get(studio)?.title
   }
 }

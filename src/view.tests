@@ -1,9 +1,9 @@
 import unicode
 import ./call_sheet { Slot }
 import ./company { Company }
-import ./day { Day }
 import ./desk { Desk }
-import ./fixtures { company_json, first_day, test_company }
+import ./fixtures { company_json, test_company }
+import ./keys { down, left, page_down, right }
 import ./spreadsheet
 
 test "a dancer's clock follows them to the next studio" {
@@ -82,8 +82,7 @@ test "on one line of any width, each time is followed by as much as fits of its 
 
 test "a company with no rest rules has overtime, but no stops and no waiting" {
   rules = test_company().rules.filter(rule => rule is not :rest(_))
-  var desk = Desk.new((80, 16))
-  desk.app.day = Day.new(Company { ..test_company(), rules }, first_day)
+  var desk = Desk.of(Company { ..test_company(), rules }, (80, 16))
   desk.press("i")
   desk.wait(6h + 1m)
   expect desk.text().contains("North +1:00 In overtime Ana Day")
@@ -99,16 +98,14 @@ test "the selected studio is shown even if there aren't rows for them all" {
 }
 
 // The studios that are added to the test company's are called Room 4 and so on.
-fn desk_with_studios(count: Int, size: (Int, Int)) -> Desk {
-  var studios: List<Text> = test_company().studios
-  for number in 4..=count { studios.push("Room {number}") }
-  var desk = Desk.new(size)
-  desk.app.day = Day.new(Company { ..test_company(), studios }, first_day)
-  desk
+fn company_with_studios(count: Int) -> Company {
+  var company = test_company()
+  for number in 4..=count { company.studios.push("Room {number}") }
+  company
 }
 
 test "twelve studios and their alerts leave room for the selected dancer" {
-  var desk = desk_with_studios(12, (80, 24))
+  var desk = Desk.of(company_with_studios(12), (80, 24))
   desk.press("i2Bi3Ci4Di")
   desk.wait(15h)
   desk.press("t1100\r")
@@ -116,7 +113,8 @@ test "twelve studios and their alerts leave room for the selected dancer" {
 }
 
 test "from 80 by 20 up, nothing crowds out the selections, a stop or a failed save" {
-  var desk = desk_with_studios(each(4, 8, 9, 12, 13, 30), (each(80, 160), each(20..=32)))
+  var desk =
+    Desk.of(company_with_studios(each(4, 8, 9, 12, 13, 30)), (each(80, 160), each(20..=32)))
   desk.press("i2Bi3Ci4Di")
   desk.now += 15 * 3600
   desk.app.save_failure = "the disk is full"
@@ -165,7 +163,7 @@ test "a studio that has only a line gets a second for its call" {
 }
 
 test "calls crowd out neither the selections, a stop nor a failed save" {
-  var desk = desk_with_studios(each(4, 8, 13), (80, each(20..=26)))
+  var desk = Desk.of(company_with_studios(each(4, 8, 13)), (80, each(20..=26)))
   for studio in desk.app.day.board.company.studios.last_items(each(1, 5, 13)).map(name => name) {
     slot = Slot {
       title: "A long title ".repeat(9),
@@ -180,7 +178,7 @@ test "calls crowd out neither the selections, a stop nor a failed save" {
   desk.press("i2Bi3Ci4Di")
   desk.now += 15 * 3600
   desk.app.save_failure = "the disk is full"
-  desk.press("t1100\r1\x1b[D")
+  desk.press("t1100\r1{left}")
   desk.app.warn("A notice can take two lines. ".repeat(4))
   desk.render()
   selected = "▸ {desk.app.studio_index + 1} {desk.app.studio()}"
@@ -326,9 +324,9 @@ test "a notice of a longer rest comes after stops and warnings, and before rooms
 
 test "notices of longer rests crowd out neither a stop, the selections nor a failed save" {
   stop_count = each(1..=3)
-  var desk = desk_with_studios(each(4, 5, 12), (80, each(20..=25)))
   rules = Company.parse(company_json.replace("Meal", "Meal with a name that wraps")).rules
-  desk.app.day = Day.new(Company { ..desk.app.day.board.company, rules }, first_day)
+  company = Company { ..company_with_studios(each(4, 5, 12)), rules }
+  var desk = Desk.of(company, (80, each(20..=25)))
   desk.press("i2Bi3Ci4Di")
   desk.press_at(1252, "1b2b3b"[..(4 - stop_count) * 2] + "4t1100\r")
   desk.app.save_failure = "the disk is full"
@@ -405,11 +403,11 @@ test "late sign-ins are recorded at the time that's typed, until Esc" {
 
 test "an earlier time outlasts any key but Esc, and any dialog that's closed with no choice" {
   var start = Desk.evening([(1000, "c\r"), (1045, each("", "b", "e"))])
-  keys = "abcdefghijklmnopqrstuvwxyz123B ".chars.map(key => "{key}") + ["\r", "\x1b[B", "\x1b[C"]
+  keys = "abcdefghijklmnopqrstuvwxyz123B ".chars.map(key => "{key}") + ["\r", down, right]
   for key in keys {
     var desk = copy start
     desk.press(key)
-    if desk.app.dialog is not none { desk.press("\x1b[B\x1b[C\x1b[6~ 9pto\x1b") }
+    if desk.app.dialog is not none { desk.press("{down}{right}{page_down} 9pto\x1b") }
     expect desk.text().contains("being recorded at 10:45")
     desk.press("2Di")
     expect desk.cell("Dmitri", "first_in") == "10:45:00"
@@ -472,16 +470,15 @@ test "q asks after a save that failed, since that may have replaced the hours" {
 
 test "the arrows go round the studios, and a key that names nothing is ignored" {
   var desk = Desk.new()
-  desk.press("\x1b[D\x1b[B4Z")
+  desk.press("{left}{down}4Z")
   expect desk.app.studio() == "Stage" and desk.app.dancer() == "Ben"
-  desk.press("\x1b[C")
+  desk.press(right)
   expect desk.app.studio() == "North"
 }
 
 // Returns who's selected after these keys, in a company whose second dancer has this name.
 fn selected_after(keys: Str, name: Str) -> Text {
-  var desk = Desk.new((80, 16))
-  desk.app.day = Day.new(Company.parse(company_json.replace("Ben", name)), first_day)
+  var desk = Desk.of(Company.parse(company_json.replace("Ben", name)), (80, 16))
   desk.press(keys)
   desk.app.dancer()
 }

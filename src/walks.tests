@@ -1,10 +1,8 @@
 // Follows the example company's walks from the keys to the screen and the spreadsheet. Studio 1 is
 // Main Studio, 2 is Garden Studio and 3 is Stage, which is six minutes from it.
-import ./day { Day }
 import ./desk { Desk }
+import ./keys { down }
 import ./spreadsheet
-
-const down = "\x1b[B"
 
 fn Desk.first_row(self) -> Text {
   spreadsheet.to_csv(@app.day, @app.zone, @now).lines()[1].replace(`"`, "")
@@ -41,7 +39,7 @@ test "an understudy walks once they're chosen, also after an undo and a redo, or
   desk.press_at(1052, each("b", "buuyy"))
   expect desk.text().contains("Rest until 11:01")
 
-  desk.app.day = Day.parse(desk.app.day.board.company, desk.app.day.date, desk.app.day.to_json())
+  desk.restart()
   desk.render()
   expect desk.text().contains("Rest until 11:01")
 }
