@@ -1,11 +1,11 @@
 // Runs a board with no terminal, for the tests of each screen.
-import csv
 import zone { Zone }
 import extra/term_ui as ui
 import ./app { App }
 import ./company { Company }
 import ./day { Day }
 import ./fixtures { example_calls, example_company, first_day, test_company }
+import ./saved_rows { Row, row_for }
 import ./spreadsheet
 import ./view
 
@@ -96,14 +96,13 @@ pub fn Desk.prose(self, from: Size, to: Size) -> Text {
   rows.join(" ").words().list().join(" ")
 }
 
-// Returns a cell of the spreadsheet's row for the dancer with this first name.
-pub fn Desk.cell(self, name: Str, column: Str = "overtime_by_call") -> Text {
-  rows = csv.rows(spreadsheet.to_csv(@app.day, @app.zone, @now), ',')
-  row = rows.first_where(cells => cells[1].starts_with(name)) else panic("they've signed in")
-  row[rows[0].find(column) else panic("that's a column")]
-}
+// Returns the spreadsheet that `s` would save now.
+pub fn Desk.spreadsheet(self) -> Text { spreadsheet.to_csv(@app.day, @app.zone, @now) }
 
-// Returns the minutes that the spreadsheet has for that dancer: those worked, and those over.
-pub fn Desk.minutes(self, name: Str) -> (Int?, Int?) {
-  (@cell(name, "worked_minutes").to_int(), @cell(name, "overtime_minutes").to_int())
+pub fn Desk.row(self, first_name: Str) -> Row { row_for(first_name, @spreadsheet()) }
+
+// Returns the minutes in that dancer's row: those worked, and those over.
+pub fn Desk.minutes(self, first_name: Str) -> (Int, Int) {
+  row = @row(first_name)
+  (row.worked_minutes, row.overtime_minutes)
 }

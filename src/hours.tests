@@ -69,5 +69,5 @@ test "of limits that tie, overtime is named after the longest break, whatever th
   expect desk.text().contains("is due a rest (Meal break)")
   desk.press("o")
   expect desk.minutes("Ana") == (175, 10)
-  expect desk.cell("Ana", "overtime_periods") == "13:00:00-13:10:00 Meal break"
+  expect desk.row("Ana").overtime_periods == "13:00:00-13:10:00 Meal break"
 }

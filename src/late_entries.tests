@@ -26,7 +26,7 @@ const ana_has_moved = "Ana Reyes has already signed in or out later than that."
 test "a late sign-in can't be dated before a sign-out from a break" {
   var desk = Desk.evening([(1000, "c\r"), (1055, "b"), (1130, each("e", "o", "c\r"))])
   expect desk.refusal(1100, "i") == ana_has_moved
-  expect desk.minutes("Ana") == (55, 0) and desk.cell("Ana", "last_out") == "10:55:00"
+  expect desk.minutes("Ana") == (55, 0) and desk.row("Ana").last_out == "10:55:00"
   desk.enter_late(1130, "i")
   desk.enter_late(1140, "o")
   expect desk.minutes("Ana") == (65, 0)
@@ -72,8 +72,9 @@ test "a call isn't ended or replaced at a time before some of its dancers went t
   desk.press("\x1b")
   desk.enter_late(1200, "e")
   expect desk.text().contains("12:00: Class ended in Main Studio, 1 signed out.")
-  expect desk.minutes("Ben") == (120, 65) and desk.cell("Ben") == "Class: 65"
-  expect desk.minutes("Ana") == (150, 95) and desk.cell("Ana") == "Class: 65; Act II: 30"
+  expect desk.minutes("Ben") == (120, 65) and desk.row("Ben").overtime_by_call == "Class: 65"
+  expect desk.minutes("Ana") == (150, 95)
+    and desk.row("Ana").overtime_by_call == "Class: 65; Act II: 30"
 }
 
 test "a late key names who was there, even if the room has emptied or someone has joined" {
@@ -99,12 +100,12 @@ test "a forgotten morning call is refused until the evening's is ended, which ke
   expect desk.text().contains("This can't start then. Notes was started")
   desk.press("\x1b")
   for (time, keys, running) in [(1730, "e", ""), (1050, "c \r", "Act II"), (1130, "e", "")] {
-    expect desk.cell("Ana") == "Notes: 62"
+    expect desk.row("Ana").overtime_by_call == "Notes: 62"
     desk.enter_late(time, keys)
     expect (desk.running() else "") == running
   }
 
-  expect desk.cell("Ana") == "Notes: 62" and desk.minutes("Jun") == (40, 0)
+  expect desk.row("Ana").overtime_by_call == "Notes: 62" and desk.minutes("Jun") == (40, 0)
 }
 
 test "a call can be ended in the second that it started, and a refusal gives that second" {

@@ -7,6 +7,7 @@ import server/scenarios {
 }
 import ./fixtures { company_json, example_calls_json, example_company_json, test_company }
 import ./keys { down }
+import ./saved_rows { Row, row_for, rows_in }
 import ./spreadsheet
 
 const command = "company.json days"
@@ -16,6 +17,10 @@ fn sign_ins_path() -> Text { "days/{time.date(Clock.now())}-sign-ins.json" }
 fn calls_path() -> Text { "days/{time.date(Clock.now())}-calls.json" }
 
 fn hours_path() -> Text { "days/{time.date(Clock.now())}-hours.csv" }
+
+fn saved_row(name: Str, path: Str) -> Row {
+  row_for(name, read_file(path) else panic("the hours weren't saved"))
+}
 
 fn on_machine(scene: fn()) {
   scenarios.run(main, autostart: false, () => {
@@ -209,7 +214,7 @@ test "saving the hours again, even after a restart, records no overtime twice" w
     scenarios.move_clock(59m + 30s)
     press(board, "os", "Saved the day's hours in {hours_path()}.")
     saved = read_file(hours_path()) else panic("the hours weren't saved")
-    expect saved.lines().size == 2 and saved.replace(`"`, "").contains(",60,0,5,")
+    expect rows_in(saved) is [row] and row.totals() == (60, 0, 5)
     board.type_text("sq")
     expect board.wait_for_exit(3s) == 0
 
@@ -268,8 +273,8 @@ test "an earlier day can be opened to finish its hours, but a later one can't" w
     board = open_board("{command} --date {yesterday}")
     press(board, "", "This is the board for {yesterday}, which isn't today.")
     press(board, "t1000\rit1100\ros", "Saved the day's hours")
-    expect read_file("days/{yesterday}-hours.csv") is some(saved)
-      and saved.replace(`"`, "").contains("Ana,10:00:00,11:00:00,60,0,5,")
+    row = saved_row("Ana", "days/{yesterday}-hours.csv")
+    expect (row.first_in, row.last_out) == ("10:00:00", "11:00:00") and row.totals() == (60, 0, 5)
 
     refused = run_command("{command} --date 9999-01-01")
     expect refused.exit_code == 1 and refused.stderr == "breakclock: 9999-01-01 hasn't come yet\n"
@@ -371,7 +376,8 @@ test "a call keeps running through a break and a restart, even without its sheet
     press(reopened, "e", "Class ended in Main Studio, 8 signed out.")
     press(reopened, "r", "Nobody is on a break from Main Studio.")
     press(reopened, "s", "Saved the day's hours")
-    expect read_file(hours_path()) is some(saved) and saved.replace(`"`, "").count(",40,0,0,") == 8
+    expect read_file(hours_path()) is some(saved)
+      and rows_in(saved).count(row => row.totals() == (40, 0, 0)) == 8
   })
 }
 
@@ -418,8 +424,9 @@ test "yesterday's call can run past midnight" with scenarios {
     expect screen(board).contains("Past its 00:45 end")
     press(board, "t2405\re", "Notes was started in Stage later than that, at 00:10 (+1 day).")
     press(board, "t2440\res", "Saved the day's hours")
-    expect read_file("days/{yesterday}-hours.csv") is some(saved)
-      and saved.replace(`"`, "").contains("Ana Reyes,00:10:00 (+1 day),00:40:00 (+1 day),30,")
+    row = saved_row("Ana", "days/{yesterday}-hours.csv")
+    expect (row.first_in, row.last_out) == ("00:10:00 (+1 day)", "00:40:00 (+1 day)")
+    expect row.worked_minutes == 30
   })
 }
 
@@ -431,15 +438,15 @@ test "an earlier day's hours go by today's rules, but only once they're saved ag
     board.type_text("t1000\rit1105\roqs")
     expect board.wait_for_exit(3s) == 0
     saved = read_file(hours) else panic("the hours weren't saved")
-    expect saved.replace(`"`, "").contains(",65,0,10,")
+    expect row_for("Ana", saved).totals() == (65, 0, 10)
 
     write_file("company.json", example_company_json.replace("Harbour", "Test").replace("55", "50"))
     scenarios.move_clock(24h)
     reopened = open_board("{command} --date {date}")
     expect read_file(hours) == saved
     press(reopened, "s", "Saved the day's hours")
-    expect read_file(hours) is some(again)
-      and again.replace(`"`, "").contains(",65,0,15,10:50:00-11:05:00 Hourly five,")
+    row = saved_row("Ana", hours)
+    expect row.totals() == (65, 0, 15) and row.overtime_periods == "10:50:00-11:05:00 Hourly five"
   })
 }
 

@@ -8,7 +8,7 @@ import ./fixtures { board_after }
 import ./hours { Hours }
 import ./keys { down }
 import ./plan { Plan }
-import ./spreadsheet
+import ./saved_rows { rows_in }
 
 table Who | title: Str {
   ana     | "Ana"
@@ -262,18 +262,16 @@ test "the keys lead to the model's stops on the screen, and its hours in the spr
     }
   }
 
-  saved = spreadsheet.to_csv(desk.app.day, desk.app.zone, desk.now).replace(`"`, "")
-  rows = saved.lines()
-  expect rows.size == 3
+  rows = rows_in(desk.spreadsheet())
+  expect rows.size == 2
   for edit diary in cast.diaries { diary.finish_walk() }
   for who in Who.all {
-    worked = cast.diaries[Int(who)].worked
-    cells = rows[Int(who) + 1].split(',').list()
-    expect cells[1] == who.title
-    expect cells[4].to_int() == worked.count(is_working => is_working)
-    expect cells[5].to_int() == cast.diaries[Int(who)].minutes_walked
-    expect cells[6].to_int() == cast.diaries[Int(who)].overtime()
-    expect cells[8] == cast.diaries[Int(who)].overtime_by_call()
+    (row, diary) = (rows[Int(who)], cast.diaries[Int(who)])
+    expect row.dancer == who.title
+    expect row.worked_minutes == diary.worked.count(is_working => is_working)
+    expect row.walking_minutes == diary.minutes_walked
+    expect row.overtime_minutes == diary.overtime()
+    expect row.overtime_by_call == diary.overtime_by_call()
   }
 }
 

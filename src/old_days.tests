@@ -15,7 +15,7 @@ fn opened(saved: [u8]) -> Desk {
 
 test "a day with a late break that left someone out opens with the same minutes" {
   desk = opened(late_break)
-  expect desk.minutes("Ana") == (80, 25) and desk.cell("Ana") == "Class: 25"
+  expect desk.minutes("Ana") == (80, 25) and desk.row("Ana").overtime_by_call == "Class: 25"
 }
 
 test "a day with a sign-in from before a sign-out opens with the same minutes" {
@@ -24,7 +24,7 @@ test "a day with a sign-in from before a sign-out opens with the same minutes" {
 
 test "a day with a call that was replaced before its start opens with the same minutes" {
   desk = opened(late_call)
-  expect desk.minutes("Ana") == (102, 62) and desk.cell("Ana") == "(no call): 62"
+  expect desk.minutes("Ana") == (102, 62) and desk.row("Ana").overtime_by_call == "(no call): 62"
 }
 
 test "each of those days can be undone, and redone as it was" {

@@ -137,7 +137,7 @@ test "looking at the preview keeps an earlier time, but a choice is made now and
   expect desk.minutes("Ana") == (45, 0)
 
   chosen.press("\r")
-  expect chosen.cell("Ana", "last_out") == "19:00:00" and not chosen.text().contains("recorded at")
+  expect chosen.row("Ana").last_out == "19:00:00" and not chosen.text().contains("recorded at")
 }
 
 test "looking at a resting room's plan keeps an earlier time" {

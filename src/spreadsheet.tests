@@ -3,6 +3,7 @@ import ./company { Company }
 import ./desk { Desk }
 import ./fixtures { company_json, example_calls_with, first_day, north, south, test_company }
 import ./keys { down, left }
+import ./saved_rows { rows_in }
 
 test "each dancer who has signed in has one row, in local time" {
   var day = Day.new(test_company(), first_day)
@@ -42,44 +43,46 @@ const rest_of_class = ["Ana", "Elodie", "Freya", "Gabriel", "Hana", "Imani", "Ju
 test "a call has the overtime on both sides of its break" {
   desk =
     Desk.example([(800, "i"), (840, "o"), (1630, "3c\r"), (1723, "b"), (1728, "r"), (1730, "e")])
-  expect desk.cell("Ana") == "Notes: 25" and desk.cell("Ben") == ""
+  expect desk.row("Ana").overtime_by_call == "Notes: 25" and desk.row("Ben").overtime_by_call == ""
 }
 
 test "a call's start divides the overtime, but not its period" {
   desk = Desk.example([(900, "Ei"), (1000, "c\r"), (1045, "e")])
-  expect desk.cell("Elodie") == "(no call): 5; Class: 45"
-  expect desk.cell("Elodie", "overtime_periods") == "09:55:00-10:45:00 Hourly five"
+  expect desk.row("Elodie").overtime_by_call == "(no call): 5; Class: 45"
+  expect desk.row("Elodie").overtime_periods == "09:55:00-10:45:00 Hourly five"
 }
 
 test "a call that runs late has the overtime until the next, even if that's started by t" {
   next_call = each((1105, "c\r"), (1112, "t1105\rc\r\x1b"))
   desk = Desk.example([(1000, "c\r"), next_call, (1120, "e")])
-  expect desk.cell("Ben") == "Class: 10; Pas de deux: 15" and desk.cell("Cleo") == ""
-  for name in rest_of_class { expect desk.cell(name) == "Class: 10" }
+  expect desk.row("Ben").overtime_by_call == "Class: 10; Pas de deux: 15"
+    and desk.row("Cleo").overtime_by_call == ""
+  for name in rest_of_class { expect desk.row(name).overtime_by_call == "Class: 10" }
 }
 
 test "a call has the overtime of the walk to it" {
   desk = Desk.example([(700, "i"), (740, "o"), (1630, "3c\r"), (1700, "e")])
-  expect desk.cell("Ana") == "Notes: 32"
+  expect desk.row("Ana").overtime_by_call == "Notes: 32"
 }
 
 test "a call has the overtime of anyone in its studio, and of nobody in another" {
   desk = Desk.example([(900, "2Di"), (1000, "1c\r"), (1010, "i"), (1045, "e")])
-  expect desk.cell("Dmitri") == "(no call): 15; Class: 35"
+  expect desk.row("Dmitri").overtime_by_call == "(no call): 15; Class: 35"
 }
 
 test "calls with the same title share an item, as does all time with no call" {
   var desk = Desk.example([(1000, "c\r"), (1100, "c\r"), (1112, "c{left}\r"), (1115, "e")])
-  expect desk.cell("Ben") == "Class: 8; Pas de deux: 12" and desk.cell("Ana") == "Class: 5"
+  expect desk.row("Ben").overtime_by_call == "Class: 8; Pas de deux: 12"
+    and desk.row("Ana").overtime_by_call == "Class: 5"
 
   desk = Desk.example([(900, "Ei"), (1000, "c\r"), (1045, "ei"), (1050, "o")])
-  expect desk.cell("Elodie") == "(no call): 10; Class: 45"
+  expect desk.row("Elodie").overtime_by_call == "(no call): 10; Class: 45"
 }
 
 test "a call that's undone has no overtime, and those still in are counted until now" {
   desk = Desk.example([(1000, "c\r"), (1105, "c\ru"), (1110, "")])
-  expect desk.cell("Ben") == "Class: 15"
-  for name in rest_of_class { expect desk.cell(name) == "Class: 15" }
+  expect desk.row("Ben").overtime_by_call == "Class: 15"
+  for name in rest_of_class { expect desk.row(name).overtime_by_call == "Class: 15" }
 }
 
 test "a title can't split a row or become a formula" {
@@ -87,7 +90,7 @@ test "a title can't split a row or become a formula" {
   desk.app.call_sheet = example_calls_with("Class", `=Class, \"A\"`)
   desk.press_at(1000, "c\r")
   desk.press_at(1100, "e")
-  expect desk.cell("Ana") == `'=Class, "A": 5`
+  expect desk.row("Ana").overtime_by_call == `'=Class, "A": 5`
 }
 
 test "a title is written as it is, even if it reads as two items" {
@@ -95,7 +98,7 @@ test "a title is written as it is, even if it reads as two items" {
   desk.app.call_sheet = example_calls_with("Class", "Act I; II")
   desk.enter_late(1000, "c\r")
   desk.enter_late(1105, "e")
-  expect desk.cell("Ana") == "Act I; II: 10"
+  expect desk.row("Ana").overtime_by_call == "Act I; II: 10"
 }
 
 const moving_keys = [
@@ -129,14 +132,14 @@ test "whenever keys are pressed, the items add up, and a restart leaves them alo
     desk.press("{studio % 3 + 1}{moving_keys[keys % moving_keys.size]}")
   }
 
-  saved = to_csv(desk.app.day, desk.app.zone, desk.now)
-  for cells in csv.rows(saved, ',')[1..] {
-    minutes = cells[8].words().filter_map(word => word.trim_suffix(";").to_int())
-    expect cells[6].to_int() == minutes.sum()
+  saved = desk.spreadsheet()
+  for row in rows_in(saved) {
+    minutes = row.overtime_by_call.words().filter_map(word => word.trim_suffix(";").to_int())
+    expect row.overtime_minutes == minutes.sum()
   }
 
   desk.restart()
-  expect to_csv(desk.app.day, desk.app.zone, desk.now) == saved
+  expect desk.spreadsheet() == saved
 
   // After the last entry, it's the call on the card that's charged.
   log = CallLog.of(desk.app.day.entries)

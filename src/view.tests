@@ -4,7 +4,6 @@ import ./company { Company }
 import ./desk { Desk }
 import ./fixtures { company_json, test_company }
 import ./keys { down, left, page_down, right }
-import ./spreadsheet
 
 test "a dancer's clock follows them to the next studio" {
   var desk = Desk.new((80, 16))
@@ -410,7 +409,7 @@ test "an earlier time outlasts any key but Esc, and any dialog that's closed wit
     if desk.app.dialog is not none { desk.press("{down}{right}{page_down} 9pto\x1b") }
     expect desk.text().contains("being recorded at 10:45")
     desk.press("2Di")
-    expect desk.cell("Dmitri", "first_in") == "10:45:00"
+    expect desk.row("Dmitri").first_in == "10:45:00"
   }
 }
 
@@ -437,9 +436,8 @@ fn readings_of(hour: Int) -> List<Text> {
   desk.press("i")
   desk.now = hour * 3600
   desk.press("o")
-  row = spreadsheet.to_csv(desk.app.day, desk.app.zone, desk.now).lines()[1].replace(`"`, "")
-  cells = row.split(',').list()
-  [desk.app.notice?.message else "", cells[3], cells[7]]
+  row = desk.row("Ana")
+  [desk.app.notice?.message else "", row.last_out, row.overtime_periods]
 }
 
 test "two sign-outs read the same only if they're at the same time" (hour: u8, days_apart: u8) {

@@ -2,17 +2,22 @@
 // Main Studio, 2 is Garden Studio and 3 is Stage, which is six minutes from it.
 import ./desk { Desk }
 import ./keys { down }
-import ./spreadsheet
-
-fn Desk.first_row(self) -> Text {
-  spreadsheet.to_csv(@app.day, @app.zone, @now).lines()[1].replace(`"`, "")
-}
+import ./saved_rows { Row }
 
 test "a dancer who's signed out on their way finishes the walk, in overtime" {
   var desk = Desk.example([(1000, "2i"), (1054, "3i"), (1055, "o")])
   desk.wait(each(0m, 2m, 30m))
-  expect desk.first_row()
-    == "1970-01-01,Ana Reyes,10:00:00,10:55:00,60,6,5,10:55:00-11:00:00 Hourly five,(no call): 5"
+  expect desk.row("Ana") == Row {
+    date: "1970-01-01",
+    dancer: "Ana Reyes",
+    first_in: "10:00:00",
+    last_out: "10:55:00",
+    worked_minutes: 60,
+    walking_minutes: 6,
+    overtime_minutes: 5,
+    overtime_periods: "10:55:00-11:00:00 Hourly five",
+    overtime_by_call: "(no call): 5",
+  }
 }
 
 test "a walk that's finished on a break doesn't shorten the countdown after it" {
@@ -26,7 +31,17 @@ test "a second walk follows one that hasn't ended, whether or not it's entered l
   on_time = Desk.example([(1000, "2i"), (1030, "3i"), (1031, "o"), (1033, "1i"), (1050, "o")])
   late = Desk.example([(1200, "t1000\r2it1030\r3it1031\rot1033\r1it1050\ro")])
   for desk in [on_time, late] {
-    expect desk.first_row() == "1970-01-01,Ana Reyes,10:00:00,10:50:00,50,8,0,,"
+    expect desk.row("Ana") == Row {
+      date: "1970-01-01",
+      dancer: "Ana Reyes",
+      first_in: "10:00:00",
+      last_out: "10:50:00",
+      worked_minutes: 50,
+      walking_minutes: 8,
+      overtime_minutes: 0,
+      overtime_periods: "",
+      overtime_by_call: "",
+    }
   }
 }
 

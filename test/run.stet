@@ -44,16 +44,21 @@ fn run_board(keys: Str, expected: Str) {
   if not exec.wait_for_end(child) is :exited(0) { panic("it didn't end cleanly") }
 }
 
+data Row { overtime_minutes: Int, overtime_by_call: Text }
+Row is csv.Csv
+
 fn check_hours(dancer_count: Int) {
   names = io.list_names("days").filter(name => name.ends_with("-hours.csv"))
-  rows = csv.rows(io.read_text("days/{names[0]}"), ',')[1..]
+  rows = csv.decode<Row>(io.read_text("days/{names[0]}"), ',')
   if rows.size != dancer_count {
     panic("it saved hours for {rows.size} dancers, not {dancer_count}")
   }
 
-  for cells in rows {
-    minutes = cells[8].words().filter_map(word => word.trim_suffix(";").to_int())
-    if cells[6].to_int() != minutes.sum() { panic("{cells[8]} doesn't add up to {cells[6]}") }
+  for row in rows {
+    minutes = row.overtime_by_call.words().filter_map(word => word.trim_suffix(";").to_int())
+    if row.overtime_minutes != minutes.sum() {
+      panic("{row.overtime_by_call} doesn't add up to {row.overtime_minutes}")
+    }
   }
 }
 
