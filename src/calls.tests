@@ -70,25 +70,46 @@ test "e obeys t, and changes nothing if one dancer is refused" {
 }
 
 const names: List<Text> = ["Ana", "Ben", "Cleo", "Dev"]
-const places = [north, south, stage, Place.out]
-const longest_waits = [10, 400, 4000, 20_000]
 
-// Each step has a wait in seconds, a dancer, and a place or a break for their room. The place's
-// number also says if they're sent for, and the dancer's how long the wait can be.
-type History = List<(u16, u8, u8)> where it.size <= 24
+table Who | dancer: Text {
+  ana     | "Ana"
+  ben     | "Ben"
+  cleo    | "Cleo"
+  dev     | "Dev"
+}
+
+table Room | place: Place {
+  in_north | north
+  in_south | south
+  on_stage | stage
+}
+
+table Pace | longest_wait: Int {
+  seconds  | 10
+  minutes  | 400
+  hour     | 4000
+  hours    | 20_000
+}
+
+type Action = sign_in | sign_out | call_break
+
+// The wait follows the action, and is in seconds.
+type Step { action: Action, who: Who, room: Room, is_sent_for: Bool, wait: u16, pace: Pace }
+type History = List<Step> where it.size <= 24
 
 // The test company's board after these steps, with Stage selected, since its walks differ.
 fn desk_after(history: History) -> Desk {
   var desk = Desk.new((0, 0))
-  for (wait, dancer, place) in history {
-    move = Move { dancer: names[dancer % 4], to: places[place % 4], is_sent_for: place % 8 >= 4 }
-    if place % 5 == 4 {
-      desk.press("{dancer % 3 + 1}b")
+  for step in history {
+    if step.action is :call_break {
+      desk.press("{Int(step.room) + 1}b")
     } else {
+      to = if step.action is :sign_out { Place.out } else { step.room.place }
+      move = Move { dancer: step.who.dancer, to, is_sent_for: step.is_sent_for }
       desk.app.day.record([move], desk.now)
     }
 
-    desk.now += wait % longest_waits[dancer / 4 % 4]
+    desk.now += step.wait % step.pace.longest_wait
   }
 
   desk.press("3")

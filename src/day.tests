@@ -2,8 +2,18 @@ import ./board { Place }
 import ./call_sheet { Slot }
 import ./fixtures { described, first_day, north, south, test_company }
 
-const dancers = ["Ana", "Ben", "Cleo"]
-const places = [north, south, Place.break_from("North"), Place.out]
+table Who | dancer: Text {
+  ana     | "Ana"
+  ben     | "Ben"
+  cleo    | "Cleo"
+}
+
+table Destination | place: Place {
+  in_north        | north
+  in_south        | south
+  on_break        | Place.break_from("North")
+  gone            | Place.out
+}
 
 const class = Slot {
   title: "Class",
@@ -12,30 +22,39 @@ const class = Slot {
   end: Moment.epoch() + 45m,
 }
 
-const call_changes: List<CallChange?> = [none, none, :started(class), :ended(class)]
+table ClassChange | change: CallChange {
+  starts          | :started(class)
+  ends            | :ended(class)
+}
 
-// Each step has a wait in seconds, a dancer and a place, whose number also says if they're sent
-// for, and if a call starts or ends.
-fn day_after(steps: [(u8, u8, u8)]) -> Day {
+// An entry that's made this many seconds after the one before.
+type Step {
+  wait: u8 = 0,
+  who: Who = :ana,
+  to: Destination = :in_north,
+  is_sent_for: Bool = false,
+  call: ClassChange? = none,
+}
+
+fn day_after(steps: [Step]) -> Day {
   var day = Day.new(test_company(), first_day), now = 0
-  for (wait, dancer, place) in steps {
-    now += wait
-    is_sent_for = place % 8 >= 4
-    move = Move { dancer: dancers[dancer % 3], to: places[place % 4], is_sent_for }
-    day.record([move], now, call_changes[place / 8 % 4])
+  for step in steps {
+    now += step.wait
+    move = Move { dancer: step.who.dancer, to: step.to.place, is_sent_for: step.is_sent_for }
+    day.record([move], now, step.call?.change)
   }
 
   day
 }
 
-test "a day is the same after it's saved and read back" (steps: List<(u8, u8, u8)>) {
+test "a day is the same after it's saved and read back" (steps: List<Step>) {
   day = day_after(steps)
   expect Day.parse(test_company(), first_day, day.to_json()) == day
 }
 
 test "an undo gives the board from before the entry, and a redo the one after" (
-  steps: List<(u8, u8, u8)>,
-  last: (u8, u8, u8),
+  steps: List<Step>,
+  last: Step,
 ) {
   var day = day_after(steps + [last])
   expect day.undo() is not none and day.board == day_after(steps).board
@@ -43,24 +62,24 @@ test "an undo gives the board from before the entry, and a redo the one after" (
 }
 
 test "there's nothing to redo after a new entry" {
-  var day = day_after([(5, 0, 0)])
+  var day = day_after([Step { wait: 5 }])
   expect day.undo() is not none and day.undo() is none
   day.record([Move { dancer: "Ana", to: south }], 9)
   expect day.redo() is none
 }
 
 test "if one move of an entry is refused, none is made" {
-  var day = day_after([(100, 1, 0)])
+  var day = day_after([Step { wait: 100, who: :ben }])
   expect day.record(
     [Move { dancer: "Ana", to: south }, Move { dancer: "Ben", to: south }],
     50,
-    each(call_changes),
+    each(none, CallChange.started(class), CallChange.ended(class)),
   ) fails :too_early("Ben")
-  expect day == day_after([(100, 1, 0)])
+  expect day == day_after([Step { wait: 100, who: :ben }])
 }
 
 test "a saved day isn't read if that would drop a dancer's hours" {
-  saved = day_after([(0, 0, 0)]).to_json().replace("Ana", "Zoe")
+  saved = day_after([Step { who: :ana }]).to_json().replace("Ana", "Zoe")
   expect Day.parse(test_company(), first_day, saved) fails board.Refusal(:unknown_dancer("Zoe"))
 }
 
