@@ -32,6 +32,22 @@ test "a time that isn't on the board's day says so" {
   ]
 }
 
+// Returns how a sign-out at this hour reads on the screen, and as a last_out and an overtime's end.
+fn readings_of(hour: Int) -> List<Text> {
+  var desk = Desk.new((80, 16))
+  desk.press("i")
+  desk.now = hour * 3600
+  desk.press("o")
+  row = desk.row("Ana")
+  [desk.app.notice?.message else "", row.last_out, row.overtime_periods]
+}
+
+test "two sign-outs read the same only if they're at the same time" (hour: u8, days_apart: u8) {
+  one = readings_of(11 + Int(hour))
+  other = readings_of(11 + Int(hour) + Int(days_apart) * 24)
+  for index, reading in one { expect (reading == other[index]) == (days_apart == 0) }
+}
+
 test "a name can't split a row or become a formula" {
   var day = Day.new(Company.parse(company_json.replace("Ben", "=Ben, Jr")), first_day)
   day.record([Move { dancer: "=Ben, Jr", to: north }], 0)
