@@ -1,7 +1,10 @@
 # Dancers' Break Clock
 
-A rehearsal board for the terminal. It follows each dancer across studios, counts each room down to
-the earliest limit of anyone in it, and rings when a room must stop.
+This is a rehearsal board for a ballet company's stage manager, and it runs in a terminal. Dancers
+move between studios, so a rehearsal that has just begun may have someone in it who has worked for
+hours. The board follows each dancer under the company's own rules, counts each room down to the
+earliest limit of anyone in it, and rings when a room must stop. At the end of the day, it saves
+everyone's hours and overtime as a spreadsheet.
 
     ╭ ▸ 1 Main Studio ───────╮╭ 2 Garden Studio ────────╮╭ 3 Stage ────────────────╮
     │      ┏━┓ ╻ ╻ ╻┏━╸      ││      ╻ ╻ ╻ ┏━╸┏━┓       ││          ╻              │
@@ -12,14 +15,46 @@ the earliest limit of anyone in it, and rings when a room must stop.
     │      Hourly five       ││       Hourly five       ││                         │
     ╰────────────────────────╯╰─────────────────────────╯╰─────────────────────────╯
 
-## Running it
+## A first run
+
+This example records one call, which is a rehearsal on the day's call sheet. It opens a past day, so
+that you can type each time and needn't wait for it. Run these commands in the project's folder:
 
     stet build
+    mkdir -p days
+    cp example/calls.json days/2025-06-02-calls.json
+    tmp/main example/company.json days --date 2025-06-02
+
+Then press these keys. The cards count up to the present, so on a past day they show Main Studio as
+long overdue while anyone is in it.
+
+| Keys | What the board says |
+|-|-|
+| `t` `1000` `Enter`, then `c` `Enter` | 10:00: Class started in Main Studio, 8 signed in. |
+| `t` `1055` `Enter`, then `b` | 10:55: 8 dancers left Main Studio for a break. |
+| `t` `1100` `Enter`, then `r` | 11:00: 8 dancers signed in to Main Studio. |
+| `t` `1205` `Enter`, then `e` | 12:05: Class ended in Main Studio, 8 signed out. |
+| `s` | Saved the day's hours in days/2025-06-02-hours.csv. |
+
+Press `q` to quit. The spreadsheet begins with its headings and Ana's row:
+
+    date,dancer,first_in,last_out,worked_minutes,walking_minutes,overtime_minutes,overtime_periods,overtime_by_call
+    2025-06-02,Ana Reyes,10:00:00,12:05:00,120,0,10,11:55:00-12:05:00 Hourly five,Class: 10
+
+The example company allows 55 minutes between breaks. Ana came back at 11:00 and stayed until 12:05,
+so the last 10 of her 120 minutes are overtime. [The spreadsheet](#the-spreadsheet) explains each
+column.
+
+## Running a real day
+
+Give the board [your company's file](#the-companys-file) and a folder for its days, and it opens
+today:
+
     tmp/main example/company.json days
 
-Each sign-in is saved at once in `days/DATE-sign-ins.json`, and a restart carries on from there. The
-hours go to `days/DATE-hours.csv`. To finish an earlier day, or to carry one on after a restart past
-midnight, add its date, as in `--date 2027-01-07`.
+Press each key as the thing happens. Each sign-in is saved at once in `days/DATE-sign-ins.json`, and a
+restart carries on from there. The hours go to `days/DATE-hours.csv` when you press `s`. To finish an
+earlier day, add its date, as in `--date 2027-01-07`.
 
 | Key | What it does |
 |-|-|
@@ -37,9 +72,27 @@ midnight, add its date, as in `--date 2027-01-07`.
 To see a warning without waiting, press `t`, type the time 50 minutes ago and `Enter`, and press `i`.
 Then try `p`.
 
+## Limits that come with no warning
+
+- **Saving an earlier day again works it all out under today's company file,** and replaces its
+  spreadsheet. If a rule has changed since, so can the hours. Just opening the day leaves the
+  spreadsheet alone.
+- **`t` takes whole minutes, while a live key keeps its seconds.** After a live `b` at 10:50:20, a late
+  `r` at 10:55 falls 20 seconds short of a five-minute break, which then doesn't count.
+- **An old mistake is mended only by undoing all that followed it.** Quitting ends the chance to redo
+  what you've undone, and so does a new entry.
+- **After midnight, a restart without `--date` opens an empty board** for the new day. Give yesterday's
+  date to carry on with those who are still in.
+- **Titles go into the spreadsheet as they're written.** A call titled `Act I; II` gives
+  `Act I; II: 10`, which looks like two items. The one exception is that a cell that would be read as
+  a formula gets a `'` in front.
+- **Days that were saved with late entries that are now refused keep their hours,** even if those are
+  wrong. Nothing points them out.
+
 ## Late entries
 
-A key that you enter by `t` is refused, and changes nothing, if a later entry is in its way:
+Type the time for `t` as in `1430`, or `2430` for half past midnight. A key that you then enter is
+refused, and changes nothing, if a later entry is in its way:
 
 - **Nobody can be moved at a time before their latest sign-in or sign-out,** even one from a break.
 - **`b`, `r`, `e` and `c` can't skip anyone.** They're refused, and name the dancer, if they would have
@@ -67,7 +120,8 @@ opens. To try [the example](example/calls.json):
     mkdir -p days && cp example/calls.json days/$(date +%F)-calls.json
 
 Each call has a `title`, a `studio`, a `start`, an `end` and a `cast` of dancers and groups. Times are
-like `14:30`, or `24:30` after midnight. If the sheet has a mistake, the board names it and won't open.
+like `14:30`, or `24:30` after midnight. The board won't open, and names the mistake, if the sheet has
+an unknown name, an empty cast, an end that isn't after its start, or calls that overlap in a studio.
 
 `c` lists the selected studio's calls. `←` `→` choose one, `↑` `↓` and `Space` untick anyone who's
 absent, and `Enter` starts it. Before that, it shows who'd be taken from another studio or signed out,
@@ -140,88 +194,80 @@ Copy [example/company.json](example/company.json), whose rules are made up, and 
 - `walk_minutes` is the walk between two studios, unless `walks` lists that pair.
 - `warning_minutes` is how long before a limit the board warns. It's 10 if you leave it out.
 - Each of the `dancers` may list their `understudies`.
-- `groups` is optional. Each has a `name` for casts to use, and its `dancers`.
+- `groups` is optional. Each group has a `name` for casts to use, and its `dancers`.
 
-## What's proved, and what's tested
+## What's proved, and what's only tested
 
-These are proved for any rules and any sign-ins, apart from what's listed as only tested.
+What's proved holds for any rules and any sign-ins. What's only tested has been tried on examples and
+on generated days. The tests also compare the countdowns, the plans, the stops on the screen and the
+minutes in the spreadsheet with a minute-by-minute model.
 
-- **Countdowns.** A room's countdown is the earliest limit of anyone in it. Of limits that tie, it's
-  the one with the longest break.
-- **Warnings.** A room gets an alert to stop, and its card the color for one, exactly when someone in
-  it is past a rest limit. It gets an alert of overtime exactly when someone is past a daily limit,
-  and a warning when either is within the company's warning time. Each time the bell is checked, it
-  rings exactly when a room must stop that didn't at the last check.
-  - Only tested: that the bell is checked every second, and that stops come first on the screen,
-    which shows three alerts and just counts the rest.
-- **A longer rest.** A resting room's rest is found to be nearly due exactly when this break is too
-  short to count as it, and it would fall due within the warning time of resuming. It's the earliest
-  such rest. The time that it's due and the time to stay out until are both exact.
-  - Only tested: that its notice is shown, and rings no bell.
-- **Walks and pauses.** The company's time for a walk is never rest. It comes out of the rest before
-  an arrival, and an understudy's starts when they're chosen, or after any walk that they're still
-  on. No rest begins partway through a walk. Pauses that are each shorter than a rule's break never
-  put that break off, however many there are.
-- **The end of a break.** A break is over in the first second when everyone has had the company's
-  shortest break, and any other that's due by then, not counting walks. A room that resumes then has
-  those breaks on record. No rest is owed at the card's rounded time either, but a longer break can
-  still fall due if the room stays out past it. `i` and `r` warn exactly when they cut a dancer's
-  break short, and name such a dancer. An understudy is found to be short of a break exactly when
-  sending for them would cut one short.
-  - Only tested: the preview's note about that understudy, the rule that's named, and the dancer on
-    a resting room's card.
-- **Sign-ins.** One dancer's sign-in, sign-out or break is refused exactly when it has an unknown name,
-  or is dated before their latest, even a sign-out from a break, and then nothing changes. Otherwise
-  it puts the dancer where it says, keeps their earlier work, and changes nobody else. The board
-  depends only on the company and the day's entries, which are the changes that you've recorded. An
-  undo takes off the latest entry, and a redo puts it back.
-- **Late entries.** A late `b`, `r` or `e` that's accepted moves everyone whom it would have moved at
-  that time.
-  - Only tested: the same for `c`, that a `c` or `e` is refused before the start of the call on the
-    card, that nothing else is refused, whom and what a refusal names, that a refused `b` or `r`
-    changes nothing, and that days with such entries from an earlier version still open.
-- **Hours.** The minutes worked, walked and over are each the seconds on record, added up and rounded
-  up once. Each second that a dancer works past any limit is in exactly one of their periods of
-  overtime, and no other second is. A period is named after the rule whose limit was passed first,
-  and of those that tie, the one with the longest break. Once a dancer is signed out, all of their
-  walks are counted in full, even one that they're still on.
-- **Overtime by call.** A dancer's items add up to their overtime. A walk counts for the call that it
-  signed them in to, and other work for the call in their studio. Each title with any overtime has
-  one item, which is less than a minute from its exact time, and no other title is listed.
-  - Only tested: finding when each call ran and which one a sign-in was to, so it isn't proved that
-    the right ballet is charged. Nor is the items' order, or which of them are rounded up.
-- **Previews.** A preview offers a release, and every understudy who isn't in the room, both for the
-  dancer on the countdown and for the one whose rest is next. Nothing changes unless you press
-  `Enter`. Any choice, even a release of several dancers, then gives the cast, the countdown and the
-  next break that were previewed in that second, and moves nobody else. A dancer who stays until the
-  time given for running over, and then leaves, gains just the overtime that was previewed.
-  - Only tested: that the preview opens, shuts out the other keys and takes the selected choice, the
-    order of the choices, and when a release of several dancers is offered and who's in it. So is that
-    an earlier time and its banner come back, unless you make a choice.
-- **Calls.** A sheet that's accepted has only the company's studios and dancers, no empty cast, no end
-  that isn't after its start, and no two calls at once in a studio. In the list of calls, nothing
-  changes unless you press `Enter`. Starting or ending a call is one entry, or changes nothing if
-  it's refused. It leaves just the chosen dancers in the room and nobody on a break from it,
-  touches nobody else, and gives each dancer the day that their own sign-in or sign-out alone would.
-  No other entry changes which call is running.
-  - Only tested: that a good sheet is accepted, reading its times and groups, which call is selected,
-    that those who are ticked are the ones chosen, the notes on dancers, and that the sheet and the
-    clock move nobody.
-- **Plans.** Each break in a plan starts in the first second that someone is past a rest limit, or at
-  once for a room that's resting. The room never works while anyone in it is past one. The plan's
-  overtime is what each dancer gains on a copy of the board that takes those breaks and ends on time.
-  - Only tested: that a call gets a plan at all, that its breaks last no longer than they need to,
-    and that `b` and `r` do to the real board what was done to the copy. So are the rehearsal time,
-    the dancers and rules that are named, and when the cost of running on to the end is shown.
-- **Saving.** A saved day reads back with the same entries and the same board, given the same
-  company. When the board saves its changes, either they're written or a failure is noted.
-  - Only tested: that it saves after every change and on closing, shows the failure, and gets through
-    power cuts, disk faults and signals.
+Every proof relies on parts that are only tested. These are reading the company's file, which entry a
+key makes, the time that `t` gives it, writing the spreadsheet, and the words, times and layout on the
+screen, including whom it names in a tie. The proofs don't rule out a crash or a hang either.
+Overflows, indexes, that a dancer who's looked up exists, and that one who's previewed is in the room
+are checked as the program runs.
 
-All of those rely on parts that are only tested: reading the company's file, which entry a key makes
-and the time that `t` gives it, writing the spreadsheet, and the words, times and layout on the
-screen, including whom it names in a tie. The tests also compare the countdowns, the plans, the stops
-on the screen and the minutes in the spreadsheet with a minute-by-minute model.
+### While rooms are working
+These are proved:
+- A room's countdown is the earliest limit of anyone in it, and a tie goes to the longest break.
+- A room gets an alert exactly when someone in it is past a limit, or within the warning time of one.
+- Each time the bell is checked, it rings exactly when a room has newly had to stop.
+- The company's time for a walk is never rest, and short pauses never add up to a break.
+- A break is over in the first second when everyone has had the rest that they need, and `i` and `r`
+  warn exactly when they cut one short.
+- A resting room's longer rest is found exactly when it's nearly due.
 
-The proofs don't rule out a crash or a hang. Overflows, indexes, that a dancer who's looked up exists,
-and that one who's previewed is in the room are checked as the program runs.
+It's only tested that the bell is checked every second, that a longer rest gets its notice and no
+bell, and that stops come first on the screen, which shows three alerts and just counts the rest. So are
+the rule that's named for a short break, and the dancer on a resting room's card.
+
+### Recording the day
+These are proved:
+- One dancer's sign-in, sign-out or break is refused exactly when it has an unknown name or is dated
+  before their latest, and then nothing changes. Otherwise it moves that dancer and nobody else.
+- A late `b`, `r` or `e` that's accepted moves everyone whom it would have moved at that time.
+- A call sheet that's accepted has no unknown name, empty cast, or two calls at once in a studio.
+- Starting or ending a call is one entry, which gives each dancer the day that their own sign-in or
+  sign-out would. If it's refused, nothing changes.
+- An undo takes off the latest entry, and a redo puts it back.
+- A saved day reads back the same under the same company file. When the board saves its changes,
+  either they're written or a failure is noted.
+
+These are only tested:
+- A late `c` skips nobody, and a `c` or `e` is refused before the start of the call on the card. Nothing
+  else is refused, a refusal names what's in the way, and a refused `b` or `r` changes nothing.
+- A good call sheet is accepted, with the right times and groups. The list selects the right call, has
+  the right notes, and signs in those who are ticked. The call sheet and the clock move nobody.
+- The board saves after every change and on closing, shows a failure, and gets through power cuts, disk
+  faults and signals. Days that an earlier version saved still open.
+
+### Looking ahead
+These are proved:
+- A preview offers a release, and each understudy who isn't in the room, for the dancer on the
+  countdown and the one whose rest is next.
+- Nothing is recorded from a preview or the list of calls unless you press `Enter`. A choice in the
+  preview then gives the cast, the countdown and the next break that were previewed in that second.
+- A dancer who runs over until the time that's given, and then leaves, gains just the overtime that
+  was previewed.
+- A plan never has the room work past a rest limit. Its overtime is what each dancer gains on a copy of
+  the board that takes its breaks and ends on time.
+
+These are only tested:
+- The preview opens, shuts out the other keys, puts its choices in order and takes the selected one. It
+  offers the right releases of several dancers, notes an understudy who's short of a break, and gives
+  back an earlier time and its banner unless you make a choice.
+- A call gets a plan, whose breaks are no longer than they need to be, with the right rehearsal time,
+  dancers and rules. `b` and `r` do to the real board what was done to the copy. The cost of running on
+  to the end is shown when it should be.
+
+### The hours
+These are proved:
+- The minutes worked, walked and over are each the seconds on record, added up and rounded up once.
+- Each second that's worked past any limit is in exactly one period of overtime, and no other second
+  is. A period is named after the limit that was passed first, and a tie goes to the longest break.
+- A dancer's items in `overtime_by_call` add up to their overtime, and each is less than a minute from
+  its exact time.
+
+Finding when each call ran, and which one a sign-in was to, is only tested, so it isn't proved that
+the right ballet is charged. The order of the items, and which are rounded up, are only tested too.

@@ -464,3 +464,21 @@ test "quitting ends the chance to redo, but not to undo" with scenarios {
     press(reopened, "\x1bu", "Undid 10:00: Class started in Main Studio, 8 signed in.")
   })
 }
+
+test "the first run in README.md goes as it's shown" with scenarios {
+  in_the_evening(() => {
+    yesterday = time.date(Clock.now() - 24h)
+    write_file("days/{yesterday}-calls.json", example_calls_json)
+    board = open_board("{command} --date {yesterday}")
+    press(board, "t1000\rc\r", "10:00: Class started in Main Studio, 8 signed in.")
+    press(board, "t1055\rb", "10:55: 8 dancers left Main Studio for a break.")
+    press(board, "t1100\rr", "11:00: 8 dancers signed in to Main Studio.")
+    press(board, "t1205\re", "12:05: Class ended in Main Studio, 8 signed out.")
+    press(board, "s", "Saved the day's hours in days/{yesterday}-hours.csv.")
+    board.type_text("q")
+    expect board.wait_for_exit(3s) == 0
+    expect read_file("days/{yesterday}-hours.csv") is some(saved)
+      and saved.lines()[1]
+        == "{yesterday},Ana Reyes,10:00:00,12:05:00,120,0,10,11:55:00-12:05:00 Hourly five,Class: 10"
+  })
+}
