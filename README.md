@@ -78,7 +78,8 @@ Then try `p`.
   spreadsheet. If a rule has changed since, so can the hours. Just opening the day leaves the
   spreadsheet alone.
 - **`t` takes whole minutes, while a live key keeps its seconds.** After a live `b` at 10:50:20, a late
-  `r` at 10:55 falls 20 seconds short of a five-minute break, which then doesn't count.
+  `r` at 10:55 falls 20 seconds short of a five-minute break, which then doesn't count. The board
+  tells you only once it's recorded.
 - **An old mistake is mended only by undoing all that followed it.** Quitting ends the chance to redo
   what you've undone, and so does a new entry.
 - **After midnight, a restart without `--date` opens an empty board** for the new day. Give yesterday's
